@@ -1,0 +1,100 @@
+// Machines, services, and where each copy of a service runs. The code calls a copy a replica, since
+// `copy` is one of Stet's own words.
+import json { Json }
+import ./resources { Resource, Resources }
+
+// The page draws every copy, so a slip of the keyboard mustn't ask for millions.
+pub const max_copies = 500
+
+pub const color_count = 10
+
+pub type Count = Int where 0 <= it <= max_copies, "must be a whole number from 0 to 500"
+pub type Color = Int where 0 <= it < color_count
+
+// `apart_from` names the services that this one never shares a machine with. Its own name there
+// means that its copies don't share one with each other.
+pub data Service is Json {
+  needs: Resources,
+  copies: Count,
+  minimum: Count,
+  apart_from: List<Text> = [],
+  color: Color = 0,
+}
+
+pub type Services = Map<Text, Service>
+
+// A service's replicas are numbered from 1 to its `copies`.
+pub data Replica is Json { service: Text, number: Int }
+
+// A machine that's closed keeps the replicas that it has, and takes no new ones.
+pub data Machine is Json {
+  name: Text,
+  capacity: Resources,
+  is_closed: Bool = false,
+  replicas: List<Replica> = [],
+}
+
+pub data Cluster is Json { services: Services, machines: List<Machine> }
+
+// Why a machine can't take a replica. `short` says by how many thousandths.
+pub type Obstacle = closed | short(Resource, Int) | apart_from(Replica)
+
+pub fn Replica.label(self) -> Text { "{@service} #{@number}" }
+
+pub fn Replica.needs(self, resource: Resource, services: Services) -> Int {
+  services[@service].needs.thousandths(resource)
+}
+
+// A rule binds both services, whichever of them it's written on.
+pub fn must_stay_apart(a: Str, b: Str, services: Services) -> Bool {
+  services[a].apart_from.has(b) or services[b].apart_from.has(a)
+}
+
+pub fn Machine.used(self, resource: Resource, services: Services) -> Int {
+  @replicas.sum(replica => replica.needs(resource, services))
+}
+
+pub fn Machine.free(self, resource: Resource, services: Services) -> Int {
+  @capacity.thousandths(resource) - @used(resource, services)
+}
+
+// Everything that stops `replica` from starting here. If there's nothing, it may.
+pub fn Machine.obstacles(self, replica: Replica, services: Services) -> List<Obstacle> {
+  var found = List<Obstacle>()
+  if @is_closed { found.push(:closed) }
+  if @replicas.first_where(it => must_stay_apart(it.service, replica.service, services))
+      is some(rival) {
+    found.push(:apart_from(rival))
+  }
+
+  for resource in Resource.all {
+    lack = replica.needs(resource, services) - @free(resource, services)
+    if lack > 0 { found.push(:short(resource, lack)) }
+  }
+
+  found
+}
+
+pub fn Cluster.empty() -> Cluster { Cluster { services: Map(), machines: [] } }
+
+pub fn Cluster.position_of(self, machine: Str) -> Size? {
+  @machines.find_where(it => it.name == machine)
+}
+
+pub fn Cluster.running(self, service: Str) -> Int {
+  @machines.sum(machine => machine.replicas.count(replica => replica.service == service))
+}
+
+// The replicas that are on no machine. They're worked out, and not stored, so none can be mislaid.
+pub fn Cluster.unplaced(self) -> List<Replica> {
+  placed = Set.of(@machines.flat_map(machine => machine.replicas))
+  var waiting = List<Replica>()
+  for name, service in @services {
+    for number in 1..=service.copies {
+      replica = Replica { service: name, number }
+      if not placed.has(replica) { waiting.push(replica) }
+    }
+  }
+
+  waiting
+}
