@@ -2,6 +2,7 @@
 // `copy` is one of Stet's own words.
 import json { Json }
 import ./resources { Resource, Resources }
+import ./safety
 
 // The page draws every copy, so a slip of the keyboard mustn't ask for millions.
 pub const max_copies = 500
@@ -51,6 +52,14 @@ pub fn must_stay_apart(a: Str, b: Str, services: Services) -> Bool {
 }
 
 pub fn Machine.used(self, resource: Resource, services: Services) -> Int {
+  claim if resource == :memory {
+    result == @replicas.sum(it => safety.memory_of(it, services))
+  }
+
+  claim if resource == :processors {
+    result == @replicas.sum(it => safety.processors_of(it, services))
+  }
+
   @replicas.sum(replica => replica.needs(resource, services))
 }
 
