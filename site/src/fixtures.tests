@@ -28,6 +28,6 @@ pub fn cluster_of(services: List<(Text, Service)>, machines: List<Machine>) -> C
 }
 
 // A line for each machine, such as "a: api #1, db #1".
-pub fn placement(cluster: Cluster) -> List<Text> {
-  cluster.machines.map(it => "{it.name}: {it.replicas.map(one => one.label()).join(", ")}")
+pub fn placement(machines: [Machine]) -> List<Text> {
+  machines.map(it => "{it.name}: {it.replicas.map(one => one.label()).join(", ")}")
 }

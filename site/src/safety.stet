@@ -1,6 +1,7 @@
 // The rules that the page must keep, written for claims to use. None of this runs, and on purpose
 // it shares no function with the code that it judges.
 import ./cluster { Machine, Replica, Services }
+import ./moves { Move }
 
 pub spec fn are_known(replicas: [Replica], services: Services) -> Bool {
   every replica in replicas { services.has(replica.service) }
@@ -41,4 +42,48 @@ pub spec fn may_hold(machine: Machine, replicas: [Replica], services: Services) 
 
 pub spec fn are_safe(machines: [Machine], services: Services) -> Bool {
   every machine in machines { may_hold(machine, machine.replicas, services) }
+}
+
+pub spec fn running(machines: [Machine], service: Str) -> Int {
+  machines.sum(machine => machine.replicas.count(replica => replica.service == service))
+}
+
+pub spec fn may_move_to(
+  machines: [Machine],
+  source: Int,
+  target: Int,
+  replica: Replica,
+  services: Services,
+) -> Bool {
+  0 <= target < machines.size
+    and target != source
+    and not machines[target].is_closed
+    and may_hold(machines[target], machines[target].replicas + [replica], services)
+}
+
+spec fn is_same_machine(a: Machine, b: Machine) -> Bool {
+  a.name == b.name and a.capacity == b.capacity and a.is_closed == b.is_closed
+}
+
+// During a move, the target has gained the replica and the source still has it. Afterward the
+// source has lost it. Nothing else changes.
+pub spec fn starts_then_stops(before: [Machine], source: Int, move: Move) -> Bool {
+  move.during.size == before.size
+    and move.after.size == before.size
+    and every at in 0..before.size {
+      (first, middle, last) = (before[at], move.during[at], move.after[at])
+      is_same_machine(first, middle)
+        and is_same_machine(first, last)
+        and if at == source {
+          middle.replicas == first.replicas and any i in 0..first.replicas.size {
+            first.replicas[i] == move.replica and last.replicas == first.replicas.without(i)
+          }
+        } else if move.to == at {
+          not first.is_closed
+            and middle.replicas == first.replicas + [move.replica]
+            and last == middle
+        } else {
+          middle == first and last == first
+        }
+    }
 }
