@@ -67,8 +67,17 @@ pub fn Machine.free(self, resource: Resource, services: Services) -> Int {
   @capacity.thousandths(resource) - @used(resource, services)
 }
 
+// Orders machines from the fullest to the emptiest.
+pub fn Machine.room(self, services: Services) -> (Int, Int) {
+  (@free(:memory, services), @free(:processors, services))
+}
+
 // Everything that stops `replica` from starting here. If there's nothing, it may.
 pub fn Machine.obstacles(self, replica: Replica, services: Services) -> List<Obstacle> {
+  claim if safety.may_hold(self, @replicas, services) {
+    result.is_empty() == safety.may_start_on(self, replica, services)
+  }
+
   var found = List<Obstacle>()
   if @is_closed { found.push(:closed) }
   if @replicas.first_where(it => must_stay_apart(it.service, replica.service, services))
@@ -88,6 +97,23 @@ pub fn Cluster.empty() -> Cluster { Cluster { services: Map(), machines: [] } }
 
 pub fn Cluster.position_of(self, machine: Str) -> Size? {
   @machines.find_where(it => it.name == machine)
+}
+
+// The positions of the machines on which `replica` may start.
+pub fn Cluster.hosts_for(self, replica: Replica) -> List<Size> {
+  claim every at in result { at < @machines.size }
+  claim if safety.are_safe(@machines, @services) {
+    every at in 0..@machines.size {
+      result.has(at) == safety.may_start_on(@machines[at], replica, @services)
+    }
+  }
+
+  var hosts = List<Size>()
+  for at, machine in @machines {
+    if machine.obstacles(replica, @services).is_empty() { hosts.push(at) }
+  }
+
+  hosts
 }
 
 pub fn Cluster.running(self, service: Str) -> Int {

@@ -1,6 +1,7 @@
 // The rules that the page must keep, written for claims to use. None of this runs, and on purpose
 // it shares no function with the code that it judges.
 import ./cluster { Machine, Replica, Services }
+import ./drain { Stuck }
 import ./moves { Move }
 
 pub spec fn are_known(replicas: [Replica], services: Services) -> Bool {
@@ -48,6 +49,10 @@ pub spec fn running(machines: [Machine], service: Str) -> Int {
   machines.sum(machine => machine.replicas.count(replica => replica.service == service))
 }
 
+pub spec fn may_start_on(machine: Machine, replica: Replica, services: Services) -> Bool {
+  not machine.is_closed and may_hold(machine, machine.replicas + [replica], services)
+}
+
 pub spec fn may_move_to(
   machines: [Machine],
   source: Int,
@@ -57,8 +62,7 @@ pub spec fn may_move_to(
 ) -> Bool {
   0 <= target < machines.size
     and target != source
-    and not machines[target].is_closed
-    and may_hold(machines[target], machines[target].replicas + [replica], services)
+    and may_start_on(machines[target], replica, services)
 }
 
 spec fn is_same_machine(a: Machine, b: Machine) -> Bool {
@@ -68,7 +72,8 @@ spec fn is_same_machine(a: Machine, b: Machine) -> Bool {
 // During a move, the target has gained the replica and the source still has it. Afterward the
 // source has lost it. Nothing else changes.
 pub spec fn starts_then_stops(before: [Machine], source: Int, move: Move) -> Bool {
-  move.during.size == before.size
+  (if move.to is some(target) { target < before.size and target != source } else { true })
+    and move.during.size == before.size
     and move.after.size == before.size
     and every at in 0..before.size {
       (first, middle, last) = (before[at], move.during[at], move.after[at])
@@ -85,5 +90,66 @@ pub spec fn starts_then_stops(before: [Machine], source: Int, move: Move) -> Boo
         } else {
           middle == first and last == first
         }
+    }
+}
+
+// The machines once the first `count` moves have been made.
+pub spec fn reached(start: [Machine], moves: [Move], count: Int) -> [Machine] {
+  if moves.get(count - 1) is some(last) { last.after } else { start }
+}
+
+pub spec fn is_largest(replica: Replica, replicas: [Replica], services: Services) -> Bool {
+  replicas.has(replica) and every other in replicas {
+    (memory_of(other, services), processors_of(other, services))
+      <= (memory_of(replica, services), processors_of(replica, services))
+  }
+}
+
+spec fn has_minimum(machines: [Machine], name: Str, services: Services) -> Bool {
+  services.get(name) is some(service) and running(machines, name) >= service.minimum
+}
+
+pub spec fn is_safe_move(before: [Machine], source: Int, move: Move, services: Services) -> Bool {
+  0 <= source < before.size
+    and is_largest(move.replica, before[source].replicas, services)
+    and starts_then_stops(before, source, move)
+    and are_safe(move.during, services)
+    and are_safe(move.after, services)
+    and has_minimum(move.after, move.replica.service, services)
+    and (move.to is not none or has_nowhere_to_go(before, source, move.replica, services))
+}
+
+pub spec fn are_safe_moves(
+  start: [Machine],
+  source: Int,
+  moves: [Move],
+  services: Services,
+) -> Bool {
+  every i in 0..moves.size {
+    is_safe_move(reached(start, moves, i), source, moves[i], services)
+  }
+}
+
+pub spec fn keeps_minimums(start: [Machine], later: [Machine], services: Services) -> Bool {
+  every name, service in services {
+    running(later, name) >= min(service.minimum, running(start, name))
+  }
+}
+
+pub spec fn has_nowhere_to_go(
+  machines: [Machine],
+  source: Int,
+  replica: Replica,
+  services: Services,
+) -> Bool {
+  every target in 0..machines.size { not may_move_to(machines, source, target, replica, services) }
+}
+
+pub spec fn is_stuck(machines: [Machine], source: Int, stuck: Stuck, services: Services) -> Bool {
+  0 <= source < machines.size
+    and is_largest(stuck.replica, machines[source].replicas, services)
+    and match stuck.reason {
+      :nowhere_to_go => has_nowhere_to_go(machines, source, stuck.replica, services)
+      :below_minimum => not has_minimum(machines, stuck.replica.service, services)
     }
 }

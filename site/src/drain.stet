@@ -1,0 +1,100 @@
+// The planner, which tries to empty one machine. It takes the largest replica first, sends each to
+// the tightest fit, and never goes back on a choice. So it can miss a plan that exists.
+import ./board { Board }
+import ./cluster { Cluster, Machine, Replica, Services }
+import ./moves { Move, make_move }
+import ./safety
+
+pub type Reason = nowhere_to_go | below_minimum
+pub data Stuck { replica: Replica, reason: Reason }
+
+// If nothing got `stuck`, the moves are a plan. Otherwise they only say how far the attempt got.
+pub data Attempt { moves: List<Move>, stuck: Stuck? }
+
+// With `may_pause`, a replica that has nowhere to go is stopped, if its service can spare it.
+pub fn attempt_drain(board: Board, source: Size, may_pause: Bool) -> Attempt {
+  require source < board.cluster.machines.size
+  spec start = board.cluster.machines
+  spec services = board.cluster.services
+  spec end = safety.reached(start, result.moves, result.moves.size)
+
+  // Each move follows on from the last, and keeps every rule.
+  claim safety.are_safe_moves(start, source, result.moves, services)
+
+  // No service ever falls below its minimum, and one that began below it gets no worse.
+  claim every move in result.moves { safety.keeps_minimums(start, move.after, services) }
+
+  // Nothing is left stopped unless that was allowed.
+  claim may_pause or every move in result.moves { move.to is not none }
+
+  // A plan empties the machine, and an attempt gives up only for the reason that it gives.
+  claim (result.stuck is none) == end[source].replicas.is_empty()
+  claim if result.stuck is some(stuck) { safety.is_stuck(end, source, stuck, services) }
+
+  var now = board.cluster, moves = List<Move>()
+  while largest(now.machines[source].replicas, now.services) is some(replica) {
+    invariant identical(now.services, services)
+    invariant identical(now.machines, safety.reached(start, moves, moves.size))
+    invariant now.machines.size == start.size
+    invariant safety.are_safe(now.machines, services)
+    invariant safety.keeps_minimums(start, now.machines, services)
+    invariant safety.are_safe_moves(start, source, moves, services)
+
+    to = destination(now, source, replica, may_pause) catch reason {
+      return Attempt { moves, stuck: Stuck { replica, reason } }
+    }
+
+    move = make_move(now, source, replica, to)
+    now.machines = move.after
+    moves.push(move)
+  }
+
+  Attempt { moves, stuck: none }
+}
+
+// Memory decides, and then processors. Ties go by name, so the order on a card changes no plan.
+pub fn largest(replicas: [Replica], services: Services) -> Replica? {
+  claim (result is none) == replicas.is_empty()
+  claim if result is some(found) { safety.is_largest(found, replicas, services) }
+
+  replicas.min_by(
+    it => (
+      -it.needs(:memory, services),
+      -it.needs(:processors, services),
+      it.service[..],
+      it.number,
+    )
+  )
+}
+
+// Returns the machine that the replica moves to, or none if it's to be paused.
+fn destination(now: Cluster, source: Size, replica: Replica, may_pause: Bool) -> Size?
+    fails Reason {
+  proved require safety.are_safe(now.machines, now.services)
+
+  spare = now.running(replica.service) - now.services[replica.service].minimum
+
+  // Even with a replacement, stopping the original would leave the service below its minimum.
+  if spare < 0 { fail Reason.below_minimum }
+  if tightest_fit(now, source, replica) is some(target) { return target }
+  if may_pause and spare > 0 { return none }
+  fail Reason.nowhere_to_go
+}
+
+// Of the other machines that can take the replica, this finds the one with the least free memory,
+// and then the fewest free processors. That keeps the large gaps for later.
+fn tightest_fit(now: Cluster, source: Size, replica: Replica) -> Size? {
+  proved require safety.are_safe(now.machines, now.services)
+  claim match result {
+    some(target) => safety.may_move_to(now.machines, source, target, replica, now.services)
+    none => safety.has_nowhere_to_go(now.machines, source, replica, now.services)
+  }
+
+  now.hosts_for(replica)
+    .filter(at => at != source)
+    .min_by(at => now.machines[at].room(now.services))
+}
+
+pub fn Attempt.paused(self) -> List<Replica> {
+  @moves.filter(move => move.to is none).map(move => move.replica)
+}
