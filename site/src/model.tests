@@ -1,0 +1,66 @@
+// Compares the planner with a slow, plain one that shares no code with it. That covers what the
+// claims leave open, such as which machine a copy goes to.
+import ./board { Board }
+import ./cluster { Cluster, Machine, Replica }
+import ./drain { attempt_drain }
+import ./fixtures { Sketch }
+
+fn total(cluster: Cluster, replicas: [Replica]) -> (Int, Int) {
+  needs = replicas.map(replica => cluster.services[replica.service].needs)
+  (needs.sum(it => it.memory.units), needs.sum(it => it.processors.units))
+}
+
+// What would be left on the machine if it took the replica, or none if it can't.
+fn left_over(cluster: Cluster, machine: Machine, replica: Replica) -> (Int, Int)? {
+  for other in machine.replicas {
+    if cluster.services[other.service].apart_from.has(replica.service) { return none }
+    if cluster.services[replica.service].apart_from.has(other.service) { return none }
+  }
+
+  (memory, processors) = total(cluster, machine.replicas + [replica])
+  left = (machine.capacity.memory.units - memory, machine.capacity.processors.units - processors)
+  if machine.is_closed or left.0 < 0 or left.1 < 0 { none } else { left }
+}
+
+fn plain_drain(start: Cluster, source: Int, may_pause: Bool) -> (List<(Replica, Size?)>, Replica?) {
+  var cluster = copy start, moves = List<(Replica, Size?)>()
+  var queue = start.machines[source].replicas.sorted_by(it => (it.service[..], it.number))
+  queue.sort_by(it => -total(start, [it]).1)
+  queue.sort_by(it => -total(start, [it]).0)
+  for replica in queue {
+    all = cluster.machines.flat_map(machine => machine.replicas)
+    running = all.count(it => it.service == replica.service)
+    var best: ((Int, Int), Size)? = none
+    for at, machine in cluster.machines {
+      left = left_over(cluster, machine, replica) else continue
+      if at != source and (best.map(it => left < it.0) else true) { best = (left, at) }
+    }
+
+    remaining = if best is none { running - 1 } else { running }
+    if remaining < cluster.services[replica.service].minimum { return (moves, replica) }
+    if best is none and not may_pause { return (moves, replica) }
+    if best is some((_, at)) { cluster.machines[at].replicas.push(replica) }
+    cluster.machines[source].replicas.retain(it => it != replica)
+    moves.push((replica, best?.1))
+  }
+
+  (moves, none)
+}
+
+test "the planner agrees with a plain one" (sketch: Sketch, may_pause: Bool) {
+  board = sketch.board()
+  for source in 0..board.cluster.machines.size {
+    attempt = attempt_drain(board, source, may_pause)
+    expect (attempt.moves.map(move => (move.replica, move.to)), attempt.stuck?.replica)
+      == plain_drain(board.cluster, source, may_pause)
+  }
+}
+
+test "with an empty machine of the same size, every copy has somewhere to go" (sketch: Sketch) {
+  cluster = sketch.board().cluster
+  for source, machine in cluster.machines {
+    spare = Machine { name: "spare", capacity: machine.capacity }
+    board = Board.of(Cluster { ..cluster, machines: cluster.machines + [spare] })
+    expect attempt_drain(board, source, false).stuck?.reason != :nowhere_to_go
+  }
+}
