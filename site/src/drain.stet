@@ -45,6 +45,7 @@ pub fn attempt_drain(board: Board, source: Size, may_pause: Bool) -> Attempt {
     }
 
     move = make_move(now, source, replica, to)
+    prove safety.is_safe_move(now.machines, source, move, services)
     now.machines = move.after
     moves.push(move)
   }
