@@ -10,6 +10,7 @@ pub type Board { pub readonly cluster: Cluster }
 pub type Problem =
   | over_capacity(machine: Text, resource: Resource, excess: Int)
   | together(machine: Text, first: Replica, second: Replica)
+  | closed(machine: Text)
   | minimum_above_copies(service: Text)
   | blank_name
   | name_taken(name: Text)
@@ -24,6 +25,13 @@ pub fn Board.of(take cluster: Cluster) -> Board fails Problem {
   check_numbering(cluster)
   for machine in cluster.machines { check_machine(machine, cluster.services) }
   Board { cluster }
+}
+
+// Returns the board with a change made to it, or fails if the result would break a rule.
+pub fn Board.edited(self, change: fn(edit Cluster) fails Problem) -> Board fails Problem {
+  var cluster = @cluster
+  change(edit cluster)
+  Board.of(cluster)
 }
 
 fn check_services(services: Services) fails Problem {

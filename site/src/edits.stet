@@ -1,0 +1,122 @@
+// The changes that someone can make to a cluster. They needn't look at capacity or at the rules,
+// since `Board.edited` refuses any result that breaks them.
+import ./board { Problem }
+import ./cluster { Cluster, Color, Machine, Replica, Service, color_count, must_stay_apart }
+import ./drain { largest }
+import ./resources { Resources }
+
+// Another tab may have removed a machine or a service that a form is still open on.
+fn locate(cluster: Cluster, machine: Str) -> Size fails Problem {
+  cluster.position_of(machine) else fail Problem.unknown(machine)
+}
+
+// Adds a machine, or changes the one that was called `old_name`.
+pub fn save_machine(edit cluster: Cluster, old_name: Str?, name: Str, capacity: Resources)
+    fails Problem {
+  former = old_name else return cluster.machines.push(Machine { name, capacity })
+  edit machine = cluster.machines[locate(cluster, former)]
+  machine.name = name
+  machine.capacity = capacity
+}
+
+pub fn remove_machine(edit cluster: Cluster, name: Str) {
+  cluster.machines.retain(machine => machine.name != name)
+}
+
+pub fn set_closed(edit cluster: Cluster, name: Str, is_closed: Bool) fails Problem {
+  cluster.machines[locate(cluster, name)].is_closed = is_closed
+}
+
+// Returns the first of "stem-1", "stem-2" and so on that no machine is called.
+pub fn unused_name(cluster: Cluster, stem: Str) -> Text {
+  var number = 1
+  while cluster.position_of("{stem}-{number}") is not none { number += 1 }
+  "{stem}-{number}"
+}
+
+pub fn least_used_color(cluster: Cluster) -> Color {
+  var best: Color = 0
+  for color in 1..color_count {
+    uses = cluster.services.count((_, it) => it.color == color)
+    if uses < cluster.services.count((_, it) => it.color == best) { best = color }
+  }
+
+  best
+}
+
+// The other services that this one stays apart from, whichever of the two has the rule.
+pub fn rivals(cluster: Cluster, name: Str) -> List<Text> {
+  cluster.services.keys().filter(it => it != name and must_stay_apart(it, name, cluster.services))
+}
+
+// Adds a service, or changes the one that was called `old_name`. Its `apart_from` replaces every
+// rule that it was part of, including those that were written on other services.
+pub fn save_service(edit cluster: Cluster, old_name: Str?, name: Str, service: Service)
+    fails Problem {
+  if old_name != name and cluster.services.has(name) { fail Problem.name_taken(name) }
+  if old_name is some(former) { rename_service(edit cluster, former, name) }
+  forget_rules_about(edit cluster, name)
+  cluster.services[name] = service
+  drop_extra_replicas(edit cluster, name)
+}
+
+pub fn remove_service(edit cluster: Cluster, name: Str) {
+  cluster.services.retain((other, _) => other != name)
+  forget_rules_about(edit cluster, name)
+  for edit machine in cluster.machines { machine.replicas.retain(it => it.service != name) }
+}
+
+fn forget_rules_about(edit cluster: Cluster, name: Str) {
+  for _, edit service in cluster.services { service.apart_from.retain(other => other != name) }
+}
+
+fn rename_service(edit cluster: Cluster, from: Str, to: Str) fails Problem {
+  if not cluster.services.has(from) { fail Problem.unknown(from) }
+  forget_rules_about(edit cluster, from)
+  cluster.services = Map.of_pairs(
+    cluster.services.map((name, service) => (if name == from { to } else { name }, service))
+  )
+  for edit machine in cluster.machines {
+    for edit replica in machine.replicas {
+      if replica.service == from { replica.service = to }
+    }
+  }
+}
+
+// When a service is cut to fewer copies, the unplaced ones go first. A running replica whose number
+// is now too high takes over one of theirs.
+fn drop_extra_replicas(edit cluster: Cluster, name: Str) {
+  copies = cluster.services[name].copies
+  var vacant = cluster.unplaced().filter(it => it.service == name)
+  for edit machine in cluster.machines {
+    for edit replica in machine.replicas {
+      if replica.service == name and replica.number > copies { replica = vacant.pop() else break }
+    }
+
+    machine.replicas.retain(it => it.service != name or it.number <= copies)
+  }
+}
+
+pub fn unplace(edit cluster: Cluster, replica: Replica) {
+  for edit machine in cluster.machines { machine.replicas.retain(it => it != replica) }
+}
+
+// Puts a replica on a machine, after `index` of the others there.
+pub fn place(edit cluster: Cluster, replica: Replica, name: Str, index: Size) fails Problem {
+  at = locate(cluster, name)
+  is_newcomer = not cluster.machines[at].replicas.has(replica)
+  if is_newcomer and cluster.machines[at].is_closed { fail Problem.closed(name) }
+  unplace(edit cluster, replica)
+  edit replicas = cluster.machines[at].replicas
+  replicas.insert(min(index, replicas.size), replica)
+}
+
+// Places each unplaced replica that fits, largest first, on the machine with the most room.
+pub fn place_the_rest(edit cluster: Cluster) {
+  var waiting = cluster.unplaced()
+  while largest(waiting, cluster.services) is some(replica) {
+    waiting.retain(it => it != replica)
+    roomiest = cluster.hosts_for(replica).max_by(at => cluster.machines[at].room(cluster.services))
+    if roomiest is some(at) { cluster.machines[at].replicas.push(replica) }
+  }
+}
