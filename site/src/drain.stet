@@ -99,3 +99,11 @@ fn tightest_fit(now: Cluster, source: Size, replica: Replica) -> Size? {
 pub fn Attempt.paused(self) -> List<Replica> {
   @moves.filter(move => move.to is none).map(move => move.replica)
 }
+
+pub type Verdict = empty | rehoused | pauses | stuck
+
+pub fn Attempt.verdict(self) -> Verdict {
+  if @stuck is not none { return :stuck }
+  if @moves.is_empty() { return :empty }
+  if @paused().is_empty() { :rehoused } else { :pauses }
+}

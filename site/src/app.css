@@ -1,0 +1,19 @@
+.app {
+  display: grid;
+  grid-template: auto minmax(0, 1fr) / minmax(0, 1fr) 23rem;
+  height: 100dvh;
+}
+
+.top {
+  grid-column: 1 / -1;
+  display: flex;
+  align-items: center;
+  gap: 4px;
+  min-height: 3.25rem;
+  padding: 0 20px;
+  border-bottom: 1px solid var(--border);
+  background: var(--paper);
+}
+
+h1 { flex: 1; margin-inline-start: 6px; font-size: 1rem }
+main { display: grid; align-content: start; gap: 14px; padding: 18px 20px; overflow: auto }

@@ -1,0 +1,14 @@
+.meter { display: grid; grid-template-columns: 1fr auto; gap: 2px; font-size: 0.78rem }
+.reading { color: var(--muted-foreground); font-variant-numeric: tabular-nums }
+.reading b { color: var(--foreground); font-weight: 600 }
+
+.track {
+  grid-column: 1 / -1;
+  display: flex;
+  height: 10px;
+  overflow: hidden;
+  border-radius: 4px;
+  background: color-mix(in srgb, var(--foreground) 8%, transparent);
+}
+
+.track span { flex: none; background-color: var(--ink); box-shadow: inset -1px 0 var(--paper) }

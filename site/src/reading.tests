@@ -1,0 +1,12 @@
+// Ways for page tests to read the page back.
+import test_tabs { BrowserTab, css }
+
+pub fn badges(tab: BrowserTab) -> List<Text> { tab.texts(css(".machine .verdict")) }
+
+pub fn copies_on(tab: BrowserTab, machine: Str) -> List<Text> {
+  tab.texts(css(".machine[aria-label='{machine}'] .tile b"))
+}
+
+pub fn meters(tab: BrowserTab, machine: Str) -> List<Text> {
+  tab.texts(css(".machine[aria-label='{machine}'] .reading"))
+}
