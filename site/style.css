@@ -36,3 +36,19 @@ h1, h2, h3, p { margin: 0 }
 [data-verdict="rehoused"] { --tone: var(--good) }
 [data-verdict="pauses"] { --tone: var(--caution) }
 [data-verdict="stuck"] { --tone: var(--bad) }
+
+/* The panel beside the machines. Only its body scrolls. */
+.panel {
+  display: flex;
+  flex-direction: column;
+  min-height: 0;
+  border-inline-start: 1px solid var(--border);
+  background: var(--paper);
+  font-size: 0.85rem;
+  overflow-wrap: anywhere;
+}
+
+.panel > header { display: flex; align-items: center; justify-content: space-between; gap: 8px; padding: 18px 18px 10px }
+.panel h2 { font-size: 1.15rem }
+.panel h3 { margin-top: 4px; color: var(--muted-foreground); font-size: 0.8rem }
+.panel-body { display: grid; flex: 1; align-content: start; gap: 10px; padding: 4px 18px 18px; overflow: auto }

@@ -1,5 +1,7 @@
 // A board of machines and service copies, which rehearses taking each machine away.
 import ./fleet { Fleet }
+import ./plan_panel { PlanPanel }
+import ./rehearsal
 
 view Page() {
   <div class="app">
@@ -8,5 +10,6 @@ view Page() {
       <h1>"Server Drain Planner"</h1>
     </header>
     <main><Fleet/></main>
+    if rehearsal.subject is some(subject) { <PlanPanel subject={subject}/> }
   </div>
 }

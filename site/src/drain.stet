@@ -96,6 +96,13 @@ fn tightest_fit(now: Cluster, source: Size, replica: Replica) -> Size? {
     .min_by(at => now.machines[at].room(now.services))
 }
 
+// The machines as the attempt left them, given the cluster that it started from.
+pub fn Attempt.reached(self, start: Cluster) -> List<Machine> {
+  claim result == safety.reached(start.machines, @moves, @moves.size)
+
+  @moves.last()?.after else start.machines
+}
+
 pub fn Attempt.paused(self) -> List<Replica> {
   @moves.filter(move => move.to is none).map(move => move.replica)
 }

@@ -8,7 +8,7 @@ pub view Fleet() {
   <Summary/>
   <div class="machines">
     for at, machine in store.cluster.machines key machine.name {
-      <MachineCard machine={machine} services={store.cluster.services} attempt={store.attempts[at]}>
+      <MachineCard machine={machine} position={at}>
         <ul class="tiles">
           for replica in machine.replicas key replica.label() {
             <li><Tile replica={replica} services={store.cluster.services}/></li>

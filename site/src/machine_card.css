@@ -27,3 +27,4 @@ h3 { flex: 1; color: var(--foreground); font: 650 1rem var(--names); overflow-wr
 
 .verdict span { flex: 1; text-align: start }
 .verdict:hover { background: color-mix(in srgb, var(--tone) 17%, var(--paper)) }
+.verdict[aria-expanded="true"] { background: var(--tone); color: var(--paper) }

@@ -1,31 +1,42 @@
 // A machine, with its meters, its copies and its badge.
 import icons { Icon }
-import ./cluster { Machine, Services }
-import ./drain { Attempt, Verdict }
+import ./cluster { Machine }
+import ./drain { Verdict }
 import ./meter { Meter }
+import ./rehearsal
+import ./store
 import ./resources { Resource }
 import ./wording
 
-pub view MachineCard(machine: Machine, services: Services, attempt: Attempt, children: view()) {
+pub view MachineCard(machine: Machine, position: Size, children: view()) {
   <article class="machine" aria-label={machine.name}>
     <header>
       <Icon name={icons.server}/>
       <h3>{machine.name}</h3>
     </header>
     for resource in Resource.all {
-      <Meter machine={machine} resource={resource} services={services}/>
+      <Meter machine={machine} resource={resource} services={store.cluster.services}/>
     }
     children()
-    <button
-      class="plain verdict"
-      data-verdict={attempt.verdict()}
-      aria-label="{machine.name}: {wording.badge(attempt)}"
-    >
-      <VerdictIcon verdict={attempt.verdict()}/>
-      <span>{wording.badge(attempt)}</span>
-      <Icon name={icons.chevron_right}/>
-    </button>
+    <Badge name={machine.name} position={position}/>
   </article>
+}
+
+view Badge(name: Str, position: Size) {
+  attempt = store.attempts.get(position) else return
+
+  <button
+    id="badge-{position}"
+    class="plain verdict"
+    data-verdict={attempt.verdict()}
+    aria-label="{name}: {wording.badge(attempt)}"
+    aria-expanded={rehearsal.subject?.name == name}
+    on.click={rehearsal.toggle(name)}
+  >
+    <VerdictIcon verdict={attempt.verdict()}/>
+    <span>{wording.badge(attempt)}</span>
+    <Icon name={icons.chevron_right}/>
+  </button>
 }
 
 pub view VerdictIcon(verdict: Verdict) {

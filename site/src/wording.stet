@@ -1,5 +1,8 @@
 // The sentences in which the page reports on plans and refusals.
-import ./drain { Attempt }
+import ./cluster { Cluster, Machine, Obstacle, Services }
+import ./drain { Attempt, Stuck }
+import ./moves { Move }
+import ./resources { Resource, figure }
 
 pub fn copies(count: Int) -> Text { count.with_noun("copy", "copies") }
 
@@ -15,4 +18,46 @@ pub fn badge(attempt: Attempt) -> Text {
 pub fn headline(attempts: [Attempt]) -> Text {
   planned = attempts.count(attempt => attempt.stuck is none)
   "Plans found for {planned} of {attempts.size.with_noun("machine", "machines")}"
+}
+
+pub fn move_title(move: Move) -> Text {
+  target = move.to else return "Pause {move.replica.label()}"
+  "{move.replica.label()} → {move.after[target].name}"
+}
+
+pub fn instruction(move: Move, source: Str) -> Text {
+  target = move.to else return "No machine can take it at this point, so stop it on {source}."
+  "Start it on {move.after[target].name}, and once it's up, stop it on {source}."
+}
+
+pub fn load(machine: Machine, services: Services) -> Text {
+  readings = Resource.all.map(
+    it => "{figure(machine.used(it, services))} / {it.quantity(machine.capacity.thousandths(it))}"
+  )
+  "{machine.name} reaches {readings.join(" and ")}"
+}
+
+pub fn still_running(move: Move, services: Services) -> Text {
+  name = move.replica.service
+  running = Cluster { services, machines: move.after }.running(name)
+  "{name} keeps {running} running, minimum {services[name].minimum}"
+}
+
+pub fn stuck_reason(stuck: Stuck, moves_made: Int, cluster: Cluster) -> Text {
+  name = stuck.replica.service
+  match stuck.reason {
+    :nowhere_to_go if moves_made == 0 => "This copy got stuck. No other machine could take it."
+    :nowhere_to_go => "This copy got stuck. After {moves_made.with_noun("move", "moves")}, no other machine could take it."
+    :below_minimum => "This copy can't be stopped: {name} has only {cluster.running(name)} running, and its minimum is {cluster.services[name].minimum}."
+  }
+}
+
+pub fn obstacles(found: [Obstacle]) -> Text { found.map(obstacle).join(", ") }
+
+fn obstacle(found: Obstacle) -> Text {
+  match found {
+    :closed => "closed"
+    :short(resource, lack) => "{resource.quantity(lack)} short"
+    :apart_from(rival) => "clashes with {rival.label()}"
+  }
 }

@@ -1,0 +1,26 @@
+// The moves of an attempt, each with the figures that show it to be safe.
+import ./moves { Move }
+import ./rehearsal { Subject }
+import ./store
+import ./wording
+
+pub view MoveList(subject: Subject) {
+  <ol class="moves">
+    for move in subject.attempt.moves key move.replica.label() {
+      <li data-color={store.cluster.services.get(move.replica.service)?.color}>
+        <MoveDetails move={move} source={subject.name}/>
+      </li>
+    }
+  </ol>
+}
+
+view MoveDetails(move: Move, source: Str) {
+  <div class="move">
+    <b>{wording.move_title(move)}</b>
+    <span>{wording.instruction(move, source)}</span>
+    if move.to is some(target) {
+      <small>{wording.load(move.during[target], store.cluster.services)}</small>
+    }
+    <small>{wording.still_running(move, store.cluster.services)}</small>
+  </div>
+}

@@ -1,0 +1,49 @@
+import test_tabs { css, open_tab }
+
+with test_tabs
+
+test "a badge opens the ordered moves, with the load and the count at each" {
+  tab = open_tab("/")
+  tab.click("elm: Drains in 3 moves")
+  expect tab.texts(css(".move b")) == ["search #2 → hazel", "worker #2 → maple", "api #4 → cedar"]
+  expect tab.texts(css(".move span"))[0] == "Start it on hazel, and once it's up, stop it on elm."
+  expect tab.texts(css(".move small")) == [
+    "hazel reaches 29 / 32 GiB and 7.5 / 12 CPU",
+    "search keeps 2 running, minimum 2",
+    "maple reaches 16 / 16 GiB and 8 / 8 CPU",
+    "worker keeps 3 running, minimum 1",
+    "cedar reaches 25 / 32 GiB and 8.5 / 12 CPU",
+    "api keeps 6 running, minimum 4",
+  ]
+}
+
+test "a failed attempt names the stuck copy and each refusal, and allows that a plan may exist" {
+  tab = open_tab("/")
+  tab.click("alder: No plan found")
+  expect tab.texts(css(".stuck b")) == ["postgres #1"]
+  expect tab.texts(css(".refusals dt")) == ["birch", "cedar", "elm", "hazel", "maple"]
+  expect tab.texts(css(".refusals dd")) == [
+    "clashes with postgres #2, 10 GiB short, 1 CPU short",
+    "clashes with search #1, 13 GiB short",
+    "clashes with search #2, 18 GiB short, 1 CPU short",
+    "5 GiB short",
+    "18 GiB short, 1 CPU short",
+  ]
+  expect tab.has_text(css(".panel"), "A plan may still exist.")
+}
+
+test "an open plan follows the switch, and shows a pause as one" {
+  tab = open_tab("/")
+  tab.click("birch: No plan found")
+  tab.click("Let spare copies pause")
+  expect tab.texts(css(".move b"))[0] == "Pause postgres #2"
+  expect tab.texts(css(".move small"))[0] == "postgres keeps 1 running, minimum 1"
+}
+
+test "closing a plan gives the focus back to its badge" {
+  tab = open_tab("/")
+  tab.click("elm: Drains in 3 moves")
+  expect tab.is_focused(css("#plan-title")) and tab.is_visible("Draining elm")
+  tab.click(each("Close the plan", "elm: Drains in 3 moves"))
+  expect tab.is_focused("elm: Drains in 3 moves") and not tab.is_visible("Draining elm")
+}
