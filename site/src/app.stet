@@ -1,4 +1,5 @@
 // A board of machines and service copies, which rehearses taking each machine away.
+import widgets/tooltips
 import ./fleet { Fleet }
 import ./plan_panel { PlanPanel }
 import ./rehearsal
@@ -11,5 +12,6 @@ view Page() {
     </header>
     <main><Fleet/></main>
     if rehearsal.subject is some(subject) { <PlanPanel subject={subject}/> }
+    <tooltips.Tooltips/>
   </div>
 }

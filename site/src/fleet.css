@@ -1,8 +1,3 @@
-.summary { display: flex; flex-wrap: wrap; align-items: center; gap: 10px 18px }
-.summary > div { flex: 1 1 22rem }
-.summary h2 { font-size: 1.35rem; letter-spacing: -0.01em }
-.summary p { font-size: 0.85rem }
-
 .machines {
   display: grid;
   grid-template-columns: repeat(auto-fill, minmax(min(17rem, 100%), 1fr));

@@ -28,3 +28,9 @@ h3 { flex: 1; color: var(--foreground); font: 650 1rem var(--names); overflow-wr
 .verdict span { flex: 1; text-align: start }
 .verdict:hover { background: color-mix(in srgb, var(--tone) 17%, var(--paper)) }
 .verdict[aria-expanded="true"] { background: var(--tone); color: var(--paper) }
+
+.machine.source { border-color: var(--foreground); border-style: dashed }
+.machine.target { border-color: var(--foreground) }
+
+/* The other badges are about the real board, and not the moment that's being rehearsed. */
+.machine.rehearsing .verdict[aria-expanded="false"] { --tone: var(--muted-foreground) }

@@ -9,13 +9,24 @@ import ./resources { Resource }
 import ./wording
 
 pub view MachineCard(machine: Machine, position: Size, children: view()) {
-  <article class="machine" aria-label={machine.name}>
+  <article
+    class="machine"
+    class.source={rehearsal.subject?.source == position}
+    class.target={rehearsal.move?.to == position}
+    class.rehearsing={rehearsal.is_under_way}
+    aria-label={machine.name}
+  >
     <header>
       <Icon name={icons.server}/>
       <h3>{machine.name}</h3>
     </header>
     for resource in Resource.all {
-      <Meter machine={machine} resource={resource} services={store.cluster.services}/>
+      <Meter
+        machine={machine}
+        resource={resource}
+        services={store.cluster.services}
+        moving={rehearsal.move?.replica}
+      />
     }
     children()
     <Badge name={machine.name} position={position}/>

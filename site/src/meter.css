@@ -12,3 +12,6 @@
 }
 
 .track span { flex: none; background-color: var(--ink); box-shadow: inset -1px 0 var(--paper) }
+
+/* A moving copy is striped on both of the machines that it occupies. */
+.track .moving { background-image: repeating-linear-gradient(-45deg, #fff9 0 3px, transparent 3px 6px) }

@@ -1,8 +1,8 @@
 // A bar that shows how much of one resource a machine's copies use, with a piece for each copy.
-import ./cluster { Machine, Services }
+import ./cluster { Machine, Replica, Services }
 import ./resources { Resource, figure }
 
-pub view Meter(machine: Machine, resource: Resource, services: Services) {
+pub view Meter(machine: Machine, resource: Resource, services: Services, moving: Replica?) {
   live capacity = machine.capacity.thousandths(resource)
 
   <div class="meter">
@@ -14,7 +14,11 @@ pub view Meter(machine: Machine, resource: Resource, services: Services) {
     <div class="track" aria-hidden="true">
       for replica in machine.replicas key replica.label() {
         percent = F64(replica.needs(resource, services)) * 100.0 / F64(@capacity)
-        <span data-color={services[replica.service].color} style.width="{percent}%"></span>
+        <span
+          class.moving={moving == replica}
+          data-color={services[replica.service].color}
+          style.width="{percent}%"
+        ></span>
       }
     </div>
   </div>

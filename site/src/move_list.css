@@ -29,3 +29,6 @@ li { margin: 0; counter-increment: move }
 
 b { font: 650 0.85rem/1.5 var(--names) }
 small { color: var(--muted-foreground); font-size: 0.76rem }
+
+.move:hover, .move[aria-pressed="true"] { background: var(--wash) }
+.move[aria-pressed="true"] { border-color: var(--ink) }

@@ -6,21 +6,25 @@ import ./wording
 
 pub view MoveList(subject: Subject) {
   <ol class="moves">
-    for move in subject.attempt.moves key move.replica.label() {
+    for at, move in subject.attempt.moves key move.replica.label() {
       <li data-color={store.cluster.services.get(move.replica.service)?.color}>
-        <MoveDetails move={move} source={subject.name}/>
+        <MoveDetails move={move} source={subject.name} scene={at + 1}/>
       </li>
     }
   </ol>
 }
 
-view MoveDetails(move: Move, source: Str) {
-  <div class="move">
+view MoveDetails(move: Move, source: Str, scene: Int) {
+  <button
+    class="plain move"
+    aria-pressed={rehearsal.scene == scene}
+    on.click={rehearsal.show(scene)}
+  >
     <b>{wording.move_title(move)}</b>
     <span>{wording.instruction(move, source)}</span>
     if move.to is some(target) {
       <small>{wording.load(move.during[target], store.cluster.services)}</small>
     }
     <small>{wording.still_running(move, store.cluster.services)}</small>
-  </div>
+  </button>
 }

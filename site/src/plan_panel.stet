@@ -2,6 +2,7 @@
 import icons { Icon }
 import ./machine_card { VerdictIcon }
 import ./move_list { MoveList }
+import ./player { Player }
 import ./rehearsal { Subject }
 import ./stuck_report { StuckReport }
 import ./wording
@@ -29,6 +30,7 @@ pub view PlanPanel(subject: Subject) {
         <h3>
           if @attempt.stuck is none { "Moves, in order" } else { "How far it got (not a plan)" }
         </h3>
+        <Player/>
         <MoveList subject={subject}/>
       }
     </div>

@@ -6,7 +6,7 @@ test "a badge opens the ordered moves, with the load and the count at each" {
   tab = open_tab("/")
   tab.click("elm: Drains in 3 moves")
   expect tab.texts(css(".move b")) == ["search #2 → hazel", "worker #2 → maple", "api #4 → cedar"]
-  expect tab.texts(css(".move span"))[0] == "Start it on hazel, and once it's up, stop it on elm."
+  expect tab.texts(css(".move span"))[0] == "Start on hazel. Once it's up, stop on elm."
   expect tab.texts(css(".move small")) == [
     "hazel reaches 29 / 32 GiB and 7.5 / 12 CPU",
     "search keeps 2 running, minimum 2",

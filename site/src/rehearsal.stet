@@ -1,10 +1,21 @@
-// Which machine's drain is being looked at.
+// Which machine's drain is being looked at, and how far it has been played. None of this changes
+// the board.
+import ./cluster { Machine, Replica }
 import ./drain { Attempt }
+import ./moves { Move }
 import ./store
+
+const move_time = 2s
 
 pub data Subject { name: Text, source: Size, attempt: Attempt }
 
+// The part that a copy plays in what's on the screen.
+pub type Role = resting | starting | leaving | pausing | stuck
+
 var chosen: Text? = none
+
+// Scene 0 is the board as it stands. There's then a scene for each move, and one for the end.
+pub var scene = 0
 
 // This follows the board, so the plan on the screen is never an old one.
 pub live subject: Subject? = {
@@ -13,13 +24,62 @@ pub live subject: Subject? = {
   Subject { name, source, attempt: store.attempts[source] }
 }
 
+pub live move_count = @subject?.attempt.moves.size else 0
+pub live last_scene = if @move_count == 0 { 0 } else { @move_count + 1 }
+pub live is_under_way = @scene > 0 and @subject is not none
+pub live move: Move? = (try @subject).attempt.moves.get(@scene - 1)
+
+pub live machines = machines_in_scene()
+
+fn machines_in_scene() -> List<Machine> {
+  if @move is some(move) { return move.during }
+  if @scene > 0 and @subject is some(subject) { return subject.attempt.reached(store.cluster) }
+  store.cluster.machines
+}
+
+// A change to the board makes a new plan, which starts from its beginning.
+task follow_the_board {
+  restart on store.cluster, store.may_pause
+
+  show(0)
+  if @subject is none { @chosen = none }
+}
+
+pub fn role_of(replica: Replica, position: Size) -> Role {
+  if @move is some(move) {
+    if move.replica != replica { return :resting }
+    target = move.to else return :pausing
+    return if target == position { :starting } else { :leaving }
+  }
+
+  if @is_under_way and @subject?.source != position { return :resting }
+  if store.attempts.get(position)?.stuck?.replica == replica { :stuck } else { :resting }
+}
+
 pub fn toggle(name: Str) {
   if @subject?.name == name { return close() }
+  show(0)
   @chosen = name
   Window.focus("plan-title")
 }
 
 pub fn close() {
   if @subject is some(subject) { Window.focus("badge-{subject.source}") }
+  show(0)
   @chosen = none
+}
+
+pub fn show(wanted: Int) {
+  play.stop()
+  @scene = wanted.clamp(0, @last_scene)
+}
+
+pub action play() {
+  skip if running
+
+  if @scene >= @last_scene { @scene = 0 }
+  while @scene < @last_scene {
+    @scene += 1
+    if @scene < @last_scene { await sleep(move_time) }
+  }
 }

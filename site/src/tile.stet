@@ -1,11 +1,13 @@
 // One copy of a service, as it's drawn on a machine.
 import ./cluster { Replica, Services }
+import ./rehearsal { Role }
 
-pub view Tile(replica: Replica, services: Services) {
+pub view Tile(replica: Replica, services: Services, role: Role = :resting) {
   service = services.get(replica.service) else return
 
-  <div class="tile" data-color={service.color}>
+  <div class="tile" data-color={service.color} data-role={role}>
     <b>{replica.label()}</b>
     <small>{service.needs.summary()}</small>
+    if role != :resting { <mark>{role.name}</mark> }
   </div>
 }

@@ -27,7 +27,7 @@ pub fn move_title(move: Move) -> Text {
 
 pub fn instruction(move: Move, source: Str) -> Text {
   target = move.to else return "No machine can take it at this point, so stop it on {source}."
-  "Start it on {move.after[target].name}, and once it's up, stop it on {source}."
+  "Start on {move.after[target].name}. Once it's up, stop on {source}."
 }
 
 pub fn load(machine: Machine, services: Services) -> Text {
