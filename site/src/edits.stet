@@ -19,6 +19,12 @@ pub fn save_machine(edit cluster: Cluster, old_name: Str?, name: Str, capacity: 
   machine.capacity = capacity
 }
 
+// Adds an empty machine of the same size as this one.
+pub fn add_twin(edit cluster: Cluster, name: Str) fails Problem {
+  capacity = cluster.machines[locate(cluster, name)].capacity
+  cluster.machines.push(Machine { name: unused_name(cluster, "spare"), capacity })
+}
+
 pub fn remove_machine(edit cluster: Cluster, name: Str) {
   cluster.machines.retain(machine => machine.name != name)
 }

@@ -2,6 +2,7 @@
 import icons { Icon }
 import ./cluster { Machine }
 import ./drain { Verdict }
+import ./machine_menu { MachineMenu }
 import ./meter { Meter }
 import ./rehearsal
 import ./store
@@ -19,6 +20,7 @@ pub view MachineCard(machine: Machine, position: Size, children: view()) {
     <header>
       <Icon name={icons.server}/>
       <h3>{machine.name}</h3>
+      if not rehearsal.is_under_way { <MachineMenu machine={machine}/> }
     </header>
     for resource in Resource.all {
       <Meter

@@ -7,7 +7,8 @@ pub table Resource | label: Str   | unit: Str {
 }
 
 // Amounts are exact decimals, so that ten copies of 0.1 fill one processor, and no more or less.
-pub type Amount = Decimal(3) where 0 < it <= 1_000_000, "must be from 0.001 to 1,000,000"
+pub type Exact = Decimal(3)
+pub type Amount = Exact where 0 < it <= 1_000_000, "must be from 0.001 to 1,000,000"
 
 pub data Resources is Json { memory: Amount, processors: Amount }
 
@@ -30,6 +31,13 @@ pub fn figure(thousandths: Int) -> Text {
   text
 }
 
+// Reads what someone typed. A comma is refused, since "1,024" means different things in different
+// countries.
+pub fn read_amount(typed: Str) -> Amount? {
+  text = typed.trim()
+  Amount.of(try Exact.read(if text.starts_with(".") { "0{text}" } else { text }))
+}
+
 pub fn Resource.quantity(self, thousandths: Int) -> Text { "{figure(thousandths)} {@unit}" }
 
 pub fn Resources.summary(self) -> Text {
@@ -38,3 +46,5 @@ pub fn Resources.summary(self) -> Text {
 
 expect [0, 5, 250, 1500, 10_000].map(figure) == ["0", "0.005", "0.25", "1.5", "10"]
 expect Resources { memory: 4, processors: 0.5 }.summary() == "4 GiB · 0.5 CPU"
+expect read_amount(each(" 0.5 ", ".5", "0.500")) == 0.5
+expect read_amount(each("", ".", "0", "-1", "1,024", "0.0001", "1000000.001")) is none

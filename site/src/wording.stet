@@ -1,4 +1,5 @@
 // The sentences in which the page reports on plans and refusals.
+import ./board { Problem }
 import ./cluster { Cluster, Machine, Obstacle, Services }
 import ./drain { Attempt, Stuck }
 import ./moves { Move }
@@ -59,5 +60,20 @@ fn obstacle(found: Obstacle) -> Text {
     :closed => "closed"
     :short(resource, lack) => "{resource.quantity(lack)} short"
     :apart_from(rival) => "clashes with {rival.label()}"
+  }
+}
+
+pub fn problem(found: Problem) -> Text {
+  match found {
+    :over_capacity(machine, resource, excess) =>
+      "That would put {machine} {resource.quantity(excess)} over its capacity."
+    :together(machine, first, second) =>
+      "{first.label()} and {second.label()} must stay apart, but would share {machine}."
+    :closed(machine) => "{machine} is closed to new copies."
+    :minimum_above_copies(service) => "The minimum for {service} is more than its copies."
+    :blank_name => "A name can't be blank."
+    :name_taken(name) => "The name {name} is already in use."
+    :unknown(name) => "The board has no {name}."
+    :placed_twice(replica) => "{replica.label()} is placed twice."
   }
 }

@@ -1,0 +1,76 @@
+import test_tabs { BrowserTab, css, open_tab }
+import ./reading { badges, copies_on, meters }
+
+with test_tabs
+
+fn fill(tab: BrowserTab, name: Str, memory: Str, processors: Str) {
+  tab.type("Name", name)
+  tab.type("Memory in GiB", memory)
+  tab.type("Processors in CPU", processors)
+  tab.click("Save")
+}
+
+fn choose(tab: BrowserTab, machine: Str, option: Str) {
+  tab.click("Options for {machine}")
+  tab.click(option)
+}
+
+test "a new machine changes the badges, and outlasts a reload" {
+  tab = open_tab("/")
+  tab.click("Add machine")
+  fill(tab, " oak ", "24.125", "4")
+  tab.reload()
+  expect meters(tab, "oak") == ["0 / 24.125 GiB", "0 / 4 CPU"]
+  expect badges(tab)[0] == "Drains in 4 moves" and badges(tab)[6] == "Empty"
+}
+
+test "a machine isn't added with a size that makes no sense" {
+  tab = open_tab("/")
+  tab.click("Add machine")
+  fill(tab, "oak", each("", "0", "-4", "lots", "0.0001", "1000001"), "4")
+  expect tab.is_visible("New machine")
+  tab.click("Cancel")
+  expect badges(tab).size == 6
+}
+
+test "a refused edit says why, and can be put right" {
+  tab = open_tab("/")
+  choose(tab, "maple", "Edit…")
+  expect tab.value("Memory in GiB") == "16"
+  fill(tab, "elm", "16", "8")
+  expect tab.texts(css("form [role=alert]")) == ["The name elm is already in use."]
+  fill(tab, "oak", "9.5", "8")
+  expect tab.texts(css("form [role=alert]")) == ["That would put oak 0.5 GiB over its capacity."]
+  fill(tab, "oak", "10", "8")
+  expect copies_on(tab, "oak") == ["worker #3", "api #6"]
+}
+
+test "a machine's twin has its size, and none of its copies" {
+  tab = open_tab("/")
+  for _ in 0..2 { choose(tab, "birch", "Add another of this size") }
+  expect meters(tab, "spare-2") == ["0 / 48 GiB", "0 / 12 CPU"]
+}
+
+test "removing a machine closes its plan" {
+  tab = open_tab("/")
+  tab.click("maple: Drains in 2 moves")
+  expect tab.is_visible("Draining maple")
+  choose(tab, "maple", "Remove")
+  expect badges(tab).size == 5 and not tab.is_visible("Draining maple")
+}
+
+test "a form can't bring back a machine that another tab has removed" {
+  (tab, other) = (open_tab("/"), open_tab("/"))
+  choose(tab, "maple", "Edit…")
+  choose(other, "maple", "Remove")
+  tab.click("Save")
+  expect tab.texts(css("form [role=alert]")) == ["The board has no maple."]
+}
+
+test "a change from another tab rewinds a rehearsal" {
+  (tab, other) = (open_tab("/"), open_tab("/"))
+  tab.click("elm: Drains in 3 moves")
+  tab.type("Progress", "2")
+  choose(other, "hazel", "Remove")
+  expect copies_on(tab, "elm").size == 3 and tab.texts(css(".outcome")) == ["No plan found"]
+}

@@ -1,0 +1,27 @@
+// The things that can be done to a machine.
+import icons { Icon }
+import widgets/floating
+import widgets/menus { Menu, MenuItem }
+import ./cluster { Machine }
+import ./edits
+import ./forms
+import ./store
+
+pub view MachineMenu(machine: Machine) {
+  <Menu
+    class="ghost icon small"
+    aria-label="Options for {machine.name}"
+    placement={floating.Placement { align: :end }}
+  >
+    view label() { <Icon name={icons.ellipsis}/> }
+    <MenuItem on.click={forms.open(:machine(machine))}>"Edit…"</MenuItem>
+    <MenuItem on.click={add_twin(machine.name)}>"Add another of this size"</MenuItem>
+    <MenuItem class="danger" on.click={remove(machine.name)}>"Remove"</MenuItem>
+  </Menu>
+}
+
+fn add_twin(name: Str) { store.change_or_explain(it => edits.add_twin(edit it, name)) }
+
+fn remove(name: Str) {
+  store.change_or_explain(it => edits.remove_machine(edit it, name))
+}
