@@ -6,6 +6,7 @@ import ./fleet { Fleet }
 import ./forms
 import ./plan_panel { PlanPanel }
 import ./rehearsal
+import ./service_panel { ServicePanel }
 
 view Page() {
   <div class="app">
@@ -15,7 +16,11 @@ view Page() {
       <button on.click={forms.open(:machine(none))}><Icon name={icons.plus}/>"Add machine"</button>
     </header>
     <main><Fleet/></main>
-    if rehearsal.subject is some(subject) { <PlanPanel subject={subject}/> }
+    if rehearsal.subject is some(subject) {
+      <PlanPanel subject={subject}/>
+    } else {
+      <ServicePanel/>
+    }
     <forms.OpenForm/>
     <toasts.ToastList/>
     <tooltips.Tooltips/>

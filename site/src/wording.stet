@@ -2,6 +2,7 @@
 import ./board { Problem }
 import ./cluster { Cluster, Machine, Obstacle, Services }
 import ./drain { Attempt, Stuck }
+import ./edits
 import ./moves { Move }
 import ./resources { Resource, figure }
 
@@ -61,6 +62,14 @@ fn obstacle(found: Obstacle) -> Text {
     :short(resource, lack) => "{resource.quantity(lack)} short"
     :apart_from(rival) => "clashes with {rival.label()}"
   }
+}
+
+pub fn apart_rules(name: Str, cluster: Cluster) -> Text? {
+  var rules = List<Text>()
+  if (try cluster.services.get(name)).apart_from.has(name) { rules.push("One per machine") }
+  rivals = edits.rivals(cluster, name)
+  if not rivals.is_empty() { rules.push("Never with {rivals.join(", ")}") }
+  if rules.is_empty() { none } else { rules.join(" · ") }
 }
 
 pub fn problem(found: Problem) -> Text {

@@ -1,0 +1,85 @@
+import test_tabs { BrowserTab, css, open_tab, role }
+import ./reading { badges, copies_on, meters }
+
+with test_tabs
+
+fn open_service(name: Str) -> BrowserTab {
+  tab = open_tab("/")
+  tab.click("Options for the {name} service")
+  tab.click("Edit…")
+  tab
+}
+
+fn pick_rival(tab: BrowserTab, name: Str) {
+  tab.type("Never on a machine with", name[..3])
+  tab.click(role(:option, name))
+}
+
+fn refusal(tab: BrowserTab) -> Text {
+  tab.click("Save")
+  tab.texts(css("form .alert")).join("")
+}
+
+test "each service is listed with its count, and a rule shows on both of its services" {
+  tab = open_tab("/")
+  expect tab.texts(css(".services .count"))[2] == "6 of 6 running, minimum 4"
+  expect tab.texts(css(".services .rules")) == [
+    "One per machine · Never with search",
+    "One per machine · Never with postgres",
+    "One per machine",
+    "One per machine",
+  ]
+}
+
+test "a new service starts with nothing running" {
+  tab = open_tab("/")
+  tab.click("Add service")
+  tab.type("Name", "cron")
+  tab.type("Memory in GiB", ".5")
+  tab.type("Processors in CPU", "0.1")
+  tab.type("Copies", "3")
+  pick_rival(tab, "worker")
+  tab.click("Save")
+  expect tab.texts(css(".services li:last-child :is(b, small, .count)"))
+    == ["cron", "0.5 GiB · 0.1 CPU", "0 of 3 running, below its minimum 1", "Never with worker"]
+}
+
+test "a renamed and resized service keeps its copies and rules, and changes the badges" {
+  tab = open_service("postgres")
+  tab.type("Name", "db")
+  tab.type("Memory in GiB", "19")
+  tab.click("Save")
+  expect copies_on(tab, "birch")[0] == "db #2" and meters(tab, "birch")[0] == "29 / 48 GiB"
+  expect tab.texts(css(".services .rules"))[..2]
+    == ["One per machine · Never with search", "One per machine · Never with db"]
+  expect badges(tab)[1] == "Drains in 3 moves"
+}
+
+test "a rule that the board already breaks is refused, with the place" {
+  tab = open_service("worker")
+  pick_rival(tab, "search")
+  expect refusal(tab) == "search #2 and worker #2 must stay apart, but would share elm."
+}
+
+test "a mistake in the form is explained, and changes nothing" {
+  (field, typed, why) = each(
+    ("Must keep running", "7", "The minimum for api is more than its copies."),
+    ("Name", "redis", "The name redis is already in use."),
+    ("Name", "  ", "A name can't be blank."),
+    ("Processors in CPU", "6", "That would put birch 1 CPU over its capacity."),
+    ("Memory in GiB", "4 GB", size_advice),
+  )
+  tab = open_service("api")
+  tab.type(field, typed)
+  expect refusal(tab) == why
+  tab.click("Cancel")
+  expect tab.stored(:local, "drain-board") is none
+}
+
+test "removing a service frees what its copies used" {
+  tab = open_tab("/")
+  tab.click("Options for the postgres service")
+  tab.click("Remove")
+  expect meters(tab, "birch") == ["10 / 48 GiB", "5 / 12 CPU"]
+  expect tab.stored(:local, "drain-board") is not none
+}
