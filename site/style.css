@@ -52,3 +52,18 @@ h1, h2, h3, p { margin: 0 }
 .panel h2 { font-size: 1.15rem }
 .panel h3 { margin-top: 4px; color: var(--muted-foreground); font-size: 0.8rem }
 .panel-body { display: grid; flex: 1; align-content: start; gap: 10px; padding: 4px 18px 18px; overflow: auto }
+
+/* A sortable row is only a frame for its tile, which the handle sits on. */
+.sortable-row { position: relative; align-items: stretch; padding: 0; border-width: 0; border-radius: 6px }
+
+.sortable-row .sortable-handle {
+  position: absolute;
+  z-index: 1;
+  inset: 0 0 0 auto;
+  box-sizing: border-box;
+  width: 24px;
+  height: 42px;
+  margin: auto 0;
+  padding: 12px 3px 12px 9px;
+  color: color-mix(in srgb, var(--muted-foreground) 55%, transparent);
+}

@@ -16,4 +16,4 @@
 }
 
 h1 { flex: 1; margin-inline-start: 6px; font-size: 1rem }
-main { display: grid; align-content: start; gap: 14px; padding: 18px 20px; overflow: auto }
+main { display: flex; flex-direction: column; min-width: 0 }

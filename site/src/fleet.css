@@ -10,10 +10,14 @@
   grid-template-columns: repeat(auto-fill, minmax(7.4rem, 1fr));
   align-content: start;
   gap: 6px;
+  box-sizing: content-box;
   min-height: 2.7rem;
-  margin: 4px 0;
-  padding: 0;
   list-style: none;
 }
 
+/* A drop goes to the nearest list, so a machine's list reaches under the rest of its card. */
+.machines .tiles { margin: -7.75rem -12px -3.25rem; padding: 8rem 12px 3.5rem }
+
 .tiles > :global(li) { display: flex; margin: 0 }
+
+.scroller { display: grid; flex: 1; align-content: start; gap: 14px; padding: 18px 20px; overflow: auto }

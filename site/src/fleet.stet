@@ -1,27 +1,67 @@
-// The grid of machines.
+// The grid of machines, and the tray of copies that are on none. Copies are dragged among them all.
+import extra/sortable
+import ./cluster { Replica }
+import ./edits
 import ./machine_card { MachineCard }
 import ./rehearsal
 import ./store
 import ./summary { Summary }
 import ./tile { Tile }
+import ./tray { Tray }
 
 pub view Fleet() {
-  <Summary/>
-  <div class="machines">
-    for at, machine in rehearsal.machines key machine.name {
-      <MachineCard machine={machine} position={at}>
-        <ul class="tiles">
-          for replica in machine.replicas key replica.label() {
-            <li>
-              <Tile
-                replica={replica}
-                services={store.cluster.services}
-                role={rehearsal.role_of(replica, at)}
-              />
-            </li>
+  // There's a list for the tray, and then one for each machine. The tray's comes first so that it
+  // gets a drop, and not a machine that has scrolled out of sight behind it.
+  live lists = [store.unplaced] + store.cluster.machines.map(machine => machine.replicas)
+  live drag =
+    sortable.board(@lists, it => it, it => it.label(), flow: :across, on.move: drop(value))
+
+  <div class="scroller">
+    <Summary/>
+    <div class="machines">
+      for at, machine in rehearsal.machines key machine.name {
+        <MachineCard machine={machine} position={at} held={@drag.planned?.id}>
+          if rehearsal.is_under_way {
+            <ul class="tiles">
+              for replica in machine.replicas key replica.label() {
+                <li><PlacedTile replica={replica} position={at}/></li>
+              }
+            </ul>
+          } else {
+            <sortable.Column
+              class="tiles"
+              board={@drag}
+              index={at + 1}
+              label="Copies on {machine.name}"
+            >
+              view row(replica) { <PlacedTile replica={replica} position={at}/> }
+            </sortable.Column>
           }
-        </ul>
-      </MachineCard>
-    }
+        </MachineCard>
+      }
+    </div>
   </div>
+  <Tray>
+    <sortable.Column class="tiles" board={@drag} index={0} label="Copies that aren't placed">
+      view row(replica) {
+        <Tile replica={replica} services={store.cluster.services}/>
+      }
+    </sortable.Column>
+  </Tray>
+}
+
+view PlacedTile(replica: Replica, position: Size) {
+  <Tile
+    replica={replica}
+    services={store.cluster.services}
+    role={rehearsal.role_of(replica, position)}
+  />
+}
+
+fn drop(move: sortable.Move<Replica>) {
+  machine = copy store.cluster.machines.get(move.to.list - 1)?.name
+  store.change_or_explain(it => match machine {
+    some(name) => edits.place(edit it, move.id, name, move.to.index)
+    none => edits.unplace(edit it, move.id)
+  })
 }

@@ -1,4 +1,5 @@
 .machine {
+  position: relative;
   display: flex;
   flex-direction: column;
   gap: 8px;
@@ -10,6 +11,7 @@
   box-shadow: 0 1px 2px #0000000d;
 }
 
+.machine > :global(:not(ul)) { z-index: 1 }
 header { display: flex; align-items: center; gap: 8px; min-height: 2rem; color: var(--muted-foreground) }
 h3 { flex: 1; color: var(--foreground); font: 650 1rem var(--names); overflow-wrap: anywhere }
 
@@ -34,3 +36,23 @@ h3 { flex: 1; color: var(--foreground); font: 650 1rem var(--names); overflow-wr
 
 /* The other badges are about the real board, and not the moment that's being rehearsed. */
 .machine.rehearsing .verdict[aria-expanded="false"] { --tone: var(--muted-foreground) }
+
+/* This covers the badge, so that the cards keep their size while a copy is dragged over them. */
+.welcome {
+  position: absolute;
+  inset: auto 12px 12px;
+  display: grid;
+  place-content: center;
+  min-height: 2.3rem;
+  padding: 2px 8px;
+  border: 1.5px dashed;
+  border-radius: 8px;
+  background: var(--paper);
+  color: var(--good);
+  font-size: 0.76rem;
+  font-weight: 600;
+  line-height: 1.2;
+  text-align: center;
+}
+
+.welcome.refused { color: var(--bad) }

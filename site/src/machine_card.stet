@@ -1,6 +1,6 @@
 // A machine, with its meters, its copies and its badge.
 import icons { Icon }
-import ./cluster { Machine }
+import ./cluster { Machine, Replica }
 import ./drain { Verdict }
 import ./machine_menu { MachineMenu }
 import ./meter { Meter }
@@ -9,7 +9,8 @@ import ./store
 import ./resources { Resource }
 import ./wording
 
-pub view MachineCard(machine: Machine, position: Size, children: view()) {
+// `held` is the copy that's being dragged, if any.
+pub view MachineCard(machine: Machine, position: Size, held: Replica?, children: view()) {
   <article
     class="machine"
     class.source={rehearsal.subject?.source == position}
@@ -32,7 +33,18 @@ pub view MachineCard(machine: Machine, position: Size, children: view()) {
     }
     children()
     <Badge name={machine.name} position={position}/>
+    if held is some(replica) and not machine.replicas.has(replica) {
+      <Welcome machine={machine} replica={replica}/>
+    }
   </article>
+}
+
+view Welcome(machine: Machine, replica: Replica) {
+  live obstacles = machine.obstacles(replica, store.cluster.services)
+
+  <p class="welcome" class.refused={not @obstacles.is_empty()}>
+    if @obstacles.is_empty() { "fits here" } else { {wording.obstacles(@obstacles)} }
+  </p>
 }
 
 view Badge(name: Str, position: Size) {

@@ -12,6 +12,7 @@ live pausing = storage.slot("drain-may-pause", false)
 
 pub live board = @saved.value
 pub live cluster = @board.cluster
+pub live unplaced = @cluster.unplaced()
 pub live may_pause = @pausing.value
 
 // There's an attempt for each machine, in the machines' order.

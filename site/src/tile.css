@@ -3,7 +3,7 @@
   display: grid;
   flex: 1;
   min-width: 0;
-  padding: 5px 8px;
+  padding: 5px 16px 5px 8px;
   border-inline-start: 3px solid var(--ink);
   border-radius: 6px;
   background-color: var(--wash);

@@ -1,0 +1,61 @@
+import test_tabs { BrowserTab, css, open_tab, wait }
+import ./reading { badges, copies_on, meters }
+
+with test_tabs
+
+fn drag(tab: BrowserTab, label: Str, list: Str) {
+  tab.drag(css(".tile b", text: label), css("[aria-label='{list}'] h3"))
+  wait(1s)
+}
+
+test "dragging one copy gives every machine a plan" {
+  tab = open_tab("/")
+  drag(tab, "redis #2", "cedar")
+  expect copies_on(tab, "hazel") == ["api #5", "gateway #3"]
+  expect meters(tab, "cedar") == ["29 / 32 GiB", "7.5 / 12 CPU"]
+  expect tab.is_visible("Plans found for 6 of 6 machines")
+}
+
+test "a drop that breaks a rule is refused, with the reason" {
+  tab = open_tab("/")
+  drag(tab, "postgres #1", "hazel")
+  expect tab.is_visible("That would put hazel 5 GiB over its capacity.")
+  expect copies_on(tab, "alder")[0] == "postgres #1" and copies_on(tab, "hazel").size == 3
+}
+
+test "while a copy is held, each other machine says whether it fits, and Escape puts it back" {
+  tab = open_tab("/")
+  tab.press_in(css("[aria-label=hazel] li:first-child button"), "space")
+  expect tab.texts(css(".welcome"))
+    == ["clashes with redis #1", "fits here", "fits here", "2 GiB short", "2 GiB short"]
+  tab.press("escape")
+  expect tab.count(css(".welcome")) == 0 and tab.stored(:local, "drain-board") is none
+}
+
+test "a copy in the tray isn't running, which can block the drain of another" {
+  tab = open_tab("/")
+  drag(tab, "redis #1", "Not placed")
+  expect tab.is_visible("1 copy not running") and badges(tab)[4] == "No plan found"
+  tab.click("hazel: No plan found")
+  expect tab.is_visible(
+    "This copy can't be stopped: redis has only 1 running, and its minimum is 2."
+  )
+}
+
+test "Place for me rehouses what it can of a removed machine, and says what's left" {
+  tab = open_tab("/")
+  tab.click("Options for birch")
+  tab.click("Remove")
+  expect tab.texts(css(".tray .tile b")) == ["postgres #2", "api #2", "worker #1"]
+  tab.click("Place for me")
+  expect tab.texts(css(".tray .tile b")) == ["postgres #2"]
+  expect tab.is_visible("No place was found for 1 copy.")
+}
+
+test "the tray gets a drop even when a machine is hidden behind it" {
+  tab = open_tab("/")
+  tab.resize(1280, 630)
+  expect tab.bounding_box(css(".tray ul")).overlaps(tab.bounding_box(css("[aria-label=hazel] ul")))
+  drag(tab, "api #1", "Not placed")
+  expect tab.texts(css(".tray .tile b")) == ["api #1"]
+}

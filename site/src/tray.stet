@@ -1,0 +1,32 @@
+// Holds the copies that are on no machine, and so aren't running.
+import widgets/toasts
+import ./edits
+import ./rehearsal
+import ./store
+import ./wording
+
+pub view Tray(children: view()) {
+  <section class="tray" aria-label="Not placed" inert={rehearsal.is_under_way}>
+    <div>
+      <h3>"Not placed"</h3>
+      <small>
+        if store.unplaced.is_empty() {
+          "Drop a copy to stop it"
+        } else {
+          "{wording.copies(store.unplaced.size)} not running"
+        }
+      </small>
+    </div>
+    children()
+    if not store.unplaced.is_empty() {
+      <button on.click={place_the_rest()}>"Place for me"</button>
+    }
+  </section>
+}
+
+fn place_the_rest() {
+  store.change_or_explain(it => edits.place_the_rest(edit it))
+  if not store.unplaced.is_empty() {
+    toasts.show("No place was found for {wording.copies(store.unplaced.size)}.", kind: :warning)
+  }
+}
