@@ -1,5 +1,5 @@
 import test_tabs { BrowserTab, css, open_tab }
-import ./reading { badges, copies_on, meters }
+import ./reading { badges, choose, copies_on, meters }
 
 with test_tabs
 
@@ -8,11 +8,6 @@ fn fill(tab: BrowserTab, name: Str, memory: Str, processors: Str) {
   tab.type("Memory in GiB", memory)
   tab.type("Processors in CPU", processors)
   tab.click("Save")
-}
-
-fn choose(tab: BrowserTab, machine: Str, option: Str) {
-  tab.click("Options for {machine}")
-  tab.click(option)
 }
 
 test "a new machine changes the badges, and outlasts a reload" {

@@ -10,3 +10,9 @@ pub fn copies_on(tab: BrowserTab, machine: Str) -> List<Text> {
 pub fn meters(tab: BrowserTab, machine: Str) -> List<Text> {
   tab.texts(css(".machine[aria-label='{machine}'] .reading"))
 }
+
+// Picks an item from a machine's menu.
+pub fn choose(tab: BrowserTab, machine: Str, option: Str) {
+  tab.click("Options for {machine}")
+  tab.click(option)
+}

@@ -1,13 +1,17 @@
 // The board, which is saved in the browser, and what follows from it.
 import storage
+import extra/undo
 import widgets/toasts
-import ./board { Problem }
+import ./board { Board, Problem }
 import ./cluster { Cluster }
 import ./drain { attempt_drain }
 import ./example { example_board }
 import ./wording
 
-live saved = storage.slot("drain-board", example_board())
+pub var history = undo.History<Board>.new(max_steps: 200)
+
+// Once another tab has changed the board, an Undo here would erase that tab's work.
+live saved = storage.slot("drain-board", example_board(), on.outside_change: @history.clear())
 live pausing = storage.slot("drain-may-pause", false)
 
 pub live board = @saved.value
@@ -23,10 +27,25 @@ pub fn set_may_pause(is_allowed: Bool) { @pausing.set(is_allowed) }
 
 // Fails, and changes nothing, if the result would break a rule.
 pub fn change(make_change: pure fn(edit Cluster) fails Problem) fails Problem {
-  @saved.change(it => it = it.edited(make_change))
+  before = @saved.change(it => {
+    edited = it.edited(make_change)
+    replace(edit it, edited)
+  })
+
+  if before != @board { @history.record(before) }
 }
 
 // The same, for a control that has no form in which to show a refusal.
 pub fn change_or_explain(make_change: pure fn(edit Cluster) fails Problem) {
   change(make_change) catch problem { toasts.show(wording.problem(problem), kind: :warning) }
+}
+
+pub fn undo_change() {
+  var shown = copy @board
+  if @history.undo(edit shown) { @saved.set(shown) }
+}
+
+pub fn redo_change() {
+  var shown = copy @board
+  if @history.redo(edit shown) { @saved.set(shown) }
 }

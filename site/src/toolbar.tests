@@ -1,0 +1,37 @@
+import test_tabs { open_tab }
+import ./reading { badges, choose, copies_on }
+
+with test_tabs
+
+test "Undo brings back a machine with its copies, and Redo removes it again" {
+  tab = open_tab("/")
+  choose(tab, "maple", "Remove")
+  tab.click("Undo")
+  expect copies_on(tab, "maple") == ["worker #3", "api #6"] and tab.is_disabled("Undo")
+  tab.click("Redo")
+  tab.reload()
+  expect badges(tab).size == 5
+}
+
+test "a form that changes nothing adds no step" {
+  tab = open_tab("/")
+  choose(tab, "maple", "Edit…")
+  tab.click("Save")
+  expect tab.is_disabled("Undo")
+}
+
+test "two tabs' changes both last, and Undo can't erase the other's" {
+  (tab, other) = (open_tab("/"), open_tab("/"))
+  choose(tab, "maple", "Remove")
+  choose(other, "elm", "Remove")
+  expect badges(tab).size == 4 and tab.is_disabled("Undo")
+}
+
+test "keys step through a rehearsal, and undo a change" {
+  tab = open_tab("/")
+  choose(tab, "maple", "Remove")
+  tab.press("control+z")
+  tab.click("maple: Drains in 2 moves")
+  for key in ["j", "j", "k"] { tab.press(key) }
+  expect tab.is_visible("Move 1 of 2: worker #3 → elm")
+}
