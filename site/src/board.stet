@@ -16,6 +16,7 @@ pub type Problem =
   | name_taken(name: Text)
   | unknown(name: Text)
   | placed_twice(replica: Replica)
+  | out_of_date
 
 pub fn Board.of(take cluster: Cluster) -> Board fails Problem {
   claim if succeeds { identical(result.cluster, cluster) }

@@ -2,7 +2,7 @@
 // since `Board.edited` refuses any result that breaks them.
 import ./board { Problem }
 import ./cluster { Cluster, Color, Machine, Replica, Service, color_count, must_stay_apart }
-import ./drain { largest }
+import ./drain { Attempt, largest }
 import ./resources { Resources }
 
 // Another tab may have removed a machine or a service that a form is still open on.
@@ -125,4 +125,14 @@ pub fn place_the_rest(edit cluster: Cluster) {
     roomiest = cluster.hosts_for(replica).max_by(at => cluster.machines[at].room(cluster.services))
     if roomiest is some(at) { cluster.machines[at].replicas.push(replica) }
   }
+}
+
+// Makes a plan's moves, and closes the machine that they empty.
+pub fn carry_out(edit cluster: Cluster, planned_on: Cluster, source: Size, plan: Attempt)
+    fails Problem {
+  require plan.stuck is none
+
+  if cluster != planned_on { fail Problem.out_of_date }
+  cluster.machines = plan.reached(planned_on)
+  cluster.machines[source].is_closed = true
 }

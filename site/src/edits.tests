@@ -1,4 +1,5 @@
 import ./board { Board }
+import ./drain { attempt_drain }
 import ./fixtures { Sketch, cluster_of, machine, placement, replica, service }
 
 fn sample() -> Board {
@@ -84,4 +85,10 @@ test "the rest are placed largest first, and what doesn't fit stays unplaced" {
 test "placing the rest is never refused, and leaves nothing that fits" (sketch: Sketch) {
   cluster = sketch.board().edited(it => place_the_rest(edit it)).cluster
   expect cluster.unplaced().all(it => cluster.hosts_for(it).is_empty())
+}
+
+test "a plan can't be carried out on a board that has changed" {
+  (before, plan) = (sample().cluster, attempt_drain(sample(), 0, false))
+  changed = sample().edited(it => remove_machine(edit it, "c"))
+  expect changed.edited(it => carry_out(edit it, before, 0, plan)) fails :out_of_date
 }

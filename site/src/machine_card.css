@@ -56,3 +56,5 @@ h3 { flex: 1; color: var(--foreground); font: 650 1rem var(--names); overflow-wr
 }
 
 .welcome.refused { color: var(--bad) }
+
+.machine.closed { background: repeating-linear-gradient(-45deg, var(--paper) 0 9px, var(--desk) 9px 12px) }

@@ -13,6 +13,7 @@ import ./wording
 pub view MachineCard(machine: Machine, position: Size, held: Replica?, children: view()) {
   <article
     class="machine"
+    class.closed={machine.is_closed}
     class.source={rehearsal.subject?.source == position}
     class.target={rehearsal.move?.to == position}
     class.rehearsing={rehearsal.is_under_way}
@@ -21,6 +22,7 @@ pub view MachineCard(machine: Machine, position: Size, held: Replica?, children:
     <header>
       <Icon name={icons.server}/>
       <h3>{machine.name}</h3>
+      if machine.is_closed { <span class="badge">"Closed"</span> }
       if not rehearsal.is_under_way { <MachineMenu machine={machine}/> }
     </header>
     for resource in Resource.all {

@@ -16,11 +16,18 @@ pub view MachineMenu(machine: Machine) {
     view label() { <Icon name={icons.ellipsis}/> }
     <MenuItem on.click={forms.open(:machine(machine))}>"Edit…"</MenuItem>
     <MenuItem on.click={add_twin(machine.name)}>"Add another of this size"</MenuItem>
+    <MenuItem on.click={set_closed(machine.name, not machine.is_closed)}>
+      if machine.is_closed { "Reopen" } else { "Close to new copies" }
+    </MenuItem>
     <MenuItem class="danger" on.click={remove(machine.name)}>"Remove"</MenuItem>
   </Menu>
 }
 
 fn add_twin(name: Str) { store.change_or_explain(it => edits.add_twin(edit it, name)) }
+
+pub fn set_closed(name: Str, is_closed: Bool) {
+  store.change_or_explain(it => edits.set_closed(edit it, name, is_closed))
+}
 
 fn remove(name: Str) {
   store.change_or_explain(it => edits.remove_machine(edit it, name))

@@ -22,9 +22,6 @@ view MoveDetails(move: Move, source: Str, scene: Int) {
   >
     <b>{wording.move_title(move)}</b>
     <span>{wording.instruction(move, source)}</span>
-    if move.to is some(target) {
-      <small>{wording.load(move.during[target], store.cluster.services)}</small>
-    }
-    <small>{wording.still_running(move, store.cluster.services)}</small>
+    for check in wording.checks(move, store.cluster.services) { <small>{check}</small> }
   </button>
 }

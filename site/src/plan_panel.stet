@@ -1,9 +1,12 @@
 // What a badge opens: the ordered moves, or the copy that got stuck.
 import icons { Icon }
 import ./machine_card { VerdictIcon }
+import ./machine_menu { set_closed }
 import ./move_list { MoveList }
+import ./plan_actions { PlanActions }
 import ./player { Player }
 import ./rehearsal { Subject }
+import ./store
 import ./stuck_report { StuckReport }
 import ./wording
 
@@ -24,7 +27,7 @@ pub view PlanPanel(subject: Subject) {
       if @attempt.stuck is some(stuck) {
         <StuckReport subject={subject} stuck={stuck}/>
       } else if @attempt.moves.is_empty() {
-        <p>"Nothing runs on {subject.name}, so there's nothing to move."</p>
+        <NothingToMove subject={subject}/>
       }
       if not @attempt.moves.is_empty() {
         <h3>
@@ -34,5 +37,16 @@ pub view PlanPanel(subject: Subject) {
         <MoveList subject={subject}/>
       }
     </div>
+    if @attempt.verdict() is :rehoused | :pauses { <PlanActions subject={subject}/> }
   </aside>
+}
+
+view NothingToMove(subject: Subject) {
+  <p>"Nothing runs on {subject.name}, so it's ready for its upgrade."</p>
+  if store.cluster.machines.get(subject.source)?.is_closed == true {
+    <p class="muted">
+      "While it's closed, no other machine's plan counts on it. Reopen it once it's back."
+    </p>
+    <button on.click={set_closed(subject.name, false)}>"Reopen {subject.name}"</button>
+  }
 }

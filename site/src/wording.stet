@@ -32,17 +32,34 @@ pub fn instruction(move: Move, source: Str) -> Text {
   "Start on {move.after[target].name}. Once it's up, stop on {source}."
 }
 
-pub fn load(machine: Machine, services: Services) -> Text {
+// The figures that show a move to be safe.
+pub fn checks(move: Move, services: Services) -> List<Text> {
+  target = move.to else return [still_running(move, services)]
+  [load(move.during[target], services), still_running(move, services)]
+}
+
+fn load(machine: Machine, services: Services) -> Text {
   readings = Resource.all.map(
     it => "{figure(machine.used(it, services))} / {it.quantity(machine.capacity.thousandths(it))}"
   )
   "{machine.name} reaches {readings.join(" and ")}"
 }
 
-pub fn still_running(move: Move, services: Services) -> Text {
+fn still_running(move: Move, services: Services) -> Text {
   name = move.replica.service
   running = Cluster { services, machines: move.after }.running(name)
   "{name} keeps {running} running, minimum {services[name].minimum}"
+}
+
+// A plan in Markdown, to paste into a ticket.
+pub fn runbook(source: Str, plan: Attempt, services: Services) -> Text {
+  var text = "# Draining {source}\n"
+  for at, move in plan.moves {
+    text.add("\n{at + 1}. {move_title(move)}\n   - {instruction(move, source)}")
+    for check in checks(move, services) { text.add("\n   - {check}") }
+  }
+
+  text
 }
 
 pub fn stuck_reason(stuck: Stuck, moves_made: Int, cluster: Cluster) -> Text {
@@ -84,5 +101,6 @@ pub fn problem(found: Problem) -> Text {
     :name_taken(name) => "The name {name} is already in use."
     :unknown(name) => "The board has no {name}."
     :placed_twice(replica) => "{replica.label()} is placed twice."
+    :out_of_date => "The board has changed since that plan was made."
   }
 }

@@ -1,0 +1,40 @@
+// What can be done with a plan: taking it away as text, or making its moves on the board.
+import icons { Icon }
+import widgets/toasts
+import ./edits
+import ./rehearsal { Subject }
+import ./store
+import ./wording
+
+pub view PlanActions(subject: Subject) {
+  <footer>
+    <button on.click={copy_runbook(subject)}>
+      <Icon name={icons.clipboard_list}/>"Copy runbook"
+    </button>
+    <button
+      data-tip="Makes these moves on the board, and closes {subject.name} for its upgrade."
+      on.click={apply(subject)}
+    >
+      <Icon name={icons.check}/>
+      "Apply to board"
+    </button>
+  </footer>
+}
+
+action copy_runbook(subject: Subject) {
+  skip if running
+
+  if await Clipboard.write(wording.runbook(subject.name, subject.attempt, store.cluster.services)) {
+    toasts.show("The runbook is on your clipboard.", kind: :success)
+  } else {
+    toasts.show("This browser wouldn't copy the runbook.", kind: :error)
+  }
+}
+
+fn apply(subject: Subject) {
+  planned_on = copy store.cluster
+  store.change_or_explain(
+    it => edits.carry_out(edit it, planned_on, subject.source, subject.attempt)
+  )
+  Window.focus("plan-title")
+}

@@ -1,0 +1,51 @@
+import test_tabs { css, open_tab }
+import ./reading { badges, choose, copies_on }
+
+with test_tabs
+
+test "the runbook lists the plan's moves in order" {
+  tab = open_tab("/")
+  tab.click("maple: Drains in 2 moves")
+  tab.click("Copy runbook")
+  expect tab.copied() == """
+    # Draining maple
+
+    1. worker #3 → elm
+       - Start on elm. Once it's up, stop on maple.
+       - elm reaches 32 / 32 GiB and 12 / 12 CPU
+       - worker keeps 3 running, minimum 1
+    2. api #6 → cedar
+       - Start on cedar. Once it's up, stop on maple.
+       - cedar reaches 25 / 32 GiB and 8.5 / 12 CPU
+       - api keeps 6 running, minimum 4
+    """
+}
+
+test "an applied plan empties and closes its machine, which no plan uses until it's reopened" {
+  tab = open_tab("/")
+  tab.click("cedar: Drains in 3 moves")
+  tab.click("Rehearse")
+  tab.click("Apply to board")
+  expect copies_on(tab, "cedar").is_empty() and copies_on(tab, "hazel").has("search #1")
+  expect badges(tab)[..3] == ["No plan found", "No plan found", "Empty"]
+  tab.click("Reopen cedar")
+  expect badges(tab)[..3] == ["Drains in 4 moves", "Drains in 3 moves", "Empty"]
+}
+
+test "a paused copy waits in the tray" {
+  tab = open_tab("/")
+  tab.click("Let spare copies pause")
+  tab.click("birch: Drains by pausing 1 copy")
+  tab.click("Apply to board")
+  expect tab.texts(css(".tray .tile b")) == ["postgres #2"]
+}
+
+test "once a plan is lost, there's nothing to apply or to copy" {
+  tab = open_tab("/")
+  tab.click("cedar: Drains in 3 moves")
+  expect tab.is_visible("Apply to board") and tab.is_visible("Copy runbook")
+  choose(tab, "hazel", "Close to new copies")
+  expect not tab.is_visible("Apply to board") and not tab.is_visible("Copy runbook")
+  choose(tab, "hazel", "Reopen")
+  expect tab.is_visible("Apply to board")
+}
