@@ -6,6 +6,7 @@ import ./move_list { MoveList }
 import ./plan_actions { PlanActions }
 import ./player { Player }
 import ./rehearsal { Subject }
+import ./remedy_list { RemedyList }
 import ./store
 import ./stuck_report { StuckReport }
 import ./wording
@@ -26,6 +27,7 @@ pub view PlanPanel(subject: Subject) {
     <div class="panel-body">
       if @attempt.stuck is some(stuck) {
         <StuckReport subject={subject} stuck={stuck}/>
+        <RemedyList source={subject.source}/>
       } else if @attempt.moves.is_empty() {
         <NothingToMove subject={subject}/>
       }

@@ -4,6 +4,7 @@ import ./cluster { Cluster, Machine, Obstacle, Services }
 import ./drain { Attempt, Stuck }
 import ./edits
 import ./moves { Move }
+import ./remedies { Remedy }
 import ./resources { Resource, figure }
 
 pub fn copies(count: Int) -> Text { count.with_noun("copy", "copies") }
@@ -78,6 +79,16 @@ fn obstacle(found: Obstacle) -> Text {
     :closed => "closed"
     :short(resource, lack) => "{resource.quantity(lack)} short"
     :apart_from(rival) => "clashes with {rival.label()}"
+  }
+}
+
+pub fn remedy(found: Remedy) -> Text {
+  match found {
+    :shift(replica, from, to) => "Move {replica.label()} from {from} to {to} first"
+    :place_the_rest => "Place the copies that aren't running"
+    :reopen(machine) => "Reopen {machine}"
+    :add_twin(machine) => "Add a spare machine the size of {machine}"
+    :allow_pausing => "Pause spare copies that have nowhere to go"
   }
 }
 

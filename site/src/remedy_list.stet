@@ -1,0 +1,28 @@
+// Buttons for the changes that would give a machine a plan.
+import icons { Icon }
+import ./remedies { Remedy, find_remedies }
+import ./store
+import ./wording
+
+pub view RemedyList(source: Size) {
+  live found = find_remedies(store.board, source, store.may_pause)
+
+  if @found.is_empty() { return }
+  <h3>"What would give a plan"</h3>
+  for i, remedy in @found key i {
+    <button class="remedy" on.click={adopt(remedy)}>
+      <Icon name={icons.lightbulb}/>
+      {wording.remedy(remedy)}
+    </button>
+  }
+}
+
+fn adopt(remedy: Remedy) {
+  if remedy == :allow_pausing {
+    store.set_may_pause(true)
+  } else {
+    store.change_or_explain(it => remedy.apply(edit it))
+  }
+
+  Window.focus("plan-title")
+}
