@@ -1,4 +1,5 @@
 // A board of machines and service copies, which rehearses taking each machine away.
+import widgets/dialog
 import widgets/shortcuts
 import widgets/toasts
 import widgets/tooltips
@@ -25,6 +26,7 @@ view Page() {
       <ServicePanel/>
     }
     <forms.OpenForm/>
+    <dialog.ConfirmDialog/>
     <toasts.ToastList/>
     <tooltips.Tooltips/>
   </div>

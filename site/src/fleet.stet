@@ -20,7 +20,7 @@ pub view Fleet() {
     <Summary/>
     <div class="machines">
       for at, machine in rehearsal.machines key machine.name {
-        <MachineCard machine={machine} position={at} held={@drag.planned?.id}>
+        <MachineCard machine={machine} held={@drag.planned?.id}>
           if rehearsal.is_under_way {
             <ul class="tiles">
               for replica in machine.replicas key replica.label() {

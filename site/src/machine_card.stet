@@ -10,7 +10,9 @@ import ./resources { Resource }
 import ./wording
 
 // `held` is the copy that's being dragged, if any.
-pub view MachineCard(machine: Machine, position: Size, held: Replica?, children: view()) {
+pub view MachineCard(machine: Machine, held: Replica?, children: view()) {
+  position = store.cluster.position_of(machine.name) else return
+
   <article
     class="machine"
     class.closed={machine.is_closed}

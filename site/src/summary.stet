@@ -1,16 +1,36 @@
 // The line above the machines, which sums up their badges or says what a rehearsal is showing.
+import icons { Icon }
+import ./forms
 import ./rehearsal { Subject }
 import ./store
 import ./wording
 
 pub view Summary() {
+  if store.is_unreadable {
+    <p class="alert warning" role="alert">
+      "Your saved board couldn't be read, so this is the example."
+    </p>
+  }
+  if store.cluster.machines.is_empty() { <NoMachines/> } else { <Headline/> }
+}
+
+view NoMachines() {
+  <div class="empty">
+    <Icon name={icons.server}/>
+    <h2>"No machines yet"</h2>
+    <p>"Enter each machine's memory and processors. Then add services, and place their copies."</p>
+    <button class="primary" on.click={forms.open(:machine(none))}>"Add your first machine"</button>
+  </div>
+}
+
+view Headline() {
   <header class="summary">
     <div aria-live="polite">
       if rehearsal.is_under_way and rehearsal.subject is some(subject) {
         <Caption subject={subject}/>
       } else {
         <h2>{wording.headline(store.attempts)}</h2>
-        <p>"Each badge rehearses taking that machine away. Click one to see how it goes."</p>
+        <Hint/>
       }
     </div>
     if rehearsal.is_under_way {
@@ -27,6 +47,18 @@ pub view Summary() {
       </label>
     }
   </header>
+}
+
+view Hint() {
+  <p>
+    if store.is_example {
+      "This is an example. Click a machine's badge, drag a copy, or "
+      <button class="link" on.click={store.clear()}>"start your own board"</button>
+      "."
+    } else {
+      "Each badge rehearses taking that machine away. Click one to see how it goes."
+    }
+  </p>
 }
 
 view Caption(subject: Subject) {

@@ -1,4 +1,4 @@
-import test_tabs { open_tab }
+import test_tabs { css, open_tab }
 import ./reading { badges, choose, copies_on }
 
 with test_tabs
@@ -34,4 +34,25 @@ test "keys step through a rehearsal, and undo a change" {
   tab.click("maple: Drains in 2 moves")
   for key in ["j", "j", "k"] { tab.press(key) }
   expect tab.is_visible("Move 1 of 2: worker #3 → elm")
+}
+
+test "the board is replaced only after a yes" {
+  tab = open_tab("/")
+  for (item, answer, machines) in [
+    ("Start an empty board", "Cancel", 6),
+    ("Start an empty board", "Replace", 0),
+    ("Load the example", "Replace", 6),
+  ] {
+    tab.click("Board")
+    tab.click(item)
+    tab.click(answer)
+    expect badges(tab).size == machines
+  }
+}
+
+test "the help says that the method can miss a plan" {
+  tab = open_tab("/")
+  tab.click("Board")
+  tab.click("How it works")
+  expect tab.has_text(css("dialog"), "it can miss a plan that exists")
 }

@@ -1,0 +1,29 @@
+// Saves the board to a JSON file, and opens one. A script can write such a file too.
+import browser
+import json
+import widgets/toasts
+import ./cluster { Cluster }
+import ./store
+import ./wording
+
+pub fn download() {
+  Files.download(File([json.pretty(json.encode(store.cluster))], "drain-board.json"))
+}
+
+pub action open(file: File) {
+  queue if running
+
+  text = await Files.read_text(file) else return refuse("It couldn't be read as text.")
+
+  // A misspelled field is refused, since skipping it could silently drop a rule.
+  opened = json.decode_strict<Cluster>(text) catch error {
+    return refuse("It isn't a board: {error}")
+  }
+
+  store.change(it => it = opened) catch problem { return refuse(wording.problem(problem)) }
+  toasts.show("The file is open. Undo brings back the board you had.", kind: :success)
+}
+
+fn refuse(why: Str) {
+  toasts.show("The file wasn't opened. {why}", kind: :error, duration: 12s)
+}

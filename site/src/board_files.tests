@@ -1,0 +1,53 @@
+import test_tabs { BrowserTab, css, open_tab }
+import ./reading { badges, copies_on }
+
+with test_tabs
+
+const by_hand = `
+  {
+    "services": {"api": {"needs": {"memory": 0.5, "processors": 1}, "copies": 2, "minimum": 1}},
+    "machines": [{"name": "a", "capacity": {"memory": 8, "processors": 4}, "replicas": [{"service": "api", "number": 1}]}]
+  }
+  `
+
+fn open_file(tab: BrowserTab, contents: [u8]) {
+  tab.add_file("board.json", "application/json", contents)
+  tab.type(css("input[type=file]"), "board.json")
+}
+
+test "a downloaded board opens again after the board has been cleared" {
+  tab = open_tab("/")
+  before = tab.texts(css(".machine, .services"))
+  tab.click("Board")
+  tab.click("Download as a file")
+  tab.click("start your own board")
+  expect tab.is_visible("No machines yet")
+  open_file(tab, tab.downloads()[0].body)
+  expect tab.texts(css(".machine, .services")) == before
+}
+
+test "a file that's written by hand opens, and Undo brings back the old board" {
+  tab = open_tab("/")
+  open_file(tab, by_hand)
+  expect copies_on(tab, "a") == ["api #1"] and tab.texts(css(".tray .tile b")) == ["api #2"]
+  tab.click("Undo")
+  expect badges(tab).size == 6
+}
+
+test "a bad file is refused with the reason, and the board stays" {
+  (text, reason) = each(
+    (by_hand.replace("0.5", "9"), "That would put a 1 GiB over its capacity."),
+    (by_hand.replace("replicas", "replics"), "replics"),
+    (by_hand.replace("]", ""), "It isn't a board"),
+  )
+  tab = open_tab("/")
+  open_file(tab, text)
+  expect tab.has_text(css(".toast"), reason) and badges(tab).size == 6
+}
+
+test "a saved board that can't be read isn't silently swapped for the example" {
+  tab = open_tab("/")
+  tab.store(:local, "drain-board", by_hand.replace("0.5", "9"))
+  tab.reload()
+  expect tab.has_text(css("main .alert"), "couldn't be read") and badges(tab).size == 6
+}
