@@ -1,4 +1,5 @@
 .machines {
+  position: relative;
   display: grid;
   grid-template-columns: repeat(auto-fill, minmax(min(17rem, 100%), 1fr));
   gap: 14px;

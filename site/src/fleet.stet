@@ -3,6 +3,7 @@ import extra/sortable
 import ./cluster { Replica }
 import ./edits
 import ./machine_card { MachineCard }
+import ./move_arrow { MoveArrow }
 import ./rehearsal
 import ./store
 import ./summary { Summary }
@@ -39,6 +40,7 @@ pub view Fleet() {
           }
         </MachineCard>
       }
+      if rehearsal.move is some(move) { <MoveArrow move={move}/> }
     </div>
   </div>
   <Tray>

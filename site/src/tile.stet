@@ -5,7 +5,12 @@ import ./rehearsal { Role }
 pub view Tile(replica: Replica, services: Services, role: Role = :resting) {
   service = services.get(replica.service) else return
 
-  <div class="tile" data-color={service.color} data-role={role}>
+  <div
+    id={if role is :starting | :pausing { "moving-copy" } else { none }}
+    class="tile"
+    data-color={service.color}
+    data-role={role}
+  >
     <b>{replica.label()}</b>
     <small>{service.needs.summary()}</small>
     if role != :resting { <mark>{role.name}</mark> }
