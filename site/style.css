@@ -67,3 +67,8 @@ h1, h2, h3, p { margin: 0 }
   padding: 12px 3px 12px 9px;
   color: color-mix(in srgb, var(--muted-foreground) 55%, transparent);
 }
+
+@media (width < 46rem) {
+  .panel { border-inline-start: 0; border-top: 1px solid var(--border) }
+  .panel > header { padding-top: 10px }
+}

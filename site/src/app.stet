@@ -16,6 +16,7 @@ view Page() {
 
   <div
     class="app"
+    class.has-plan={rehearsal.subject is not none}
     on.keydown={if @listener.press(event, hotkeys.commands) is some(id) { hotkeys.run(id) }}
   >
     <Toolbar/>

@@ -1,5 +1,5 @@
 import test_tabs { css, open_tab }
-import ./reading { badges, copies_on, meters }
+import ./reading { badges, choose, copies_on, meters }
 
 with test_tabs
 
@@ -26,4 +26,14 @@ test "a plan that pauses a copy is offered only once that's allowed, and says so
   tab.click("Let spare copies pause")
   expect tab.is_visible("Plans found for 6 of 6 machines")
   expect badges(tab)[1..3] == ["Drains by pausing 1 copy", "Drains in 3 moves"]
+}
+
+test "the board, the tray and a plan all fit a phone" {
+  tab = open_tab("/")
+  tab.resize(360, 740)
+  choose(tab, "maple", "Remove")
+  expect not tab.overflows_horizontally(css("html"))
+  tab.click("alder: No plan found")
+  expect not tab.overflows_horizontally(css("html"))
+  expect tab.bounding_box(css("#plan-title")).y < 740.0
 }

@@ -10,3 +10,8 @@
 }
 
 h1 { flex: 1; margin-inline-start: 6px; font-size: 1rem }
+
+@media (width < 46rem) {
+  .top { flex-wrap: wrap; justify-content: space-between; gap: 6px 0; padding: 10px 14px 8px }
+  h1 { flex-basis: calc(100% - 40px) }
+}

@@ -6,7 +6,12 @@ import ./store
 import ./wording
 
 pub view Tray(children: view()) {
-  <section class="tray" aria-label="Not placed" inert={rehearsal.is_under_way}>
+  <section
+    class="tray"
+    class.filled={not store.unplaced.is_empty()}
+    aria-label="Not placed"
+    inert={rehearsal.is_under_way}
+  >
     <div>
       <h3>"Not placed"</h3>
       <small>
