@@ -13,7 +13,7 @@ import ./tray { Tray }
 pub view Fleet() {
   // There's a list for the tray, and then one for each machine. The tray's comes first so that it
   // gets a drop, and not a machine that has scrolled out of sight behind it.
-  live lists = [store.unplaced] + store.cluster.machines.map(machine => machine.replicas)
+  live lists = [rehearsal.unplaced] + rehearsal.machines.map(machine => machine.replicas)
   live drag =
     sortable.board(@lists, it => it, it => it.label(), flow: :across, on.move: drop(value))
 

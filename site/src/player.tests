@@ -56,3 +56,15 @@ test "a rehearsal doesn't run on into another machine's plan" {
 test "the board marks each copy that would get stuck" {
   expect open_tab("/").texts(css("[data-role=stuck] b")) == ["postgres #1", "postgres #2"]
 }
+
+test "a rehearsal shows a paused copy in the tray, and takes it out again" {
+  tab = open_tab("/")
+  tab.click("Let spare copies pause")
+  tab.click("birch: Drains by pausing 1 copy")
+  tab.click("Step forward")
+  expect tab.texts(css("[data-role=pausing] b")) == ["postgres #2"]
+  tab.click("Step forward")
+  expect tab.has_text(css(".tray"), "postgres #2")
+  tab.click("Back to the board")
+  expect not tab.has_text(css(".tray"), "postgres #2")
+}

@@ -1,6 +1,6 @@
 // Which machine's drain is being looked at, and how far it has been played. None of this changes
 // the board.
-import ./cluster { Machine, Replica }
+import ./cluster { Cluster, Machine, Replica }
 import ./drain { Attempt }
 import ./moves { Move }
 import ./store
@@ -30,6 +30,9 @@ pub live is_under_way = @scene > 0 and @subject is not none
 pub live move: Move? = (try @subject).attempt.moves.get(@scene - 1)
 
 pub live machines = machines_in_scene()
+
+// This includes any copies that the rehearsal has paused so far.
+pub live unplaced = Cluster { ..store.cluster, machines: @machines }.unplaced()
 
 fn machines_in_scene() -> List<Machine> {
   if @move is some(move) { return move.during }

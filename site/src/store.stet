@@ -18,7 +18,6 @@ live pausing = storage.slot("drain-may-pause", false)
 
 pub live board = @saved.value
 pub live cluster = @board.cluster
-pub live unplaced = @cluster.unplaced()
 pub live is_example = @board == first_board
 pub live is_unreadable = @saved.is_unreadable
 pub live may_pause = @pausing.value

@@ -8,22 +8,22 @@ import ./wording
 pub view Tray(children: view()) {
   <section
     class="tray"
-    class.filled={not store.unplaced.is_empty()}
+    class.filled={not rehearsal.unplaced.is_empty()}
     aria-label="Not placed"
     inert={rehearsal.is_under_way}
   >
     <div>
       <h3>"Not placed"</h3>
       <small>
-        if store.unplaced.is_empty() {
+        if rehearsal.unplaced.is_empty() {
           "Drop a copy to stop it"
         } else {
-          "{wording.copies(store.unplaced.size)} not running"
+          "{wording.copies(rehearsal.unplaced.size)} not running"
         }
       </small>
     </div>
     children()
-    if not store.unplaced.is_empty() {
+    if not rehearsal.unplaced.is_empty() {
       <button on.click={place_the_rest()}>"Place for me"</button>
     }
   </section>
@@ -31,7 +31,7 @@ pub view Tray(children: view()) {
 
 fn place_the_rest() {
   store.change_or_explain(it => edits.place_the_rest(edit it))
-  if not store.unplaced.is_empty() {
-    toasts.show("No place was found for {wording.copies(store.unplaced.size)}.", kind: :warning)
+  if not rehearsal.unplaced.is_empty() {
+    toasts.show("No place was found for {wording.copies(rehearsal.unplaced.size)}.", kind: :warning)
   }
 }
