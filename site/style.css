@@ -15,6 +15,9 @@
 body { background: var(--desk) }
 h1, h2, h3, p { margin: 0 }
 
+/* Toasts stay clear of the buttons under a plan. */
+.toasts { --toasts-inset: auto 1rem 4.75rem auto }
+
 /* Each service has one color, which its copies and its share of each meter are drawn in. */
 [data-color] {
   --ink: light-dark(oklch(62% 0.15 var(--hue)), oklch(72% 0.13 var(--hue)));

@@ -1,6 +1,6 @@
 .app {
   display: grid;
-  grid-template: auto minmax(0, 1fr) / minmax(0, 1fr) 23rem;
+  grid-template: auto minmax(0, 1fr) / minmax(0, 1fr) clamp(19rem, 29vw, 23rem);
   height: 100dvh;
 }
 

@@ -20,5 +20,6 @@
 .machines .tiles { margin: -7.75rem -12px -3.25rem; padding: 8rem 12px 3.5rem }
 
 .tiles > :global(li) { display: flex; margin: 0 }
+.tiles > :global(li:has(.long)) { grid-column: span 2 }
 
 .scroller { display: grid; flex: 1; align-content: start; gap: 14px; padding: 18px 20px; overflow: auto }

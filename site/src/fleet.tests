@@ -59,3 +59,13 @@ test "the tray gets a drop even when a machine is hidden behind it" {
   drag(tab, "api #1", "Not placed")
   expect tab.texts(css(".tray .tile b")) == ["api #1"]
 }
+
+test "a rehearsal that interrupts a drag leaves no copy held" {
+  tab = open_tab("/")
+  tab.click("elm: Drains in 3 moves")
+  tab.press_in("Move redis #2", "space")
+  tab.press("j")
+  wait(1s)
+  expect tab.is_visible("Move 1 of 3: search #2 → hazel") and tab.count(css(".welcome")) == 0
+  expect tab.stored(:local, "drain-board") is none
+}

@@ -19,7 +19,7 @@ pub view Help(on.close) {
       </p>
       <p>
         <b>"One machine at a time. "</b>
-        "Each badge assumes that all the other open machines stay up."
+        "Each badge assumes that all the other machines stay as they are."
       </p>
       <p>
         <b>"“No plan found” isn't a proof. "</b>

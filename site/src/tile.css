@@ -2,6 +2,7 @@
   position: relative;
   display: grid;
   flex: 1;
+  align-content: center;
   min-width: 0;
   padding: 5px 16px 5px 8px;
   border-inline-start: 3px solid var(--ink);

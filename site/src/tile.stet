@@ -5,9 +5,13 @@ import ./rehearsal { Role }
 pub view Tile(replica: Replica, services: Services, role: Role = :resting) {
   service = services.get(replica.service) else return
 
+  // A tile takes two columns if its words wouldn't fit in one.
+  is_long = replica.label().char_count() > 13 or service.needs.summary().char_count() > 18
+
   <div
     id={if role is :starting | :pausing { "moving-copy" } else { none }}
     class="tile"
+    class.long={is_long}
     data-color={service.color}
     data-role={role}
   >
