@@ -2,7 +2,7 @@
 import browser
 import json
 import widgets/toasts
-import ./cluster { Cluster }
+import ./cluster { Cluster, color_count }
 import ./store
 import ./wording
 
@@ -16,12 +16,19 @@ pub action open(file: File) {
   text = await Files.read_text(file) else return refuse("It couldn't be read as text.")
 
   // A misspelled field is refused, since skipping it could silently drop a rule.
-  opened = json.decode_strict<Cluster>(text) catch error {
+  var opened = json.decode_strict<Cluster>(text) catch error {
     return refuse("It isn't a board: {error}")
   }
 
-  store.change(it => it = opened) catch problem { return refuse(wording.problem(problem)) }
+  add_colors(edit opened)
+  store.change(it => it = copy opened) catch problem { return refuse(wording.problem(problem)) }
   toasts.show("The file is open. Undo brings back the board you had.", kind: :success)
+}
+
+// A file that a script wrote may give no colors, which would leave every service the same one.
+fn add_colors(edit opened: Cluster) {
+  if opened.services.any((_, service) => service.color != 0) { return }
+  for at in 0..opened.services.size { opened.services.value_at(at).color = at % color_count }
 }
 
 fn refuse(why: Str) {

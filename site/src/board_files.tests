@@ -51,3 +51,10 @@ test "a saved board that can't be read isn't silently swapped for the example" {
   tab.reload()
   expect tab.has_text(css("main .alert"), "couldn't be read") and badges(tab).size == 6
 }
+
+test "services that come without colors get different ones" {
+  tab = open_tab("/")
+  web = `"web": {"needs": {"memory": 1, "processors": 1}, "copies": 0, "minimum": 0}`
+  open_file(tab, by_hand.replace(`"api": `, web + `, "api": `))
+  expect tab.texts(css(".services [data-color='1'] b")) == ["api"]
+}
