@@ -78,8 +78,6 @@ fn check_neighbors(machine: Machine, services: Services) fails Problem {
   claim succeeds == safety.may_be_together(machine.replicas, services)
 
   for at, replica in machine.replicas {
-    invariant safety.may_be_together(machine.replicas[..at], services)
-
     for earlier in machine.replicas[..at] {
       if must_stay_apart(earlier.service, replica.service, services) {
         fail Problem.together(machine.name, earlier, replica)
