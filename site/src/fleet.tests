@@ -69,3 +69,10 @@ test "a rehearsal that interrupts a drag leaves no copy held" {
   expect tab.is_visible("Move 1 of 3: search #2 → hazel") and tab.count(css(".welcome")) == 0
   expect tab.stored(:local, "drain-board") is none
 }
+
+test "a copy can be moved by the keys, and lands where its gap was" {
+  tab = open_tab("/")
+  tab.press_in("Move redis #2", "space")
+  for key in ["right", "space"] { tab.press(key) }
+  expect copies_on(tab, "hazel") == ["api #5", "redis #2", "gateway #3"]
+}

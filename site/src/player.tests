@@ -1,5 +1,5 @@
 import test_tabs { BrowserTab, css, open_tab, wait }
-import ./reading { copies_on, meters }
+import ./reading { choose, copies_on, meters }
 
 with test_tabs
 
@@ -19,6 +19,8 @@ test "during a move, the copy is on both machines and in both meters" {
   expect tab.texts(css("[aria-label=hazel] [data-role=starting] b")) == ["search #2"]
   expect meters(tab, "elm") == ["26 / 32 GiB", "9 / 12 CPU"]
   expect meters(tab, "hazel") == ["29 / 32 GiB", "7.5 / 12 CPU"]
+  expect tab.attribute(css("[aria-label=hazel] .meter:first-of-type .moving"), "style")
+    == "width: 50%;"
 
   tab.click("Step forward")
   expect copies_on(tab, "elm") == ["worker #2", "api #4"]
@@ -67,4 +69,14 @@ test "a rehearsal shows a paused copy in the tray, and takes it out again" {
   expect tab.has_text(css(".tray"), "postgres #2")
   tab.click("Back to the board")
   expect not tab.has_text(css(".tray"), "postgres #2")
+}
+
+test "a change to the board stops a rehearsal, and rewinds the new plan" {
+  tab = open_tab("/")
+  choose(tab, "maple", "Add another of this size")
+  tab.click("elm: Drains in 3 moves")
+  tab.click("Rehearse")
+  tab.click("Undo")
+  wait(3s)
+  expect heading(tab) == "Plans found for 4 of 6 machines" and tab.is_visible("Draining elm")
 }

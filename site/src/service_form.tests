@@ -22,7 +22,8 @@ fn refusal(tab: BrowserTab) -> Text {
 
 test "each service is listed with its count, and a rule shows on both of its services" {
   tab = open_tab("/")
-  expect tab.texts(css(".services .count"))[2] == "6 of 6 running, minimum 4"
+  expect tab.texts(css(".services .count"))[1..3]
+    == ["2 of 2 running, minimum 2", "6 of 6 running, minimum 4"]
   expect tab.texts(css(".services .rules")) == [
     "One per machine · Never with search",
     "One per machine · Never with postgres",
@@ -82,4 +83,10 @@ test "removing a service frees what its copies used" {
   tab.click("Remove")
   expect meters(tab, "birch") == ["10 / 48 GiB", "5 / 12 CPU"]
   expect tab.stored(:local, "drain-board") is not none
+}
+
+test "saving an untouched form changes nothing, not even the color" {
+  tab = open_service("redis")
+  tab.click("Save")
+  expect tab.is_disabled("Undo")
 }
