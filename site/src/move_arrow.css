@@ -12,9 +12,3 @@
 path { fill: none; stroke-linecap: round }
 .halo { stroke: var(--paper); stroke-width: 7; opacity: 0.85 }
 .line { stroke: var(--foreground); stroke-width: 2; stroke-dasharray: 6 6 }
-
-@media (prefers-reduced-motion: no-preference) {
-  .line { animation: march 0.6s linear infinite }
-}
-
-@keyframes march { to { stroke-dashoffset: -12 } }
