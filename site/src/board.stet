@@ -4,7 +4,7 @@ import ./resources { Resource }
 import ./safety
 
 pub type Board { pub readonly cluster: Cluster }
-  claim safety.are_safe(@cluster.machines, @cluster.services)
+  claim safety.is_valid(@cluster.machines, @cluster.services)
 
 // Why a cluster, or a change to one, is refused. `excess` is in thousandths.
 pub type Problem =
@@ -19,11 +19,14 @@ pub type Problem =
   | out_of_date
 
 pub fn Board.of(take cluster: Cluster) -> Board fails Problem {
+  // A cluster is refused only if it breaks a rule.
+  claim succeeds == safety.is_valid(cluster.machines, cluster.services)
   claim if succeeds { identical(result.cluster, cluster) }
+  claim terminates
 
   check_services(cluster.services)
   check_machine_names(cluster.machines)
-  check_numbering(cluster)
+  check_numbering(cluster.machines, cluster.services)
   for machine in cluster.machines { check_machine(machine, cluster.services) }
   Board { cluster }
 }
@@ -36,6 +39,8 @@ pub fn Board.edited(self, change: fn(edit Cluster) fails Problem) -> Board fails
 }
 
 fn check_services(services: Services) fails Problem {
+  claim succeeds == safety.make_sense(services)
+
   for name, service in services {
     if name.is_blank() { fail Problem.blank_name }
     if service.minimum > service.copies { fail Problem.minimum_above_copies(name) }
@@ -46,6 +51,8 @@ fn check_services(services: Services) fails Problem {
 }
 
 fn check_machine_names(machines: [Machine]) fails Problem {
+  claim succeeds == safety.have_own_names(machines)
+
   var seen = Set<Text>()
   for machine in machines {
     if machine.name.is_blank() { fail Problem.blank_name }
@@ -53,12 +60,28 @@ fn check_machine_names(machines: [Machine]) fails Problem {
   }
 }
 
-fn check_numbering(cluster: Cluster) fails Problem {
+fn check_numbering(machines: [Machine], services: Services) fails Problem {
+  claim succeeds
+    == (safety.hold_real_replicas(machines, services) and safety.are_placed_once(machines))
+
+  placed = machines.flat_map(machine => machine.replicas)
+  proof counts_by_machine(machines)
   var seen = Set<Replica>()
-  for replica in cluster.machines.flat_map(machine => machine.replicas) {
-    service = cluster.services.get(replica.service) else fail Problem.unknown(replica.service)
+  for at, replica in placed {
+    invariant every one: Replica { placed[..at].count(it => it == one) == Int(seen.has(one)) }
+    invariant every one in placed[..at] { safety.exists(one, services) }
+
+    service = services.get(replica.service) else fail Problem.unknown(replica.service)
     if not 1 <= replica.number <= service.copies { fail Problem.unknown(replica.label()) }
+    prove safety.times_placed(machines, replica) > placed[..at].count(it => it == replica)
     if not seen.add(replica) { fail Problem.placed_twice(replica) }
+  }
+}
+
+proof fn counts_by_machine(machines: [Machine]) {
+  claim every replica: Replica {
+    machines.flat_map(machine => machine.replicas).count(it => it == replica)
+      == safety.times_placed(machines, replica)
   }
 }
 

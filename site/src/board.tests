@@ -33,6 +33,7 @@ test "a copy belongs to a service, and is in one place" {
     machine("a", 8, 1, ["api #1"]),
     machine("b", 8, 1, ["api #1"]),
   ]) fails :placed_twice(_)
+  expect board_with([machine("a", 8, 1, ["api #1", "api #1"])]) fails :placed_twice(_)
 }
 
 test "a service's rules have to make sense" {
@@ -46,4 +47,17 @@ test "a saved board reads back, unless it has been made to break a rule" {
   saved = json.encode(board)
   expect json.try_decode<Board>(saved) == board
   expect json.try_decode<Board>(saved.replace("7", "3")) is none
+}
+
+test "a board reads back from the text that browsers already hold" {
+  saved = `
+    {
+      "services": {"db": {"needs": {"memory": 4.000, "processors": 0.500}, "copies": 2, "minimum": 2, "apart_from": ["db"], "color": 0}},
+      "machines": [{"name": "a", "capacity": {"memory": 4.000, "processors": 1.000}, "is_closed": true, "replicas": [{"service": "db", "number": 2}]}]
+    }
+    `
+  expect json.decode<Board>(saved).cluster == cluster_of(
+    [service("db", 4, 0.5, copies: 2, minimum: 2, apart_from: ["db"])],
+    [Machine { ..machine("a", 4, 1, ["db #2"]), is_closed: true }],
+  )
 }

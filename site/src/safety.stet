@@ -49,6 +49,50 @@ pub spec fn running(machines: [Machine], service: Str) -> Int {
   machines.sum(machine => machine.replicas.count(replica => replica.service == service))
 }
 
+// How many times the machines list this very replica.
+pub spec fn times_placed(machines: [Machine], replica: Replica) -> Int {
+  machines.sum(machine => machine.replicas.count(it => it == replica))
+}
+
+// Without this, a replica that's listed twice would count twice toward its service's minimum.
+pub spec fn are_placed_once(machines: [Machine]) -> Bool {
+  every replica: Replica { times_placed(machines, replica) <= 1 }
+}
+
+pub spec fn exists(replica: Replica, services: Services) -> Bool {
+  services.get(replica.service) is some(service) and 1 <= replica.number <= service.copies
+}
+
+pub spec fn hold_real_replicas(machines: [Machine], services: Services) -> Bool {
+  every machine in machines {
+    every replica in machine.replicas { exists(replica, services) }
+  }
+}
+
+pub spec fn have_own_names(machines: [Machine]) -> Bool {
+  every later in 0..machines.size {
+    not machines[later].name.is_blank()
+      and every earlier in 0..later { machines[earlier].name != machines[later].name }
+  }
+}
+
+pub spec fn make_sense(services: Services) -> Bool {
+  every name, service in services {
+    not name.is_blank()
+      and service.minimum <= service.copies
+      and every other in service.apart_from { services.has(other) }
+  }
+}
+
+// All that's asked of a board.
+pub spec fn is_valid(machines: [Machine], services: Services) -> Bool {
+  make_sense(services)
+    and have_own_names(machines)
+    and hold_real_replicas(machines, services)
+    and are_placed_once(machines)
+    and are_safe(machines, services)
+}
+
 pub spec fn may_start_on(machine: Machine, replica: Replica, services: Services) -> Bool {
   not machine.is_closed and may_hold(machine, machine.replicas + [replica], services)
 }

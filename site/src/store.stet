@@ -8,17 +8,17 @@ import ./drain { attempt_drain }
 import ./example { example_board }
 import ./wording
 
-const first_board = example_board()
+const example_cluster = example_board().cluster
 
 pub var history = undo.History<Board>.new(max_steps: 200)
 
 // Once another tab has changed the board, an Undo here would erase that tab's work.
-live saved = storage.slot("drain-board", first_board, on.outside_change: @history.clear())
+live saved = storage.slot("drain-board", example_board(), on.outside_change: @history.clear())
 live pausing = storage.slot("drain-may-pause", false)
 
 pub live board = @saved.value
 pub live cluster = @board.cluster
-pub live is_example = @board == first_board
+pub live is_example = @cluster == example_cluster
 pub live is_unreadable = @saved.is_unreadable
 pub live may_pause = @pausing.value
 
@@ -45,7 +45,7 @@ pub fn change_or_explain(make_change: pure fn(edit Cluster) fails Problem) {
 
 pub fn clear() { change_or_explain(it => it = Cluster.empty()) }
 
-pub fn load_example() { change_or_explain(it => it = first_board.cluster) }
+pub fn load_example() { change_or_explain(it => it = example_cluster) }
 
 pub fn undo_change() {
   var shown = copy @board
