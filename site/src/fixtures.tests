@@ -1,6 +1,7 @@
 // Short ways for tests to write a cluster.
+import random
 import ./board { Board }
-import ./cluster { Cluster, Count, Machine, Replica, Service }
+import ./cluster { Cluster, Count, Machine, Replica, Service, max_copies }
 import ./resources { Amount, Resources }
 
 // Reads a label such as "api #2".
@@ -34,12 +35,27 @@ pub fn placement(machines: [Machine]) -> List<Text> {
 }
 
 // A generated board. Its sizes are small and its services few, so that ties, exact fits and clashes
-// are common.
+// are common. A Pick chooses from a list, going round it if need be.
 pub type Small = Int where 1 <= it <= 4
-pub type Pick = Int where 0 <= it < 4
-pub data ServiceSketch { memory: Small, processors: Small, minimum: Pick, apart_from: Pick? }
-pub data MachineSketch { memory: Small, processors: Small, state: Pick, services: [Pick; 3] }
-pub data Sketch { services: [ServiceSketch; 4], machines: [MachineSketch; 4] }
+pub type Pick = Int where 0 <= it <= 12
+pub type Picks = List<Pick> where it.size <= 16
+
+// How many more copies are running than have to.
+pub type Spare = Int where -3 <= it <= 12
+
+pub data ServiceSketch {
+  memory: Small,
+  processors: Small,
+  spare: Spare,
+  unplaced: Pick,
+  apart_from: [Pick?; 2],
+}
+
+pub data MachineSketch { memory: Small, processors: Small, state: Small, services: Picks }
+
+pub type ServiceSketches = List<ServiceSketch> where 1 <= it.size <= 8
+pub type MachineSketches = List<MachineSketch> where it.size <= 12
+pub data Sketch { services: ServiceSketches, machines: MachineSketches }
 
 // Places each of the sketch's copies that the rules allow.
 pub fn Sketch.board(self) -> Board {
@@ -50,22 +66,57 @@ pub fn Sketch.board(self) -> Board {
       processors: Amount.units(it.processors * 100),
     }
 
-    apart_from: List<Text> = if it.apart_from is some(other) { ["s{other}"] } else { [] }
-    cluster.services["s{at}"] = Service { needs, copies: 12, minimum: it.minimum, apart_from }
+    apart_from = it.apart_from.filter_map(pick => @service_name(try pick))
+    cluster.services["s{at}"] = Service { needs, copies: max_copies, minimum: 0, apart_from }
   }
 
   for at, it in @machines {
-    empty = machine("m{at}", Amount.units(it.memory * 2000), Amount.units(it.processors * 400))
-    cluster.machines.push(Machine { ..empty, is_closed: it.state == 3 })
+    // The largest machines hold many copies, and the smallest one or two.
+    (memory, processors) = (1000 << it.memory, 200 << it.processors)
+    var filled = machine("m{at}", Amount.units(memory), Amount.units(processors))
     for pick in it.services {
-      cluster.machines[at].replicas.push(Replica {
-        service: "s{pick}",
-        number: cluster.running("s{pick}") + 1,
-      })
-
-      _ = Board.of(cluster) catch _ { _ = cluster.machines[at].replicas.pop() }
+      name = @service_name(pick)
+      number = cluster.running(name) + filled.replicas.count(one => one.service == name) + 1
+      next = Replica { service: name, number }
+      if filled.obstacles(next, cluster.services).is_empty() { filled.replicas.push(next) }
     }
+
+    cluster.machines.push(Machine { ..filled, is_closed: it.state == 4 })
+  }
+
+  for at, it in @services {
+    running = cluster.running("s{at}")
+    edit counted = cluster.services["s{at}"]
+    counted.minimum = max(running - it.spare, 0)
+    counted.copies = max(running + it.unplaced, counted.minimum)
   }
 
   Board.of(cluster)
+}
+
+fn Sketch.service_name(self, pick: Pick) -> Text { "s{pick % @services.size}" }
+
+// A test's parameters lean toward short lists. This spreads its sketches over all the sizes.
+pub fn Sketch.from_seed(seed: Int) -> Sketch {
+  var dice = random.new(seed)
+  services = List.filled_by(1 + dice.below(8), _ => ServiceSketch {
+    memory: 1 + dice.below(4),
+    processors: 1 + dice.below(4),
+    spare: dice.below(12) - 1,
+    unplaced: dice.below(4),
+    apart_from: [rare_pick(edit dice), rare_pick(edit dice)],
+  })
+
+  machines = List.filled_by(dice.below(13), _ => MachineSketch {
+    memory: 1 + dice.below(4),
+    processors: 1 + dice.below(4),
+    state: 1 + dice.below(4),
+    services: List.filled_by(dice.below(17), _ => dice.below(13)),
+  })
+
+  Sketch { services, machines }
+}
+
+fn rare_pick(edit dice: random.Rng) -> Pick? {
+  if dice.below(6) == 0 { dice.below(13) } else { none }
 }

@@ -2,7 +2,7 @@
 // claims leave open, such as which machine a copy goes to.
 import ./board { Board }
 import ./cluster { Cluster, Machine, Replica }
-import ./drain { attempt_drain }
+import ./drain { Attempt, Reason, Verdict, attempt_drain }
 import ./fixtures { Sketch }
 
 fn total(cluster: Cluster, replicas: [Replica]) -> (Int, Int) {
@@ -47,13 +47,34 @@ fn plain_drain(start: Cluster, source: Int, may_pause: Bool) -> (List<(Replica, 
   (moves, none)
 }
 
-test "the planner agrees with a plain one" (sketch: Sketch, may_pause: Bool) {
-  board = sketch.board()
-  for source in 0..board.cluster.machines.size {
+// Drains each machine with both planners, and returns the attempts.
+fn compare_planners(board: Board, may_pause: Bool) -> List<Attempt> {
+  List.filled_by(board.cluster.machines.size, source => {
     attempt = attempt_drain(board, source, may_pause)
     expect (attempt.moves.map(move => (move.replica, move.to)), attempt.stuck?.replica)
       == plain_drain(board.cluster, source, may_pause)
+    attempt
+  })
+}
+
+test "the planner agrees with a plain one" (sketch: Sketch, may_pause: Bool) {
+  _ = compare_planners(sketch.board(), may_pause)
+}
+
+test "the planners agree on boards of every size, which between them end in every way" {
+  var sizes = Set<Int>(), endings = Set<(Verdict, Reason?)>()
+  for seed in 0..1000 {
+    board = Sketch.from_seed(seed).board()
+    _ = sizes.add(board.cluster.machines.size)
+    for attempt in compare_planners(board, false) + compare_planners(board, true) {
+      if attempt.moves.size >= 6 { _ = endings.add((attempt.verdict(), attempt.stuck?.reason)) }
+    }
   }
+
+  // These fail if the boards become too tame to show anything.
+  expect sizes.size == 13
+  expect endings.has((:rehoused, none)) and endings.has((:pauses, none))
+  expect endings.has((:stuck, :nowhere_to_go)) and endings.has((:stuck, :below_minimum))
 }
 
 test "with an empty machine of the same size, every copy has somewhere to go" (sketch: Sketch) {
