@@ -69,11 +69,13 @@ pub fn Machine.free(self, resource: Resource, services: Services) -> Int {
 
 // Orders machines from the fullest to the emptiest.
 pub fn Machine.room(self, services: Services) -> (Int, Int) {
+  claim result == safety.room_on(self, services)
+
   (@free(:memory, services), @free(:processors, services))
 }
 
 // Everything that stops `replica` from starting here. If there's nothing, it may.
-pub fn Machine.obstacles(self, replica: Replica, services: Services) -> List<Obstacle> {
+pub inline fn Machine.obstacles(self, replica: Replica, services: Services) -> List<Obstacle> {
   claim if safety.may_hold(self, @replicas, services) {
     result.is_empty() == safety.may_start_on(self, replica, services)
   }
@@ -100,7 +102,7 @@ pub fn Cluster.position_of(self, machine: Str) -> Size? {
 }
 
 // The positions of the machines on which `replica` may start.
-pub fn Cluster.hosts_for(self, replica: Replica) -> List<Size> {
+pub inline fn Cluster.hosts_for(self, replica: Replica) -> List<Size> {
   claim every at in result { at < @machines.size }
   claim if safety.are_safe(@machines, @services) {
     every at in 0..@machines.size {

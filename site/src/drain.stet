@@ -31,8 +31,13 @@ pub fn attempt_drain(board: Board, source: Size, may_pause: Bool) -> Attempt {
   claim (result.stuck is none) == end[source].replicas.is_empty()
   claim if result.stuck is some(stuck) { safety.is_stuck(end, source, stuck, services) }
 
+  // It always gives an answer, unless a sum of sizes or of counts overflows.
+  claim terminates
+  claim never panics except [prelude.Slice.sum]
+
   var now = board.cluster, moves = List<Move>()
   while largest(now.machines[source].replicas, now.services) is some(replica) {
+    decreases now.machines[source].replicas.size
     invariant identical(now.services, services)
     invariant identical(now.machines, safety.reached(start, moves, moves.size))
     invariant now.machines.size == start.size
@@ -55,6 +60,7 @@ pub fn attempt_drain(board: Board, source: Size, may_pause: Bool) -> Attempt {
 
 // Memory decides, and then processors. Ties go by name, so the order on a card changes no plan.
 pub fn largest(replicas: [Replica], services: Services) -> Replica? {
+  proved require safety.are_known(replicas, services)
   claim (result is none) == replicas.is_empty()
   claim if result is some(found) { safety.is_largest(found, replicas, services) }
 
@@ -71,7 +77,7 @@ pub fn largest(replicas: [Replica], services: Services) -> Replica? {
 // Returns the machine that the replica moves to, or none if it's to be paused.
 fn destination(now: Cluster, source: Size, replica: Replica, may_pause: Bool) -> Size?
     fails Reason {
-  proved require safety.are_safe(now.machines, now.services)
+  proved require safety.are_safe(now.machines, now.services) and now.services.has(replica.service)
 
   spare = now.running(replica.service) - now.services[replica.service].minimum
 
@@ -85,15 +91,15 @@ fn destination(now: Cluster, source: Size, replica: Replica, may_pause: Bool) ->
 // Of the other machines that can take the replica, this finds the one with the least free memory,
 // and then the fewest free processors. That keeps the large gaps for later.
 fn tightest_fit(now: Cluster, source: Size, replica: Replica) -> Size? {
-  proved require safety.are_safe(now.machines, now.services)
+  proved require safety.are_safe(now.machines, now.services) and now.services.has(replica.service)
   claim match result {
-    some(target) => safety.may_move_to(now.machines, source, target, replica, now.services)
+    some(target) => safety.is_tightest_fit(now.machines, source, target, replica, now.services)
     none => safety.has_nowhere_to_go(now.machines, source, replica, now.services)
   }
 
-  now.hosts_for(replica)
-    .filter(at => at != source)
-    .min_by(at => now.machines[at].room(now.services))
+  others = now.hosts_for(replica).filter(at => at != source)
+  prove every at in others { at < now.machines.size }
+  others.min_by(at => now.machines[at].room(now.services))
 }
 
 // The machines as the attempt left them, given the cluster that it started from.

@@ -10,6 +10,7 @@ pub data Move { replica: Replica, to: Size?, during: List<Machine>, after: List<
 
 pub fn make_move(before: Cluster, source: Size, replica: Replica, to: Size?) -> Move {
   proved require safety.are_safe(before.machines, before.services)
+  proved require source < before.machines.size and before.machines[source].replicas.has(replica)
   proved require if to is some(target) {
     safety.may_move_to(before.machines, source, target, replica, before.services)
   }

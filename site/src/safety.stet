@@ -149,6 +149,29 @@ pub spec fn is_largest(replica: Replica, replicas: [Replica], services: Services
   }
 }
 
+// The memory that's free, and then the processors.
+pub spec fn room_on(machine: Machine, services: Services) -> (Int, Int) {
+  (
+    machine.capacity.memory.units - machine.replicas.sum(it => memory_of(it, services)),
+    machine.capacity.processors.units - machine.replicas.sum(it => processors_of(it, services)),
+  )
+}
+
+// No machine that could take the replica has less room.
+pub spec fn is_tightest_fit(
+  machines: [Machine],
+  source: Int,
+  target: Int,
+  replica: Replica,
+  services: Services,
+) -> Bool {
+  may_move_to(machines, source, target, replica, services) and every other in 0..machines.size {
+    if may_move_to(machines, source, other, replica, services) {
+      room_on(machines[target], services) <= room_on(machines[other], services)
+    }
+  }
+}
+
 spec fn has_minimum(machines: [Machine], name: Str, services: Services) -> Bool {
   services.get(name) is some(service) and running(machines, name) >= service.minimum
 }
@@ -160,7 +183,10 @@ pub spec fn is_safe_move(before: [Machine], source: Int, move: Move, services: S
     and are_safe(move.during, services)
     and are_safe(move.after, services)
     and has_minimum(move.after, move.replica.service, services)
-    and (move.to is not none or has_nowhere_to_go(before, source, move.replica, services))
+    and match move.to {
+      some(target) => is_tightest_fit(before, source, target, move.replica, services)
+      none => has_nowhere_to_go(before, source, move.replica, services)
+    }
 }
 
 pub spec fn are_safe_moves(
