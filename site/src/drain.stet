@@ -9,27 +9,43 @@ pub type Reason = nowhere_to_go | below_minimum
 pub data Stuck { replica: Replica, reason: Reason }
 
 // If nothing got `stuck`, the moves are a plan. Otherwise they only say how far the attempt got.
-pub data Attempt { moves: List<Move>, stuck: Stuck? }
+// It keeps the cluster that it was made for, so that its claims hold wherever it goes.
+pub type Attempt {
+  pub readonly start: Cluster,
+  pub readonly source: Size,
+  pub readonly moves: List<Move>,
+  pub readonly stuck: Stuck?,
+}
+  claim safety.is_valid(@start.machines, @start.services) and @source < @start.machines.size
+
+  // Each move follows on from the last, and keeps every rule.
+  claim safety.are_safe_moves(@start.machines, @source, @moves, @start.services)
+  claim every move in @moves { safety.is_valid(move.after, @start.services) }
+
+  // No service ever falls below its minimum, and one that began below it gets no worse.
+  claim every move in @moves {
+    safety.keeps_minimums(@start.machines, move.after, @start.services)
+  }
+
+  claim safety.loses_only_paused(@start.machines, safety.end(@start.machines, @moves), @moves)
+
+  // A plan empties the machine, and an attempt gives up only for the reason that it gives.
+  claim safety.ends_as(@stuck, safety.end(@start.machines, @moves), @source, @start.services)
 
 // With `may_pause`, a replica that has nowhere to go is stopped, if its service can spare it.
 pub fn attempt_drain(board: Board, source: Size, may_pause: Bool) -> Attempt {
   require source < board.cluster.machines.size
   spec start = board.cluster.machines
   spec services = board.cluster.services
-  spec end = safety.reached(start, result.moves, result.moves.size)
-
-  // Each move follows on from the last, and keeps every rule.
-  claim safety.are_safe_moves(start, source, result.moves, services)
-
-  // No service ever falls below its minimum, and one that began below it gets no worse.
-  claim every move in result.moves { safety.keeps_minimums(start, move.after, services) }
+  claim identical(result.start, board.cluster) and result.source == source
 
   // Nothing is left stopped unless that was allowed.
   claim may_pause or every move in result.moves { move.to is not none }
 
-  // A plan empties the machine, and an attempt gives up only for the reason that it gives.
-  claim (result.stuck is none) == end[source].replicas.is_empty()
-  claim if result.stuck is some(stuck) { safety.is_stuck(end, source, stuck, services) }
+  // If it was allowed, the attempt doesn't give up on a replica that its service can spare.
+  claim if may_pause and result.stuck is some(stuck) {
+    not safety.can_spare(safety.end(start, result.moves), stuck.replica.service, services)
+  }
 
   // It always gives an answer, unless a sum of sizes or of counts overflows.
   claim terminates
@@ -41,12 +57,13 @@ pub fn attempt_drain(board: Board, source: Size, may_pause: Bool) -> Attempt {
     invariant identical(now.services, services)
     invariant identical(now.machines, safety.reached(start, moves, moves.size))
     invariant now.machines.size == start.size
-    invariant safety.are_safe(now.machines, services)
+    invariant safety.is_valid(now.machines, services)
+    invariant safety.loses_only_paused(start, now.machines, moves)
     invariant safety.keeps_minimums(start, now.machines, services)
     invariant safety.are_safe_moves(start, source, moves, services)
 
     to = destination(now, source, replica, may_pause) catch reason {
-      return Attempt { moves, stuck: Stuck { replica, reason } }
+      return Attempt { start: board.cluster, source, moves, stuck: Stuck { replica, reason } }
     }
 
     move = make_move(now, source, replica, to)
@@ -55,7 +72,7 @@ pub fn attempt_drain(board: Board, source: Size, may_pause: Bool) -> Attempt {
     moves.push(move)
   }
 
-  Attempt { moves, stuck: none }
+  Attempt { start: board.cluster, source, moves, stuck: none }
 }
 
 // Memory decides, and then processors. Ties go by name, so the order on a card changes no plan.
@@ -102,11 +119,11 @@ fn tightest_fit(now: Cluster, source: Size, replica: Replica) -> Size? {
   others.min_by(at => now.machines[at].room(now.services))
 }
 
-// The machines as the attempt left them, given the cluster that it started from.
-pub fn Attempt.reached(self, start: Cluster) -> List<Machine> {
-  claim result == safety.reached(start.machines, @moves, @moves.size)
+// The machines as the attempt left them.
+pub fn Attempt.reached(self) -> List<Machine> {
+  claim result == safety.end(@start.machines, @moves)
 
-  @moves.last()?.after else start.machines
+  @moves.last()?.after else @start.machines
 }
 
 pub fn Attempt.paused(self) -> List<Replica> {

@@ -128,11 +128,10 @@ pub fn place_the_rest(edit cluster: Cluster) {
 }
 
 // Makes a plan's moves, and closes the machine that they empty.
-pub fn carry_out(edit cluster: Cluster, planned_on: Cluster, source: Size, plan: Attempt)
-    fails Problem {
+pub fn carry_out(edit cluster: Cluster, plan: Attempt) fails Problem {
   require plan.stuck is none
 
-  if cluster != planned_on { fail Problem.out_of_date }
-  cluster.machines = plan.reached(planned_on)
-  cluster.machines[source].is_closed = true
+  if cluster != plan.start { fail Problem.out_of_date }
+  cluster.machines = plan.reached()
+  cluster.machines[plan.source].is_closed = true
 }

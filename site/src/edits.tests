@@ -88,7 +88,7 @@ test "placing the rest is never refused, and leaves nothing that fits" (sketch: 
 }
 
 test "a plan can't be carried out on a board that has changed" {
-  (before, plan) = (sample().cluster, attempt_drain(sample(), 0, false))
+  plan = attempt_drain(sample(), 0, false)
   changed = sample().edited(it => remove_machine(edit it, "c"))
-  expect changed.edited(it => carry_out(edit it, before, 0, plan)) fails :out_of_date
+  expect changed.edited(it => carry_out(edit it, plan)) fails :out_of_date
 }

@@ -9,7 +9,7 @@ import ./safety
 pub data Move { replica: Replica, to: Size?, during: List<Machine>, after: List<Machine> }
 
 pub fn make_move(before: Cluster, source: Size, replica: Replica, to: Size?) -> Move {
-  proved require safety.are_safe(before.machines, before.services)
+  proved require safety.is_valid(before.machines, before.services)
   proved require source < before.machines.size and before.machines[source].replicas.has(replica)
   proved require if to is some(target) {
     safety.may_move_to(before.machines, source, target, replica, before.services)
@@ -18,7 +18,13 @@ pub fn make_move(before: Cluster, source: Size, replica: Replica, to: Size?) -> 
   claim result.replica == replica and result.to == to
   claim safety.starts_then_stops(before.machines, source, result)
   claim safety.are_safe(result.during, before.services)
-  claim safety.are_safe(result.after, before.services)
+  claim safety.is_valid(result.after, before.services)
+  claim every other: Replica {
+    safety.times_placed(result.after, other)
+      == safety.times_placed(before.machines, other)
+        - (if to is none and other == replica { 1 } else { 0 })
+  }
+
   claim every name: Text {
     safety.running(result.after, name)
       == safety.running(before.machines, name)

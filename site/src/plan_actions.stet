@@ -32,9 +32,6 @@ action copy_runbook(subject: Subject) {
 }
 
 fn apply(subject: Subject) {
-  planned_on = copy store.cluster
-  store.change_or_explain(
-    it => edits.carry_out(edit it, planned_on, subject.source, subject.attempt)
-  )
+  store.change_or_explain(it => edits.carry_out(edit it, subject.attempt))
   Window.focus("plan-title")
 }

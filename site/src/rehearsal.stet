@@ -36,7 +36,7 @@ pub live unplaced = Cluster { ..store.cluster, machines: @machines }.unplaced()
 
 fn machines_in_scene() -> List<Machine> {
   if @move is some(move) { return move.during }
-  if @scene > 0 and @subject is some(subject) { return subject.attempt.reached(store.cluster) }
+  if @scene > 0 and @subject is some(subject) { return subject.attempt.reached() }
   store.cluster.machines
 }
 

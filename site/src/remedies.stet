@@ -55,7 +55,7 @@ fn Remedy.works(self, board: Board, source: Size, may_pause: Bool) -> Bool {
 // replicas come first, as the least trouble to move.
 fn promising_shifts(cluster: Cluster, source: Size, attempt: Attempt) -> List<Remedy> {
   stuck = attempt.stuck else return []
-  reached = attempt.reached(cluster)
+  reached = attempt.reached()
   var shifts = List<(Int, Remedy)>()
   for from, machine in cluster.machines {
     if from == source { continue }

@@ -142,6 +142,17 @@ pub spec fn reached(start: [Machine], moves: [Move], count: Int) -> [Machine] {
   if moves.get(count - 1) is some(last) { last.after } else { start }
 }
 
+pub spec fn end(start: [Machine], moves: [Move]) -> [Machine] { reached(start, moves, moves.size) }
+
+// Every replica is still running, unless one of the moves says that it's paused. None has appeared.
+pub spec fn loses_only_paused(start: [Machine], later: [Machine], moves: [Move]) -> Bool {
+  every replica: Replica {
+    times_placed(later, replica)
+      == times_placed(start, replica)
+        - moves.count(move => move.to is none and move.replica == replica)
+  }
+}
+
 pub spec fn is_largest(replica: Replica, replicas: [Replica], services: Services) -> Bool {
   replicas.has(replica) and every other in replicas {
     (memory_of(other, services), processors_of(other, services))
@@ -174,6 +185,10 @@ pub spec fn is_tightest_fit(
 
 spec fn has_minimum(machines: [Machine], name: Str, services: Services) -> Bool {
   services.get(name) is some(service) and running(machines, name) >= service.minimum
+}
+
+pub spec fn can_spare(machines: [Machine], name: Str, services: Services) -> Bool {
+  services.get(name) is some(service) and running(machines, name) > service.minimum
 }
 
 pub spec fn is_safe_move(before: [Machine], source: Int, move: Move, services: Services) -> Bool {
@@ -215,11 +230,18 @@ pub spec fn has_nowhere_to_go(
   every target in 0..machines.size { not may_move_to(machines, source, target, replica, services) }
 }
 
-pub spec fn is_stuck(machines: [Machine], source: Int, stuck: Stuck, services: Services) -> Bool {
+spec fn is_stuck(machines: [Machine], source: Int, stuck: Stuck, services: Services) -> Bool {
   0 <= source < machines.size
     and is_largest(stuck.replica, machines[source].replicas, services)
     and match stuck.reason {
       :nowhere_to_go => has_nowhere_to_go(machines, source, stuck.replica, services)
       :below_minimum => not has_minimum(machines, stuck.replica.service, services)
     }
+}
+
+pub spec fn ends_as(stuck: Stuck?, machines: [Machine], source: Int, services: Services) -> Bool {
+  match stuck {
+    some(it) => is_stuck(machines, source, it, services)
+    none => 0 <= source < machines.size and machines[source].replicas.is_empty()
+  }
 }

@@ -14,7 +14,7 @@ pub view StuckReport(subject: Subject, stuck: Stuck) {
   </div>
   if stuck.reason == :nowhere_to_go {
     <dl class="refusals">
-      for at, machine in subject.attempt.reached(store.cluster) key machine.name {
+      for at, machine in subject.attempt.reached() key machine.name {
         if at == subject.source { continue }
         <dt>{machine.name}</dt>
         <dd>{wording.obstacles(machine.obstacles(stuck.replica, @services))}</dd>
