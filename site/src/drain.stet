@@ -127,13 +127,43 @@ pub fn Attempt.reached(self) -> List<Machine> {
 }
 
 pub fn Attempt.paused(self) -> List<Replica> {
-  @moves.filter(move => move.to is none).map(move => move.replica)
+  claim result.size == @moves.count(move => move.to is none)
+
+  // These are just the replicas that were running, and no longer are.
+  claim every replica: Replica {
+    result.has(replica)
+      == (safety.times_placed(safety.end(@start.machines, @moves), replica)
+        < safety.times_placed(@start.machines, replica))
+  }
+
+  paused = @moves.filter(move => move.to is none).map(move => move.replica)
+  prove every move in @moves {
+    if move.to is none { @moves.filter(it => it.to is none).has(move) }
+  }
+
+  prove every move in @moves {
+    if move.to is none { paused.has(move.replica) }
+  }
+
+  paused
 }
 
 pub type Verdict = empty | rehoused | pauses | stuck
 
 pub fn Attempt.verdict(self) -> Verdict {
+  claim result == safety.true_verdict(@start.machines, safety.end(@start.machines, @moves), @source)
+
   if @stuck is not none { return :stuck }
   if @moves.is_empty() { return :empty }
-  if @paused().is_empty() { :rehoused } else { :pauses }
+  paused = @paused()
+  prove if not paused.is_empty() { paused.has(paused[0]) }
+  if paused.is_empty() { :rehoused } else { :pauses }
+}
+
+// Whether there's a plan to apply, or to copy as a runbook.
+pub fn Attempt.is_offered(self) -> Bool {
+  spec end = safety.end(@start.machines, @moves)
+  claim result == (safety.is_bare(end, @source) and not safety.is_bare(@start.machines, @source))
+
+  @verdict() is :rehoused | :pauses
 }

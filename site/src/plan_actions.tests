@@ -1,4 +1,6 @@
+import json
 import test_tabs { css, open_tab }
+import ./fixtures { cluster_of, machine, service }
 import ./reading { badges, choose, copies_on }
 
 with test_tabs
@@ -48,4 +50,37 @@ test "once a plan is lost, there's nothing to apply or to copy" {
   expect not tab.is_visible("Apply to board") and not tab.is_visible("Copy runbook")
   choose(tab, "hazel", "Reopen")
   expect tab.is_visible("Apply to board")
+}
+
+test "each verdict has its own badge, and only a whole plan can be applied or copied" {
+  (name, words, verdict, moves, is_offered) = each(
+    ("a", "No plan found", "stuck", 1, false),
+    ("b", "Drains by pausing 1 copy", "pauses", 2, true),
+    ("c", "Drains in 1 move", "rehoused", 1, true),
+    ("d", "Empty", "empty", 0, false),
+  )
+
+  // The only room is on d, for one web. A job can be spared, and the db can't.
+  services = [
+    service("web", 4, 1, copies: 3),
+    service("db", 2, 1, minimum: 1),
+    service("job", 2, 1),
+  ]
+  cluster = cluster_of(services, [
+    machine("a", 6, 2, ["web #1", "db #1"]),
+    machine("b", 6, 2, ["web #2", "job #1"]),
+    machine("c", 4, 1, ["web #3"]),
+    machine("d", 4, 1),
+  ])
+
+  tab = open_tab("/")
+  tab.store(:local, "drain-board", json.encode(cluster))
+  tab.click("Let spare copies pause")
+  expect tab.is_visible("Plans found for 3 of 4 machines")
+  tab.click("{name}: {words}")
+  expect tab.attribute("{name}: {words}", "data-verdict") == verdict
+  expect tab.attribute(css(".panel"), "data-verdict") == verdict
+  expect tab.count(css(".move")) == moves
+  expect tab.is_visible("Apply to board") == is_offered
+  expect tab.is_visible("Copy runbook") == is_offered
 }

@@ -39,7 +39,7 @@ pub view PlanPanel(subject: Subject) {
         <MoveList subject={subject}/>
       }
     </div>
-    if @attempt.verdict() is :rehoused | :pauses { <PlanActions subject={subject}/> }
+    if @attempt.is_offered() { <PlanActions subject={subject}/> }
   </aside>
 }
 

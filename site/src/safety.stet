@@ -1,7 +1,7 @@
 // The rules that the page must keep, written for claims to use. None of this runs, and on purpose
 // it shares no function with the code that it judges.
 import ./cluster { Machine, Replica, Services }
-import ./drain { Stuck }
+import ./drain { Stuck, Verdict }
 import ./moves { Move }
 
 pub spec fn are_known(replicas: [Replica], services: Services) -> Bool {
@@ -239,9 +239,26 @@ spec fn is_stuck(machines: [Machine], source: Int, stuck: Stuck, services: Servi
     }
 }
 
+pub spec fn is_bare(machines: [Machine], at: Int) -> Bool {
+  0 <= at < machines.size and machines[at].replicas.is_empty()
+}
+
 pub spec fn ends_as(stuck: Stuck?, machines: [Machine], source: Int, services: Services) -> Bool {
   match stuck {
     some(it) => is_stuck(machines, source, it, services)
-    none => 0 <= source < machines.size and machines[source].replicas.is_empty()
+    none => is_bare(machines, source)
   }
+}
+
+pub spec fn run_the_same_replicas(before: [Machine], after: [Machine]) -> Bool {
+  every replica: Replica {
+    times_placed(after, replica) == times_placed(before, replica)
+  }
+}
+
+// This goes by what became of the machines, and not by what the attempt says of itself.
+pub spec fn true_verdict(before: [Machine], after: [Machine], source: Int) -> Verdict {
+  if not is_bare(after, source) { return :stuck }
+  if is_bare(before, source) { return :empty }
+  if run_the_same_replicas(before, after) { :rehoused } else { :pauses }
 }

@@ -10,6 +10,13 @@ import ./resources { Resource, figure }
 pub fn copies(count: Int) -> Text { count.with_noun("copy", "copies") }
 
 pub fn badge(attempt: Attempt) -> Text {
+  claim match attempt.verdict() {
+    :empty => result == "Empty"
+    :rehoused => result.starts_with("Drains in ")
+    :pauses => result.starts_with("Drains by pausing ")
+    :stuck => result == "No plan found"
+  }
+
   match attempt.verdict() {
     :empty => "Empty"
     :rehoused => "Drains in {attempt.moves.size.with_noun("move", "moves")}"
@@ -54,6 +61,8 @@ fn still_running(move: Move, services: Services) -> Text {
 
 // A plan in Markdown, to paste into a ticket.
 pub fn runbook(source: Str, plan: Attempt, services: Services) -> Text {
+  require plan.is_offered()
+
   var text = "# Draining {source}\n"
   for at, move in plan.moves {
     text.add("\n{at + 1}. {move_title(move)}\n   - {instruction(move, source)}")
