@@ -1,9 +1,12 @@
 // The changes that someone can make to a cluster. They needn't look at capacity or at the rules,
 // since `Board.edited` refuses any result that breaks them.
 import ./board { Problem }
-import ./cluster { Cluster, Color, Machine, Replica, Service, color_count, must_stay_apart }
+import ./cluster {
+  Cluster, Color, Machine, Replica, Service, Services, color_count, must_stay_apart,
+}
 import ./drain { Attempt, largest }
 import ./resources { Resources }
+import ./safety
 
 // Another tab may have removed a machine or a service that a form is still open on.
 fn locate(cluster: Cluster, machine: Str) -> Size fails Problem {
@@ -129,9 +132,51 @@ pub fn place_the_rest(edit cluster: Cluster) {
 
 // Makes a plan's moves, and closes the machine that they empty.
 pub fn carry_out(edit cluster: Cluster, plan: Attempt) fails Problem {
-  require plan.stuck is none
+  require plan.is_offered()
+  spec before = old cluster
+  claim succeeds == (before == plan.start)
+  claim identical(cluster.services, before.services)
+  claim if fails { identical(cluster, before) }
+
+  // The board becomes what the rehearsal showed, and its check won't refuse that.
+  claim if succeeds {
+    safety.only_closes(safety.end(plan.start.machines, plan.moves), cluster.machines, plan.source)
+  }
+
+  claim if succeeds { safety.is_valid(cluster.machines, cluster.services) }
+  claim if succeeds { safety.is_bare(cluster.machines, plan.source) }
+
+  // That check doesn't look at minimums, or at what was running before.
+  claim if succeeds {
+    safety.keeps_minimums(before.machines, cluster.machines, before.services)
+  }
+
+  claim if succeeds {
+    safety.loses_only_paused(before.machines, cluster.machines, plan.moves)
+  }
 
   if cluster != plan.start { fail Problem.out_of_date }
   cluster.machines = plan.reached()
+  proof order_of_services_is_ignored(cluster.machines, plan.start.services, cluster.services)
   cluster.machines[plan.source].is_closed = true
+}
+
+// Two Maps that are `==` may list their entries in different orders.
+proof fn order_of_services_is_ignored(machines: [Machine], first: Services, second: Services) {
+  require first == second and safety.is_valid(machines, first)
+  claim safety.is_valid(machines, second)
+
+  prove safety.hold_real_replicas(machines, second)
+  prove every machine in machines { safety.has_room_for(machine, machine.replicas, second) } by {
+    sum_same(
+      machine.replicas,
+      it => safety.memory_of(it, first),
+      it => safety.memory_of(it, second),
+    )
+    sum_same(
+      machine.replicas,
+      it => safety.processors_of(it, first),
+      it => safety.processors_of(it, second),
+    )
+  }
 }

@@ -1,6 +1,8 @@
 import json
 import test_tabs { css, open_tab }
-import ./fixtures { cluster_of, machine, service }
+import ./edits
+import ./example { example_board }
+import ./fixtures { cluster_of, machine, replica, service }
 import ./reading { badges, choose, copies_on }
 
 with test_tabs
@@ -83,4 +85,17 @@ test "each verdict has its own badge, and only a whole plan can be applied or co
   expect tab.count(css(".move")) == moves
   expect tab.is_visible("Apply to board") == is_offered
   expect tab.is_visible("Copy runbook") == is_offered
+}
+
+test "a plan isn't applied over a change that another tab has just made" {
+  tab = open_tab("/")
+  tab.click("Let spare copies pause")
+  tab.click("birch: Drains by pausing 1 copy")
+
+  // The plan pauses postgres #2, which is now the only one running.
+  theirs = json.encode(example_board().edited(it => edits.unplace(edit it, replica("postgres #1"))))
+  tab.store(:local, "drain-board", theirs, is_heard: false)
+  tab.click("Apply to board")
+  expect tab.is_visible("The board has changed since that plan was made.")
+  expect tab.stored(:local, "drain-board") == theirs
 }

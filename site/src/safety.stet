@@ -262,3 +262,12 @@ pub spec fn true_verdict(before: [Machine], after: [Machine], source: Int) -> Ve
   if is_bare(before, source) { return :empty }
   if run_the_same_replicas(before, after) { :rehoused } else { :pauses }
 }
+
+pub spec fn only_closes(before: [Machine], after: [Machine], source: Int) -> Bool {
+  after.size == before.size and every at, machine in before {
+    after[at].name == machine.name
+      and after[at].capacity == machine.capacity
+      and after[at].replicas == machine.replicas
+      and after[at].is_closed == (machine.is_closed or at == source)
+  }
+}
