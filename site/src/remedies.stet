@@ -4,6 +4,7 @@ import ./board { Board, Problem }
 import ./cluster { Cluster, Machine, Replica }
 import ./drain { Attempt, attempt_drain }
 import ./edits
+import ./safety
 
 // Each guess costs a whole attempt, which adds up on a large board.
 const max_shifts_tried = 12
@@ -17,8 +18,22 @@ pub type Remedy =
 
 // Pausing is a setting and not a part of the cluster, so the caller sees to that one.
 pub fn Remedy.apply(self, edit cluster: Cluster) fails Problem {
+  spec before = old cluster
+
+  // No remedy gets its plan by stopping a replica, or by easing a service's rules.
+  claim if safety.are_placed_once(before.machines) {
+    safety.stops_nothing(before.machines, cluster.machines)
+  }
+
+  claim identical(cluster.services, before.services)
+
+  // A move stops the original, so its service can't be left below its minimum.
+  claim if succeeds and safety.are_placed_once(before.machines) and self is :shift(replica, _, _) {
+    safety.has_minimum(cluster.machines, replica.service, cluster.services)
+  }
+
   match self {
-    :shift(replica, _, to) => edits.place(edit cluster, replica, to, 0)
+    :shift(replica, from, to) => edits.shift(edit cluster, replica, from, to)
     :place_the_rest => edits.place_the_rest(edit cluster)
     :reopen(machine) => edits.set_closed(edit cluster, machine, false)
     :add_twin(machine) => edits.add_twin(edit cluster, machine)
@@ -63,7 +78,7 @@ fn promising_shifts(cluster: Cluster, source: Size, attempt: Attempt) -> List<Re
       cleared = Machine { ..machine, replicas: reached[from].replicas.filter(it => it != replica) }
       if not cleared.obstacles(stuck.replica, cluster.services).is_empty() { continue }
 
-      // A suggested move keeps the same rule about minimums as a plan's moves do.
+      // Such a move would be refused, so it shouldn't use up one of the tries.
       if cluster.running(replica.service) < cluster.services[replica.service].minimum { continue }
       hosts = cluster.hosts_for(replica).filter(to => to != from and to != source)
       for to in hosts.sorted_by(at => cluster.machines[at].room(cluster.services)) {

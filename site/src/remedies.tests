@@ -1,5 +1,5 @@
 import ./cluster { Count }
-import ./fixtures { cluster_of, machine, replica, service }
+import ./fixtures { Sketch, cluster_of, machine, replica, service }
 
 fn sample(web_minimum: Count) -> Board {
   services = [
@@ -34,4 +34,24 @@ test "reopening a machine is offered only if that helps" {
   })
 
   expect find_remedies(board, 0, false) == [:reopen("b"), :add_twin("a")]
+}
+
+test "on generated boards, every remedy that's offered is accepted, and gives a plan" {
+  var shifts = 0
+  for seed in 0..300 {
+    (board, may_pause) = (Sketch.from_seed(seed).board(), seed % 3 == 0)
+    for source, drained in board.cluster.machines {
+      stuck = attempt_drain(board, source, may_pause).stuck else continue
+      for remedy in find_remedies(board, source, may_pause) {
+        changed = board.edited(it => remedy.apply(edit it))
+        expect attempt_drain(changed, source, may_pause or remedy == :allow_pausing).is_offered()
+        if remedy is :shift(moved, from, to) {
+          shifts += 1
+          expect moved != stuck.replica and from != to and not [from, to].has(drained.name)
+        }
+      }
+    }
+  }
+
+  expect shifts >= 20
 }

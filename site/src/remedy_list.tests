@@ -1,4 +1,8 @@
+import json
 import test_tabs { css, open_tab }
+import ./edits
+import ./example { example_board }
+import ./fixtures { replica }
 
 with test_tabs
 
@@ -13,4 +17,15 @@ test "each remedy gives the plan that it promises" {
   expect tab.count(css(".remedy")) == 3
   tab.click(remedy)
   expect tab.texts(css(".outcome")) == [outcome]
+}
+
+test "a suggested move isn't made once another tab has stopped that copy, or one that it needs" {
+  tab = open_tab("/")
+  tab.click("alder: No plan found")
+  stopped = replica(each("redis #1", "redis #2"))
+  theirs = json.encode(example_board().edited(it => edits.unplace(edit it, stopped)))
+  tab.store(:local, "drain-board", theirs, is_heard: false)
+  tab.click("Move redis #2 from hazel to cedar first")
+  expect tab.stored(:local, "drain-board") == theirs
+  expect tab.is_visible("The board has changed since that plan was made.")
 }

@@ -113,6 +113,10 @@ spec fn is_same_machine(a: Machine, b: Machine) -> Bool {
   a.name == b.name and a.capacity == b.capacity and a.is_closed == b.is_closed
 }
 
+pub spec fn are_same_machines(before: [Machine], after: [Machine]) -> Bool {
+  after.size == before.size and every at, machine in before { is_same_machine(machine, after[at]) }
+}
+
 // During a move, the target has gained the replica and the source still has it. Afterward the
 // source has lost it. Nothing else changes.
 pub spec fn starts_then_stops(before: [Machine], source: Int, move: Move) -> Bool {
@@ -183,7 +187,7 @@ pub spec fn is_tightest_fit(
   }
 }
 
-spec fn has_minimum(machines: [Machine], name: Str, services: Services) -> Bool {
+pub spec fn has_minimum(machines: [Machine], name: Str, services: Services) -> Bool {
   services.get(name) is some(service) and running(machines, name) >= service.minimum
 }
 
@@ -269,5 +273,25 @@ pub spec fn only_closes(before: [Machine], after: [Machine], source: Int) -> Boo
       and after[at].capacity == machine.capacity
       and after[at].replicas == machine.replicas
       and after[at].is_closed == (machine.is_closed or at == source)
+  }
+}
+
+pub spec fn is_on(name: Str, replica: Replica, machines: [Machine]) -> Bool {
+  any machine in machines { machine.name == name and machine.replicas.has(replica) }
+}
+
+// Every replica that was running still is, and so no service has fewer.
+pub spec fn stops_nothing(before: [Machine], after: [Machine]) -> Bool {
+  (every replica: Replica {
+    times_placed(after, replica) >= times_placed(before, replica)
+  }) and every service: Text { running(after, service) >= running(before, service) }
+}
+
+// Every other replica is on the machine that it was on.
+pub spec fn differ_only_in(replica: Replica, before: [Machine], after: [Machine]) -> Bool {
+  are_same_machines(before, after) and every at, machine in before {
+    every other: Replica {
+      other == replica or after[at].replicas.has(other) == machine.replicas.has(other)
+    }
   }
 }
