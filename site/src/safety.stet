@@ -295,3 +295,58 @@ pub spec fn differ_only_in(replica: Replica, before: [Machine], after: [Machine]
     }
   }
 }
+
+// The services with other names than these two are as they were, and so are the rules among them.
+pub spec fn keeps_other_services(
+  first: Str,
+  second: Str,
+  before: Services,
+  after: Services,
+) -> Bool {
+  every name: Text {
+    name == first or name == second or match (before.get(name), after.get(name)) {
+      (none, none) => true
+      (some(was), some(now)) => (now.needs, now.copies, now.minimum, now.color)
+          == (was.needs, was.copies, was.minimum, was.color)
+        and every rival: Text {
+          rival == first
+            or rival == second
+            or now.apart_from.has(rival) == was.apart_from.has(rival)
+        }
+      else => false
+    }
+  }
+}
+
+// The replicas of those services are on the machines that they were on.
+pub spec fn keeps_other_replicas(
+  first: Str,
+  second: Str,
+  before: [Machine],
+  after: [Machine],
+) -> Bool {
+  are_same_machines(before, after) and every at, machine in before {
+    every replica: Replica {
+      replica.service == first
+        or replica.service == second
+        or after[at].replicas.has(replica) == machine.replicas.has(replica)
+    }
+  }
+}
+
+// A service's replicas, up to this number, are where they were, under its new name.
+pub spec fn carries_over(
+  from: Str,
+  to: Str,
+  copies: Int,
+  before: [Machine],
+  after: [Machine],
+) -> Bool {
+  after.size == before.size and every at, machine in before {
+    every replica in machine.replicas {
+      if replica.service == from and replica.number <= copies {
+        any kept in after[at].replicas { kept.service == to and kept.number == replica.number }
+      }
+    }
+  }
+}
