@@ -55,15 +55,35 @@ pub fn least_used_color(cluster: Cluster) -> Color {
 
 // The other services that this one stays apart from, whichever of the two has the rule.
 pub fn rivals(cluster: Cluster, name: Str) -> List<Text> {
+  require cluster.services.has(name)
   claim every other: Text {
-    result.has(other)
-      == (other != name
-        and cluster.services.get(other) is some(service)
-        and (service.apart_from.has(name)
-          or (cluster.services.get(name) is some(own) and own.apart_from.has(other))))
+    result.has(other) == safety.are_rivals(name, other, cluster.services)
   }
 
   cluster.services.keys().filter(it => it != name and must_stay_apart(it, name, cluster.services))
+}
+
+// A form can only lift the rules that it has `shown`. This puts back any others, which another tab
+// has added while the form was open.
+pub fn with_unseen_rules(
+  typed: Service,
+  old_name: Str?,
+  shown: [Text],
+  cluster: Cluster,
+) -> Service {
+  claim result == Service { ..typed, apart_from: result.apart_from }
+  claim every other: Text {
+    result.apart_from.has(other)
+      == (typed.apart_from.has(other)
+        or (old_name is some(name)
+          and safety.are_rivals(name, other, cluster.services)
+          and not shown.has(other)))
+  }
+
+  former = old_name else return typed
+  if not cluster.services.has(former) { return typed }
+  unseen = rivals(cluster, former).filter(it => not shown.has(it))
+  Service { ..typed, apart_from: typed.apart_from + unseen }
 }
 
 // Adds a service, or changes the one that was called `old_name`. Its `apart_from` replaces every

@@ -20,6 +20,13 @@ pub spec fn shuns(replica: Replica, other: Replica, services: Services) -> Bool 
   services.get(replica.service) is some(service) and service.apart_from.has(other.service)
 }
 
+pub spec fn are_rivals(first: Str, second: Str, services: Services) -> Bool {
+  first != second
+    and services.get(first) is some(one)
+    and services.get(second) is some(other)
+    and (one.apart_from.has(second) or other.apart_from.has(first))
+}
+
 pub spec fn may_be_together(replicas: [Replica], services: Services) -> Bool {
   every later in 0..replicas.size {
     every earlier in 0..later {

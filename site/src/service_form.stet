@@ -16,12 +16,13 @@ pub view ServiceForm(old_name: Text?, on.close) {
   var minimum: Count? = @original?.minimum else 1
   var is_spread = @original is some(service) and service.apart_from.has(@name)
   var rivals: List<Text> = if @original is none { [] } else { edits.rivals(store.cluster, @name) }
+  var first_rivals = @rivals
   var problem: Text? = none
 
   fn refuse(why: Str) { @problem = why }
 
   fn save() {
-    (former, new_name) = (copy old_name, Text(@name.trim()))
+    (former, new_name, shown) = (copy old_name, Text(@name.trim()), copy @first_rivals)
     var service = Service {
       needs: @size.read() else return refuse(size_advice),
       copies: @copies else return,
@@ -31,7 +32,10 @@ pub view ServiceForm(old_name: Text?, on.close) {
     }
 
     if @is_spread { service.apart_from.push(new_name) }
-    store.change(it => edits.save_service(edit it, former, new_name, service)) catch refusal {
+    store.change(it => {
+      whole = edits.with_unseen_rules(service, former, shown, it)
+      edits.save_service(edit it, former, new_name, whole)
+    }) catch refusal {
       return refuse(wording.problem(refusal))
     }
 

@@ -90,3 +90,30 @@ test "saving an untouched form changes nothing, not even the color" {
   tab.click("Save")
   expect tab.is_disabled("Undo")
 }
+
+test "a form that's left open doesn't erase a rule that another tab adds meanwhile" {
+  (tab, other) = (open_service("worker"), open_service("redis"))
+  pick_rival(other, "worker")
+  other.click("Save")
+  name = each("worker", "jobs")
+  tab.type("Name", name)
+  tab.type("Copies", "4")
+  tab.click("Save")
+  expect tab.texts(css(".services .count"))[3] == "3 of 4 running, minimum 1"
+  expect tab.texts(css(".services .rules"))[2..4]
+    == ["Never with redis", "One per machine · Never with {name}"]
+}
+
+test "a form can't bring back a service that another tab has removed" {
+  (tab, other) = (open_service("worker"), open_tab("/"))
+  other.click("Options for the worker service")
+  other.click("Remove")
+  expect refusal(tab) == "The board has no worker."
+}
+
+test "a rule can be lifted in the form of either of its services" {
+  tab = open_service(each("postgres", "search"))
+  tab.press_in("Never on a machine with", "backspace")
+  tab.click("Save")
+  expect tab.texts(css(".services .rules"))[..2] == ["One per machine", "One per machine"]
+}
