@@ -1,21 +1,26 @@
 .tray {
-  display: flex;
-  align-items: center;
-  gap: 14px;
-  padding: 4px 20px;
+  display: grid;
+  grid-template-columns: minmax(0, 1fr);
   border-top: 1px solid var(--border);
   background: var(--paper);
 }
 
-.tray > div { z-index: 1; flex: none; width: 8.2rem; line-height: 1.3 }
+.tray > div, .tray > button { z-index: 1; grid-area: 1 / 1; margin: 4px 20px }
+.tray > div { place-self: center start; width: 8.2rem; line-height: 1.3 }
+.tray > button { place-self: center end }
 h3 { font-size: 0.85rem }
 small { color: var(--muted-foreground); font-size: 0.75rem }
 
-/* The list reaches under the heading, so that a drop there counts too. */
-.tray > :global(ul) { max-height: 9rem; margin: -4px 0 -4px -10.3rem; padding: 8px 0 8px 10.3rem; overflow-y: auto }
+/* The list fills the tray, under its heading and its button. A drop on any part that it left out
+   would go to a machine that has scrolled out of sight behind the tray. */
+.tray > :global(ul) { grid-area: 1 / 1; max-height: 9rem; margin: -1px 0 0; padding: 8px 20px 8px 10.3rem; overflow-y: auto }
+.tray.filled > :global(ul) { padding-right: 9.5rem }
 
 @media (width < 46rem) {
-  .tray { position: sticky; bottom: 0; z-index: 2; flex-wrap: wrap; justify-content: space-between; row-gap: 0 }
-  .tray.filled > :global(ul) { order: 1; flex-basis: 100%; max-height: 4.5rem; margin: 0; padding-inline: 0 }
+  .tray { position: sticky; bottom: 0; z-index: 2 }
+  .tray.filled > div, .tray.filled > button { align-self: start; margin-top: 6px }
+
+  /* Copies would scroll through padding, but not through a border. */
+  .tray.filled > :global(ul) { max-height: 4.5rem; padding-inline: 20px; border-top: 3.2rem solid transparent }
   :global(.has-plan) .tray { display: none }
 }
