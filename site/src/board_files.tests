@@ -38,6 +38,17 @@ test "a bad file is refused with the reason, and the board stays" {
   (text, reason) = each(
     (by_hand.replace("0.5", "9"), "That would put a 1 GiB over its capacity."),
     (by_hand.replace("replicas", "replics"), "replics"),
+    (
+      by_hand.replace(`"number": 1}`, `"number": 1}, {"service": "api", "number": 1}`),
+      "api #1 is placed twice.",
+    ),
+    (
+      by_hand.replace(
+        `"minimum": 1}`,
+        `"minimum": 1}, "api": {"needs": {"memory": 1, "processors": 1}, "copies": 2, "minimum": 0}`,
+      ),
+      "It isn't a board",
+    ),
     (by_hand.replace("]", ""), "It isn't a board"),
   )
   tab = open_tab("/")

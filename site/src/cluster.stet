@@ -124,14 +124,38 @@ pub fn Cluster.running(self, service: Str) -> Int {
 
 // The replicas that are on no machine. They're worked out, and not stored, so none can be mislaid.
 pub fn Cluster.unplaced(self) -> List<Replica> {
+  claim every replica: Replica {
+    result.has(replica) == safety.is_unplaced(replica, @machines, @services)
+  }
+
   placed = Set.of(@machines.flat_map(machine => machine.replicas))
   var waiting = List<Replica>()
   for name, service in @services {
-    for number in 1..=service.copies {
-      replica = Replica { service: name, number }
-      if not placed.has(replica) { waiting.push(replica) }
+    invariant every it: Replica {
+      waiting.has(it)
+        == (safety.exists(it, @services) and not _rest.has(it.service) and not placed.has(it))
     }
+
+    waiting.append(missing_from(placed, name, service.copies))
   }
 
   waiting
+}
+
+fn missing_from(placed: Set<Replica>, name: Str, copies: Count) -> List<Replica> {
+  claim every it: Replica {
+    result.has(it) == (it.service == name and 1 <= it.number <= copies and not placed.has(it))
+  }
+
+  var missing = List<Replica>()
+  for number in 1..copies + 1 {
+    invariant every it: Replica {
+      missing.has(it) == (it.service == name and 1 <= it.number < number and not placed.has(it))
+    }
+
+    replica = Replica { service: name, number }
+    if not placed.has(replica) { missing.push(replica) }
+  }
+
+  missing
 }

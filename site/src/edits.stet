@@ -16,6 +16,8 @@ fn locate(cluster: Cluster, machine: Str) -> Size fails Problem {
 // Adds a machine, or changes the one that was called `old_name`.
 pub fn save_machine(edit cluster: Cluster, old_name: Str?, name: Str, capacity: Resources)
     fails Problem {
+  claim safety.stops_nothing(old cluster.machines, cluster.machines)
+
   former = old_name else return cluster.machines.push(Machine { name, capacity })
   edit machine = cluster.machines[locate(cluster, former)]
   machine.name = name
@@ -238,6 +240,7 @@ pub fn place(edit cluster: Cluster, replica: Replica, name: Str, index: Size) fa
   spec before = old cluster
   claim identical(cluster.services, before.services)
   claim safety.differ_only_in(replica, before.machines, cluster.machines)
+  claim safety.adds_nothing_to_closed(before.machines, cluster.machines)
   claim if succeeds { safety.is_on(name, replica, cluster.machines) }
   claim if succeeds {
     every other: Replica {

@@ -83,7 +83,10 @@ test "the rest are placed largest first, and what doesn't fit stays unplaced" {
 }
 
 test "placing the rest is never refused, and leaves nothing that fits" (sketch: Sketch) {
-  cluster = sketch.board().edited(it => place_the_rest(edit it)).cluster
+  board = sketch.board()
+  cluster = board.edited(it => place_the_rest(edit it)).cluster
+  expect cluster.machines.filter(it => it.is_closed)
+    == board.cluster.machines.filter(it => it.is_closed)
   expect cluster.unplaced().all(it => cluster.hosts_for(it).is_empty())
 }
 

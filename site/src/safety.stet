@@ -70,6 +70,10 @@ pub spec fn exists(replica: Replica, services: Services) -> Bool {
   services.get(replica.service) is some(service) and 1 <= replica.number <= service.copies
 }
 
+pub spec fn is_unplaced(replica: Replica, machines: [Machine], services: Services) -> Bool {
+  exists(replica, services) and every machine in machines { not machine.replicas.has(replica) }
+}
+
 pub spec fn hold_real_replicas(machines: [Machine], services: Services) -> Bool {
   every machine in machines {
     every replica in machine.replicas { exists(replica, services) }
@@ -354,6 +358,14 @@ pub spec fn carries_over(
       if replica.service == from and replica.number <= copies {
         any kept in after[at].replicas { kept.service == to and kept.number == replica.number }
       }
+    }
+  }
+}
+
+pub spec fn adds_nothing_to_closed(before: [Machine], after: [Machine]) -> Bool {
+  after.size == before.size and every at, machine in before {
+    if machine.is_closed {
+      every replica in after[at].replicas { machine.replicas.has(replica) }
     }
   }
 }
