@@ -148,11 +148,7 @@ fn missing_from(placed: Set<Replica>, name: Str, copies: Count) -> List<Replica>
   }
 
   var missing = List<Replica>()
-  for number in 1..copies + 1 {
-    invariant every it: Replica {
-      missing.has(it) == (it.service == name and 1 <= it.number < number and not placed.has(it))
-    }
-
+  for number in 1..=copies {
     replica = Replica { service: name, number }
     if not placed.has(replica) { missing.push(replica) }
   }

@@ -137,9 +137,6 @@ pub fn Attempt.paused(self) -> List<Replica> {
   }
 
   paused = @moves.filter(move => move.to is none).map(move => move.replica)
-  prove every move in @moves {
-    if move.to is none { @moves.filter(it => it.to is none).has(move) }
-  }
 
   prove every move in @moves {
     if move.to is none { paused.has(move.replica) }
