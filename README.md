@@ -12,7 +12,7 @@ It's written in Stet, whose pages are experimental. It has been tried only in Ch
 ## Using it
 
 1. **Add machines and services,** or play with the example. A service has a size, a number of copies, a minimum that must keep running, and rules about what it stays apart from.
-2. **Place the copies.** Drag them out of the tray, or press *Place for me*. While you hold one, the other machines say whether it fits. Space and the arrow keys work on a copy's handle too.
+2. **Place the copies.** Drag them out of the tray, or press *Place for me*. While you hold one, the other machines say whether it fits. A finger rests on a copy to lift it. Space and the arrow keys work on a copy's handle too.
 3. **Click a machine's badge.** You get the ordered moves, which *Rehearse* plays on the board. Or you get the copy that stuck, why it did, and any changes that the page found would give a plan.
 4. **Copy the runbook, or apply the plan.** Applying it empties the machine on the board and closes it, so that no other plan counts on it until you reopen it.
 
@@ -31,33 +31,71 @@ Changes to the board can be undone. A board can be downloaded as JSON and opened
 
 - **May a copy stop with no replacement?** Only if you turn on *Let spare copies pause*, and only down to its service's minimum. Such a plan has an amber badge that says so.
 - **What if a service is already below its minimum?** Then none of its copies is stopped, even after a replacement has started, so the machines that it's on get no plan. Other machines aren't affected.
-- **What is "largest"?** Most memory, and then most processors. Each copy goes to the machine with the least free memory that can take it. A plan moves only the copies of the machine being drained.
+- **What is "largest"?** Most memory, and then most processors. Each copy goes to the machine with the least free memory that can take it, then the fewest free processors, and then the first on the board. A plan moves only the copies of the machine being drained.
 - **Can the board itself break a rule?** An edit or a file that would overfill a machine, or put together copies that must stay apart, is refused. A service may be below its minimum, as it is before you've placed it, and is marked.
+- **What if another tab changes the board?** A plan for the old board isn't applied. A suggested move isn't made if its copy has left that machine, or its service is now below its minimum. A form that was open saves what it shows, but keeps any rule between its service and another that was added meanwhile.
 
 Sizes run from 0.001 to 1,000,000, and a service has at most 500 copies. Every badge is worked out again after each change, which took about 0.2 seconds for 50 machines and 600 copies. That grows with the square of the board's size.
 
 ## What's proved
 
-The rules are written out in site/src/safety.stet, and claimed in board.stet and drain.stet. For every board, whenever the planner returns:
+The rules are written out in site/src/safety.stet, and claimed in the files named here. Unless it says otherwise, each is about a call that returns.
 
-- No machine is over its memory or its processors, on the board or during or after any move. Copies that must stay apart never share a machine, even for a moment.
+**The board** (board.stet, cluster.stet)
+
+- No machine is over its memory or its processors, and copies that must stay apart don't share one.
+- Each copy is in one place at most, and is one of its service's. The unplaced copies are exactly the rest.
+- Machines have different names, no name is blank, no minimum is above its service's copies, and every apart rule names a service.
+- Every board keeps those rules, whether it comes from an edit, a file or the browser's storage. The check finishes, and refuses nothing that keeps them.
+
+**The planner** (drain.stet, moves.stet)
+
+- Capacity and staying apart hold during every move, and all of the board's rules hold after it.
 - A moving copy is on both machines during its move, and leaves the old one only afterward. No other copy is touched, and no move goes to a closed machine.
 - No move takes a service below its minimum, or stops a copy of one that's already below it.
-- A copy is paused only if pausing is allowed, and no other machine could take it at that point.
-- Copies leave largest first, and a plan ends with its machine empty.
-- The planner gives up only if its next copy fits on no other open machine at that point, or that copy's service is below its minimum.
+- A copy is paused only if pausing is allowed, and no other machine could take it at that point. Every other copy is still running at the end.
+- Copies leave largest first, each for the tightest fit, and a plan ends with its machine empty.
+- The planner gives up only if its next copy's service is below its minimum, or that copy fits on no other open machine at that point and can't be paused.
+- The planner always finishes. It never panics, unless a sum overflows.
+
+**The badge** (drain.stet, wording.stet)
+
+- Its words are "No plan found" exactly when the attempt left a copy on the machine, and "Empty" exactly when there was none to move. Otherwise they begin "Drains in" if every copy is still running, and "Drains by pausing" if not.
+- A plan counts as offered, for Apply and the runbook, exactly when it empties a machine that had copies.
+
+**Applying a plan or a suggestion** (edits.stet, remedies.stet)
+
+- Applying a plan gives the placement that its moves end in, with its machine empty and closed. That keeps the board's rules, takes no service below its minimum, and stops only the copies that the plan pauses. It's refused exactly when the board has changed since the plan was made.
+- No suggested change to the board leaves a running copy stopped, or alters a service.
+- A suggested move takes its copy between the two machines that it names, and moves no other. It isn't made while that service is below its minimum.
+
+**Other edits** (edits.stet)
+
+- Editing, renaming or removing a service leaves the other services as they were, with their copies in place and the apart rules among them.
+- An edited service is saved as it was given. Its copies stay on their machines, up to its new number of copies.
+- Placing a copy, or putting it in the tray, moves no other. Placing one by hand never adds it to a closed machine.
+- Editing a machine stops no copy, and nor does *Place for me*.
+
+## What's checked as it runs
+
+- Each edit's result goes through the board's check, and is refused if it breaks a rule. Only applying a plan is proved to pass it.
+- Apply and the runbook check on every call that they were given an offered plan, and panic if not.
 
 ## What's only tested
 
-- That a failed attempt is worded as "No plan found", says that one may still exist, and can't be applied. One test has a board on which the method does miss a plan.
-- That the planner finishes, and picks the tightest fit. It's compared with a plain second planner on generated boards.
-- The edits, *Place for me*, and applying a plan. Their results all pass through the board's proved check of capacity and staying apart.
-- The suggested changes. Each is checked before it's offered, by running the planner again, and the list isn't complete.
-- All that the page draws and does: the badges, meters, reasons and runbook, and dragging, forms, Undo, saving and files.
+- How ties are broken. The planner is compared with a plain second one, on generated boards of up to 12 machines with up to 16 copies on each.
+- That a failed attempt says that a plan may still exist. One test has a board on which the method does miss a plan.
+- Finding the suggested changes, and that each is accepted and gives a plan. The planner is run again with each before it's offered, and the list isn't complete.
+- That a service keeps its place in the list and its own apart rules through its form, and that cutting its copies drops the unplaced ones first.
+- Where *Place for me* puts copies, and what the other edits to machines do.
+- That the page calls the proved code with the right board, machine and setting, and draws what it returns. That takes in the badges and their numbers, the buttons, meters, reasons and runbook.
+- Dragging by mouse, keys and touch, and the forms, Undo, saving, files and second tabs. Touch is Chromium's imitation of a phone, and hasn't been tried on a real one.
 
 ## The code
 
 It's all in site/src. The rules are in resources, cluster, board, moves, drain, edits and remedies, and most of the sentences are in wording. The state is in store and rehearsal, and the views start at app.stet. The code calls a copy a *replica*, since `copy` is a word of Stet's.
+
+`Board` is a saved type. After a change to its claim or its check, Stet asks you to confirm with `stet accept` that old boards still read, which takes a few minutes.
 
 The page uses Stet's look, icons, sortable, undo, uploads, dialog, toasts, menus, tooltips, shortcuts and MultiSelect. It leaves out these:
 
