@@ -74,7 +74,7 @@ The rules are written out in site/src/safety.stet, and claimed in the files name
 - Editing, renaming or removing a service leaves the other services as they were, with their copies in place and the apart rules among them.
 - An edited service is saved as it was given. Its copies stay on their machines, up to its new number of copies.
 - Placing a copy, or putting it in the tray, moves no other. Placing one by hand never adds it to a closed machine.
-- Editing a machine stops no copy, and nor does *Place for me*.
+- Editing a machine stops no copy, and nor does *Place for me*. Removing a machine leaves the others as they were.
 
 ## What's checked as it runs
 

@@ -31,6 +31,10 @@ pub fn add_twin(edit cluster: Cluster, name: Str) fails Problem {
 }
 
 pub fn remove_machine(edit cluster: Cluster, name: Str) {
+  claim every machine in old cluster.machines {
+    cluster.machines.has(machine) == (machine.name != name)
+  }
+
   cluster.machines.retain(machine => machine.name != name)
 }
 

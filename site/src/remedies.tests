@@ -36,6 +36,18 @@ test "reopening a machine is offered only if that helps" {
   expect find_remedies(board, 0, false) == [:reopen("b"), :add_twin("a")]
 }
 
+test "a remedy may count on a pause only if pausing is allowed" {
+  board = Board.of(
+    cluster_of(
+      [service("db", 8, 1, minimum: 1), service("job", 4, 1)],
+      [machine("a", 12, 4, ["db #1", "job #1"]), Machine { ..machine("b", 8, 4), is_closed: true }],
+    )
+  )
+
+  expect find_remedies(board, 0, true) == [:reopen("b"), :add_twin("a")]
+  expect find_remedies(board, 0, false) == [:add_twin("a")]
+}
+
 test "on generated boards, every remedy that's offered is accepted, and gives a plan" {
   var shifts = 0
   for seed in 0..300 {
