@@ -1,6 +1,6 @@
 // A tab that's frozen, or in the back/forward cache, doesn't hear what other tabs save.
 import json
-import test_tabs { open_tab }
+import test_tabs { BrowserTab, open_tab }
 import ./fixtures { cluster_of, machine }
 import ./reading { badges, choose }
 
@@ -14,4 +14,39 @@ test "Undo doesn't erase a board that this tab hasn't heard of" {
   tab.click("Undo")
   expect tab.stored(:local, "drain-board") == theirs
   expect badges(tab) == ["Empty"] and tab.is_disabled("Undo") and tab.is_disabled("Redo")
+}
+
+// These are the controls that replace the whole board without asking, and an ordinary edit.
+type Step = undo | redo | leave_example | add_here | add_elsewhere(is_heard: Bool)
+type Steps = List<Step> where it.size <= 8
+
+fn stored_cluster(tab: BrowserTab) -> Cluster {
+  json.decode<Cluster>(tab.stored(:local, "drain-board") else return example_cluster)
+}
+
+test "whatever another tab adds stays on the board, heard of or not" (steps: Steps) {
+  set_time_limit(120s)
+  tab = open_tab("/")
+  var theirs = List<Text>()
+  for at, step in steps {
+    match step {
+      :undo => tab.press("control+z")
+      :redo => tab.press("control+shift+z")
+      :leave_example => if tab.is_visible("start your own board") {
+        tab.click("start your own board")
+      }
+      :add_here => if tab.is_visible("Options for elm") {
+        choose(tab, "elm", "Add another of this size")
+      }
+      :add_elsewhere(is_heard) => {
+        var newer = stored_cluster(tab)
+        newer.machines.push(machine("oak-{at}", 8, 4))
+        tab.store(:local, "drain-board", json.encode(newer), is_heard: is_heard)
+        theirs.push("oak-{at}")
+      }
+    }
+
+    expect stored_cluster(tab).machines.map(it => it.name).filter(it => it.starts_with("oak"))
+      == theirs
+  }
 }
