@@ -96,6 +96,6 @@ test "a plan isn't applied over a change that another tab has just made" {
   theirs = json.encode(example_board().edited(it => edits.unplace(edit it, replica("postgres #1"))))
   tab.store(:local, "drain-board", theirs, is_heard: false)
   tab.click("Apply to board")
-  expect tab.is_visible("The board has changed since that plan was made.")
+  expect tab.is_visible("Another tab has changed the board, so that wasn't done.")
   expect tab.stored(:local, "drain-board") == theirs
 }

@@ -27,5 +27,5 @@ test "a suggested move isn't made once another tab has stopped that copy, or one
   tab.store(:local, "drain-board", theirs, is_heard: false)
   tab.click("Move redis #2 from hazel to cedar first")
   expect tab.stored(:local, "drain-board") == theirs
-  expect tab.is_visible("The board has changed since that plan was made.")
+  expect tab.is_visible("Another tab has changed the board, so that wasn't done.")
 }

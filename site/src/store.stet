@@ -40,19 +40,40 @@ pub fn change(make_change: pure fn(edit Cluster) fails Problem) fails Problem {
 
 // The same, for a control that has no form in which to show a refusal.
 pub fn change_or_explain(make_change: pure fn(edit Cluster) fails Problem) {
-  change(make_change) catch problem { toasts.show(wording.problem(problem), kind: :warning) }
+  change(make_change) catch problem { explain(problem) }
 }
 
 pub fn clear() { change_or_explain(it => it = Cluster.empty()) }
 
 pub fn load_example() { change_or_explain(it => it = example_cluster) }
 
+// Nobody is asked before this, so it mustn't clear a board that has taken the example's place.
+pub fn leave_example() {
+  change_or_explain(it => {
+    if it != example_cluster { fail Problem.out_of_date }
+    it = Cluster.empty()
+  })
+}
+
 pub fn undo_change() {
   var shown = copy @board
-  if @history.undo(edit shown) { @saved.set(shown) }
+  if @history.undo(edit shown) { restore(shown) }
 }
 
 pub fn redo_change() {
   var shown = copy @board
-  if @history.redo(edit shown) { @saved.set(shown) }
+  if @history.redo(edit shown) { restore(shown) }
 }
+
+// A tab that was frozen hasn't heard of the others' changes, so its history may be out of date.
+fn restore(version: Board) {
+  seen = copy @board
+  @saved.change(it => {
+    if it != seen { fail Problem.out_of_date }
+    it = copy version
+  }) catch problem {
+    explain(problem)
+  }
+}
+
+fn explain(problem: Problem) { toasts.show(wording.problem(problem), kind: :warning) }

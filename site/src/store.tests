@@ -50,3 +50,20 @@ test "whatever another tab adds stays on the board, heard of or not" (steps: Ste
       == theirs
   }
 }
+
+test "leaving the example doesn't clear a board that has taken its place" {
+  tab = open_tab("/")
+  theirs = json.encode(cluster_of([], [machine("oak", 8, 4)]))
+  tab.store(:local, "drain-board", theirs, is_heard: false)
+  tab.click("start your own board")
+  expect tab.stored(:local, "drain-board") == theirs and badges(tab) == ["Empty"]
+  expect tab.is_visible("Another tab has changed the board, so that wasn't done.")
+}
+
+test "while the storage is full, changes are kept on the page and can be undone" {
+  tab = open_tab("/")
+  tab.set_storage_full(true)
+  for name in ["maple", "elm"] { choose(tab, name, "Remove") }
+  tab.press("control+z")
+  expect badges(tab).size == 5 and tab.is_visible("Your changes couldn't be saved on this device.")
+}

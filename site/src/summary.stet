@@ -53,7 +53,7 @@ view Hint() {
   <p>
     if store.is_example {
       "This is an example. Click a machine's badge, drag a copy, or "
-      <button class="link" on.click={store.clear()}>"start your own board"</button>
+      <button class="link" on.click={store.leave_example()}>"start your own board"</button>
       "."
     } else {
       "Each badge rehearses taking that machine away. Click one to see how it goes."

@@ -121,6 +121,6 @@ pub fn problem(found: Problem) -> Text {
     :name_taken(name) => "The name {name} is already in use."
     :unknown(name) => "The board has no {name}."
     :placed_twice(replica) => "{replica.label()} is placed twice."
-    :out_of_date => "The board has changed since that plan was made."
+    :out_of_date => "Another tab has changed the board, so that wasn't done."
   }
 }
