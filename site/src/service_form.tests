@@ -117,3 +117,16 @@ test "a rule can be lifted in the form of either of its services" {
   tab.click("Save")
   expect tab.texts(css(".services .rules"))[..2] == ["One per machine", "One per machine"]
 }
+
+test "a form that's left open doesn't put back an old minimum, or stop a copy that's been added" {
+  (tab, other) = (open_service("worker"), open_service("worker"))
+  other.type("Copies", "4")
+  other.type("Must keep running", "4")
+  other.click("At most one copy on a machine")
+  other.click("Save")
+  other.click("Place for me")
+  tab.type("Name", "jobs")
+  tab.click("Save")
+  expect tab.texts(css(".services li:nth-child(4) :is(b, .count, .rules)"))
+    == ["jobs", "4 of 4 running, minimum 4", "One per machine"]
+}
