@@ -33,7 +33,7 @@ Changes to the board can be undone. A board can be downloaded as JSON and opened
 - **What if a service is already below its minimum?** Then none of its copies is stopped, even after a replacement has started, so the machines that it's on get no plan. Other machines aren't affected.
 - **What is "largest"?** Most memory, and then most processors. Each copy goes to the machine with the least free memory that can take it, then the fewest free processors, and then the first on the board. A plan moves only the copies of the machine being drained.
 - **Can the board itself break a rule?** An edit or a file that would overfill a machine, or put together copies that must stay apart, is refused. A service may be below its minimum, as it is before you've placed it, and is marked.
-- **What if another tab changes the board?** A plan for the old board isn't applied. A suggested move isn't made if its copy has left that machine, or its service is now below its minimum. A form that was open saves what it shows, but keeps any rule between its service and another that was added meanwhile.
+- **What if another tab changes the board?** A plan for the old board isn't applied. A suggested move isn't made if its copy has left that machine, or its service is now below its minimum. Undo and Redo start afresh. A form that was open saves only what was changed in it, so the later save wins only where both tabs changed the same field.
 
 Sizes run from 0.001 to 1,000,000, and a service has at most 500 copies. Every badge is worked out again after each change, which took about 0.2 seconds for 50 machines and 600 copies. That grows with the square of the board's size.
 
@@ -93,7 +93,7 @@ The rules are written out in site/src/safety.stet, and claimed in the files name
 
 ## The code
 
-It's all in site/src. The rules are in resources, cluster, board, moves, drain, edits and remedies, and most of the sentences are in wording. The state is in store and rehearsal, and the views start at app.stet. The code calls a copy a *replica*, since `copy` is a word of Stet's.
+It's all in site/src. The rules are in resources, cluster, board, moves, drain, edits, form_edits and remedies, and most of the sentences are in wording. The state is in store and rehearsal, and the views start at app.stet. The code calls a copy a *replica*, since `copy` is a word of Stet's.
 
 `Board` is a saved type. After a change to its claim or its check, Stet asks you to confirm with `stet accept` that old boards still read, which takes a few minutes.
 

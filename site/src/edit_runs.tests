@@ -2,9 +2,10 @@
 // a plain account of the board that shares no code with them.
 import random
 import ./board { Board }
-import ./cluster { Cluster, Count, Service }
+import ./cluster { Cluster, Count }
 import ./edits
 import ./fixtures { Sketch }
+import ./form_edits { ServiceFields }
 
 // A service is known by its place in the list, so renaming one changes only `names`. A rule is a
 // pair of places, and is listed both ways round.
@@ -28,11 +29,9 @@ fn account_of(cluster: Cluster) -> Account {
 
 // Saves a service's form with a new name and number of copies, and its rules as they were shown.
 fn resave(board: Board, old_name: Str, name: Str, copies: Count) -> Board {
-  shown = board.cluster.services[old_name]
-  var apart_from = edits.rivals(board.cluster, old_name)
-  if shown.apart_from.has(old_name) { apart_from.push(name) }
-  service = Service { ..shown, copies, minimum: min(shown.minimum, copies), apart_from }
-  board.edited(it => edits.save_service(edit it, old_name, name, service))
+  shown = ServiceFields.of(board.cluster, old_name) else panic("there's no such service")
+  typed = ServiceFields { ..shown, name, copies, minimum: min(shown.minimum, copies) }
+  board.edited(it => form_edits.save_service(edit it, shown, typed))
 }
 
 test "renaming, recounting and removing services changes nothing else" (seed: u16) {

@@ -69,29 +69,6 @@ pub fn rivals(cluster: Cluster, name: Str) -> List<Text> {
   cluster.services.keys().filter(it => it != name and must_stay_apart(it, name, cluster.services))
 }
 
-// A form can only lift the rules that it has `shown`. This puts back any others, which another tab
-// has added while the form was open.
-pub fn with_unseen_rules(
-  typed: Service,
-  old_name: Str?,
-  shown: [Text],
-  cluster: Cluster,
-) -> Service {
-  claim result == Service { ..typed, apart_from: result.apart_from }
-  claim every other: Text {
-    result.apart_from.has(other)
-      == (typed.apart_from.has(other)
-        or (old_name is some(name)
-          and safety.are_rivals(name, other, cluster.services)
-          and not shown.has(other)))
-  }
-
-  former = old_name else return typed
-  if not cluster.services.has(former) { return typed }
-  unseen = rivals(cluster, former).filter(it => not shown.has(it))
-  Service { ..typed, apart_from: typed.apart_from + unseen }
-}
-
 // Adds a service, or changes the one that was called `old_name`. Its `apart_from` replaces every
 // rule that it was part of, including those that were written on other services.
 pub fn save_service(edit cluster: Cluster, old_name: Str?, name: Str, service: Service)

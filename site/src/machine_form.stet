@@ -1,6 +1,7 @@
 // Adds a machine, or edits `original`.
 import ./cluster { Machine }
 import ./edits
+import ./form_edits
 import ./form_parts { FormDialog, NameField, SizeFields, TypedSize, size_advice }
 import ./store
 import ./wording
@@ -14,8 +15,8 @@ pub view MachineForm(original: Machine?, on.close) {
 
   fn save() {
     capacity = @size.read() else return refuse(size_advice)
-    (old_name, new_name) = (copy original?.name, Text(@name.trim()))
-    store.change(it => edits.save_machine(edit it, old_name, new_name, capacity)) catch refusal {
+    (shown, new_name) = (copy original, Text(@name.trim()))
+    store.change(it => form_edits.save_machine(edit it, shown, new_name, capacity)) catch refusal {
       return refuse(wording.problem(refusal))
     }
 

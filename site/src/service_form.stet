@@ -1,41 +1,35 @@
-// Adds a service, or edits the one that's called `old_name`.
+// Adds a service, or edits `original`.
 import text_search
 import widgets/combobox { MultiSelect, Option }
-import ./cluster { Count, Service }
-import ./edits
+import ./cluster { Count }
+import ./form_edits { ServiceFields }
 import ./form_parts { FormDialog, NameField, Pair, SizeFields, TypedSize, size_advice }
 import ./store
 import ./wording
 
-pub view ServiceForm(old_name: Text?, on.close) {
-  live original: Service? = store.cluster.services.get(try old_name)
-
-  var name: Text = old_name else ""
-  var size = TypedSize.of(@original?.needs)
-  var copies: Count? = @original?.copies else 2
-  var minimum: Count? = @original?.minimum else 1
-  var is_spread = @original is some(service) and service.apart_from.has(@name)
-  var rivals: List<Text> = if @original is none { [] } else { edits.rivals(store.cluster, @name) }
-  var first_rivals = @rivals
+pub view ServiceForm(original: ServiceFields?, on.close) {
+  var name: Text = original?.name else ""
+  var size = TypedSize.of(original?.needs)
+  var copies: Count? = original?.copies else 2
+  var minimum: Count? = original?.minimum else 1
+  var is_spread = original?.is_spread else false
+  var rivals: List<Text> = original?.rivals else []
   var problem: Text? = none
 
   fn refuse(why: Str) { @problem = why }
 
   fn save() {
-    (former, new_name, shown) = (copy old_name, Text(@name.trim()), copy @first_rivals)
-    var service = Service {
+    shown = copy original
+    typed = ServiceFields {
+      name: @name.trim(),
       needs: @size.read() else return refuse(size_advice),
       copies: @copies else return,
       minimum: @minimum else return,
-      apart_from: @rivals,
-      color: @original?.color else edits.least_used_color(store.cluster),
+      is_spread: @is_spread,
+      rivals: @rivals,
     }
 
-    if @is_spread { service.apart_from.push(new_name) }
-    store.change(it => {
-      whole = edits.with_unseen_rules(service, former, shown, it)
-      edits.save_service(edit it, former, new_name, whole)
-    }) catch refusal {
+    store.change(it => form_edits.save_service(edit it, shown, typed)) catch refusal {
       return refuse(wording.problem(refusal))
     }
 
@@ -43,7 +37,7 @@ pub view ServiceForm(old_name: Text?, on.close) {
   }
 
   <FormDialog
-    title={if old_name is some(known) { "Edit {known}" } else { "New service" }}
+    title={if original is some(service) { "Edit {service.name}" } else { "New service" }}
     problem={@problem}
     on.save={save()}
     on.close={on.close()}
@@ -59,7 +53,7 @@ pub view ServiceForm(old_name: Text?, on.close) {
     </Pair>
     <label><input type="checkbox" checked={edit @is_spread}/>"At most one copy on a machine"</label>
     <RivalsField
-      candidates={store.cluster.services.keys().filter(it => old_name != it)}
+      candidates={store.cluster.services.keys().filter(it => original?.name != it)}
       rivals={edit @rivals}
     />
   </FormDialog>

@@ -4,6 +4,7 @@ import widgets/floating
 import widgets/menus { Menu, MenuItem }
 import ./cluster { Service }
 import ./edits
+import ./form_edits { ServiceFields }
 import ./forms
 import ./store
 import ./wording
@@ -48,7 +49,9 @@ view ServiceRow(name: Str, service: Service) {
       placement={floating.Placement { align: :end }}
     >
       view label() { <Icon name={icons.ellipsis}/> }
-      <MenuItem on.click={forms.open(:service(name))}>"Edit…"</MenuItem>
+      <MenuItem on.click={forms.open(:service(ServiceFields.of(store.cluster, name)))}>
+        "Edit…"
+      </MenuItem>
       <MenuItem class="danger" on.click={remove(name)}>"Remove"</MenuItem>
     </Menu>
   </li>
