@@ -130,3 +130,11 @@ test "a form that's left open doesn't put back an old minimum, or stop a copy th
   expect tab.texts(css(".services li:nth-child(4) :is(b, .count, .rules)"))
     == ["jobs", "4 of 4 running, minimum 4", "One per machine"]
 }
+
+test "a rival whose name is typed in full is saved, though it wasn't picked from the list" {
+  tab = open_service("worker")
+  tab.type("Never on a machine with", "redis")
+  tab.press("tab")
+  tab.click("Save")
+  expect tab.texts(css(".services li:nth-child(4) .rules")) == ["Never with redis"]
+}
