@@ -138,3 +138,24 @@ test "a rival whose name is typed in full is saved, though it wasn't picked from
   tab.click("Save")
   expect tab.texts(css(".services li:nth-child(4) .rules")) == ["Never with redis"]
 }
+
+test "whatever is left in a field is saved, or else the form stays open with it" {
+  set_time_limit(120s)
+  field = each(
+    "Name",
+    "Memory in GiB",
+    "Processors in CPU",
+    "Copies",
+    "Must keep running",
+    "Never on a machine with",
+  )
+  typed = each("2", "2.5", "red", " redis ")
+  tab = open_service("worker")
+  tab.type(field, typed)
+  tab.press_in("Save", "enter")
+  if tab.count(css("form")) == 0 {
+    expect tab.has_text(css(".services li:nth-child(4)"), typed.trim())
+  } else {
+    expect tab.value(field) == typed and tab.stored(:local, "drain-board") is none
+  }
+}
