@@ -14,19 +14,28 @@ pub view ServiceForm(original: ServiceFields?, on.close) {
   var minimum: Count? = original?.minimum else 1
   var is_spread = original?.is_spread else false
   var rivals: List<Text> = original?.rivals else []
+  var search = ""
   var problem: Text? = none
+  live candidates = store.cluster.services.keys().filter(it => original?.name != it)
 
   fn refuse(why: Str) { @problem = why }
 
   fn save() {
     shown = copy original
-    typed = ServiceFields {
+    var typed = ServiceFields {
       name: @name.trim(),
       needs: @size.read() else return refuse(size_advice),
       copies: @copies else return,
       minimum: @minimum else return,
       is_spread: @is_spread,
       rivals: @rivals,
+    }
+
+    // A name that's typed and not picked from the list still reads as a rule.
+    unpicked = Text(@search.trim())
+    if not unpicked.is_empty() and not typed.rivals.has(unpicked) {
+      if not @candidates.has(unpicked) { return refuse("No other service is called {unpicked}.") }
+      typed.rivals.push(unpicked)
     }
 
     store.change(it => form_edits.save_service(edit it, shown, typed)) catch refusal {
@@ -52,18 +61,14 @@ pub view ServiceForm(original: ServiceFields?, on.close) {
       <label>"Must keep running" <input required inputmode="numeric" value={edit @minimum}/></label>
     </Pair>
     <label><input type="checkbox" checked={edit @is_spread}/>"At most one copy on a machine"</label>
-    <RivalsField
-      candidates={store.cluster.services.keys().filter(it => original?.name != it)}
-      rivals={edit @rivals}
-    />
+    <RivalsField candidates={@candidates} rivals={edit @rivals} search={edit @search}/>
   </FormDialog>
 }
 
-view RivalsField(candidates: [Text], edit rivals: List<Text>) {
-  var search = ""
+view RivalsField(candidates: [Text], edit rivals: List<Text>, edit search: Text) {
   live matches = candidates.filter(it => text_search.contains(it, @search))
 
-  if candidates.is_empty() and @rivals.is_empty() { return }
+  if candidates.is_empty() and @rivals.is_empty() and @search.is_empty() { return }
   <div class="stack" style.gap="6px">
     <label for="rivals">"Never on a machine with"</label>
     <MultiSelect

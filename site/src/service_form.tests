@@ -159,3 +159,11 @@ test "whatever is left in a field is saved, or else the form stays open with it"
     expect tab.value(field) == typed and tab.stored(:local, "drain-board") is none
   }
 }
+
+test "a rival that's picked and then taken off again isn't saved" {
+  tab = open_service("worker")
+  tab.type("Never on a machine with", "redis")
+  for key in ["enter", "backspace"] { tab.press(key) }
+  tab.press_in("Save", "enter")
+  expect tab.count(css("form")) == 0 and tab.is_disabled("Undo")
+}
