@@ -76,3 +76,24 @@ test "a copy can be moved by the keys, and lands where its gap was" {
   for key in ["right", "space"] { tab.press(key) }
   expect copies_on(tab, "hazel") == ["api #5", "redis #2", "gateway #3"]
 }
+
+test "a copy that's dropped on a plan doesn't land on a machine that's hidden behind it" {
+  tab = open_tab("/")
+  tab.resize(360, 740)
+  tab.click("alder: No plan found")
+  tab.point_at(css(".tile b", text: "api #1"), 5.0, 5.0)
+  tab.pointer_down()
+  tab.point_at(css(".panel"), 100.0, 150.0)
+  tab.pointer_up()
+  wait(1s)
+  expect copies_on(tab, "alder").has("api #1") and tab.is_disabled("Undo")
+}
+
+test "the keys can't stop a copy by moving it to a tray that isn't shown" {
+  tab = open_tab("/")
+  tab.resize(600, 740)
+  tab.click("alder: No plan found")
+  tab.press_in("Move postgres #1", "space")
+  tab.press("up")
+  expect tab.is_visible("Not placed") and tab.texts(css(".tray .tile b")) == ["postgres #1"]
+}
