@@ -101,3 +101,21 @@ test "a touch that's interrupted puts the copy back" {
   expect copies_on(tab, "alder").has("gateway #1") and tab.count(css(".welcome")) == 0
   expect tab.stored(:local, "drain-board") is none
 }
+
+test "a copy that's let go anywhere off the board stays where it was, and can then be moved" {
+  set_time_limit(120s)
+  tab = open_phone()
+  tab.resize(each(360, 1280), 740)
+  tab.click("alder: No plan found")
+  (part, across) = each((".top", 0.05), (".top", 0.5), (".panel", 0.5))
+  box = tab.bounding_box(css(part))
+  lift(tab, "api #1")
+  tab.finger_move(css(part), box.width * across, box.height * 0.3)
+  tab.finger_up()
+  wait(1s)
+  expect tab.stored(:local, "drain-board") is none and tab.count(css(".welcome")) == 0
+
+  tab.press_in("Move api #1", "space")
+  for key in ["down", "space"] { tab.press(key) }
+  expect copies_on(tab, "birch").has("api #1")
+}
