@@ -4,8 +4,6 @@
   height: 100dvh;
 }
 
-main { display: flex; flex-direction: column; min-width: 0 }
-
 /* On a narrow screen the services follow the machines, but a plan shares the screen with them. */
 @media (width < 46rem) {
   .app { grid-template: auto auto 1fr / minmax(0, 1fr); height: auto; min-height: 100dvh }

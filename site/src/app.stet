@@ -20,7 +20,7 @@ view Page() {
     on.keydown={if @listener.press(event, hotkeys.commands) is some(id) { hotkeys.run(id) }}
   >
     <Toolbar/>
-    <main><Fleet/></main>
+    <Fleet/>
     if rehearsal.subject is some(subject) {
       <PlanPanel subject={subject}/>
     } else {

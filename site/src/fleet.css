@@ -1,3 +1,5 @@
+main { display: flex; flex-direction: column; min-width: 0 }
+
 .machines {
   position: relative;
   display: grid;

@@ -95,5 +95,8 @@ test "the keys can't stop a copy by moving it to a tray that isn't shown" {
   tab.click("alder: No plan found")
   tab.press_in("Move postgres #1", "space")
   tab.press("up")
-  expect tab.is_visible("Not placed") and tab.texts(css(".tray .tile b")) == ["postgres #1"]
+  held = tab.bounding_box(css("main .tile b", text: "postgres #1"))
+  expect tab.is_visible("Not placed") and held.overlaps(tab.bounding_box(css(".tray")))
+  tab.press("space")
+  expect tab.texts(css(".tray .tile b")) == ["postgres #1"]
 }

@@ -22,5 +22,7 @@ small { color: var(--muted-foreground); font-size: 0.75rem }
 
   /* Copies would scroll through padding, but not through a border. */
   .tray.filled > :global(ul) { max-height: 4.5rem; padding-inline: 20px; border-top: 3.2rem solid transparent }
-  :global(.has-plan) .tray { display: none }
+
+  /* Nothing can be dragged during a rehearsal, which needs the room. */
+  .tray[inert] { display: none }
 }
