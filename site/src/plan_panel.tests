@@ -47,3 +47,11 @@ test "closing a plan gives the focus back to its badge" {
   tab.click(each("Close the plan", "elm: Drains in 3 moves"))
   expect tab.is_focused("elm: Drains in 3 moves") and not tab.is_visible("Draining elm")
 }
+
+test "on a phone, every machine's refusal can be read" {
+  tab = open_tab("/")
+  tab.resize(360, 640)
+  tab.click("alder: No plan found")
+  list = tab.bounding_box(css(".refusals"))
+  expect tab.bounding_boxes(css(".refusals dd")).count(it => it.overlaps(list)) == 5
+}
