@@ -55,3 +55,19 @@ test "on a phone, every machine's refusal can be read" {
   list = tab.bounding_box(css(".refusals"))
   expect tab.bounding_boxes(css(".refusals dd")).count(it => it.overlaps(list)) == 5
 }
+
+test "in a short window the panel scrolls, and none of its parts is squeezed" {
+  set_time_limit(120s)
+  tab = open_tab("/")
+  if each(none, "elm: Drains in 3 moves", "alder: No plan found") is some(badge) {
+    tab.click(badge)
+  }
+
+  width = each(360, 1280)
+  heights = [2000, 400].map(height => {
+    tab.resize(width, height)
+    tab.bounding_boxes(css(".panel-body > *")).map(part => part.height.round())
+  })
+
+  expect heights[1] == heights[0]
+}
