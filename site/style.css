@@ -54,7 +54,7 @@ h1, h2, h3, p { margin: 0 }
 .panel > header { display: flex; align-items: center; justify-content: space-between; gap: 8px; padding: 18px 18px 10px }
 .panel h2 { font-size: 1.15rem }
 .panel h3 { margin-top: 4px; color: var(--muted-foreground); font-size: 0.8rem }
-.panel-body { display: grid; flex: 1; align-content: start; gap: 10px; padding: 4px 18px 18px; overflow: auto }
+.panel-body { display: grid; flex: 1; grid-auto-rows: max-content; align-content: start; gap: 10px; padding: 4px 18px 18px; overflow: auto }
 
 /* A sortable row is only a frame for its tile, which the handle sits on. */
 .sortable-row { position: relative; align-items: stretch; padding: 0; border-width: 0; border-radius: 6px }
