@@ -1,5 +1,5 @@
 import json
-import test_tabs { css, open_tab }
+import test_tabs { css, open_tab, role, wait }
 import ./cluster { Replica }
 import ./fixtures { cluster_of, machine, service }
 import ./reading { badges, choose, copies_on, meters }
@@ -87,4 +87,13 @@ test "a board of 50 machines and 600 copies can be planned and changed" {
 test "no run of clicks and typing makes the page panic" {
   set_time_limit(120s)
   open_tab("/").run_random_steps(120)
+}
+
+test "the keyboard can find out what the pause switch allows" {
+  tab = open_tab("/")
+  tab.press_in("start your own board", "tab")
+  wait(1s)
+  expect tab.is_focused("Let spare copies pause")
+  expect tab.texts(role(:tooltip))
+    == ["A copy with nowhere to go may be stopped, if its service stays at its minimum or above."]
 }
