@@ -97,3 +97,13 @@ test "the keyboard can find out what the pause switch allows" {
   expect tab.texts(role(:tooltip))
     == ["A copy with nowhere to go may be stopped, if its service stays at its minimum or above."]
 }
+
+test "every tooltip is on a control that the keyboard reaches, or on that control's label" {
+  tab = open_tab("/")
+  if each(none, "elm: Drains in 3 moves", "alder: No plan found") is some(badge) {
+    tab.click(badge)
+  }
+
+  expect tab.count(css("button[data-tip]")) >= 3
+  expect tab.texts(css("[data-tip]:not(button, input, label:has(input[data-tip]))")).is_empty()
+}
