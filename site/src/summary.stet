@@ -5,6 +5,9 @@ import ./rehearsal { Subject }
 import ./store
 import ./wording
 
+// The label shows this to a pointer, and the switch to the keyboard.
+const pause_tip = "A copy with nowhere to go may be stopped, if its service stays at its minimum or above."
+
 pub view Summary() {
   if store.is_unreadable {
     <p class="alert warning" role="alert">
@@ -36,10 +39,11 @@ view Headline() {
     if rehearsal.is_under_way {
       <button on.click={rehearsal.show(0)}>"Back to the board"</button>
     } else {
-      <label data-tip="A copy with nowhere to go may be stopped, if its service stays at its minimum or above.">
+      <label data-tip={pause_tip}>
         <input
           type="checkbox"
           role="switch"
+          data-tip={pause_tip}
           checked={store.may_pause}
           on.change={store.set_may_pause(checked)}
         />
