@@ -71,3 +71,25 @@ test "services that come without colors get different ones" {
   open_file(tab, by_hand.replace(`"api": `, web + `, "api": `))
   expect tab.texts(css(".services [data-color='1'] b")) == ["api"]
 }
+
+test "names that a script left line breaks on don't break up the runbook" {
+  tab = open_tab("/")
+  spare = `{"name": "b\n", "capacity": {"memory": 8, "processors": 4}}`
+  text = by_hand.replace(`"machines": [`, `"machines": [` + spare + ",")
+  open_file(
+    tab,
+    text
+      .replace(`"minimum": 1`, `"minimum": 1, "apart_from": ["api"]`)
+      .replace(`"api"`, `"api\r\n"`),
+  )
+  tab.click("a: Drains in 1 move")
+  tab.click("Copy runbook")
+  expect tab.copied() == """
+    # Draining a
+
+    1. api #1 → b
+       - Start on b. Once it's up, stop on a.
+       - b reaches 0.5 / 8 GiB and 1 / 4 CPU
+       - api keeps 1 running, minimum 1
+    """
+}
