@@ -1,4 +1,5 @@
 import test_tabs { BrowserTab, css, open_tab }
+import ./fixtures { cluster_of, machine, service }
 import ./reading { badges, copies_on }
 
 with test_tabs
@@ -92,4 +93,25 @@ test "names that a script left line breaks on don't break up the runbook" {
        - b reaches 0.5 / 8 GiB and 1 / 4 CPU
        - api keeps 1 running, minimum 1
     """
+}
+
+test "two names that differ only in their spaces are refused, from a file or a form" {
+  set_time_limit(120s)
+  twin = each("old oak ", "old  oak", "old\u{a0}oak", "\u{feff}old oak")
+  services = ["old oak", twin].map(name => service(name, 1, 1))
+  machines = ["old oak", twin].map(name => machine(name, 1, 1))
+  tab = open_tab("/")
+  (service_count, machine_count, form) =
+    each((2, 1, none), (1, 2, none), (1, 1, some("Add machine")), (1, 1, some("Add service")))
+  open_file(tab, json.encode(cluster_of(services[..service_count], machines[..machine_count])))
+  if form is some(button) {
+    tab.click(button)
+    for (field, text) in [("Name", twin), ("Memory in GiB", "1"), ("Processors in CPU", "1")] {
+      tab.type(field, text)
+    }
+
+    tab.press("enter")
+  }
+
+  expect tab.has_text(css("body"), "The name old oak is already in use.")
 }
