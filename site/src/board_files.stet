@@ -3,6 +3,7 @@ import browser
 import json
 import widgets/toasts
 import ./cluster { Cluster, color_count }
+import ./names
 import ./store
 import ./wording
 
@@ -20,6 +21,7 @@ pub action open(file: File) {
     return refuse("It isn't a board: {error}")
   }
 
+  names.tidy_all(edit opened) catch problem { return refuse(wording.problem(problem)) }
   add_colors(edit opened)
   store.change(it => it = copy opened) catch problem { return refuse(wording.problem(problem)) }
   toasts.show("The file is open. Undo brings back the board you had.", kind: :success)

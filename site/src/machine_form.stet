@@ -3,6 +3,7 @@ import ./cluster { Machine }
 import ./edits
 import ./form_edits
 import ./form_parts { FormDialog, NameField, SizeFields, TypedSize, size_advice }
+import ./names
 import ./store
 import ./wording
 
@@ -15,7 +16,7 @@ pub view MachineForm(original: Machine?, on.close) {
 
   fn save() {
     capacity = @size.read() else return refuse(size_advice)
-    (shown, new_name) = (copy original, Text(@name.trim()))
+    (shown, new_name) = (copy original, names.tidy(@name))
     store.change(it => form_edits.save_machine(edit it, shown, new_name, capacity)) catch refusal {
       return refuse(wording.problem(refusal))
     }

@@ -4,6 +4,7 @@ import widgets/combobox { MultiSelect, Option }
 import ./cluster { Count }
 import ./form_edits { ServiceFields }
 import ./form_parts { FormDialog, NameField, Pair, SizeFields, TypedSize, size_advice }
+import ./names
 import ./store
 import ./wording
 
@@ -23,7 +24,7 @@ pub view ServiceForm(original: ServiceFields?, on.close) {
   fn save() {
     shown = copy original
     var typed = ServiceFields {
-      name: @name.trim(),
+      name: names.tidy(@name),
       needs: @size.read() else return refuse(size_advice),
       copies: @copies else return,
       minimum: @minimum else return,
@@ -32,7 +33,7 @@ pub view ServiceForm(original: ServiceFields?, on.close) {
     }
 
     // A name that's typed and not picked from the list still reads as a rule.
-    unpicked = Text(@search.trim())
+    unpicked = names.tidy(@search)
     if not unpicked.is_empty() and not typed.rivals.has(unpicked) {
       if not @candidates.has(unpicked) { return refuse("No other service is called {unpicked}.") }
       typed.rivals.push(unpicked)
