@@ -67,3 +67,11 @@ test "while the storage is full, changes are kept on the page and can be undone"
   tab.press("control+z")
   expect badges(tab).size == 5 and tab.is_visible("Your changes couldn't be saved on this device.")
 }
+
+test "a change outlasts a crash that takes the browser's latest local saves" {
+  tab = open_tab("/")
+  choose(tab, "maple", "Remove")
+  for key in tab.stored_keys(:local) { tab.store(:local, key, none, is_heard: false) }
+  tab.reload()
+  expect badges(tab).size == 5
+}
