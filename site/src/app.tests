@@ -78,7 +78,7 @@ test "a board of 50 machines and 600 copies can be planned and changed" {
   }
 
   tab = open_tab("/")
-  tab.store(:local, "drain-board", json.encode(large))
+  tab.store(:unsent, "drain-board", json.encode(large))
   tab.click("m0: Drains in 12 moves")
   tab.click("Apply to board")
   expect ["m0", "m1", "m3", "m4"].map(name => copies_on(tab, name).size) == [0, 16, 16, 12]

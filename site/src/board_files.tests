@@ -59,11 +59,12 @@ test "a bad file is refused with the reason, and the board stays" {
 
 test "a saved board that can't be read isn't silently swapped for the example" {
   tab = open_tab("/")
-  tab.store(:local, "drain-board", by_hand.replace("0.5", "9"))
+  tab.store(:unsent, "drain-board", by_hand.replace("0.5", "9"))
   tab.reload()
   expect tab.has_text(css("main .alert"), "couldn't be read") and badges(tab).size == 6
   tab.click("start your own board")
-  expect tab.count(css("main .alert")) == 0 and tab.stored(:local, "drain-board.unread") is not none
+  expect tab.count(css("main .alert")) == 0
+    and tab.stored(:unsent, "drain-board.unread") is not none
 }
 
 test "services that come without colors get different ones" {

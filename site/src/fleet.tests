@@ -29,7 +29,7 @@ test "while a copy is held, each other machine says whether it fits, and Escape 
   expect tab.texts(css(".welcome"))
     == ["clashes with redis #1", "fits here", "fits here", "2 GiB short", "2 GiB short"]
   tab.press("escape")
-  expect tab.count(css(".welcome")) == 0 and tab.stored(:local, "drain-board") is none
+  expect tab.count(css(".welcome")) == 0 and tab.stored(:unsent, "drain-board") is none
 }
 
 test "a copy in the tray isn't running, which can block the drain of another" {
@@ -67,7 +67,7 @@ test "a rehearsal that interrupts a drag leaves no copy held" {
   tab.press("j")
   wait(1s)
   expect tab.is_visible("Move 1 of 3: search #2 → hazel") and tab.count(css(".welcome")) == 0
-  expect tab.stored(:local, "drain-board") is none
+  expect tab.stored(:unsent, "drain-board") is none
 }
 
 test "a copy can be moved by the keys, and lands where its gap was" {

@@ -76,7 +76,7 @@ test "each verdict has its own badge, and only a whole plan can be applied or co
   ])
 
   tab = open_tab("/")
-  tab.store(:local, "drain-board", json.encode(cluster))
+  tab.store(:unsent, "drain-board", json.encode(cluster))
   tab.click("Let spare copies pause")
   expect tab.is_visible("Plans found for 3 of 4 machines")
   tab.click("{name}: {words}")
@@ -94,8 +94,8 @@ test "a plan isn't applied over a change that another tab has just made" {
 
   // The plan pauses postgres #2, which is now the only one running.
   theirs = json.encode(example_board().edited(it => edits.unplace(edit it, replica("postgres #1"))))
-  tab.store(:local, "drain-board", theirs, is_heard: false)
+  tab.store(:unsent, "drain-board", theirs, is_heard: false)
   tab.click("Apply to board")
   expect tab.is_visible("Another tab has changed the board, so that wasn't done.")
-  expect tab.stored(:local, "drain-board") == theirs
+  expect tab.stored(:unsent, "drain-board") == theirs
 }

@@ -24,8 +24,8 @@ test "a suggested move isn't made once another tab has stopped that copy, or one
   tab.click("alder: No plan found")
   stopped = replica(each("redis #1", "redis #2"))
   theirs = json.encode(example_board().edited(it => edits.unplace(edit it, stopped)))
-  tab.store(:local, "drain-board", theirs, is_heard: false)
+  tab.store(:unsent, "drain-board", theirs, is_heard: false)
   tab.click("Move redis #2 from hazel to cedar first")
-  expect tab.stored(:local, "drain-board") == theirs
+  expect tab.stored(:unsent, "drain-board") == theirs
   expect tab.is_visible("Another tab has changed the board, so that wasn't done.")
 }

@@ -74,7 +74,7 @@ test "a mistake in the form is explained, and changes nothing" {
   tab.type(field, typed)
   expect refusal(tab) == why
   tab.click("Cancel")
-  expect tab.stored(:local, "drain-board") is none
+  expect tab.stored(:unsent, "drain-board") is none
 }
 
 test "removing a service frees what its copies used" {
@@ -82,7 +82,7 @@ test "removing a service frees what its copies used" {
   tab.click("Options for the postgres service")
   tab.click("Remove")
   expect meters(tab, "birch") == ["10 / 48 GiB", "5 / 12 CPU"]
-  expect tab.stored(:local, "drain-board") is not none
+  expect tab.stored(:unsent, "drain-board") is not none
 }
 
 test "saving an untouched form changes nothing, not even the color" {
@@ -156,7 +156,7 @@ test "whatever is left in a field is saved, or else the form stays open with it"
   if tab.count(css("form")) == 0 {
     expect tab.has_text(css(".services li:nth-child(4)"), typed.trim())
   } else {
-    expect tab.value(field) == typed and tab.stored(:local, "drain-board") is none
+    expect tab.value(field) == typed and tab.stored(:unsent, "drain-board") is none
   }
 }
 

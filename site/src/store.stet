@@ -12,14 +12,20 @@ const example_cluster = example_board().cluster
 
 pub var history = undo.History<Board>.new(max_steps: 200)
 
-// Once another tab has changed the board, an Undo here would erase that tab's work.
-live saved = storage.slot("drain-board", example_board(), on.outside_change: @history.clear())
+// Earlier versions of the page saved the board here. It's shown until the first change is saved.
+live earlier = storage.slot("drain-board", example_board())
+
+// The `:unsent` area outlasts a crash of the browser. Once another tab has changed the board, an
+// Undo here would erase that tab's work.
+live saved =
+  storage.slot("drain-board", @earlier.value, area: :unsent, on.outside_change: @history.clear())
+
 live pausing = storage.slot("drain-may-pause", false)
 
 pub live board = @saved.value
 pub live cluster = @board.cluster
 pub live is_example = @cluster == example_cluster
-pub live is_unreadable = @saved.is_unreadable
+pub live is_unreadable = @saved.is_unreadable or (@saved.found is none and @earlier.is_unreadable)
 pub live may_pause = @pausing.value
 
 // There's an attempt for each machine, in the machines' order.

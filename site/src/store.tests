@@ -1,6 +1,7 @@
 // A tab that's frozen, or in the back/forward cache, doesn't hear what other tabs save.
 import json
-import test_tabs { BrowserTab, open_tab }
+import random
+import test_tabs { BrowserTab, css, open_blank_tab, open_tab }
 import ./fixtures { cluster_of, machine }
 import ./reading { badges, choose }
 
@@ -10,23 +11,32 @@ test "Undo doesn't erase a board that this tab hasn't heard of" {
   tab = open_tab("/")
   choose(tab, "maple", "Remove")
   theirs = json.encode(cluster_of([], [machine("oak", 8, 4)]))
-  tab.store(:local, "drain-board", theirs, is_heard: false)
+  tab.store(:unsent, "drain-board", theirs, is_heard: false)
   tab.click("Undo")
-  expect tab.stored(:local, "drain-board") == theirs
+  expect tab.stored(:unsent, "drain-board") == theirs
   expect badges(tab) == ["Empty"] and tab.is_disabled("Undo") and tab.is_disabled("Redo")
 }
 
 // These are the controls that replace the whole board without asking, and an ordinary edit.
-type Step = undo | redo | leave_example | add_here | add_elsewhere(is_heard: Bool)
-type Steps = List<Step> where it.size <= 8
+type Step = undo | redo | leave_example | add_here | add_elsewhere | add_unheard
 
 fn stored_cluster(tab: BrowserTab) -> Cluster {
-  json.decode<Cluster>(tab.stored(:local, "drain-board") else return example_cluster)
+  json.decode<Cluster>(tab.stored(:unsent, "drain-board") else return example_cluster)
 }
 
-test "whatever another tab adds stays on the board, heard of or not" (steps: Steps) {
-  set_time_limit(120s)
+test "whatever another tab adds stays on the board, heard of or not" {
+  set_time_limit(4m)
+
+  // The runs share a tab, since opening one takes longer than a run does.
   tab = open_tab("/")
+  var dice = random.new(1)
+  for _ in 0..60 {
+    tab.store(:unsent, "drain-board", json.encode(example_cluster))
+    take_steps(tab, List.filled_by(8, _ => Step.all[dice.below(Step.all.size)]))
+  }
+}
+
+fn take_steps(tab: BrowserTab, steps: [Step]) {
   var theirs = List<Text>()
   for at, step in steps {
     match step {
@@ -38,10 +48,10 @@ test "whatever another tab adds stays on the board, heard of or not" (steps: Ste
       :add_here => if tab.is_visible("Options for elm") {
         choose(tab, "elm", "Add another of this size")
       }
-      :add_elsewhere(is_heard) => {
+      :add_elsewhere | :add_unheard => {
         var newer = stored_cluster(tab)
         newer.machines.push(machine("oak-{at}", 8, 4))
-        tab.store(:local, "drain-board", json.encode(newer), is_heard: is_heard)
+        tab.store(:unsent, "drain-board", json.encode(newer), is_heard: step == :add_elsewhere)
         theirs.push("oak-{at}")
       }
     }
@@ -54,9 +64,9 @@ test "whatever another tab adds stays on the board, heard of or not" (steps: Ste
 test "leaving the example doesn't clear a board that has taken its place" {
   tab = open_tab("/")
   theirs = json.encode(cluster_of([], [machine("oak", 8, 4)]))
-  tab.store(:local, "drain-board", theirs, is_heard: false)
+  tab.store(:unsent, "drain-board", theirs, is_heard: false)
   tab.click("start your own board")
-  expect tab.stored(:local, "drain-board") == theirs and badges(tab) == ["Empty"]
+  expect tab.stored(:unsent, "drain-board") == theirs and badges(tab) == ["Empty"]
   expect tab.is_visible("Another tab has changed the board, so that wasn't done.")
 }
 
@@ -74,4 +84,28 @@ test "a change outlasts a crash that takes the browser's latest local saves" {
   for key in tab.stored_keys(:local) { tab.store(:local, key, none, is_heard: false) }
   tab.reload()
   expect badges(tab).size == 5
+}
+
+fn open_with_earlier(text: Str) -> BrowserTab {
+  tab = open_blank_tab()
+  tab.store(:local, "drain-board", text)
+  tab.visit("/")
+  tab
+}
+
+test "a board that an earlier version saved opens, and can be changed" {
+  tab = open_with_earlier(json.encode(cluster_of([], [machine("oak", 8, 4)])))
+  for _ in 0..2 { choose(tab, "oak", "Add another of this size") }
+  tab.click("Undo")
+  tab.reload()
+  expect tab.texts(css(".machine h3")) == ["oak", "spare-1"]
+  tab.store(:unsent, "drain-board", "damaged")
+  expect tab.is_visible("Your saved board couldn't be read, so this is an earlier one.")
+}
+
+test "an earlier version's board that can't be read is reported, and kept" {
+  tab = open_with_earlier("damaged")
+  expect tab.is_visible("Your saved board couldn't be read, so this is the example.")
+  tab.click("start your own board")
+  expect tab.count(css("main .alert")) == 0 and tab.stored(:local, "drain-board") == "damaged"
 }

@@ -6,12 +6,14 @@ import ./store
 import ./wording
 
 // The label shows this to a pointer, and the switch to the keyboard.
-const pause_tip = "A copy with nowhere to go may be stopped, if its service stays at its minimum or above."
+const pause_tip =
+  "A copy with nowhere to go may be stopped, if its service stays at its minimum or above."
 
 pub view Summary() {
   if store.is_unreadable {
     <p class="alert warning" role="alert">
-      "Your saved board couldn't be read, so this is the example."
+      "Your saved board couldn't be read, so this is "
+      if store.is_example { "the example." } else { "an earlier one." }
     </p>
   }
   if store.cluster.machines.is_empty() { <NoMachines/> } else { <Headline/> }

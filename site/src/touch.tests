@@ -42,7 +42,7 @@ test "a finger's drop that breaks a rule is refused" {
   lift(tab, "postgres #1")
   drop_on(tab, "birch")
   expect tab.has_text(css(".toast"), "must stay apart, but would share birch.")
-  expect tab.stored(:local, "drain-board") is none
+  expect tab.stored(:unsent, "drain-board") is none
 }
 
 test "a finger drags a copy to the tray, and out again" {
@@ -88,7 +88,7 @@ test "a swipe across a copy scrolls the page, and moves nothing" {
   tab.finger_up()
   wait(1s)
   expect tab.bounding_box(heading("alder")).y < top - 100.0
-  expect tab.stored(:local, "drain-board") is none
+  expect tab.stored(:unsent, "drain-board") is none
 }
 
 test "a touch that's interrupted puts the copy back" {
@@ -99,7 +99,7 @@ test "a touch that's interrupted puts the copy back" {
   tab.cancel_touch()
   wait(1s)
   expect copies_on(tab, "alder").has("gateway #1") and tab.count(css(".welcome")) == 0
-  expect tab.stored(:local, "drain-board") is none
+  expect tab.stored(:unsent, "drain-board") is none
 }
 
 test "a copy that's let go anywhere off the board stays where it was, and can then be moved" {
@@ -113,7 +113,7 @@ test "a copy that's let go anywhere off the board stays where it was, and can th
   tab.finger_move(css(part), box.width * across, box.height * 0.3)
   tab.finger_up()
   wait(1s)
-  expect tab.stored(:local, "drain-board") is none and tab.count(css(".welcome")) == 0
+  expect tab.stored(:unsent, "drain-board") is none and tab.count(css(".welcome")) == 0
 
   tab.press_in("Move api #1", "space")
   for key in ["down", "space"] { tab.press(key) }
