@@ -103,7 +103,7 @@ pub fn Cluster.position_of(self, machine: Str) -> Size? {
 
 // The positions of the machines on which `replica` may start.
 pub inline fn Cluster.hosts_for(self, replica: Replica) -> List<Size> {
-  claim every at in result { at < @machines.size }
+  claim every at in result { at < @machines.size and not @machines[at].is_closed }
   claim if safety.are_safe(@machines, @services) {
     every at in 0..@machines.size {
       result.has(at) == safety.may_start_on(@machines[at], replica, @services)

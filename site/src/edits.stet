@@ -17,6 +17,15 @@ fn locate(cluster: Cluster, machine: Str) -> Size fails Problem {
 pub fn save_machine(edit cluster: Cluster, old_name: Str?, name: Str, capacity: Resources)
     fails Problem {
   claim safety.stops_nothing(old cluster.machines, cluster.machines)
+  claim fails
+    or any machine in cluster.machines { machine.name == name and machine.capacity == capacity }
+
+  // No other machine changes, and this one keeps its replicas and isn't reopened.
+  claim cluster.machines.size >= old cluster.machines.size
+    and every at, was in old cluster.machines {
+      cluster.machines[at] == was
+        or (old_name == was.name and cluster.machines[at] == Machine { ..was, name, capacity })
+    }
 
   former = old_name else return cluster.machines.push(Machine { name, capacity })
   edit machine = cluster.machines[locate(cluster, former)]
@@ -270,9 +279,14 @@ pub fn place_the_rest(edit cluster: Cluster) {
   spec before = old cluster
   claim identical(cluster.services, before.services)
   claim safety.stops_nothing(before.machines, cluster.machines)
+  claim safety.are_same_machines(before.machines, cluster.machines)
+  claim safety.adds_nothing_to_closed(before.machines, cluster.machines)
 
   var waiting = cluster.unplaced()
   while largest(waiting, cluster.services) is some(replica) {
+    invariant safety.are_same_machines(before.machines, cluster.machines)
+    invariant safety.adds_nothing_to_closed(before.machines, cluster.machines)
+
     waiting.retain(it => it != replica)
     roomiest = cluster.hosts_for(replica).max_by(at => cluster.machines[at].room(cluster.services))
     if roomiest is some(at) { cluster.machines[at].replicas.push(replica) }

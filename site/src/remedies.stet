@@ -20,12 +20,13 @@ pub type Remedy =
 pub fn Remedy.apply(self, edit cluster: Cluster) fails Problem {
   spec before = old cluster
 
-  // No remedy gets its plan by stopping a replica, or by easing a service's rules.
+  // No remedy gets its plan by stopping a replica, easing a service's rules or enlarging a machine.
   claim if safety.are_placed_once(before.machines) {
     safety.stops_nothing(before.machines, cluster.machines)
   }
 
   claim identical(cluster.services, before.services)
+  claim safety.keeps_sizes(before.machines, cluster.machines)
 
   // A move stops the original, so its service can't be left below its minimum.
   claim if succeeds and safety.are_placed_once(before.machines) and self is :shift(replica, _, _) {

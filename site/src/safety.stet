@@ -369,3 +369,10 @@ pub spec fn adds_nothing_to_closed(before: [Machine], after: [Machine]) -> Bool 
     }
   }
 }
+
+// Each machine is still there, with its name and its size. There may be more after them.
+pub spec fn keeps_sizes(before: [Machine], after: [Machine]) -> Bool {
+  after.size >= before.size and every at, machine in before {
+    after[at].name == machine.name and after[at].capacity == machine.capacity
+  }
+}
