@@ -9,10 +9,17 @@ It's written in Stet, whose pages are experimental. It has been tried only in Ch
     stet prove          # proves the claims
     stet release        # writes the site to site/dist
 
+## Questions for the owner
+
+- **How large a board must it handle?** Every badge is worked out again after each change, and the page is frozen meanwhile. That took 0.2 seconds for 50 machines and 600 copies, 2.4 for 100 and 3,000, 9 for 200 and 6,000, and 26 for 500 and 10,000. Boards like those would need a faster planner, or badges that fill in later.
+- **Should a plan ever pause a copy?** With *Let spare copies pause* on, a service whose minimum is 0 can lose its only copy, and no runbook has a step to start a paused copy again. The alternative is always to keep one running, or to drop the switch.
+- **Should a service that's already below its minimum block a drain?** It does, even where there's room. The alternative is to allow a move that leaves its count no lower.
+- **Should an empty machine be closed before it's called ready for its upgrade?** Applying a plan closes it. One that's emptied by hand stays open, so other plans count on it until you close it from its menu.
+
 ## Using it
 
 1. **Add machines and services,** or play with the example. A service has a size, a number of copies, a minimum that must keep running, and rules about what it stays apart from.
-2. **Place the copies.** Drag them out of the tray, or press *Place for me*. While you hold one, the other machines say whether it fits. A finger rests on a copy to lift it. Space and the arrow keys work on a copy's handle too.
+2. **Place the copies.** Drag them out of the tray, or press *Place for me*. While you hold one, the other machines say whether it fits. A finger rests on a copy to lift it. Space and the arrow keys work on a copy's handle too. A copy that's let go off the board stays where it was.
 3. **Click a machine's badge.** You get the ordered moves, which *Rehearse* plays on the board. Or you get the copy that stuck, why it did, and any changes that the page found would give a plan.
 4. **Copy the runbook, or apply the plan.** Applying it empties the machine on the board and closes it, so that no other plan counts on it until you reopen it.
 
@@ -35,7 +42,7 @@ Changes to the board can be undone. A board can be downloaded as JSON and opened
 - **Can the board itself break a rule?** An edit or a file that would overfill a machine, or put together copies that must stay apart, is refused. A service may be below its minimum, as it is before you've placed it, and is marked.
 - **What if another tab changes the board?** A plan for the old board isn't applied. A suggested move isn't made if its copy has left that machine, or its service is now below its minimum. Undo and Redo start afresh. A form that was open saves only what was changed in it, so the later save wins only where both tabs changed the same field.
 
-Sizes run from 0.001 to 1,000,000, and a service has at most 500 copies. Every badge is worked out again after each change, which took about 0.2 seconds for 50 machines and 600 copies. That grows with the square of the board's size.
+Sizes run from 0.001 to 1,000,000, and a service has at most 500 copies. A name from a form or a file is trimmed, and each run of white space in it becomes one space.
 
 ## What's proved
 
@@ -66,15 +73,16 @@ The rules are written out in site/src/safety.stet, and claimed in the files name
 **Applying a plan or a suggestion** (edits.stet, remedies.stet)
 
 - Applying a plan gives the placement that its moves end in, with its machine empty and closed. That keeps the board's rules, takes no service below its minimum, and stops only the copies that the plan pauses. It's refused exactly when the board has changed since the plan was made.
-- No suggested change to the board leaves a running copy stopped, or alters a service.
+- No suggested change to the board leaves a running copy stopped, alters a service or resizes a machine.
 - A suggested move takes its copy between the two machines that it names, and moves no other. It isn't made while that service is below its minimum.
 
-**Other edits** (edits.stet)
+**Other edits** (edits.stet, form_edits.stet)
 
 - Editing, renaming or removing a service leaves the other services as they were, with their copies in place and the apart rules among them.
-- An edited service is saved as it was given. Its copies stay on their machines, up to its new number of copies.
-- Placing a copy, or putting it in the tray, moves no other. Placing one by hand never adds it to a closed machine.
-- Editing a machine stops no copy, and nor does *Place for me*. Removing a machine leaves the others as they were.
+- An edited service is saved as it was given. Each copy whose number is within its new count stays on its machine.
+- Merging a service's form with another tab's changes lowers its copies or its minimum, or lifts an apart rule, only if that field was changed in the form.
+- Placing a copy, or putting it in the tray, moves no other. Neither placing one by hand nor *Place for me* adds a copy to a closed machine.
+- Editing a machine sets its name and its size, and changes nothing else about any machine. Removing one leaves the others as they were. *Place for me* stops no copy.
 
 ## What's checked as it runs
 
@@ -87,15 +95,17 @@ The rules are written out in site/src/safety.stet, and claimed in the files name
 - That a failed attempt says that a plan may still exist. One test has a board on which the method does miss a plan.
 - Finding the suggested changes, and that each is accepted and gives a plan. The planner is run again with each before it's offered, and the list isn't complete.
 - That a service keeps its place in the list and its own apart rules through its form, and that cutting its copies drops the unplaced ones first.
-- Where *Place for me* puts copies, and what the other edits to machines do.
+- That a form saves the fields that were changed in it, and keeps another tab's change to a size.
+- Which open machine *Place for me* chooses, that a copy can be placed by hand where it fits, and closing, reopening and twinning a machine.
+- Tidying names. The proof that machines have different names compares them exactly.
 - That the page calls the proved code with the right board, machine and setting, and draws what it returns. That takes in the badges and their numbers, the buttons, meters, reasons and runbook.
-- Dragging by mouse, keys and touch, and the forms, Undo, saving, files and second tabs. Touch is Chromium's imitation of a phone, and hasn't been tried on a real one.
+- Dragging by mouse, keys and touch, and the forms, Undo, saving, files and second tabs. Touch is Chromium's imitation of a phone, and hasn't been tried on a real one. The tests imitate a crash of the browser by taking away its local saves.
 
 ## The code
 
 It's all in site/src. The rules are in resources, cluster, board, moves, drain, edits, form_edits and remedies, and most of the sentences are in wording. The state is in store and rehearsal, and the views start at app.stet. The code calls a copy a *replica*, since `copy` is a word of Stet's.
 
-`Board` is a saved type. After a change to its claim or its check, Stet asks you to confirm with `stet accept` that old boards still read, which takes a few minutes.
+`Board` is a saved type. After a change to its claim or its check, Stet asks you to confirm with `stet accept` that old boards still read, which takes a few minutes. The board is saved in the `:unsent` area, which outlasts a crash. One in `:local` is read if there's none there, and is never written.
 
 The page uses Stet's look, icons, sortable, undo, uploads, dialog, toasts, menus, tooltips, shortcuts and MultiSelect. It leaves out these:
 
