@@ -9,13 +9,6 @@ It's written in Stet, whose pages are experimental. It has been tried only in Ch
     stet prove          # proves the claims
     stet release        # writes the site to site/dist
 
-## Questions for the owner
-
-- **How large a board must it handle?** Every badge is worked out again after each change, and the page is frozen meanwhile. That took 0.2 seconds for 50 machines and 600 copies, 2.4 for 100 and 3,000, 9 for 200 and 6,000, and 26 for 500 and 10,000. Boards like those would need a faster planner, or badges that fill in later.
-- **Should a plan ever pause a copy?** With *Let spare copies pause* on, a service whose minimum is 0 can lose its only copy, and no runbook has a step to start a paused copy again. The alternative is always to keep one running, or to drop the switch.
-- **Should a service that's already below its minimum block a drain?** It does, even where there's room. The alternative is to allow a move that leaves its count no lower.
-- **Should an empty machine be closed before it's called ready for its upgrade?** Applying a plan closes it. One that's emptied by hand stays open, so other plans count on it until you close it from its menu.
-
 ## Using it
 
 1. **Add machines and services,** or play with the example. A service has a size, a number of copies, a minimum that must keep running, and rules about what it stays apart from.
@@ -34,13 +27,26 @@ Changes to the board can be undone. A board can be downloaded as JSON and opened
       ]
     }
 
-## Where the brief was silent
+## The rules
 
-- **May a copy stop with no replacement?** Only if you turn on *Let spare copies pause*, and only down to its service's minimum. Such a plan has an amber badge that says so.
-- **What if a service is already below its minimum?** Then none of its copies is stopped, even after a replacement has started, so the machines that it's on get no plan. Other machines aren't affected.
-- **What is "largest"?** Most memory, and then most processors. Each copy goes to the machine with the least free memory that can take it, then the fewest free processors, and then the first on the board. A plan moves only the copies of the machine being drained.
-- **Can the board itself break a rule?** An edit or a file that would overfill a machine, or put together copies that must stay apart, is refused. A service may be below its minimum, as it is before you've placed it, and is marked.
-- **What if another tab changes the board?** A plan for the old board isn't applied. A suggested move isn't made if its copy has left that machine, or its service is now below its minimum. Undo and Redo start afresh. A form that was open saves only what was changed in it, so the later save wins only where both tabs changed the same field.
+These must always hold:
+
+- Following an offered runbook to its end leaves running exactly the copies that ran before it.
+- No step of a runbook, restarts included, overfills a machine, puts together copies that must stay apart, or drops a service below its minimum.
+- A machine is called ready for its upgrade only when it's empty and no plan can send it a copy.
+
+The owner has settled these, where the brief was silent:
+
+- **A copy may stop with no replacement** only if you turn on *Let spare copies pause*, and only down to its service's minimum. Such a plan has an amber badge that says so. A minimum of 0 lets a service's last copy pause, and that step warns that the service is down until the machine is back.
+- **An offered plan that pauses copies ends by starting them again** on the drained machine, in the order that they were paused. Those steps come after the upgrade, so the badge, *Rehearse* and *Apply to board* leave them out, and applying puts the paused copies in the tray.
+- **A service that's already below its minimum blocks a drain.** None of its copies is stopped, even after a replacement has started, so the machines that it's on get no plan. Other machines aren't affected.
+- **An empty machine is never closed unasked,** and is called ready for its upgrade only once it's closed. Until then, its panel offers to close it.
+- **"Largest" means most memory,** and then most processors. Each copy goes to the machine with the least free memory that can take it, then the fewest free processors, and then the first on the board. A plan moves only the copies of the machine being drained.
+- **The board itself can't break a rule.** An edit or a file that would overfill a machine, or put together copies that must stay apart, is refused. A service may be below its minimum, as it is before you've placed it, and is marked.
+- **If another tab changes the board,** a plan for the old board isn't applied. A suggested move isn't made if its copy has left that machine, or its service is now below its minimum. Undo and Redo start afresh. A form that was open saves only what was changed in it, so the later save wins only where both tabs changed the same field.
+- **Escape closes a form,** and discards what was typed in it.
+- **A saved board that can't be read is kept.** The warning about it offers its text as a download, exactly as it was stored, and so does the Board menu for as long as it's kept. If several are kept, you get the newest.
+- **The page is meant for up to 50 machines and 600 copies.** Larger boards are accepted, but they're slow, since the page is frozen while every badge is worked out again. A change took 0.2 seconds at that size, 2.4 for 100 machines and 3,000 copies, and 26 for 500 and 10,000.
 
 Sizes run from 0.001 to 1,000,000, and a service has at most 500 copies. A name from a form or a file is trimmed, and each run of white space in it becomes one space.
 
