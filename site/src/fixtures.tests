@@ -29,6 +29,27 @@ pub fn cluster_of(services: List<(Text, Service)>, machines: List<Machine>) -> C
   Cluster { services: Map.of_pairs(services), machines }
 }
 
+// Draining oak has to pause db #1 and batch #1. With less than 10 GiB on pine, web #1 then sticks.
+pub fn crowded_pair(pine_memory: Amount = 12) -> Cluster {
+  services = [
+    service("db", 8, 2, copies: 2, minimum: 1, apart_from: ["db"]),
+    service("batch", 6, 1),
+    service("web", 2, 1, minimum: 1),
+  ]
+  cluster_of(services, [
+    machine("oak", 16, 8, ["db #1", "batch #1", "web #1"]),
+    machine("pine", pine_memory, 4, ["db #2"]),
+  ])
+}
+
+// Draining oak sends its one copy to pine, which is empty and open.
+pub fn roomy_pair() -> Cluster {
+  cluster_of(
+    [service("web", 2, 1, minimum: 1)],
+    [machine("oak", 16, 8, ["web #1"]), machine("pine", 12, 4)],
+  )
+}
+
 // A line for each machine, such as "a: api #1, db #1".
 pub fn placement(machines: [Machine]) -> List<Text> {
   machines.map(it => "{it.name}: {it.replicas.map(one => one.label()).join(", ")}")

@@ -1,5 +1,14 @@
-// Ways for page tests to read the page back.
-import test_tabs { BrowserTab, css }
+// Ways for page tests to open the page, and read it back.
+import json
+import test_tabs { BrowserTab, css, open_tab }
+import ./cluster { Cluster }
+
+pub fn open_board(cluster: Cluster, may_pause: Bool = false) -> BrowserTab {
+  tab = open_tab("/")
+  tab.store(:unsent, "drain-board", json.encode(cluster))
+  if may_pause { tab.click("Let spare copies pause") }
+  tab
+}
 
 pub fn badges(tab: BrowserTab) -> List<Text> { tab.texts(css(".machine .verdict")) }
 
