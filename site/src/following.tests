@@ -1,0 +1,107 @@
+// Follows the runbooks of generated boards as an engineer would, going by their text alone.
+import ./board { Board }
+import ./cluster { Cluster, Replica }
+import ./drain { attempt_drain }
+import ./fixtures { Sketch, replica }
+import ./resources { figure }
+import ./wording
+
+fn running_copies(cluster: Cluster) -> List<Text> {
+  cluster.machines.flat_map(machine => machine.replicas.map(it => it.label())).sorted()
+}
+
+// Starts a copy, and returns what the runbook should say of that machine.
+fn start(edit cluster: Cluster, started: Replica, name: Str) -> Text {
+  at = cluster.position_of(name) else panic("there's no such machine")
+  cluster.machines[at].replicas.push(started)
+  machine = cluster.machines[at]
+
+  // A board can't have a copy in two places, as a move does, so this machine is checked alone.
+  expect Board.of(Cluster { ..cluster, machines: [machine] }) succeeds
+
+  needs = machine.replicas.map(it => cluster.services[it.service].needs)
+  memory = [needs.sum(it => it.memory.units), machine.capacity.memory.units]
+  processors = [needs.sum(it => it.processors.units), machine.capacity.processors.units]
+  "{name} reaches {memory.map(figure).join(" / ")} GiB and {processors.map(figure).join(" / ")} CPU"
+}
+
+// Stops a copy, and returns what the runbook should say of its service.
+fn stop(edit cluster: Cluster, stopped: Replica, name: Str) -> Text {
+  at = cluster.position_of(name) else panic("there's no such machine")
+  expect cluster.machines[at].replicas.has(stopped)
+  cluster.machines[at].replicas.retain(it => it != stopped)
+
+  (running, minimum) = (cluster.running(stopped.service), cluster.services[stopped.service].minimum)
+  expect running >= minimum
+  if running == 0 { return "{stopped.service} is down until {name} is back" }
+  "{stopped.service} keeps {running} running, minimum {minimum}"
+}
+
+// Returns the title of each step, without its number, and the lines below that title.
+fn steps_in(part: Str, first_number: Int) -> List<(Text, List<Text>)> {
+  var steps = List<(Text, List<Text>)>()
+  for line in part.lines() {
+    if line.strip_prefix("   - ") is some(detail) {
+      steps[steps.size - 1].1.push(detail)
+    } else {
+      title = line.strip_prefix("{first_number + steps.size}. ") else panic("a step is misnumbered")
+      steps.push((title, []))
+    }
+  }
+
+  steps
+}
+
+// Returns how many copies the runbook paused.
+fn follow(runbook: Str, before: Cluster, source: Str) -> Int {
+  body = runbook.strip_prefix("# Draining {source}\n\n") else panic("the runbook has no title")
+  (draining, afterward) = body.cut_text("\n\n## Once {source} is back\n\n")
+  moves = steps_in(draining, 1)
+  var cluster = copy before, paused = List<Replica>()
+  for (title, details) in moves {
+    if title.cut_text(" → ") is (label, some(target)) {
+      load = start(edit cluster, replica(label), target)
+      count = stop(edit cluster, replica(label), source)
+      expect details == ["Start on {target}. Once it's up, stop on {source}.", load, count]
+    } else {
+      stopped = replica(title.strip_prefix("Pause ") else panic("a move is of no known kind"))
+      count = stop(edit cluster, stopped, source)
+      expect details == ["No machine can take it at this point, so stop it on {source}.", count]
+      paused.push(stopped)
+    }
+  }
+
+  // This is when the machine is upgraded.
+  expect cluster.machines.any(it => it.name == source and it.replicas.is_empty())
+  expect (afterward is none) == paused.is_empty()
+
+  restarts = steps_in(afterward else "", moves.size + 1)
+  expect restarts.map(it => it.0) == paused.map(it => "Start {it.label()} on {source}")
+  for at, started in paused {
+    load = start(edit cluster, started, source)
+    count = "{started.service} is back to {cluster.running(started.service)} running"
+    expect restarts[at].1 == [load, count]
+  }
+
+  expect running_copies(cluster) == running_copies(before)
+  paused.size
+}
+
+test "every step of a runbook is safe and true, and the same copies run at its end" {
+  set_time_limit(120s)
+  var kinds = Set<(Int, Bool)>()
+  for seed in 0..300 {
+    board = Sketch.from_seed(seed).board()
+    for source, machine in board.cluster.machines {
+      plan = attempt_drain(board, source, true)
+      if not plan.is_offered() { continue }
+      runbook = wording.runbook(machine.name, plan, board.cluster.services)
+      _ = kinds.add((follow(runbook, board.cluster, machine.name), machine.is_closed))
+    }
+  }
+
+  // Open and closed machines alike have had plans with no pause, one and many.
+  for pauses in [0, 1, 6] {
+    expect kinds.has((pauses, false)) and kinds.has((pauses, true))
+  }
+}
