@@ -1,7 +1,7 @@
-.moves { display: grid; gap: 8px; margin: 0; padding: 0; list-style: none }
-li { margin: 0; counter-increment: move }
+ol { display: grid; gap: 8px; margin: 0; padding: 0; list-style: none }
+li { margin: 0 }
 
-.move {
+.move, .restart {
   position: relative;
   display: grid;
   gap: 1px;
@@ -13,8 +13,8 @@ li { margin: 0; counter-increment: move }
   text-align: start;
 }
 
-.move::before {
-  content: counter(move);
+.move::before, .restart::before {
+  content: counter(list-item);
   position: absolute;
   inset: 8px auto auto 10px;
   min-width: 22px;
@@ -29,6 +29,7 @@ li { margin: 0; counter-increment: move }
 
 b { font: 650 0.85rem/1.5 var(--names) }
 small { color: var(--muted-foreground); font-size: 0.76rem }
+small.warning { display: flex; align-items: center; gap: 5px; color: var(--caution); font-size: inherit; font-weight: 650 }
 
 .move:hover, .move[aria-pressed="true"] { background: var(--wash) }
 .move[aria-pressed="true"] { border-color: var(--ink) }

@@ -1,6 +1,8 @@
-// The moves of an attempt, each with the figures that show it to be safe.
+// The moves of an attempt and the restarts after them, each with the figures that show it to be safe.
+import icons { Icon }
 import ./moves { Move }
 import ./rehearsal { Subject }
+import ./restarts { restarts_after }
 import ./store
 import ./wording
 
@@ -22,6 +24,32 @@ view MoveDetails(move: Move, source: Str, scene: Int) {
   >
     <b>{wording.move_title(move)}</b>
     <span>{wording.instruction(move, source)}</span>
-    for check in wording.checks(move, store.cluster.services) { <small>{check}</small> }
+    for check in wording.checks(move, source, store.cluster.services) key check.text {
+      <small class.warning={check.is_warning}>
+        if check.is_warning { <Icon name={icons.triangle_alert}/> }
+        {check.text}
+      </small>
+    }
   </button>
+}
+
+// These come after the upgrade, so a rehearsal has no scenes for them.
+pub view RestartList(subject: Subject) {
+  live restarts = restarts_after(subject.attempt)
+  live services = subject.attempt.start.services
+
+  if @restarts.is_empty() { return }
+  <h3>{wording.restarts_heading(subject.name)}</h3>
+  <ol start={subject.attempt.moves.size + 1}>
+    for restart in @restarts key restart.replica.label() {
+      <li data-color={@services[restart.replica.service].color}>
+        <div class="restart">
+          <b>{wording.restart_title(restart, subject.name)}</b>
+          for check in wording.restart_checks(restart, subject.source, @services) {
+            <small>{check}</small>
+          }
+        </div>
+      </li>
+    }
+  </ol>
 }

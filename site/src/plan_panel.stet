@@ -2,7 +2,7 @@
 import icons { Icon }
 import ./machine_card { VerdictIcon }
 import ./machine_menu { set_closed }
-import ./move_list { MoveList }
+import ./move_list { MoveList, RestartList }
 import ./plan_actions { PlanActions }
 import ./player { Player }
 import ./rehearsal { Subject }
@@ -37,6 +37,7 @@ pub view PlanPanel(subject: Subject) {
         </h3>
         <Player/>
         <MoveList subject={subject}/>
+        <RestartList subject={subject}/>
       }
     </div>
     if @attempt.is_offered() { <PlanActions subject={subject}/> }

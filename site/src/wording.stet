@@ -6,6 +6,7 @@ import ./edits
 import ./moves { Move }
 import ./remedies { Remedy }
 import ./resources { Resource, figure }
+import ./restarts { Restart, restarts_after }
 
 pub fn copies(count: Int) -> Text { count.with_noun("copy", "copies") }
 
@@ -40,10 +41,13 @@ pub fn instruction(move: Move, source: Str) -> Text {
   "Start on {move.after[target].name}. Once it's up, stop on {source}."
 }
 
-// The figures that show a move to be safe.
-pub fn checks(move: Move, services: Services) -> List<Text> {
-  target = move.to else return [still_running(move, services)]
-  [load(move.during[target], services), still_running(move, services)]
+pub data Check { text: Text, is_warning: Bool = false }
+
+// The figures that show a move to be safe, or a warning that it takes a service down.
+pub fn checks(move: Move, source: Str, services: Services) -> List<Check> {
+  left = still_running(move, source, services)
+  target = move.to else return [left]
+  [Check { text: load(move.during[target], services) }, left]
 }
 
 fn load(machine: Machine, services: Services) -> Text {
@@ -53,10 +57,23 @@ fn load(machine: Machine, services: Services) -> Text {
   "{machine.name} reaches {readings.join(" and ")}"
 }
 
-fn still_running(move: Move, services: Services) -> Text {
+fn still_running(move: Move, source: Str, services: Services) -> Check {
   name = move.replica.service
   running = Cluster { services, machines: move.after }.running(name)
-  "{name} keeps {running} running, minimum {services[name].minimum}"
+  if running == 0 { return Check { text: "{name} is down until {source} is back", is_warning: true } }
+  Check { text: "{name} keeps {running} running, minimum {services[name].minimum}" }
+}
+
+pub fn restarts_heading(source: Str) -> Text { "Once {source} is back" }
+
+pub fn restart_title(restart: Restart, source: Str) -> Text {
+  "Start {restart.replica.label()} on {source}"
+}
+
+pub fn restart_checks(restart: Restart, source: Size, services: Services) -> List<Text> {
+  name = restart.replica.service
+  running = Cluster { services, machines: restart.after }.running(name)
+  [load(restart.after[source], services), "{name} is back to {running} running"]
 }
 
 // A plan in Markdown, to paste into a ticket.
@@ -66,7 +83,14 @@ pub fn runbook(source: Str, plan: Attempt, services: Services) -> Text {
   var text = "# Draining {source}\n"
   for at, move in plan.moves {
     text.add("\n{at + 1}. {move_title(move)}\n   - {instruction(move, source)}")
-    for check in checks(move, services) { text.add("\n   - {check}") }
+    for check in checks(move, source, services) { text.add("\n   - {check.text}") }
+  }
+
+  restarts = restarts_after(plan)
+  if not restarts.is_empty() { text.add("\n\n## {restarts_heading(source)}\n") }
+  for at, restart in restarts {
+    text.add("\n{plan.moves.size + at + 1}. {restart_title(restart, source)}")
+    for check in restart_checks(restart, plan.source, services) { text.add("\n   - {check}") }
   }
 
   text
