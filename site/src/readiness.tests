@@ -1,6 +1,8 @@
 // When the page calls a machine ready for its upgrade.
-import test_tabs { css }
-import ./fixtures { roomy_pair }
+import json
+import test_tabs { css, open_tab }
+import ./drain { attempt_drain }
+import ./fixtures { Sketch, roomy_pair }
 import ./reading { badges, open_board }
 
 with test_tabs
@@ -20,4 +22,31 @@ test "an empty machine is called ready only while it's closed" {
   tab.click(each("Undo", "Reopen pine"))
   expect not tab.has_text(css("body"), "ready for its upgrade")
   expect tab.is_visible(caution) and badges(tab) == ["Drains in 1 move", "Empty"]
+}
+
+test "on any board, no plan sends a copy to a machine that's called ready" {
+  set_time_limit(120s)
+  tab = open_tab("/")
+  var kinds = Set<(Bool, Bool)>()
+  for seed in 0..10 {
+    board = Sketch.from_seed(seed).board().edited(it => {
+      for at in 0..it.machines.size by 2 { it.machines[at].replicas.clear() }
+    })
+
+    machines = board.cluster.machines
+    attempts = List.filled_by(machines.size, source => attempt_drain(board, source, false))
+    targets = attempts.flat_map(attempt => attempt.moves.filter_map(move => move.to))
+    tab.store(:unsent, "drain-board", json.encode(board))
+    for at, machine in machines {
+      tab.click(css("#badge-{at}"))
+      is_called_ready = tab.has_text(css("body"), "ready for its upgrade")
+      expect not (is_called_ready and targets.has(at))
+      expect is_called_ready == (machine.replicas.is_empty() and machine.is_closed)
+      _ = kinds.add((machine.replicas.is_empty(), machine.is_closed))
+      tab.click("Close the plan")
+    }
+  }
+
+  // Machines have been seen empty and not, both closed and open.
+  expect kinds.size == 4
 }
