@@ -1,5 +1,6 @@
 // What a badge opens: the ordered moves, or the copy that got stuck.
 import icons { Icon }
+import ./cluster { Machine }
 import ./machine_card { VerdictIcon }
 import ./machine_menu { set_closed }
 import ./move_list { MoveList, RestartList }
@@ -29,7 +30,7 @@ pub view PlanPanel(subject: Subject) {
         <StuckReport subject={subject} stuck={stuck}/>
         <RemedyList source={subject.source}/>
       } else if @attempt.moves.is_empty() {
-        <NothingToMove subject={subject}/>
+        <NothingToMove machine={@attempt.start.machines[@attempt.source]}/>
       }
       if not @attempt.moves.is_empty() {
         <h3>
@@ -44,12 +45,20 @@ pub view PlanPanel(subject: Subject) {
   </aside>
 }
 
-view NothingToMove(subject: Subject) {
-  <p>"Nothing runs on {subject.name}, so it's ready for its upgrade."</p>
-  if store.cluster.machines.get(subject.source)?.is_closed == true {
+view NothingToMove(machine: Machine) {
+  if machine.is_closed {
+    <p>"Nothing runs on {machine.name}, so it's ready for its upgrade."</p>
     <p class="muted">
       "While it's closed, no other machine's plan counts on it. Reopen it once it's back."
     </p>
-    <button on.click={set_closed(subject.name, false)}>"Reopen {subject.name}"</button>
+  } else {
+    <p>
+      "Nothing runs on {machine.name}, but other plans may count on it. Close it before its upgrade."
+    </p>
   }
+
+  // One button does both, so that it keeps the focus.
+  <button on.click={set_closed(machine.name, not machine.is_closed)}>
+    if machine.is_closed { "Reopen {machine.name}" } else { "Close {machine.name}" }
+  </button>
 }

@@ -1,4 +1,6 @@
 import test_tabs { css, open_tab }
+import ./fixtures { roomy_pair }
+import ./reading { open_board }
 
 with test_tabs
 
@@ -30,6 +32,16 @@ test "a failed attempt names the stuck copy and each refusal, and allows that a 
     "18 GiB short, 1 CPU short",
   ]
   expect tab.has_text(css(".panel"), "A plan may still exist.")
+}
+
+test "a service that's below its minimum blocks a drain, though there's room" {
+  var short = roomy_pair()
+  short.services["web"].copies = 2
+  short.services["web"].minimum = 2
+  tab = open_board(short)
+  tab.click("oak: No plan found")
+  expect tab.texts(css(".stuck p"))
+    == ["This copy can't be stopped: web has only 1 running, and its minimum is 2."]
 }
 
 test "an open plan follows the switch, and shows a pause as one" {
