@@ -1,6 +1,8 @@
 import json
+import random
 import test_tabs { BrowserTab, css, open_tab, role }
 import ./fixtures { roomy_pair }
+import ./reading { choose }
 
 with test_tabs
 
@@ -40,4 +42,55 @@ test "a board that couldn't be read can be downloaded, mended and opened" {
   tab.add_file("board.json", "application/json", damaged.replace("99", "2"))
   tab.type(css("input[type=file]"), "board.json")
   expect tab.stored(:unsent, "drain-board") == json.encode(roomy_pair())
+}
+
+// These would be changed by tidying, or by being read as JSON and written again.
+const odd_texts: List<Text> = ["", "\u{feff} \{ \"b\" : 1.50 }\r\n", "ø 🌲\u{0}", "null"]
+
+test "through any run of damage, edits and reloads, the menu gives the newest text exactly" {
+  set_time_limit(4m)
+  tab = open_tab("/")
+  var dice = random.new(1), newest: Text? = none, kept = Set<Text>()
+  for at in 0..90 {
+    match dice.below(7) {
+      0..=2 => {
+        text = odd_texts.get(dice.below(8)) else "damaged {at}"
+        tab.store(:unsent, "drain-board", text, is_heard: dice.below(3) > 0)
+        newest = text
+      }
+      3..=5 => {
+        choose(tab, "elm", "Add another of this size")
+        if newest is some(text) { _ = kept.add(text) }
+      }
+      else => tab.reload()
+    }
+
+    expect download_from_menu(tab) == newest.map(it => concat([it]))
+  }
+
+  // The order of the texts' keys stops being that of their numbers at ten.
+  expect kept.size > 10
+}
+
+test "what an earlier version of the page left is offered, until there's something newer" {
+  (board, newest) = each(("damaged", "damaged"), (json.encode(roomy_pair()), "older"))
+  tab = open_tab("/")
+  tab.store(:local, "drain-board.unread", "oldest")
+  tab.store(:local, "drain-board.unread.2", "older")
+  tab.store(:local, "drain-board", board)
+  for text in [newest, "newer"] {
+    expect download_from_menu(tab) == text.bytes
+    for label in ["Board", "Start an empty board", "Replace"] { tab.click(label) }
+    tab.reload()
+    expect download_from_menu(tab) == text.bytes
+    tab.store(:unsent, "drain-board", "newer")
+  }
+}
+
+test "the text is still offered after an edit that there's no room to save" {
+  tab = open_tab("/")
+  tab.store(:unsent, "drain-board", "damaged")
+  tab.set_storage_full(true)
+  tab.click("start your own board")
+  expect download_from_menu(tab) == "damaged".bytes
 }
