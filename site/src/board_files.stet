@@ -5,10 +5,18 @@ import widgets/toasts
 import ./cluster { Cluster, color_count }
 import ./names
 import ./store
+import ./unreadable
 import ./wording
 
 pub fn download() {
   Files.download(File([json.pretty(json.encode(store.cluster))], "drain-board.json"))
+}
+
+pub fn download_unreadable() {
+  text = unreadable.newest_text()
+    else return toasts.show("This browser no longer has the unreadable board.", kind: :error)
+
+  Files.download(File([text], "drain-board-unreadable.json"))
 }
 
 pub action open(file: File) {

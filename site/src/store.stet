@@ -6,6 +6,7 @@ import ./board { Board, Problem }
 import ./cluster { Cluster }
 import ./drain { attempt_drain }
 import ./example { example_board }
+import ./unreadable { board_key }
 import ./wording
 
 const example_cluster = example_board().cluster
@@ -13,12 +14,12 @@ const example_cluster = example_board().cluster
 pub var history = undo.History<Board>.new(max_steps: 200)
 
 // Earlier versions of the page saved the board here. It's shown until the first change is saved.
-live earlier = storage.slot("drain-board", example_board())
+live earlier = storage.slot(board_key, example_board())
 
 // The `:unsent` area outlasts a crash of the browser. Once another tab has changed the board, an
 // Undo here would erase that tab's work.
 live saved =
-  storage.slot("drain-board", @earlier.value, area: :unsent, on.outside_change: @history.clear())
+  storage.slot(board_key, @earlier.value, area: :unsent, on.outside_change: @history.clear())
 
 live pausing = storage.slot("drain-may-pause", false)
 
@@ -36,6 +37,7 @@ pub fn set_may_pause(is_allowed: Bool) { @pausing.set(is_allowed) }
 
 // Fails, and changes nothing, if the result would break a rule.
 pub fn change(make_change: pure fn(edit Cluster) fails Problem) fails Problem {
+  unreadable.renew_if_repeated()
   before = @saved.change(it => {
     edited = it.edited(make_change)
     replace(edit it, edited)
@@ -74,6 +76,7 @@ pub fn redo_change() {
 // A tab that was frozen hasn't heard of the others' changes, so its history may be out of date.
 fn restore(version: Board) {
   seen = copy @board
+  unreadable.renew_if_repeated()
   @saved.change(it => {
     if it != seen { fail Problem.out_of_date }
     it = copy version

@@ -2,3 +2,4 @@
 .summary > div { flex: 1 1 22rem; overflow-wrap: anywhere }
 h2 { font-size: 1.35rem; letter-spacing: -0.01em }
 .summary p { color: var(--muted-foreground); font-size: 0.85rem }
+.alert { display: flex; flex-wrap: wrap; align-items: center; justify-content: space-between; gap: 8px 18px }

@@ -1,5 +1,6 @@
 // The line above the machines, which sums up their badges or says what a rehearsal is showing.
 import icons { Icon }
+import ./board_files
 import ./forms
 import ./rehearsal { Subject }
 import ./store
@@ -11,10 +12,13 @@ const pause_tip =
 
 pub view Summary() {
   if store.is_unreadable {
-    <p class="alert warning" role="alert">
-      "Your saved board couldn't be read, so this is "
-      if store.is_example { "the example." } else { "an earlier one." }
-    </p>
+    <div class="alert warning" role="alert">
+      <p>
+        "Your saved board couldn't be read, so this is "
+        if store.is_example { "the example." } else { "an earlier one." }
+      </p>
+      <button on.click={board_files.download_unreadable()}>"Download the unreadable board"</button>
+    </div>
   }
   if store.cluster.machines.is_empty() { <NoMachines/> } else { <Headline/> }
 }

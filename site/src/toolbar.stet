@@ -1,5 +1,6 @@
 // The bar along the top of the page.
 import icons { Icon }
+import storage
 import uploads
 import widgets/dialog
 import widgets/menus { Menu, MenuItem }
@@ -7,6 +8,7 @@ import ./board_files
 import ./forms
 import ./help { Help }
 import ./store
+import ./unreadable
 
 pub view Toolbar() {
   <header class="top">
@@ -51,11 +53,22 @@ view BoardMenu() {
   <Menu class="ghost">
     view label() { "Board" <Icon name={icons.chevron_down}/> }
     <MenuItem on.click={board_files.download()}>"Download as a file"</MenuItem>
+    <UnreadableItem/>
     <MenuItem on.click={start_over(with_example: false)}>"Start an empty board"</MenuItem>
     <MenuItem on.click={start_over(with_example: true)}>"Load the example"</MenuItem>
     <MenuItem on.click={@shows_help = true}>"How it works"</MenuItem>
   </Menu>
   if @shows_help { <Help on.close={@shows_help = false}/> }
+}
+
+// This looks in the storage each time that the menu opens.
+view UnreadableItem() {
+  var text = unreadable.newest_text()
+  live other_tabs =
+    storage.watch(unreadable.board_key, on.outside_change: @text = unreadable.newest_text())
+
+  if @text is none { return }
+  <MenuItem on.click={board_files.download_unreadable()}>"Download the unreadable board"</MenuItem>
 }
 
 // Undo doesn't outlast a reload, so losing a whole board is worth a question.

@@ -1,6 +1,6 @@
 import json
 import random
-import test_tabs { BrowserTab, css, open_tab, role }
+import test_tabs { BrowserTab, css, open_tab, role, wait }
 import ./fixtures { roomy_pair }
 import ./reading { choose }
 
@@ -17,6 +17,7 @@ fn download_from_menu(tab: BrowserTab) -> List<u8>? {
 
   earlier = tab.downloads().size
   tab.click(role(:menuitem, offer))
+  wait(2s)  // Browsers hold back downloads that come too fast.
   tab.downloads()[earlier].body
 }
 
@@ -72,6 +73,19 @@ test "through any run of damage, edits and reloads, the menu gives the newest te
   expect kept.size > 10
 }
 
+test "a text that turns up again is the newest" {
+  tab = open_tab("/")
+  for text in ["first", "second"] {
+    tab.store(:unsent, "drain-board", text)
+    choose(tab, "elm", "Add another of this size")
+  }
+
+  tab.store(:unsent, "drain-board", "first", is_heard: false)
+  if each(false, true) { tab.click("Undo") } else { choose(tab, "elm", "Remove") }
+  expect tab.stored(:unsent, "drain-board") != "first"
+  expect download_from_menu(tab) == "first".bytes
+}
+
 test "what an earlier version of the page left is offered, until there's something newer" {
   (board, newest) = each(("damaged", "damaged"), (json.encode(roomy_pair()), "older"))
   tab = open_tab("/")
@@ -93,4 +107,20 @@ test "the text is still offered after an edit that there's no room to save" {
   tab.set_storage_full(true)
   tab.click("start your own board")
   expect download_from_menu(tab) == "damaged".bytes
+}
+
+test "a menu that's open hears of a text that another tab has stored" {
+  tab = open_tab("/")
+  tab.click("Board")
+  tab.store(:unsent, "drain-board", "damaged")
+  expect tab.is_visible(role(:menuitem, offer))
+}
+
+test "the warning says so if its text has gone from the browser" {
+  tab = open_tab("/")
+  tab.store(:unsent, "drain-board", "damaged")
+  tab.store(:unsent, "drain-board", none, is_heard: false)
+  tab.click(offer)
+  expect tab.is_visible("This browser no longer has the unreadable board.")
+  expect tab.downloads().is_empty()
 }
