@@ -38,7 +38,7 @@ These must always hold:
 The owner has settled these, where the brief was silent:
 
 - **A copy may stop with no replacement** only if you turn on *Let spare copies pause*, and only down to its service's minimum. Such a plan has an amber badge that says so. A minimum of 0 lets a service's last copy pause, and that step warns that the service is down until the machine is back.
-- **An offered plan that pauses copies ends by starting them again** on the drained machine, in the order that they were paused. Those steps come after the upgrade, so the badge, *Rehearse* and *Apply to board* leave them out, and applying puts the paused copies in the tray.
+- **An offered plan that pauses copies ends by starting them again** on the drained machine, in the order that they were paused. They go back even if that machine is closed, since they aren't new to it. Those steps come after the upgrade, so the badge, *Rehearse* and *Apply to board* leave them out, and applying puts the paused copies in the tray.
 - **A service that's already below its minimum blocks a drain.** None of its copies is stopped, even after a replacement has started, so the machines that it's on get no plan. Other machines aren't affected.
 - **An empty machine is never closed unasked,** and is called ready for its upgrade only once it's closed. Until then, its panel offers to close it.
 - **"Largest" means most memory,** and then most processors. Each copy goes to the machine with the least free memory that can take it, then the fewest free processors, and then the first on the board. A plan moves only the copies of the machine being drained.
@@ -70,6 +70,13 @@ The rules are written out in site/src/safety.stet, and claimed in the files name
 - Copies leave largest first, each for the tightest fit, and a plan ends with its machine empty.
 - The planner gives up only if its next copy's service is below its minimum, or that copy fits on no other open machine at that point and can't be paused.
 - The planner always finishes. It never panics, unless a sum overflows.
+
+**Pauses and restarts** (restarts.stet, wording.stet)
+
+- An offered plan has one restart for each copy that it pauses, in the same order. Any other attempt has none.
+- Each restart adds its copy to the drained machine, and changes nothing else. Capacity and staying apart hold after it, and it takes no service below its minimum.
+- Once an offered plan's moves and restarts are all made, exactly the copies that ran before it are running.
+- A move or a pause has a warning exactly when it leaves its service with no copy running.
 
 **The badge** (drain.stet, wording.stet)
 
@@ -104,14 +111,17 @@ The rules are written out in site/src/safety.stet, and claimed in the files name
 - That a form saves the fields that were changed in it, and keeps another tab's change to a size.
 - Which open machine *Place for me* chooses, that a copy can be placed by hand where it fits, and closing, reopening and twinning a machine.
 - Tidying names. The proof that machines have different names compares them exactly.
+- That a runbook's text gives the proved steps, with true figures. A test follows the runbooks of 300 generated boards, going by their text alone.
+- That only an empty, closed machine is called ready for its upgrade. That no move goes to a closed one is proved.
+- Finding the newest unreadable board, and downloading it unchanged.
 - That the page calls the proved code with the right board, machine and setting, and draws what it returns. That takes in the badges and their numbers, the buttons, meters, reasons and runbook.
 - Dragging by mouse, keys and touch, and the forms, Undo, saving, files and second tabs. Touch is Chromium's imitation of a phone, and hasn't been tried on a real one. The tests imitate a crash of the browser by taking away its local saves.
 
 ## The code
 
-It's all in site/src. The rules are in resources, cluster, board, moves, drain, edits, form_edits and remedies, and most of the sentences are in wording. The state is in store and rehearsal, and the views start at app.stet. The code calls a copy a *replica*, since `copy` is a word of Stet's.
+It's all in site/src. The rules are in resources, cluster, board, moves, drain, restarts, edits, form_edits and remedies, and most of the sentences are in wording. The state is in store and rehearsal, and the views start at app.stet. The code calls a copy a *replica*, since `copy` is a word of Stet's.
 
-`Board` is a saved type. After a change to its claim or its check, Stet asks you to confirm with `stet accept` that old boards still read, which takes a few minutes. The board is saved in the `:unsent` area, which outlasts a crash. One in `:local` is read if there's none there, and is never written.
+`Board` is a saved type. After a change to its claim or its check, Stet asks you to confirm with `stet accept` that old boards still read, which takes a few minutes. The board is saved in the `:unsent` area, which outlasts a crash. One in `:local` is read if there's none there, and is never written. unreadable.stet looks in both areas, and relies on how Stet numbers the texts that it sets aside. Stet documents only the first of those keys, so the tests cover the rest.
 
 The page uses Stet's look, icons, sortable, undo, uploads, dialog, toasts, menus, tooltips, shortcuts and MultiSelect. It leaves out these:
 

@@ -29,6 +29,10 @@ pub type Attempt {
 
   claim safety.loses_only_paused(@start.machines, safety.end(@start.machines, @moves), @moves)
 
+  // Only the source's own replicas are moved or paused, and no machine is resized.
+  claim every move in @moves { @start.machines[@source].replicas.has(move.replica) }
+  claim safety.are_same_machines(@start.machines, safety.end(@start.machines, @moves))
+
   // A plan empties the machine, and an attempt gives up only for the reason that it gives.
   claim safety.ends_as(@stuck, safety.end(@start.machines, @moves), @source, @start.services)
 
@@ -56,7 +60,8 @@ pub fn attempt_drain(board: Board, source: Size, may_pause: Bool) -> Attempt {
     decreases now.machines[source].replicas.size
     invariant identical(now.services, services)
     invariant identical(now.machines, safety.reached(start, moves, moves.size))
-    invariant now.machines.size == start.size
+    invariant safety.are_same_machines(start, now.machines)
+    invariant every it in now.machines[source].replicas { start[source].replicas.has(it) }
     invariant safety.is_valid(now.machines, services)
     invariant safety.loses_only_paused(start, now.machines, moves)
     invariant safety.keeps_minimums(start, now.machines, services)

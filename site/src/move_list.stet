@@ -1,4 +1,5 @@
-// The moves of an attempt and the restarts after them, each with the figures that show it to be safe.
+// The moves of an attempt and the restarts after them, each with the figures that show it to be
+// safe.
 import icons { Icon }
 import ./moves { Move }
 import ./rehearsal { Subject }

@@ -3,6 +3,7 @@
 import ./cluster { Machine, Replica, Services }
 import ./drain { Stuck, Verdict }
 import ./moves { Move }
+import ./restarts { Restart }
 
 pub spec fn are_known(replicas: [Replica], services: Services) -> Bool {
   every replica in replicas { services.has(replica.service) }
@@ -268,6 +269,22 @@ pub spec fn ends_as(stuck: Stuck?, machines: [Machine], source: Int, services: S
 pub spec fn run_the_same_replicas(before: [Machine], after: [Machine]) -> Bool {
   every replica: Replica {
     times_placed(after, replica) == times_placed(before, replica)
+  }
+}
+
+// The machines once the first `count` restarts have been made.
+pub spec fn restarted(drained: [Machine], restarts: [Restart], count: Int) -> [Machine] {
+  if restarts.get(count - 1) is some(last) { last.after } else { drained }
+}
+
+// The source gains the replica, and nothing else changes.
+pub spec fn only_starts(before: [Machine], source: Int, restart: Restart) -> Bool {
+  are_same_machines(before, restart.after) and every at, machine in before {
+    if at == source {
+      restart.after[at].replicas == machine.replicas + [restart.replica]
+    } else {
+      restart.after[at].replicas == machine.replicas
+    }
   }
 }
 

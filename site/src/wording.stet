@@ -7,6 +7,7 @@ import ./moves { Move }
 import ./remedies { Remedy }
 import ./resources { Resource, figure }
 import ./restarts { Restart, restarts_after }
+import ./safety
 
 pub fn copies(count: Int) -> Text { count.with_noun("copy", "copies") }
 
@@ -45,6 +46,9 @@ pub data Check { text: Text, is_warning: Bool = false }
 
 // The figures that show a move to be safe, or a warning that it takes a service down.
 pub fn checks(move: Move, source: Str, services: Services) -> List<Check> {
+  claim (any check in result { check.is_warning })
+    == (safety.running(move.after, move.replica.service) == 0)
+
   left = still_running(move, source, services)
   target = move.to else return [left]
   [Check { text: load(move.during[target], services) }, left]
@@ -60,7 +64,10 @@ fn load(machine: Machine, services: Services) -> Text {
 fn still_running(move: Move, source: Str, services: Services) -> Check {
   name = move.replica.service
   running = Cluster { services, machines: move.after }.running(name)
-  if running == 0 { return Check { text: "{name} is down until {source} is back", is_warning: true } }
+  if running == 0 {
+    return Check { text: "{name} is down until {source} is back", is_warning: true }
+  }
+
   Check { text: "{name} keeps {running} running, minimum {services[name].minimum}" }
 }
 
