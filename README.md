@@ -33,7 +33,10 @@ These must always hold:
 
 - Following an offered runbook to its end leaves running exactly the copies that ran before it.
 - No step of a runbook, restarts included, overfills a machine, puts together copies that must stay apart, or drops a service below its minimum.
-- A machine is called ready for its upgrade only when it's empty and no plan can send it a copy.
+- A machine is called ready for its upgrade only when it's empty and no plan can send it a copy. An upgrade plan counts on such a machine only once its own round has upgraded and reopened it.
+- An upgrade plan upgrades a machine only when it's empty. Every waiting machine is in exactly one round or under "No plan found", and no upgraded one is in either.
+- Recording a round leaves the later rounds exactly as they were shown.
+- Every step of an upgrade plan keeps the rules for runbooks, and each round ends with exactly the copies running that ran before it.
 
 The owner has settled these, where the brief was silent:
 
@@ -41,12 +44,17 @@ The owner has settled these, where the brief was silent:
 - **An offered plan that pauses copies ends by starting them again** on the drained machine, in the order that they were paused. They go back even if that machine is closed, since they aren't new to it. Those steps come after the upgrade, so the badge, *Rehearse* and *Apply to board* leave them out, and applying puts the paused copies in the tray.
 - **A service that's already below its minimum blocks a drain.** None of its copies is stopped, even after a replacement has started, so the machines that it's on get no plan. Other machines aren't affected.
 - **An empty machine is never closed unasked,** and is called ready for its upgrade only once it's closed. Until then, its panel offers to close it.
-- **"Largest" means most memory,** and then most processors. Each copy goes to the machine with the least free memory that can take it, then the fewest free processors, and then the first on the board. A plan moves only the copies of the machine being drained.
+- **"Largest" means most memory,** and then most processors. Each copy goes to an upgraded machine if one can take it, and otherwise to a waiting one. Within that group it goes to the one with the least free memory, then the fewest free processors, and then the first on the board. A plan moves only the copies of the machine being drained.
+- **A machine is waiting or upgraded.** The mark is part of the board, and a file has it as `"is_upgraded": true`. New machines, and those of older boards, are waiting. *Start a new upgrade* makes them all waiting. *Apply to board* marks nothing, and *Place for me* takes no notice of marks.
+- **A round empties one waiting machine** as its badge would, on the board that the previous round left. That machine is then upgraded and open, even if it began closed, and its paused copies restart on it. Rounds are numbered on from the count of upgraded machines. Copies in the tray stay there, and the plan warns of them.
+- **The next round goes to a waiting machine that's empty or has a plan** at that point. Empty ones come first, then the fewest pauses, the most total memory, the most total processors, and the first on the board.
+- **When no waiting machine can go next,** the rounds so far are still offered, and the rest are listed with their stuck copies, as things stand after the last round. A spare machine the size of the largest of them, or pausing, is suggested only if every waiting machine would then get a round.
+- **Only the first round can be recorded.** That carries it out on the board, restarts included, and marks its machine, as one change that can be undone.
 - **The board itself can't break a rule.** An edit or a file that would overfill a machine, or put together copies that must stay apart, is refused. A service may be below its minimum, as it is before you've placed it, and is marked.
-- **If another tab changes the board,** a plan for the old board isn't applied. A suggested move isn't made if its copy has left that machine, or its service is now below its minimum. Undo and Redo start afresh. A form that was open saves only what was changed in it, so the later save wins only where both tabs changed the same field.
+- **If another tab changes the board,** a plan for the old board isn't applied, and its round isn't recorded. A suggested move isn't made if its copy has left that machine, or its service is now below its minimum. Undo and Redo start afresh. A form that was open saves only what was changed in it, so the later save wins only where both tabs changed the same field.
 - **Escape closes a form,** and discards what was typed in it.
 - **A saved board that can't be read is kept.** The warning about it offers its text as a download, exactly as it was stored, and so does the Board menu for as long as it's kept. If several are kept, you get the newest.
-- **The page is meant for up to 50 machines and 600 copies.** Larger boards are accepted, but they're slow, since the page is frozen while every badge is worked out again. A change took 0.2 seconds at that size, 2.4 for 100 machines and 3,000 copies, and 26 for 500 and 10,000.
+- **The page is meant for up to 50 machines and 600 copies.** Larger boards are accepted, but they're slow, since the page is frozen while every badge is worked out again. A change took 0.2 seconds at that size, 2.4 for 100 machines and 3,000 copies, and 26 for 500 and 10,000. At the size that's meant, the upgrade's panel opens within three seconds, and costs nothing while it's shut.
 
 Sizes run from 0.001 to 1,000,000, and a service has at most 500 copies. A name from a form or a file is trimmed, and each run of white space in it becomes one space.
 
