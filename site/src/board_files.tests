@@ -1,6 +1,6 @@
-import test_tabs { BrowserTab, css, open_tab }
+import test_tabs { css, open_tab }
 import ./fixtures { cluster_of, machine, service }
-import ./reading { badges, copies_on }
+import ./reading { badges, copies_on, open_file }
 
 with test_tabs
 
@@ -10,11 +10,6 @@ const by_hand = `
     "machines": [{"name": "a", "capacity": {"memory": 8, "processors": 4}, "replicas": [{"service": "api", "number": 1}]}]
   }
   `
-
-fn open_file(tab: BrowserTab, contents: [u8]) {
-  tab.add_file("board.json", "application/json", contents)
-  tab.type(css("input[type=file]"), "board.json")
-}
 
 test "a downloaded board opens again after the board has been cleared" {
   tab = open_tab("/")

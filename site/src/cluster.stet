@@ -27,11 +27,13 @@ pub type Services = Map<Text, Service>
 // A service's replicas are numbered from 1 to its `copies`.
 pub data Replica is Json { service: Text, number: Int }
 
-// A machine that's closed keeps the replicas that it has, and takes no new ones.
+// A machine that's closed keeps the replicas that it has, and takes no new ones. One that isn't
+// upgraded is waiting.
 pub data Machine is Json {
   name: Text,
   capacity: Resources,
   is_closed: Bool = false,
+  is_upgraded: Bool = false,
   replicas: List<Replica> = [],
 }
 

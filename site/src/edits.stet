@@ -51,6 +51,20 @@ pub fn set_closed(edit cluster: Cluster, name: Str, is_closed: Bool) fails Probl
   cluster.machines[locate(cluster, name)].is_closed = is_closed
 }
 
+pub fn set_upgraded(edit cluster: Cluster, name: Str, is_upgraded: Bool) fails Problem {
+  cluster.machines[locate(cluster, name)].is_upgraded = is_upgraded
+}
+
+pub fn start_new_upgrade(edit cluster: Cluster) {
+  claim identical(cluster.services, old cluster.services)
+  claim cluster.machines.size == old cluster.machines.size
+    and every at, was in old cluster.machines {
+      cluster.machines[at] == Machine { ..was, is_upgraded: false }
+    }
+
+  for edit machine in cluster.machines { machine.is_upgraded = false }
+}
+
 // Returns the first of "stem-1", "stem-2" and so on that no machine is called.
 pub fn unused_name(cluster: Cluster, stem: Str) -> Text {
   var number = 1

@@ -19,6 +19,9 @@ pub view MachineMenu(machine: Machine) {
     <MenuItem on.click={set_closed(machine.name, not machine.is_closed)}>
       if machine.is_closed { "Reopen" } else { "Close to new copies" }
     </MenuItem>
+    <MenuItem on.click={set_upgraded(machine.name, not machine.is_upgraded)}>
+      if machine.is_upgraded { "Mark as waiting" } else { "Mark as upgraded" }
+    </MenuItem>
     <MenuItem class="danger" on.click={remove(machine.name)}>"Remove"</MenuItem>
   </Menu>
 }
@@ -27,6 +30,10 @@ fn add_twin(name: Str) { store.change_or_explain(it => edits.add_twin(edit it, n
 
 pub fn set_closed(name: Str, is_closed: Bool) {
   store.change_or_explain(it => edits.set_closed(edit it, name, is_closed))
+}
+
+fn set_upgraded(name: Str, is_upgraded: Bool) {
+  store.change_or_explain(it => edits.set_upgraded(edit it, name, is_upgraded))
 }
 
 fn remove(name: Str) {

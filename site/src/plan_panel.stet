@@ -46,7 +46,9 @@ pub view PlanPanel(subject: Subject) {
 }
 
 view NothingToMove(machine: Machine) {
-  if machine.is_closed {
+  if machine.is_upgraded {
+    <p>"Nothing runs on {machine.name}, and it's already upgraded."</p>
+  } else if machine.is_closed {
     <p>"Nothing runs on {machine.name}, so it's ready for its upgrade."</p>
     <p class="muted">
       "While it's closed, no other machine's plan counts on it. Reopen it once it's back."

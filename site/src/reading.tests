@@ -10,6 +10,18 @@ pub fn open_board(cluster: Cluster, may_pause: Bool = false) -> BrowserTab {
   tab
 }
 
+pub fn open_file(tab: BrowserTab, contents: [u8]) {
+  tab.add_file("board.json", "application/json", contents)
+  tab.type(css("input[type=file]"), "board.json")
+}
+
+// The machines whose cards say "Upgraded".
+pub fn upgraded(tab: BrowserTab) -> List<Text> {
+  tab.texts(css(".machine h3")).filter(
+    name => tab.texts(css(".machine[aria-label='{name}'] .badge")).has("Upgraded")
+  )
+}
+
 pub fn badges(tab: BrowserTab) -> List<Text> { tab.texts(css(".machine .verdict")) }
 
 pub fn copies_on(tab: BrowserTab, machine: Str) -> List<Text> {

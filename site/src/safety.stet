@@ -122,7 +122,7 @@ pub spec fn may_move_to(
 }
 
 spec fn is_same_machine(a: Machine, b: Machine) -> Bool {
-  a.name == b.name and a.capacity == b.capacity and a.is_closed == b.is_closed
+  a.name == b.name and a.capacity == b.capacity and a.is_closed == b.is_closed and a.is_upgraded == b.is_upgraded
 }
 
 pub spec fn are_same_machines(before: [Machine], after: [Machine]) -> Bool {
@@ -300,6 +300,7 @@ pub spec fn only_closes(before: [Machine], after: [Machine], source: Int) -> Boo
     after[at].name == machine.name
       and after[at].capacity == machine.capacity
       and after[at].replicas == machine.replicas
+      and after[at].is_upgraded == machine.is_upgraded
       and after[at].is_closed == (machine.is_closed or at == source)
   }
 }

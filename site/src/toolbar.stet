@@ -5,6 +5,7 @@ import uploads
 import widgets/dialog
 import widgets/menus { Menu, MenuItem }
 import ./board_files
+import ./edits
 import ./forms
 import ./help { Help }
 import ./store
@@ -54,6 +55,9 @@ view BoardMenu() {
     view label() { "Board" <Icon name={icons.chevron_down}/> }
     <MenuItem on.click={board_files.download()}>"Download as a file"</MenuItem>
     <UnreadableItem/>
+    <MenuItem on.click={store.change_or_explain(it => edits.start_new_upgrade(edit it))}>
+      "Start a new upgrade"
+    </MenuItem>
     <MenuItem on.click={start_over(with_example: false)}>"Start an empty board"</MenuItem>
     <MenuItem on.click={start_over(with_example: true)}>"Load the example"</MenuItem>
     <MenuItem on.click={@shows_help = true}>"How it works"</MenuItem>
