@@ -1,5 +1,6 @@
 // The planner, which tries to empty one machine. It takes the largest replica first, sends each to
-// the tightest fit, and never goes back on a choice. So it can miss a plan that exists.
+// the tightest fit, on an upgraded machine if it can, and never goes back on a choice. So it can
+// miss a plan that exists.
 import ./board { Board }
 import ./cluster { Cluster, Machine, Replica, Services }
 import ./moves { Move, make_move }
@@ -111,7 +112,8 @@ fn destination(now: Cluster, source: Size, replica: Replica, may_pause: Bool) ->
 }
 
 // Of the other machines that can take the replica, this finds the one with the least free memory,
-// and then the fewest free processors. That keeps the large gaps for later.
+// and then the fewest free processors. That keeps the large gaps for later. Upgraded machines come
+// before all the others, since a replica that goes to one won't have to move again.
 fn tightest_fit(now: Cluster, source: Size, replica: Replica) -> Size? {
   proved require safety.are_safe(now.machines, now.services) and now.services.has(replica.service)
   claim match result {
@@ -121,7 +123,7 @@ fn tightest_fit(now: Cluster, source: Size, replica: Replica) -> Size? {
 
   others = now.hosts_for(replica).filter(at => at != source)
   prove every at in others { at < now.machines.size }
-  others.min_by(at => now.machines[at].room(now.services))
+  others.min_by(at => (not now.machines[at].is_upgraded, now.machines[at].room(now.services)))
 }
 
 // The machines as the attempt left them.

@@ -36,6 +36,19 @@ test "each copy goes to the tightest fit, counting the earlier moves" {
   ) == ["api #1 > d", "api #2 > c", "api #3 > b"]
 }
 
+test "copies fill the upgraded machines, tightest first, before any goes to a waiting one" {
+  machines = [
+    machine("a", 16, 4, ["api #1", "api #2", "api #3", "api #4"]),
+    machine("b", 5, 8),
+    machine("c", 4, 8),
+    Machine { ..machine("d", 7, 8), is_upgraded: true },
+    Machine { ..machine("e", 6, 8), is_upgraded: true },
+    Machine { ..machine("f", 4, 8), is_upgraded: true, is_closed: true },
+  ]
+  expect drain_first([service("api", 4, 1, copies: 4)], machines)
+    == ["api #1 > e", "api #2 > d", "api #3 > c", "api #4 > b"]
+}
+
 test "a copy avoids a closed machine, a rival, and a machine that's short of processors" {
   services = [service("api", 1, 2), service("db", 1, 1, apart_from: ["api"])]
   machines = [

@@ -50,6 +50,14 @@ pub fn roomy_pair() -> Cluster {
   )
 }
 
+// The one copy on oak fits on either of the others, and more tightly on pine.
+pub fn roomy_trio() -> Cluster {
+  cluster_of(
+    [service("web", 2, 1, minimum: 1)],
+    [machine("oak", 16, 8, ["web #1"]), machine("pine", 4, 4), machine("elm", 8, 4)],
+  )
+}
+
 // A line for each machine, such as "a: api #1, db #1".
 pub fn placement(machines: [Machine]) -> List<Text> {
   machines.map(it => "{it.name}: {it.replicas.map(one => one.label()).join(", ")}")
@@ -76,7 +84,9 @@ pub data MachineSketch { memory: Small, processors: Small, state: Small, service
 
 pub type ServiceSketches = List<ServiceSketch> where 1 <= it.size <= 8
 pub type MachineSketches = List<MachineSketch> where it.size <= 12
-pub data Sketch { services: ServiceSketches, machines: MachineSketches }
+
+// `upgraded` has the positions of the machines that are marked.
+pub data Sketch { services: ServiceSketches, machines: MachineSketches, upgraded: Picks = [] }
 
 // Places each of the sketch's copies that the rules allow.
 pub fn Sketch.board(self) -> Board {
@@ -102,7 +112,8 @@ pub fn Sketch.board(self) -> Board {
       if filled.obstacles(next, cluster.services).is_empty() { filled.replicas.push(next) }
     }
 
-    cluster.machines.push(Machine { ..filled, is_closed: it.state == 4 })
+    (is_closed, is_upgraded) = (it.state == 4, @upgraded.has(at))
+    cluster.machines.push(Machine { ..filled, is_closed, is_upgraded })
   }
 
   for at, it in @services {
@@ -136,6 +147,12 @@ pub fn Sketch.from_seed(seed: Int) -> Sketch {
   })
 
   Sketch { services, machines }
+}
+
+// The same, partway through an upgrade.
+pub fn Sketch.marked_from_seed(seed: Int) -> Sketch {
+  var dice = random.new(seed + 1)
+  Sketch { ..Sketch.from_seed(seed), upgraded: List.filled_by(dice.below(9), _ => dice.below(13)) }
 }
 
 fn rare_pick(edit dice: random.Rng) -> Pick? {

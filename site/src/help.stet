@@ -10,7 +10,8 @@ pub view Help(on.close) {
       <p>
         <b>"Largest first. "</b>
         "Copies leave in order of memory, and then processors. "
-        "Each goes to the machine with the least free memory that can take it."
+        "Each goes to an upgraded machine if one can take it, and otherwise to a waiting one. "
+        "Of those, it goes to the one with the least free memory."
       </p>
       <p>
         <b>"Start, then stop. "</b>

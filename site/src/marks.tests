@@ -1,7 +1,7 @@
 // Marking machines as upgraded, or as waiting.
 import test_tabs { css, open_tab }
-import ./fixtures { roomy_pair }
-import ./reading { badges, choose, open_board, open_file, upgraded }
+import ./fixtures { roomy_pair, roomy_trio }
+import ./reading { badges, choose, copies_on, open_board, open_file, upgraded }
 
 with test_tabs
 
@@ -68,6 +68,23 @@ test "applying a badge's plan neither sets a mark nor lifts one" {
   tab.click("Apply to board")
   expect badges(tab)[0] == "Empty"
   expect upgraded(tab) == if pair.machines[0].is_upgraded { ["oak"] } else { [] }
+}
+
+test "a badge's plan prefers an upgraded machine to a tighter fit" {
+  tab = open_board(roomy_trio())
+  tab.click("oak: Drains in 1 move")
+  expect tab.texts(css(".move b")) == ["web #1 → pine"]
+  choose(tab, "elm", "Mark as upgraded")
+  expect tab.texts(css(".move b")) == ["web #1 → elm"]
+}
+
+test "Place for me takes no notice of marks" {
+  var trio = roomy_trio()
+  trio.machines[0].replicas.clear()
+  trio.machines[each(0, 2)].is_upgraded = true
+  tab = open_board(trio)
+  tab.click("Place for me")
+  expect copies_on(tab, "oak") == ["web #1"]
 }
 
 test "an empty machine that's upgraded isn't said to need its upgrade" {

@@ -31,9 +31,13 @@ fn plain_drain(start: Cluster, source: Int, may_pause: Bool) -> (List<(Replica, 
     all = cluster.machines.flat_map(machine => machine.replicas)
     running = all.count(it => it.service == replica.service)
     var best: ((Int, Int), Size)? = none
-    for at, machine in cluster.machines {
-      left = left_over(cluster, machine, replica) else continue
-      if at != source and (best.map(it => left < it.0) else true) { best = (left, at) }
+    for wants_upgraded in [true, false] {
+      if best is not none { break }
+      for at, machine in cluster.machines {
+        if machine.is_upgraded != wants_upgraded { continue }
+        left = left_over(cluster, machine, replica) else continue
+        if at != source and (best.map(it => left < it.0) else true) { best = (left, at) }
+      }
     }
 
     remaining = if best is none { running - 1 } else { running }
@@ -75,6 +79,12 @@ test "the planners agree on boards of every size, which between them end in ever
   expect sizes.size == 13
   expect endings.has((:rehoused, none)) and endings.has((:pauses, none))
   expect endings.has((:stuck, :nowhere_to_go)) and endings.has((:stuck, :below_minimum))
+}
+
+test "the planners agree partway through an upgrade" {
+  for seed in 0..300 {
+    _ = compare_planners(Sketch.marked_from_seed(seed).board(), seed % 2 == 0)
+  }
 }
 
 test "with an empty machine of the same size, every copy has somewhere to go" (sketch: Sketch) {

@@ -184,7 +184,8 @@ pub spec fn room_on(machine: Machine, services: Services) -> (Int, Int) {
   )
 }
 
-// No machine that could take the replica has less room.
+// The target is upgraded if any machine that could take the replica is, and none of those with the
+// same mark has less room.
 pub spec fn is_tightest_fit(
   machines: [Machine],
   source: Int,
@@ -194,7 +195,11 @@ pub spec fn is_tightest_fit(
 ) -> Bool {
   may_move_to(machines, source, target, replica, services) and every other in 0..machines.size {
     if may_move_to(machines, source, other, replica, services) {
-      room_on(machines[target], services) <= room_on(machines[other], services)
+      if machines[other].is_upgraded == machines[target].is_upgraded {
+        room_on(machines[target], services) <= room_on(machines[other], services)
+      } else {
+        machines[target].is_upgraded
+      }
     }
   }
 }
