@@ -126,6 +126,9 @@ fn tightest_fit(now: Cluster, source: Size, replica: Replica) -> Size? {
   others.min_by(at => (not now.machines[at].is_upgraded, now.machines[at].room(now.services)))
 }
 
+// The machine that's being drained, as it was at the start.
+pub fn Attempt.machine(self) -> read Machine { @start.machines[@source] }
+
 // The machines as the attempt left them.
 pub fn Attempt.reached(self) -> List<Machine> {
   claim result == safety.end(@start.machines, @moves)

@@ -42,6 +42,18 @@ pub fn crowded_pair(pine_memory: Amount = 12) -> Cluster {
   ])
 }
 
+// The ticket's board A. Either machine can be drained only by pausing its db.
+pub fn db_pair() -> Cluster {
+  services = [
+    service("db", 8, 2, copies: 2, minimum: 1, apart_from: ["db"]),
+    service("web", 2, 1, minimum: 1),
+  ]
+  cluster_of(services, [
+    machine("oak", 16, 8, ["db #1", "web #1"]),
+    machine("pine", 12, 4, ["db #2"]),
+  ])
+}
+
 // Draining oak sends its one copy to pine, which is empty and open.
 pub fn roomy_pair() -> Cluster {
   cluster_of(

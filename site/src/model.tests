@@ -4,6 +4,7 @@ import ./board { Board }
 import ./cluster { Cluster, Machine, Replica }
 import ./drain { Attempt, Reason, Verdict, attempt_drain }
 import ./fixtures { Sketch }
+import ./upgrade { plan_upgrade }
 
 fn total(cluster: Cluster, replicas: [Replica]) -> (Int, Int) {
   needs = replicas.map(replica => cluster.services[replica.service].needs)
@@ -94,4 +95,62 @@ test "with an empty machine of the same size, every copy has somewhere to go" (s
     board = Board.of(Cluster { ..cluster, machines: cluster.machines + [spare] })
     expect attempt_drain(board, source, false).stuck?.reason != :nowhere_to_go
   }
+}
+
+// Returns each round's machine with the cluster that the round leaves, and then each machine that's
+// left over with its stuck replica. It tries every waiting machine in every round.
+fn plain_upgrade(
+  start: Cluster,
+  may_pause: Bool,
+) -> (List<(Size, Cluster)>, List<(Size, Replica?)>) {
+  var cluster = copy start, rounds = List<(Size, Cluster)>()
+  loop {
+    var able = List<(Bool, Int, Int, Int, Size)>(), left_out = List<(Size, Replica?)>()
+    for at, machine in cluster.machines {
+      if machine.is_upgraded { continue }
+      (moves, stuck) = plain_drain(cluster, at, may_pause)
+      pauses = moves.count(it => it.1 is none)
+      (memory, processors) = (machine.capacity.memory.units, machine.capacity.processors.units)
+      if stuck is none {
+        able.push((not moves.is_empty(), pauses, -memory, -processors, at))
+      } else {
+        left_out.push((at, stuck))
+      }
+    }
+
+    (_, _, _, _, source) = able.min() else return (rounds, left_out)
+    (steps, _) = plain_drain(cluster, source, may_pause)
+    cluster.machines[source] = Machine {
+      ..cluster.machines[source],
+      replicas: [],
+      is_closed: false,
+      is_upgraded: true,
+    }
+
+    for (replica, to) in steps { cluster.machines[to else source].replicas.push(replica) }
+    rounds.push((source, cluster))
+  }
+}
+
+// Returns whether the plan has many rounds, whether one pauses a replica, and whether it's whole.
+fn compare_upgrades(board: Board, may_pause: Bool) -> (Bool, Bool, Bool) {
+  plan = plan_upgrade(board, may_pause)
+  (rounds, left_out) = plain_upgrade(board.cluster, may_pause)
+  expect plan.rounds.map(it => (it.drain.source, it.after.cluster)) == rounds
+  expect plan.stuck.map(it => (it.source, it.stuck?.replica)) == left_out
+  (rounds.size >= 6, plan.rounds.any(it => it.drain.verdict() == :pauses), left_out.is_empty())
+}
+
+test "an upgrade's rounds agree with a plain planner's" (sketch: Sketch, may_pause: Bool) {
+  _ = compare_upgrades(sketch.board(), may_pause)
+}
+
+test "the rounds agree on upgrades that are long and short, that pause, and that get stuck" {
+  set_time_limit(120s)
+  var kinds = Set<(Bool, Bool, Bool)>()
+  for seed in 0..400 {
+    _ = kinds.add(compare_upgrades(Sketch.marked_from_seed(seed).board(), seed % 2 == 0))
+  }
+
+  expect kinds.size == 8
 }

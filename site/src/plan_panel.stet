@@ -30,7 +30,7 @@ pub view PlanPanel(subject: Subject) {
         <StuckReport subject={subject} stuck={stuck}/>
         <RemedyList source={subject.source}/>
       } else if @attempt.moves.is_empty() {
-        <NothingToMove machine={@attempt.start.machines[@attempt.source]}/>
+        <NothingToMove machine={@attempt.machine()}/>
       }
       if not @attempt.moves.is_empty() {
         <h3>
