@@ -4,6 +4,7 @@ import ./cluster { Cluster, Replica }
 import ./drain { attempt_drain }
 import ./fixtures { Sketch, replica }
 import ./resources { figure }
+import ./upgrade { plan_upgrade }
 import ./wording
 
 fn running_copies(cluster: Cluster) -> List<Text> {
@@ -57,9 +58,24 @@ fn follow(runbook: Str, before: Cluster, source: Str) -> Int {
   body = runbook.strip_prefix("# Draining {source}\n\n") else panic("the runbook has no title")
   (draining, afterward) = body.cut_text("\n\n## Once {source} is back\n\n")
   moves = steps_in(draining, 1)
-  var cluster = copy before, paused = List<Replica>()
+  var cluster = copy before
+  follow_steps(edit cluster, source, moves, afterward, moves.size + 1)
+}
+
+// Makes the moves, and then the restarts in the text that comes `afterward`. Returns how many
+// copies were paused.
+fn follow_steps(
+  edit cluster: Cluster,
+  source: Str,
+  moves: [(Text, List<Text>)],
+  afterward: Str?,
+  first_restart: Int,
+) -> Int {
+  before = copy cluster
+  var paused = List<Replica>()
   for (title, details) in moves {
     if title.cut_text(" → ") is (label, some(target)) {
+      expect not cluster.machines.any(it => it.name == target and it.is_closed)
       load = start(edit cluster, replica(label), target)
       count = stop(edit cluster, replica(label), source)
       expect details == ["Start on {target}. Once it's up, stop on {source}.", load, count]
@@ -75,7 +91,7 @@ fn follow(runbook: Str, before: Cluster, source: Str) -> Int {
   expect cluster.machines.any(it => it.name == source and it.replicas.is_empty())
   expect (afterward is none) == paused.is_empty()
 
-  restarts = steps_in(afterward else "", moves.size + 1)
+  restarts = steps_in(afterward else "", first_restart)
   expect restarts.map(it => it.0) == paused.map(it => "Start {it.label()} on {source}")
   for at, started in paused {
     load = start(edit cluster, started, source)
@@ -95,13 +111,58 @@ test "every step of a runbook is safe and true, and the same copies run at its e
     for source, machine in board.cluster.machines {
       plan = attempt_drain(board, source, true)
       if not plan.is_offered() { continue }
-      runbook = wording.runbook(machine.name, plan, board.cluster.services)
+      runbook = wording.runbook(plan)
       _ = kinds.add((follow(runbook, board.cluster, machine.name), machine.is_closed))
     }
   }
 
   // Open and closed machines alike have had plans with no pause, one and many.
   for pauses in [0, 1, 6] {
+    expect kinds.has((pauses, false)) and kinds.has((pauses, true))
+  }
+}
+
+// Follows one round, whose text begins after "## Round ". Returns how many copies it paused.
+fn follow_round(edit cluster: Cluster, text: Str) -> Int {
+  (title, some(body)) = text.cut_text("\n\n") else panic("a round has no steps")
+  number = cluster.machines.count(it => it.is_upgraded) + 1
+  source = title.strip_prefix("{number}: ") else panic("a round is misnumbered")
+  (draining, afterward) = body.cut_text("\n\n### Once {source} is back\n\n")
+  var moves = steps_in(draining, 1)
+  expect moves.pop() == ("Upgrade {source}", ["Close it, upgrade it and reopen it."])
+  pauses = follow_steps(edit cluster, source, moves, afterward, moves.size + 2)
+
+  edit machine = cluster.machines[cluster.position_of(source) else panic("there's no such machine")]
+  expect not machine.is_upgraded
+  machine.is_upgraded = true
+  machine.is_closed = false
+  pauses
+}
+
+test "following an upgrade's runbook is safe, and deals with every waiting machine once" {
+  set_time_limit(120s)
+  var kinds = Set<(Int, Bool)>()
+  for seed in 0..300 {
+    board = Sketch.marked_from_seed(seed).board()
+    plan = plan_upgrade(board, seed % 3 > 0)
+    if plan.rounds.is_empty() { continue }
+    runbook = wording.upgrade_runbook(plan)
+    (found, not_found) = runbook.cut_text("\n\n## No plan found\n\n")
+    var cluster = board.cluster
+    for at, text in found.split_text("\n\n## Round ").list()[1..] {
+      _ = kinds.add((follow_round(edit cluster, text), not_found is none))
+
+      // Recording the round would give the board that its steps do.
+      expect cluster == plan.rounds[at].after.cluster
+    }
+
+    listed =
+      (not_found else "").lines().filter_map(it => copy (try it.strip_prefix("- ")).cut(':').0)
+    expect listed == cluster.machines.filter(it => not it.is_upgraded).map(it => it.name)
+  }
+
+  // Whole plans and partial ones have had rounds with no pause, one and several.
+  for pauses in [0, 1, 3] {
     expect kinds.has((pauses, false)) and kinds.has((pauses, true))
   }
 }

@@ -24,7 +24,7 @@ pub view PlanActions(subject: Subject) {
 action copy_runbook(subject: Subject) {
   skip if running
 
-  if await Clipboard.write(wording.runbook(subject.name, subject.attempt, store.cluster.services)) {
+  if await Clipboard.write(wording.runbook(subject.attempt)) {
     toasts.show("The runbook is on your clipboard.", kind: :success)
   } else {
     toasts.show("This browser wouldn't copy the runbook.", kind: :error)

@@ -7,7 +7,9 @@ import ./moves { Move }
 import ./remedies { Remedy }
 import ./resources { Resource, figure }
 import ./restarts { Restart, restarts_after }
+import ./rounds { Round }
 import ./safety
+import ./upgrade { Upgrade }
 
 pub fn copies(count: Int) -> Text { count.with_noun("copy", "copies") }
 
@@ -84,23 +86,75 @@ pub fn restart_checks(restart: Restart, source: Size, services: Services) -> Lis
 }
 
 // A plan in Markdown, to paste into a ticket.
-pub fn runbook(source: Str, plan: Attempt, services: Services) -> Text {
+pub fn runbook(plan: Attempt) -> Text {
   require plan.is_offered()
 
-  var text = "# Draining {source}\n"
+  restarts = restart_steps(plan, "##", plan.moves.size + 1)
+  "# Draining {plan.machine().name}\n{move_steps(plan)}{restarts}"
+}
+
+fn move_steps(plan: Attempt) -> Text {
+  source = plan.machine().name
+  var text = ""
   for at, move in plan.moves {
     text.add("\n{at + 1}. {move_title(move)}\n   - {instruction(move, source)}")
-    for check in checks(move, source, services) { text.add("\n   - {check.text}") }
-  }
-
-  restarts = restarts_after(plan)
-  if not restarts.is_empty() { text.add("\n\n## {restarts_heading(source)}\n") }
-  for at, restart in restarts {
-    text.add("\n{plan.moves.size + at + 1}. {restart_title(restart, source)}")
-    for check in restart_checks(restart, plan.source, services) { text.add("\n   - {check}") }
+    for check in checks(move, source, plan.start.services) { text.add("\n   - {check.text}") }
   }
 
   text
+}
+
+fn restart_steps(plan: Attempt, heading_mark: Str, first_number: Int) -> Text {
+  (source, restarts) = (plan.machine().name, restarts_after(plan))
+  if restarts.is_empty() { return "" }
+  var text = "\n\n{heading_mark} {restarts_heading(source)}\n"
+  for at, restart in restarts {
+    text.add("\n{first_number + at}. {restart_title(restart, source)}")
+    for check in restart_checks(restart, plan.source, plan.start.services) {
+      text.add("\n   - {check}")
+    }
+  }
+
+  text
+}
+
+pub fn upgrade_heading(plan: Upgrade) -> Text {
+  waiting = plan.start.machines.count(machine => not machine.is_upgraded)
+  if waiting == 0 { return "Every machine is upgraded" }
+  "Rounds found for {plan.rounds.size} of {waiting.with_noun("waiting machine", "waiting machines")}"
+}
+
+pub fn tray_warning(plan: Upgrade) -> Text? {
+  unplaced = plan.start.unplaced().size
+  if unplaced == 0 { none } else { "This plan leaves {copies(unplaced)} in the tray." }
+}
+
+pub fn round_title(round: Round) -> Text { "Round {round.number()}: {round.drain.machine().name}" }
+
+pub fn upgrade_title(machine: Str) -> Text { "Upgrade {machine}" }
+
+pub const upgrade_instruction = "Close it, upgrade it and reopen it."
+
+pub fn upgrade_runbook(plan: Upgrade) -> Text {
+  require not plan.rounds.is_empty()
+
+  var text = "# Upgrade plan\n\n{upgrade_heading(plan)}"
+  if tray_warning(plan) is some(warning) { text.add("\n\n{warning}") }
+  for round in plan.rounds {
+    (name, number) = (round.drain.machine().name, round.drain.moves.size + 1)
+    text.add("\n\n## {round_title(round)}\n{move_steps(round.drain)}")
+    text.add("\n{number}. {upgrade_title(name)}\n   - {upgrade_instruction}")
+    text.add(restart_steps(round.drain, "###", number + 1))
+  }
+
+  if plan.stuck.is_empty() { return text }
+  text.add("\n\n## No plan found\n")
+  for attempt in plan.stuck {
+    stuck = attempt.stuck else panic("a machine with a plan got no round")
+    text.add("\n- {attempt.machine().name}: {stuck.replica.label()} got stuck")
+  }
+
+  "{text}\n\nA plan may still exist."
 }
 
 pub fn stuck_reason(stuck: Stuck, moves_made: Int, cluster: Cluster) -> Text {
