@@ -53,6 +53,7 @@ h1, h2, h3, p { margin: 0 }
 
 .panel > header { display: flex; align-items: center; justify-content: space-between; gap: 8px; padding: 18px 18px 10px }
 .panel h2 { font-size: 1.15rem }
+.panel h2:focus { outline: none }
 .panel h3 { margin-top: 4px; color: var(--muted-foreground); font-size: 0.8rem }
 .panel-body { display: grid; flex: 1; grid-auto-rows: max-content; align-content: start; gap: 10px; padding: 4px 18px 18px; overflow: auto }
 

@@ -10,18 +10,21 @@ import ./plan_panel { PlanPanel }
 import ./rehearsal
 import ./service_panel { ServicePanel }
 import ./toolbar { Toolbar }
+import ./upgrade_panel { UpgradePanel }
 
 view Page() {
   var listener = shortcuts.Listener()
 
   <div
     class="app"
-    class.has-plan={rehearsal.subject is not none}
+    class.has-plan={rehearsal.is_open}
     on.keydown={if @listener.press(event, hotkeys.commands) is some(id) { hotkeys.run(id) }}
   >
     <Toolbar/>
     <Fleet/>
-    if rehearsal.subject is some(subject) {
+    if rehearsal.upgrade_plan is some(plan) {
+      <UpgradePanel plan={plan}/>
+    } else if rehearsal.subject is some(subject) {
       <PlanPanel subject={subject}/>
     } else {
       <ServicePanel/>

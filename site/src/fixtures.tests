@@ -54,6 +54,14 @@ pub fn db_pair() -> Cluster {
   ])
 }
 
+// Only pine can be drained. Its web #1 goes to oak, and leaves pine still too small for db #1.
+pub fn lopsided_pair() -> Cluster {
+  cluster_of(
+    [service("db", 12, 2, minimum: 1), service("web", 2, 1, minimum: 1)],
+    [machine("oak", 16, 8, ["db #1"]), machine("pine", 8, 4, ["web #1"])],
+  )
+}
+
 // Draining oak sends its one copy to pine, which is empty and open.
 pub fn roomy_pair() -> Cluster {
   cluster_of(

@@ -4,13 +4,12 @@ import widgets/toasts
 import ./edits
 import ./rehearsal { Subject }
 import ./store
+import ./upgrade { Upgrade }
 import ./wording
 
 pub view PlanActions(subject: Subject) {
   <footer>
-    <button on.click={copy_runbook(subject)}>
-      <Icon name={icons.clipboard_list}/>"Copy runbook"
-    </button>
+    <CopyButton on.click={copy_runbook(wording.runbook(subject.attempt))}/>
     <button
       data-tip="Makes these moves on the board, and closes {subject.name} for its upgrade."
       on.click={apply(subject)}
@@ -21,10 +20,16 @@ pub view PlanActions(subject: Subject) {
   </footer>
 }
 
-action copy_runbook(subject: Subject) {
+pub view UpgradeActions(plan: Upgrade) {
+  <footer><CopyButton on.click={copy_runbook(wording.upgrade_runbook(plan))}/></footer>
+}
+
+view CopyButton(...button) {<button ...><Icon name={icons.clipboard_list}/>"Copy runbook"</button>}
+
+action copy_runbook(runbook: Text) {
   skip if running
 
-  if await Clipboard.write(wording.runbook(subject.attempt)) {
+  if await Clipboard.write(runbook) {
     toasts.show("The runbook is on your clipboard.", kind: :success)
   } else {
     toasts.show("This browser wouldn't copy the runbook.", kind: :error)

@@ -1,5 +1,3 @@
-h2:focus { outline: none }
-
 .outcome {
   display: flex;
   align-items: center;

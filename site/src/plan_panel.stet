@@ -1,6 +1,7 @@
 // What a badge opens: the ordered moves, or the copy that got stuck.
 import icons { Icon }
 import ./cluster { Machine }
+import ./drain { Attempt }
 import ./machine_card { VerdictIcon }
 import ./machine_menu { set_closed }
 import ./move_list { MoveList, RestartList }
@@ -9,7 +10,7 @@ import ./player { Player }
 import ./rehearsal { Subject }
 import ./remedy_list { RemedyList }
 import ./store
-import ./stuck_report { StuckReport }
+import ./stuck_report { Caveat, StuckReport }
 import ./wording
 
 pub view PlanPanel(subject: Subject) {
@@ -19,15 +20,14 @@ pub view PlanPanel(subject: Subject) {
     <header>
       <div>
         <h2 id="plan-title" tabindex="-1">"Draining {subject.name}"</h2>
-        <p class="outcome"><VerdictIcon verdict={@attempt.verdict()}/>{wording.badge(@attempt)}</p>
+        <Outcome attempt={@attempt}/>
       </div>
-      <button class="ghost icon" aria-label="Close the plan" on.click={rehearsal.close()}>
-        <Icon name={icons.x}/>
-      </button>
+      <CloseButton/>
     </header>
     <div class="panel-body">
-      if @attempt.stuck is some(stuck) {
-        <StuckReport subject={subject} stuck={stuck}/>
+      if @attempt.stuck is not none {
+        <StuckReport attempt={@attempt}/>
+        <Caveat/>
         <RemedyList source={subject.source}/>
       } else if @attempt.moves.is_empty() {
         <NothingToMove machine={@attempt.machine()}/>
@@ -43,6 +43,16 @@ pub view PlanPanel(subject: Subject) {
     </div>
     if @attempt.is_offered() { <PlanActions subject={subject}/> }
   </aside>
+}
+
+pub view Outcome(attempt: Attempt) {
+  <span class="outcome"><VerdictIcon verdict={attempt.verdict()}/>{wording.badge(attempt)}</span>
+}
+
+pub view CloseButton() {
+  <button class="ghost icon" aria-label="Close the plan" on.click={rehearsal.close()}>
+    <Icon name={icons.x}/>
+  </button>
 }
 
 view NothingToMove(machine: Machine) {

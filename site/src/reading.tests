@@ -37,3 +37,20 @@ pub fn choose(tab: BrowserTab, machine: Str, option: Str) {
   tab.click("Options for {machine}")
   tab.click(option)
 }
+
+pub fn open_upgrade(cluster: Cluster, may_pause: Bool = false) -> BrowserTab {
+  tab = open_board(cluster, may_pause: may_pause)
+  tab.click("Plan the upgrade")
+  tab
+}
+
+pub fn panel_title(tab: BrowserTab) -> Text { tab.texts(css(".panel h2")).join("") }
+
+pub fn round_titles(tab: BrowserTab) -> List<Text> { tab.texts(css(".round b")) }
+
+pub fn round_outcomes(tab: BrowserTab) -> List<Text> { tab.texts(css(".round .outcome")) }
+
+pub fn copied_runbook(tab: BrowserTab) -> Text {
+  tab.click("Copy runbook")
+  tab.copied() else panic("nothing was copied")
+}

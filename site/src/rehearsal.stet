@@ -1,9 +1,9 @@
-// Which machine's drain is being looked at, and how far it has been played. None of this changes
-// the board.
+// Which plan is being looked at, and how far it has been played. None of this changes the board.
 import ./cluster { Cluster, Machine, Replica }
 import ./drain { Attempt }
 import ./moves { Move }
 import ./store
+import ./upgrade { Upgrade, plan_upgrade }
 
 const move_time = 2s
 
@@ -12,18 +12,23 @@ pub data Subject { name: Text, source: Size, attempt: Attempt }
 // The part that a copy plays in what's on the screen.
 pub type Role = resting | starting | leaving | pausing | stuck
 
-var chosen: Text? = none
+type Choice = nothing | badge(machine: Text) | upgrade
+
+var chosen = Choice.nothing
 
 // Scene 0 is the board as it stands. There's then a scene for each move, and one for the end.
 pub var scene = 0
 
-// This follows the board, so the plan on the screen is never an old one.
-pub live subject: Subject? = {
-  name = try @chosen
-  source = try store.cluster.position_of(name)
-  Subject { name, source, attempt: store.attempts[source] }
-}
+live wants_upgrade = @chosen is :upgrade and not store.cluster.machines.is_empty()
 
+// This takes far longer than the badges do, so it's worked out only while its panel is open.
+pub live upgrade_plan: Upgrade? =
+  if @wants_upgrade { plan_upgrade(store.board, store.may_pause) } else { none }
+
+// This follows the board, so the plan on the screen is never an old one.
+pub live subject = chosen_subject()
+
+pub live is_open = @subject is not none or @wants_upgrade
 pub live move_count = @subject?.attempt.moves.size else 0
 pub live last_scene = if @move_count == 0 { 0 } else { @move_count + 1 }
 pub live is_under_way = @scene > 0 and @subject is not none
@@ -33,6 +38,12 @@ pub live machines = machines_in_scene()
 
 // This includes any copies that the rehearsal has paused so far.
 pub live unplaced = Cluster { ..store.cluster, machines: @machines }.unplaced()
+
+fn chosen_subject() -> Subject? {
+  :badge(name) = @chosen else return none
+  source = try store.cluster.position_of(name)
+  Subject { name, source, attempt: store.attempts[source] }
+}
 
 fn machines_in_scene() -> List<Machine> {
   if @move is some(move) { return move.during }
@@ -45,7 +56,7 @@ task follow_the_board {
   restart on store.cluster, store.may_pause
 
   show(0)
-  if @subject is none { @chosen = none }
+  if not @is_open { @chosen = :nothing }
 }
 
 pub fn role_of(replica: Replica, position: Size) -> Role {
@@ -60,16 +71,26 @@ pub fn role_of(replica: Replica, position: Size) -> Role {
 }
 
 pub fn toggle(name: Str) {
-  if @subject?.name == name { return close() }
+  if @subject?.name == name { close() } else { open(:badge(name)) }
+}
+
+pub fn open_upgrade() { open(:upgrade) }
+
+fn open(choice: Choice) {
   show(0)
-  @chosen = name
+  @chosen = choice
   Window.focus("plan-title")
 }
 
 pub fn close() {
-  if @subject is some(subject) { Window.focus("badge-{subject.source}") }
+  if @wants_upgrade {
+    Window.focus("plan-upgrade")
+  } else if @subject is some(subject) {
+    Window.focus("badge-{subject.source}")
+  }
+
   show(0)
-  @chosen = none
+  @chosen = :nothing
 }
 
 pub fn show(wanted: Int) {

@@ -55,6 +55,10 @@ view Headline() {
         />
         "Let spare copies pause"
       </label>
+      <button id="plan-upgrade" on.click={rehearsal.open_upgrade()}>
+        <Icon name={icons.list_ordered}/>
+        "Plan the upgrade"
+      </button>
     }
   </header>
 }
