@@ -60,7 +60,7 @@ view Badge(name: Str, position: Size) {
     class="plain verdict"
     data-verdict={attempt.verdict()}
     aria-label="{name}: {wording.badge(attempt)}"
-    aria-expanded={rehearsal.subject?.name == name}
+    aria-expanded={rehearsal.shows_badge(name)}
     on.click={rehearsal.toggle(name)}
   >
     <VerdictIcon verdict={attempt.verdict()}/>

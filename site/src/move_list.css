@@ -1,7 +1,9 @@
 ol { display: grid; gap: 8px; margin: 0; padding: 0; list-style: none }
 li { margin: 0 }
 
-.move, .restart {
+.upgrade { --ink: var(--foreground); --wash: var(--paper) }
+
+.move, .upgrade, .restart {
   position: relative;
   display: grid;
   gap: 1px;
@@ -13,7 +15,7 @@ li { margin: 0 }
   text-align: start;
 }
 
-.move::before, .restart::before {
+.move::before, .upgrade::before, .restart::before {
   content: counter(list-item);
   position: absolute;
   inset: 8px auto auto 10px;

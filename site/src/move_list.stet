@@ -14,6 +14,14 @@ pub view MoveList(subject: Subject) {
         <MoveDetails move={move} source={subject.name} scene={at + 1}/>
       </li>
     }
+    if subject.is_round {
+      <li>
+        <div class="upgrade">
+          <b>{wording.upgrade_title(subject.name)}</b>
+          <span>{wording.upgrade_instruction}</span>
+        </div>
+      </li>
+    }
   </ol>
 }
 
@@ -41,7 +49,7 @@ pub view RestartList(subject: Subject) {
 
   if @restarts.is_empty() { return }
   <h3>{wording.restarts_heading(subject.name)}</h3>
-  <ol start={subject.attempt.moves.size + 1}>
+  <ol start={subject.attempt.moves.size + (if subject.is_round { 2 } else { 1 })}>
     for restart in @restarts key restart.replica.label() {
       <li data-color={@services[restart.replica.service].color}>
         <div class="restart">

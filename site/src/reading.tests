@@ -54,3 +54,8 @@ pub fn copied_runbook(tab: BrowserTab) -> Text {
   tab.click("Copy runbook")
   tab.copied() else panic("nothing was copied")
 }
+
+pub fn choose_round(tab: BrowserTab, title: Str) { tab.click(css(".round b", text: title)) }
+
+// The titles of the steps that the panel lists.
+pub fn steps(tab: BrowserTab) -> List<Text> { tab.texts(css(".panel ol b")) }

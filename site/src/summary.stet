@@ -43,7 +43,7 @@ view Headline() {
       }
     </div>
     if rehearsal.is_under_way {
-      <button on.click={rehearsal.show(0)}>"Back to the board"</button>
+      <button on.click={rehearsal.back_to_the_board()}>"Back to the board"</button>
     } else {
       <label data-tip={pause_tip}>
         <input
@@ -78,7 +78,9 @@ view Hint() {
 view Caption(subject: Subject) {
   if rehearsal.move is some(move) {
     <h2>"Move {rehearsal.scene} of {rehearsal.move_count}: {wording.move_title(move)}"</h2>
-    if move.to is none {
+    if move.to is none and subject.is_round {
+      <p>"It stops with no replacement, and starts again once {subject.name} is back."</p>
+    } else if move.to is none {
       <p>"It stops with no replacement, and stays stopped until you place it again."</p>
     } else {
       <p>"It occupies both machines until its replacement has started."</p>
@@ -90,5 +92,6 @@ view Caption(subject: Subject) {
       <h2>"{subject.name} would be empty"</h2>
     }
     <p>"This is a rehearsal. Your board hasn't changed."</p>
+    if subject.is_round { <p>"The badges are still about the board as it stands."</p> }
   }
 }

@@ -13,5 +13,8 @@ li { display: grid; gap: 8px; margin: 0 }
   text-align: start;
 }
 
+.round:hover { background: color-mix(in srgb, var(--tone) 17%, var(--paper)) }
+.round[aria-expanded="true"] { box-shadow: inset 0 0 0 1.5px var(--tone) }
+
 b, h4 { margin: 0; font: 650 0.85rem/1.5 var(--names) }
 .left-over { display: grid; gap: 6px; margin-bottom: 6px }

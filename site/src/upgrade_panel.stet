@@ -1,6 +1,8 @@
 // What "Plan the upgrade" opens: the rounds, and the machines that got none.
+import ./move_list { MoveList, RestartList }
 import ./plan_actions { UpgradeActions }
 import ./plan_panel { CloseButton, Outcome }
+import ./rehearsal
 import ./rounds { Round }
 import ./stuck_report { Caveat, StuckReport }
 import ./upgrade { Upgrade }
@@ -26,11 +28,24 @@ pub view UpgradePanel(plan: Upgrade) {
 }
 
 view RoundRow(round: Round) {
+  live is_chosen = rehearsal.subject?.source == round.drain.source
+
   <li>
-    <div class="round" data-verdict={round.drain.verdict()}>
+    <button
+      id="round-{round.drain.source}"
+      class="plain round"
+      data-verdict={round.drain.verdict()}
+      aria-expanded={@is_chosen}
+      on.click={rehearsal.toggle_round(round.drain.machine().name)}
+    >
       <b>{wording.round_title(round)}</b>
+      " "
       <Outcome attempt={round.drain}/>
-    </div>
+    </button>
+    if @is_chosen and rehearsal.subject is some(subject) {
+      <MoveList subject={subject}/>
+      <RestartList subject={subject}/>
+    }
   </li>
 }
 
