@@ -6,6 +6,7 @@ import ./cluster {
 }
 import ./drain { Attempt, largest }
 import ./resources { Resources }
+import ./rounds { Round }
 import ./safety
 
 // Another tab may have removed a machine or a service that a form is still open on.
@@ -336,6 +337,12 @@ pub fn carry_out(edit cluster: Cluster, plan: Attempt) fails Problem {
   cluster.machines = plan.reached()
   proof order_of_services_is_ignored(cluster.machines, plan.start.services, cluster.services)
   cluster.machines[plan.source].is_closed = true
+}
+
+// Carries out a round, restarts included, and marks its machine.
+pub fn record(edit cluster: Cluster, round: Round) fails Problem {
+  if cluster != round.drain.start { fail Problem.out_of_date }
+  cluster.machines = round.after.cluster.machines
 }
 
 // Two Maps that are `==` may list their entries in different orders.

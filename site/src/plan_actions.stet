@@ -3,6 +3,7 @@ import icons { Icon }
 import widgets/toasts
 import ./edits
 import ./rehearsal { Subject }
+import ./rounds { Round }
 import ./store
 import ./upgrade { Upgrade }
 import ./wording
@@ -24,6 +25,14 @@ pub view UpgradeActions(plan: Upgrade) {
   <footer><CopyButton on.click={copy_runbook(wording.upgrade_runbook(plan))}/></footer>
 }
 
+pub view RecordButton(round: Round) {
+  // The next round's button takes this one's place, so a double click would record both.
+  <button class="record" on.click={if event.click_count <= 1 { record(round) }}>
+    <Icon name={icons.check}/>
+    "Record {round.drain.machine().name} as done"
+  </button>
+}
+
 view CopyButton(...button) {<button ...><Icon name={icons.clipboard_list}/>"Copy runbook"</button>}
 
 action copy_runbook(runbook: Text) {
@@ -38,5 +47,10 @@ action copy_runbook(runbook: Text) {
 
 fn apply(subject: Subject) {
   store.change_or_explain(it => edits.carry_out(edit it, subject.attempt))
+  Window.focus("plan-title")
+}
+
+fn record(round: Round) {
+  store.change_or_explain(it => edits.record(edit it, round))
   Window.focus("plan-title")
 }

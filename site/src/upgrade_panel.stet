@@ -1,6 +1,6 @@
 // What "Plan the upgrade" opens: the rounds, and the machines that got none.
 import ./move_list { MoveList, RestartList }
-import ./plan_actions { UpgradeActions }
+import ./plan_actions { RecordButton, UpgradeActions }
 import ./plan_panel { CloseButton, Outcome }
 import ./rehearsal
 import ./rounds { Round }
@@ -18,7 +18,9 @@ pub view UpgradePanel(plan: Upgrade) {
       if wording.tray_warning(plan) is some(warning) { <p class="alert warning">{warning}</p> }
       if not plan.rounds.is_empty() {
         <ul class="rounds">
-          for round in plan.rounds key round.drain.machine().name { <RoundRow round={round}/> }
+          for at, round in plan.rounds key round.drain.machine().name {
+            <RoundRow round={round} is_first={at == 0}/>
+          }
         </ul>
       }
       if not plan.stuck.is_empty() { <LeftOver plan={plan}/> }
@@ -27,7 +29,7 @@ pub view UpgradePanel(plan: Upgrade) {
   </aside>
 }
 
-view RoundRow(round: Round) {
+view RoundRow(round: Round, is_first: Bool) {
   live is_chosen = rehearsal.subject?.source == round.drain.source
 
   <li>
@@ -46,6 +48,7 @@ view RoundRow(round: Round) {
       <MoveList subject={subject}/>
       <RestartList subject={subject}/>
     }
+    if is_first { <RecordButton round={round}/> }
   </li>
 }
 

@@ -1,0 +1,103 @@
+// Recording a round as done.
+import json
+import test_tabs { BrowserTab, css, open_tab }
+import ./edits
+import ./example { example_board }
+import ./fixtures { db_pair, roomy_trio }
+import ./reading {
+  badges, choose, choose_round, copied_runbook, copies_on, open_file, open_upgrade, panel_title,
+  round_titles, upgraded,
+}
+
+with test_tabs
+
+fn open_example() -> BrowserTab {
+  tab = open_tab("/")
+  tab.click("Plan the upgrade")
+  tab
+}
+
+fn from_round_2(tab: BrowserTab) -> Text {
+  copied_runbook(tab).cut_text("## Round 2: alder").1 else panic("alder isn't round 2")
+}
+
+test "recording a round leaves the later ones as they were, after a reload or in a file" {
+  tab = open_example()
+  shown = from_round_2(tab)
+  expect tab.texts(css(".record")) == ["Record cedar as done"]
+  tab.click("Record cedar as done")
+  expect copies_on(tab, "cedar").is_empty() and upgraded(tab) == ["cedar"]
+  expect tab.count(css(".machine.closed")) == 0 and badges(tab)[0] == "Drains in 4 moves"
+  expect panel_title(tab) == "Rounds found for 5 of 5 waiting machines"
+  expect from_round_2(tab) == shown and tab.texts(css(".record")) == ["Record alder as done"]
+
+  tab.reload()
+  tab.click("Plan the upgrade")
+  expect from_round_2(tab) == shown
+
+  for item in ["Board", "Download as a file", "Board", "Load the example", "Replace"] {
+    tab.click(item)
+  }
+
+  expect upgraded(tab).is_empty()
+  open_file(tab, tab.downloads()[0].body)
+  expect panel_title(tab) == "Rounds found for 5 of 5 waiting machines"
+  expect from_round_2(tab) == shown
+}
+
+test "once every round is recorded, a new upgrade can be started" {
+  tab = open_example()
+  for name in ["cedar", "alder", "birch", "elm", "hazel", "maple"] {
+    tab.click("Record {name} as done")
+  }
+
+  expect panel_title(tab) == "Every machine is upgraded" and not tab.is_visible("Copy runbook")
+  expect copies_on(tab, "maple").is_empty() and copies_on(tab, "hazel") == ["gateway #1"]
+  placed = tab.texts(css(".machine .tiles b"))
+  tab.click("Board")
+  tab.click("Start a new upgrade")
+  expect upgraded(tab).is_empty() and tab.texts(css(".machine .tiles b")) == placed
+  tab.click("Undo")
+  expect upgraded(tab).size == 6
+}
+
+test "a round is recorded with its restarts as one change, whichever is being rehearsed" {
+  tab = open_upgrade(db_pair(), may_pause: true)
+  if each(none, "Round 1: oak", "Round 2: pine") is some(title) { choose_round(tab, title) }
+  tab.click("Record oak as done")
+  expect copies_on(tab, "oak") == ["db #1"] and copies_on(tab, "pine") == ["db #2", "web #1"]
+  expect tab.count(css(".tray .tile")) == 0 and tab.is_focused(css("#plan-title"))
+  expect panel_title(tab) == "Rounds found for 1 of 1 waiting machine"
+  tab.click("Undo")
+  expect tab.stored(:unsent, "drain-board") == json.encode(db_pair()) and tab.is_disabled("Undo")
+}
+
+test "recording reopens the round's own machine, and no other" {
+  tab = open_upgrade(roomy_trio())
+  choose(tab, "elm", "Mark as upgraded")
+  for name in ["pine", "elm"] { choose(tab, name, "Close to new copies") }
+  for name in ["pine", "oak"] { tab.click("Record {name} as done") }
+  expect tab.texts(css(".machine.closed h3")) == ["elm"] and copies_on(tab, "pine") == ["web #1"]
+}
+
+test "a round isn't recorded over a change that another tab has just made" {
+  tab = open_example()
+  theirs = json.encode(example_board().edited(it => edits.set_upgraded(edit it, "maple", true)))
+  tab.store(:unsent, "drain-board", theirs, is_heard: false)
+  tab.click("Record cedar as done")
+  expect tab.is_visible("Another tab has changed the board, so that wasn't done.")
+  expect tab.stored(:unsent, "drain-board") == theirs and upgraded(tab) == ["maple"]
+}
+
+test "two tabs take turns at recording the same upgrade" {
+  (tab, other) = (open_example(), open_example())
+  tab.click("Record cedar as done")
+  other.click("Record alder as done")
+  expect round_titles(tab)[0] == "Round 3: birch" and round_titles(other) == round_titles(tab)
+}
+
+test "a double click records one round" {
+  tab = open_example()
+  tab.double_click("Record cedar as done")
+  expect upgraded(tab) == ["cedar"]
+}
