@@ -5,6 +5,7 @@ import ./cluster { Cluster, Machine, Replica }
 import ./drain { Attempt, attempt_drain }
 import ./edits
 import ./safety
+import ./upgrade { Upgrade, plan_upgrade }
 
 // Each guess costs a whole attempt, which adds up on a large board.
 const max_shifts_tried = 12
@@ -65,6 +66,19 @@ pub fn find_remedies(board: Board, source: Size, may_pause: Bool) -> List<Remedy
 fn Remedy.works(self, board: Board, source: Size, may_pause: Bool) -> Bool {
   changed = board.edited(it => @apply(edit it)) catch _ { return false }
   attempt_drain(changed, source, may_pause or self == :allow_pausing).stuck is none
+}
+
+// The changes after which every waiting machine would get a round. `plan` is the board's own.
+pub fn find_upgrade_remedies(board: Board, plan: Upgrade, may_pause: Bool) -> List<Remedy> {
+  largest = plan.stuck.min_by(it => it.machine().capacity.largest_first()) else return []
+  var guesses: List<Remedy> = [:add_twin(largest.machine().name)]
+  if not may_pause { guesses.push(:allow_pausing) }
+  guesses.filter(it => it.completes_upgrade(board, may_pause))
+}
+
+fn Remedy.completes_upgrade(self, board: Board, may_pause: Bool) -> Bool {
+  changed = board.edited(it => @apply(edit it)) catch _ { return false }
+  plan_upgrade(changed, may_pause or self == :allow_pausing).stuck.is_empty()
 }
 
 // Moves between two other machines that would clear a place for the stuck replica. The smallest

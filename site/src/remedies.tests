@@ -67,3 +67,49 @@ test "on generated boards, every remedy that's offered is accepted, and gives a 
 
   expect shifts >= 20
 }
+
+fn upgrade_remedies(board: Board, may_pause: Bool = false) -> List<Remedy> {
+  find_upgrade_remedies(board, plan_upgrade(board, may_pause), may_pause)
+}
+
+test "an upgrade's spare is the size of the largest machine that's left over" {
+  machines = [
+    machine("a", 7, 9, ["db #1"]),
+    machine("b", 8, 4, ["db #2"]),
+    machine("c", 8, 5, ["db #3"]),
+    machine("d", 8, 5, ["db #4"]),
+    machine("e", 64, 0.5),
+  ]
+  board = Board.of(cluster_of([service("db", 6, 1, copies: 4, minimum: 4)], machines))
+  expect upgrade_remedies(board) == [:add_twin("c")]
+}
+
+test "a spare that would leave any machine without a round isn't suggested" {
+  services = [service("db", 8, 1), service("job", 1, 8)]
+  machines = [machine("a", 8, 1, ["db #1"]), machine("b", 1, 8, ["job #1"])]
+  expect upgrade_remedies(Board.of(cluster_of(services, machines))) == [:allow_pausing]
+}
+
+test "on generated boards, an upgrade's remedies are offered exactly when they complete it" {
+  var counts = Set<Int>()
+  for seed in 0..300 {
+    (board, may_pause) = (Sketch.marked_from_seed(seed).board(), seed % 3 == 0)
+    left_over = plan_upgrade(board, may_pause).stuck.map(it => it.machine())
+    var expected = List<Remedy>()
+    if left_over.sorted_by(it => (-it.capacity.memory.units, -it.capacity.processors.units)).first()
+        is some(largest) {
+      with_spare =
+        board.edited(it => it.machines.push(Machine { name: "new", capacity: largest.capacity }))
+      if plan_upgrade(with_spare, may_pause).stuck.is_empty() {
+        expected.push(:add_twin(largest.name))
+      }
+
+      if plan_upgrade(board, true).stuck.is_empty() { expected.push(:allow_pausing) }
+      _ = counts.add(expected.size)
+    }
+
+    expect upgrade_remedies(board, may_pause: may_pause) == expected
+  }
+
+  expect counts.size == 3
+}

@@ -2,7 +2,8 @@ import json
 import test_tabs { css, open_tab }
 import ./edits
 import ./example { example_board }
-import ./fixtures { replica }
+import ./fixtures { db_pair, lopsided_pair, replica }
+import ./reading { choose_round, open_upgrade, panel_title, round_outcomes, round_titles, steps }
 
 with test_tabs
 
@@ -28,4 +29,36 @@ test "a suggested move isn't made once another tab has stopped that copy, or one
   tab.click("Move redis #2 from hazel to cedar first")
   expect tab.stored(:unsent, "drain-board") == theirs
   expect tab.is_visible("Another tab has changed the board, so that wasn't done.")
+}
+
+test "a spare machine, or pausing, gives every waiting machine a round" {
+  (spare, pause) =
+    ("Add a spare machine the size of oak", "Pause spare copies that have nowhere to go")
+  tab = open_upgrade(db_pair())
+  expect tab.texts(css(".remedy")) == [spare, pause] and tab.count(css(".record")) == 0
+  if each(false, true) {
+    tab.click(pause)
+    expect panel_title(tab) == "Rounds found for 2 of 2 waiting machines"
+    expect tab.is_checked("Let spare copies pause")
+    return
+  }
+
+  tab.click(spare)
+  expect round_titles(tab) == ["Round 1: spare-1", "Round 2: oak", "Round 3: pine"]
+  expect round_outcomes(tab)[0] == "Empty" and tab.count(css(".remedy")) == 0
+  listed = round_titles(tab).map(title => {
+    choose_round(tab, title)
+    steps(tab).join(", ")
+  })
+
+  expect listed == [
+    "Upgrade spare-1",
+    "db #1 → spare-1, web #1 → spare-1, Upgrade oak",
+    "db #2 → oak, Upgrade pine",
+  ]
+}
+
+test "pausing isn't suggested for an upgrade that it wouldn't complete" {
+  expect open_upgrade(lopsided_pair()).texts(css(".remedy"))
+    == ["Add a spare machine the size of oak"]
 }

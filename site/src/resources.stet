@@ -20,6 +20,9 @@ pub fn Resources.thousandths(self, resource: Resource) -> Int {
   }
 }
 
+// A key to sort by. Memory decides, and then processors.
+pub fn Resources.largest_first(self) -> (Int, Int) { (-@memory.units, -@processors.units) }
+
 // Writes an amount without any zeros at the end of its fraction.
 pub fn figure(thousandths: Int) -> Text {
   require thousandths >= 0

@@ -26,10 +26,7 @@ pub fn next_round(board: Board, may_pause: Bool) -> Round? {
 
 // Empty machines come first, and then the largest. Ties stay in the board's order.
 fn waiting_in_order(machines: [Machine]) -> List<Size> {
-  waiting(machines).sorted_by(at => {
-    Machine { replicas, capacity, .. } = machines[at]
-    (not replicas.is_empty(), -capacity.memory.units, -capacity.processors.units)
-  })
+  waiting(machines).sorted_by(at => (not machines[at].replicas.is_empty(), machines[at].capacity.largest_first()))
 }
 
 // The positions of the machines that aren't upgraded.

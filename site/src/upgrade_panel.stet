@@ -3,6 +3,7 @@ import ./move_list { MoveList, RestartList }
 import ./plan_actions { RecordButton, UpgradeActions }
 import ./plan_panel { CloseButton, Outcome }
 import ./rehearsal
+import ./remedy_list { UpgradeRemedyList }
 import ./rounds { Round }
 import ./stuck_report { Caveat, StuckReport }
 import ./upgrade { Upgrade }
@@ -61,4 +62,5 @@ view LeftOver(plan: Upgrade) {
     </section>
   }
   <Caveat/>
+  <UpgradeRemedyList plan={plan}/>
 }
