@@ -1,8 +1,9 @@
 // One round of an upgrade: a waiting machine is emptied, upgraded and reopened, and the replicas
 // that were paused start on it again.
 import ./board { Board }
-import ./cluster { Machine }
+import ./cluster { Cluster, Machine }
 import ./drain { Attempt, attempt_drain }
+import ./forecast { forecast_pauses }
 import ./restarts { restarts_after }
 
 pub type Round { pub readonly drain: Attempt, pub readonly after: Board }
@@ -10,23 +11,22 @@ pub type Round { pub readonly drain: Attempt, pub readonly after: Board }
 // Returns none if no waiting machine can go next. The choice depends on nothing but these two
 // arguments, which is why recording a round leaves the later ones as they were.
 pub fn next_round(board: Board, may_pause: Bool) -> Round? {
-  var best: Attempt? = none
-  for source in waiting_in_order(board.cluster.machines) {
+  for source in waiting_in_order(board.cluster, may_pause) {
     attempt = attempt_drain(board, source, may_pause)
-    if attempt.stuck is not none { continue }
-
-    // No later machine can beat one that pauses nothing.
-    pauses = attempt.paused().size
-    if pauses == 0 { return finish(attempt) }
-    if best.map(it => pauses < it.paused().size) else true { best = attempt }
+    if attempt.stuck is none { return finish(attempt) }
   }
 
-  finish(try best)
+  none
 }
 
-// Empty machines come first, and then the largest. Ties stay in the board's order.
-fn waiting_in_order(machines: [Machine]) -> List<Size> {
-  waiting(machines).sorted_by(at => (not machines[at].replicas.is_empty(), machines[at].capacity.largest_first()))
+// Empty machines come first, then the fewest pauses, and then the largest. Ties stay in the board's
+// order. Those that are forecast to get stuck come last, so that the planner has the final word.
+fn waiting_in_order(cluster: Cluster, may_pause: Bool) -> List<Size> {
+  pauses = forecast_pauses(cluster, may_pause)
+  waiting(cluster.machines).sorted_by(at => {
+    Machine { replicas, capacity, .. } = cluster.machines[at]
+    (not replicas.is_empty(), pauses[at] else Int.max_value(), capacity.largest_first())
+  })
 }
 
 // The positions of the machines that aren't upgraded.
