@@ -5,6 +5,7 @@ import ./moves { Move }
 import ./rehearsal { Subject }
 import ./restarts { restarts_after }
 import ./store
+import ./unbroken { Unbroken }
 import ./wording
 
 pub view MoveList(subject: Subject) {
@@ -17,7 +18,7 @@ pub view MoveList(subject: Subject) {
     if subject.is_round {
       <li>
         <div class="upgrade">
-          <b>{wording.upgrade_title(subject.name)}</b>
+          <b><Unbroken text={wording.upgrade_title(subject.name)}/></b>
           <span>{wording.upgrade_instruction}</span>
         </div>
       </li>
@@ -31,12 +32,12 @@ view MoveDetails(move: Move, source: Str, scene: Int) {
     aria-pressed={rehearsal.scene == scene}
     on.click={rehearsal.show(scene)}
   >
-    <b>{wording.move_title(move)}</b>
-    <span>{wording.instruction(move, source)}</span>
+    <b><Unbroken text={wording.move_title(move)}/></b>
+    <span><Unbroken text={wording.instruction(move, source)}/></span>
     for check in wording.checks(move, source, store.cluster.services) key check.text {
       <small class.warning={check.is_warning}>
         if check.is_warning { <Icon name={icons.triangle_alert}/> }
-        {check.text}
+        <span><Unbroken text={check.text}/></span>
       </small>
     }
   </button>
@@ -48,14 +49,14 @@ pub view RestartList(subject: Subject) {
   live services = subject.attempt.start.services
 
   if @restarts.is_empty() { return }
-  <h3>{wording.restarts_heading(subject.name)}</h3>
+  <h3><Unbroken text={wording.restarts_heading(subject.name)}/></h3>
   <ol start={subject.attempt.moves.size + (if subject.is_round { 2 } else { 1 })}>
     for restart in @restarts key restart.replica.label() {
       <li data-color={@services[restart.replica.service].color}>
         <div class="restart">
-          <b>{wording.restart_title(restart, subject.name)}</b>
+          <b><Unbroken text={wording.restart_title(restart, subject.name)}/></b>
           for check in wording.restart_checks(restart, subject.source, @services) {
-            <small>{check}</small>
+            <small><Unbroken text={check}/></small>
           }
         </div>
       </li>

@@ -5,6 +5,7 @@ import ./edits
 import ./rehearsal { Subject }
 import ./rounds { Round }
 import ./store
+import ./unbroken { Unbroken }
 import ./upgrade { Upgrade }
 import ./wording
 
@@ -29,7 +30,7 @@ pub view RecordButton(round: Round) {
   // The next round's button takes this one's place, so a double click would record both.
   <button class="record" on.click={if event.click_count <= 1 { record(round) }}>
     <Icon name={icons.check}/>
-    "Record {round.drain.machine().name} as done"
+    <span><Unbroken text="Record {round.drain.machine().name} as done"/></span>
   </button>
 }
 

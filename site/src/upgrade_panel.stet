@@ -6,6 +6,7 @@ import ./rehearsal
 import ./remedy_list { UpgradeRemedyList }
 import ./rounds { Round }
 import ./stuck_report { Caveat, StuckReport }
+import ./unbroken { Unbroken }
 import ./upgrade { Upgrade }
 import ./wording
 
@@ -41,7 +42,7 @@ view RoundRow(round: Round, is_first: Bool) {
       aria-expanded={@is_chosen}
       on.click={rehearsal.toggle_round(round.drain.machine().name)}
     >
-      <b>{wording.round_title(round)}</b>
+      <b><Unbroken text={wording.round_title(round)}/></b>
       " "
       <Outcome attempt={round.drain}/>
     </button>
