@@ -13,7 +13,8 @@
 
 .machine > :global(:not(ul)) { z-index: 1 }
 header { display: flex; align-items: center; gap: 8px; min-height: 2rem; color: var(--muted-foreground) }
-h3 { flex: 1; color: var(--foreground); font: 650 1rem var(--names); overflow-wrap: anywhere }
+.title { display: flex; flex: 1; flex-wrap: wrap; align-items: center; gap: 2px 8px }
+h3 { flex: auto; color: var(--foreground); font: 650 1rem var(--names); overflow-wrap: anywhere }
 
 .verdict {
   display: flex;

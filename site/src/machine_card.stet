@@ -23,9 +23,11 @@ pub view MachineCard(machine: Machine, held: Replica?, children: view()) {
   >
     <header>
       <Icon name={icons.server}/>
-      <h3>{machine.name}</h3>
-      if machine.is_upgraded { <span class="badge success">"Upgraded"</span> }
-      if machine.is_closed { <span class="badge">"Closed"</span> }
+      <div class="title">
+        <h3>{machine.name}</h3>
+        if machine.is_upgraded { <span class="badge success">"Upgraded"</span> }
+        if machine.is_closed { <span class="badge">"Closed"</span> }
+      </div>
       if not rehearsal.is_under_way { <MachineMenu machine={machine}/> }
     </header>
     for resource in Resource.all {

@@ -1,5 +1,6 @@
 // Marking machines as upgraded, or as waiting.
 import test_tabs { css, open_tab }
+import ./cluster { Machine }
 import ./fixtures { roomy_pair, roomy_trio }
 import ./reading { badges, choose, copies_on, open_board, open_file, upgraded }
 
@@ -46,6 +47,21 @@ test "starting a new upgrade lifts every mark and changes nothing else, in one s
   expect upgraded(tab).is_empty() and tab.stored(:unsent, "drain-board") == before
   tab.click("Undo")
   expect upgraded(tab) == ["birch", "elm"]
+}
+
+test "a card's name isn't squeezed by saying that it's upgraded and closed" {
+  var pair = roomy_pair()
+  pair.machines[1] = Machine {
+    ..pair.machines[1],
+    name: "node-0123",
+    is_closed: true,
+    is_upgraded: true,
+  }
+
+  tab = open_board(pair)
+  tab.resize(320, 740)
+  [plain, marked] = tab.bounding_boxes(css(".machine h3")) else panic("there aren't two cards")
+  expect marked.height == plain.height
 }
 
 test "a file has the marks" {

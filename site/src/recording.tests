@@ -1,6 +1,6 @@
 // Recording a round as done.
 import json
-import test_tabs { BrowserTab, css, open_tab }
+import test_tabs { BrowserTab, css, open_tab, wait }
 import ./edits
 import ./example { example_board }
 import ./fixtures { db_pair, roomy_trio }
@@ -100,4 +100,14 @@ test "a double click records one round" {
   tab = open_example()
   tab.double_click("Record cedar as done")
   expect upgraded(tab) == ["cedar"]
+}
+
+test "on a phone, the next round is in sight once one has been recorded" {
+  tab = open_example()
+  tab.resize(360, 640)
+  choose_round(tab, "Round 1: cedar")
+  tab.click("Record cedar as done")
+  wait(1s)
+  next = tab.bounding_box(css(".round b", text: "Round 2: alder"))
+  expect next.overlaps(tab.bounding_box(css(".panel-body")))
 }

@@ -1,3 +1,4 @@
+h2 { text-wrap: wrap }
 .rounds { display: grid; grid-template-columns: minmax(0, 1fr); gap: 8px; margin: 0; padding: 0; list-style: none }
 li { display: grid; gap: 8px; margin: 0 }
 

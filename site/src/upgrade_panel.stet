@@ -11,12 +11,21 @@ import ./upgrade { Upgrade }
 import ./wording
 
 pub view UpgradePanel(plan: Upgrade) {
+  live first = plan.rounds.first().map(round => wording.round_title(round))
+
+  // A round is recorded from the end of its steps, which may be far below the next one.
+  task show_the_first_round {
+    restart on @first
+
+    Window.scroll("upgrade-body", 0, 0)
+  }
+
   <aside class="panel" aria-labelledby="plan-title">
     <header>
       <h2 id="plan-title" tabindex="-1">{wording.upgrade_heading(plan)}</h2>
       <CloseButton/>
     </header>
-    <div class="panel-body">
+    <div id="upgrade-body" class="panel-body">
       if wording.tray_warning(plan) is some(warning) { <p class="alert warning">{warning}</p> }
       if not plan.rounds.is_empty() {
         <ul class="rounds">
