@@ -31,6 +31,13 @@ pub fn Board.of(take cluster: Cluster) -> Board fails Problem {
   Board { cluster }
 }
 
+// For a cluster that's proved to keep the rules, which saves the time that checking it would take.
+pub fn Board.of_valid(take cluster: Cluster) -> Board {
+  proved require safety.is_valid(cluster.machines, cluster.services)
+
+  Board { cluster }
+}
+
 // Returns the board with a change made to it, or fails if the result would break a rule.
 pub fn Board.edited(self, change: fn(edit Cluster) fails Problem) -> Board fails Problem {
   var cluster = @cluster

@@ -341,8 +341,19 @@ pub fn carry_out(edit cluster: Cluster, plan: Attempt) fails Problem {
 
 // Carries out a round, restarts included, and marks its machine.
 pub fn record(edit cluster: Cluster, round: Round) fails Problem {
+  spec before = old cluster
+  claim succeeds == (before == round.drain.start)
+  claim if fails { identical(cluster, before) }
+
+  // The board becomes the one that the later rounds were planned on, and its check won't refuse
+  // that.
+  claim if succeeds { identical(cluster, round.after.cluster) }
+  claim if succeeds { safety.is_valid(cluster.machines, cluster.services) }
+  claim cluster.services == before.services
+  claim safety.run_the_same_replicas(before.machines, cluster.machines)
+
   if cluster != round.drain.start { fail Problem.out_of_date }
-  cluster.machines = round.after.cluster.machines
+  cluster = round.after.cluster
 }
 
 // Two Maps that are `==` may list their entries in different orders.

@@ -17,9 +17,8 @@ pub fn open_file(tab: BrowserTab, contents: [u8]) {
 
 // The machines whose cards say "Upgraded".
 pub fn upgraded(tab: BrowserTab) -> List<Text> {
-  tab.texts(css(".machine h3")).filter(
-    name => tab.texts(css(".machine[aria-label='{name}'] .badge")).has("Upgraded")
-  )
+  tab.texts(css(".machine h3"))
+    .filter(name => tab.texts(css(".machine[aria-label='{name}'] .badge")).has("Upgraded"))
 }
 
 pub fn badges(tab: BrowserTab) -> List<Text> { tab.texts(css(".machine .verdict")) }

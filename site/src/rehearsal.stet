@@ -23,8 +23,11 @@ pub var scene = 0
 live wants_upgrade = (@chosen is :upgrade | :round(_)) and not store.cluster.machines.is_empty()
 
 // This takes far longer than the badges do, so it's worked out only while its panel is open.
-pub live upgrade_plan: Upgrade? =
-  if @wants_upgrade { plan_upgrade(store.board, store.may_pause) } else { none }
+pub live upgrade_plan: Upgrade? = if @wants_upgrade {
+  plan_upgrade(store.board, store.may_pause)
+} else {
+  none
+}
 
 // This follows the board, so the plan on the screen is never an old one.
 pub live subject = chosen_subject()

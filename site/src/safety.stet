@@ -1,9 +1,11 @@
 // The rules that the page must keep, written for claims to use. None of this runs, and on purpose
 // it shares no function with the code that it judges.
+import ./board { Board }
 import ./cluster { Machine, Replica, Services }
 import ./drain { Stuck, Verdict }
 import ./moves { Move }
 import ./restarts { Restart }
+import ./rounds { Round }
 
 pub spec fn are_known(replicas: [Replica], services: Services) -> Bool {
   every replica in replicas { services.has(replica.service) }
@@ -122,7 +124,10 @@ pub spec fn may_move_to(
 }
 
 spec fn is_same_machine(a: Machine, b: Machine) -> Bool {
-  a.name == b.name and a.capacity == b.capacity and a.is_closed == b.is_closed and a.is_upgraded == b.is_upgraded
+  a.name == b.name
+    and a.capacity == b.capacity
+    and a.is_closed == b.is_closed
+    and a.is_upgraded == b.is_upgraded
 }
 
 pub spec fn are_same_machines(before: [Machine], after: [Machine]) -> Bool {
@@ -308,6 +313,26 @@ pub spec fn only_closes(before: [Machine], after: [Machine], source: Int) -> Boo
       and after[at].is_upgraded == machine.is_upgraded
       and after[at].is_closed == (machine.is_closed or at == source)
   }
+}
+
+// The source is upgraded and open. No other machine is marked or reopened, and none is resized.
+pub spec fn only_upgrades(before: [Machine], after: [Machine], source: Int) -> Bool {
+  after.size == before.size and every at, machine in before {
+    after[at].name == machine.name
+      and after[at].capacity == machine.capacity
+      and after[at].is_upgraded == (machine.is_upgraded or at == source)
+      and after[at].is_closed == (machine.is_closed and at != source)
+  }
+}
+
+pub spec fn are_placed_alike(before: [Machine], after: [Machine]) -> Bool {
+  after.size == before.size
+    and every at, machine in before { after[at].replicas == machine.replicas }
+}
+
+// The board once the first `count` rounds are over.
+pub spec fn board_after(start: Board, rounds: [Round], count: Int) -> Board {
+  if rounds.get(count - 1) is some(last) { last.after } else { start }
 }
 
 pub spec fn is_on(name: Str, replica: Replica, machines: [Machine]) -> Bool {

@@ -7,6 +7,7 @@ pub view StuckReport(attempt: Attempt) {
   live services = attempt.start.services
 
   stuck = attempt.stuck else return
+
   <div class="stuck">
     <Tile replica={stuck.replica} services={@services}/>
     <p>{wording.stuck_reason(stuck, attempt.moves.size, attempt.start)}</p>
