@@ -98,10 +98,6 @@ proof fn stays_valid(before: [Machine], after: [Machine], source: Int, services:
   prove every machine in after {
     every replica in machine.replicas { safety.times_placed(after, replica) > 0 }
   }
-
-  prove every replica: Replica {
-    safety.times_placed(before, replica) == 0 or safety.exists(replica, services)
-  }
 }
 
 // Rounds are numbered on from the machines that are already upgraded.

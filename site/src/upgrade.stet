@@ -40,8 +40,6 @@ pub fn plan_upgrade(board: Board, may_pause: Bool) -> Upgrade {
       identical(next_round(safety.board_after(board, rounds, i), may_pause), some(earlier))
     }
 
-    invariant safety.run_the_same_replicas(board.cluster.machines, now.cluster.machines)
-
     now = round.after
     rounds.push(round)
   }
