@@ -2,7 +2,7 @@
 import test_tabs { css }
 import ./cluster { Cluster, Count, Replica }
 import ./fixtures { cluster_of, machine, service }
-import ./reading { open_upgrade, panel_title }
+import ./reading { choose, choose_round, copies_on, open_upgrade, panel_title }
 import ./resources { Amount }
 
 with test_tabs
@@ -72,4 +72,16 @@ test "a large fleet's copies all end up on one machine" {
   var fleet = even_fleet(2000)
   for edit host in fleet.machines { host.capacity.processors = 400 }
   expect panel_title(open_upgrade(fleet)) == "Rounds found for 50 of 50 waiting machines"
+}
+
+test "a large fleet's rounds are rehearsed and recorded, and it's edited with the panel shut" {
+  set_time_limit(120s)
+  tab = open_upgrade(even_fleet(32))
+  choose_round(tab, "Round 50: node-49")
+  expect copies_on(tab, "node-49").is_empty()
+  tab.click("Record node-0 as done")
+  expect panel_title(tab) == "Rounds found for 49 of 49 waiting machines"
+  tab.click("Close the plan")
+  choose(tab, "node-1", "Mark as upgraded")
+  expect tab.count(css(".machine .badge")) == 2
 }

@@ -71,8 +71,9 @@ test "on a phone, every machine's refusal can be read" {
 test "in a short window the panel scrolls, and none of its parts is squeezed" {
   set_time_limit(120s)
   tab = open_tab("/")
-  if each(none, "elm: Drains in 3 moves", "alder: No plan found") is some(badge) {
-    tab.click(badge)
+  if each(none, "elm: Drains in 3 moves", "alder: No plan found", "Plan the upgrade")
+      is some(button) {
+    tab.click(button)
   }
 
   width = each(360, 1280)

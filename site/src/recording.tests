@@ -111,3 +111,16 @@ test "on a phone, the next round is in sight once one has been recorded" {
   next = tab.bounding_box(css(".round b", text: "Round 2: alder"))
   expect next.overlaps(tab.bounding_box(css(".panel-body")))
 }
+
+test "the keyboard alone opens the plan, rehearses a round and records it" {
+  tab = open_tab("/")
+  tab.press_in("Let spare copies pause", "tab")
+  for key in ["enter", "tab", "tab", "enter"] { tab.press(key) }
+  expect tab.is_visible("cedar would be empty")
+
+  // Its three moves come before its button.
+  for _ in 0..4 { tab.press("tab") }
+  expect tab.is_focused("Record cedar as done")
+  for _ in 0..2 { tab.press("enter") }
+  expect upgraded(tab) == ["cedar"]
+}
