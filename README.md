@@ -14,7 +14,8 @@ It's written in Stet, whose pages are experimental. It has been tried only in Ch
 1. **Add machines and services,** or play with the example. A service has a size, a number of copies, a minimum that must keep running, and rules about what it stays apart from.
 2. **Place the copies.** Drag them out of the tray, or press *Place for me*. While you hold one, the other machines say whether it fits. A finger rests on a copy to lift it. Space and the arrow keys work on a copy's handle too. A copy that's let go off the board stays where it was.
 3. **Click a machine's badge.** You get the ordered moves, which *Rehearse* plays on the board. Or you get the copy that stuck, why it did, and any changes that the page found would give a plan.
-4. **Copy the runbook, or apply the plan.** Applying it empties the machine on the board and closes it, so that no other plan counts on it until you reopen it.
+4. **Copy the runbook, or apply the plan.** Applying it empties the machine on the board and closes it, so that no other badge counts on it until you reopen it.
+5. **Press *Plan the upgrade*** for an order in which to upgrade every waiting machine. Choose a round to see its steps and rehearse it, or copy one runbook for them all. Record each round once it's done. A machine's menu also marks it as upgraded or waiting.
 
 Changes to the board can be undone. A board can be downloaded as JSON and opened again, and a script can write one:
 
@@ -43,13 +44,13 @@ The owner has settled these, where the brief was silent:
 - **A copy may stop with no replacement** only if you turn on *Let spare copies pause*, and only down to its service's minimum. Such a plan has an amber badge that says so. A minimum of 0 lets a service's last copy pause, and that step warns that the service is down until the machine is back.
 - **An offered plan that pauses copies ends by starting them again** on the drained machine, in the order that they were paused. They go back even if that machine is closed, since they aren't new to it. Those steps come after the upgrade, so the badge, *Rehearse* and *Apply to board* leave them out, and applying puts the paused copies in the tray.
 - **A service that's already below its minimum blocks a drain.** None of its copies is stopped, even after a replacement has started, so the machines that it's on get no plan. Other machines aren't affected.
-- **An empty machine is never closed unasked,** and is called ready for its upgrade only once it's closed. Until then, its panel offers to close it.
+- **An empty machine is never closed unasked,** and is called ready for its upgrade only once it's closed. Until then, its panel offers to close it. One that's already upgraded is said to be, and isn't called ready.
 - **"Largest" means most memory,** and then most processors. Each copy goes to an upgraded machine if one can take it, and otherwise to a waiting one. Within that group it goes to the one with the least free memory, then the fewest free processors, and then the first on the board. A plan moves only the copies of the machine being drained.
 - **A machine is waiting or upgraded.** The mark is part of the board, and a file has it as `"is_upgraded": true`. New machines, and those of older boards, are waiting. *Start a new upgrade* makes them all waiting. *Apply to board* marks nothing, and *Place for me* takes no notice of marks.
 - **A round empties one waiting machine** as its badge would, on the board that the previous round left. That machine is then upgraded and open, even if it began closed, and its paused copies restart on it. Rounds are numbered on from the count of upgraded machines. Copies in the tray stay there, and the plan warns of them.
 - **The next round goes to a waiting machine that's empty or has a plan** at that point. Empty ones come first, then the fewest pauses, the most total memory, the most total processors, and the first on the board.
 - **When no waiting machine can go next,** the rounds so far are still offered, and the rest are listed with their stuck copies, as things stand after the last round. A spare machine the size of the largest of them, or pausing, is suggested only if every waiting machine would then get a round.
-- **Only the first round can be recorded.** That carries it out on the board, restarts included, and marks its machine, as one change that can be undone.
+- **Only the first round can be recorded.** That carries it out on the board, restarts included, and marks its machine, as one change that can be undone. A double click records one round.
 - **The board itself can't break a rule.** An edit or a file that would overfill a machine, or put together copies that must stay apart, is refused. A service may be below its minimum, as it is before you've placed it, and is marked.
 - **If another tab changes the board,** a plan for the old board isn't applied, and its round isn't recorded. A suggested move isn't made if its copy has left that machine, or its service is now below its minimum. Undo and Redo start afresh. A form that was open saves only what was changed in it, so the later save wins only where both tabs changed the same field.
 - **Escape closes a form,** and discards what was typed in it.
@@ -75,7 +76,7 @@ The rules are written out in site/src/safety.stet, and claimed in the files name
 - A moving copy is on both machines during its move, and leaves the old one only afterward. No other copy is touched, and no move goes to a closed machine.
 - No move takes a service below its minimum, or stops a copy of one that's already below it.
 - A copy is paused only if pausing is allowed, and no other machine could take it at that point. Every other copy is still running at the end.
-- Copies leave largest first, each for the tightest fit, and a plan ends with its machine empty.
+- Copies leave largest first, each for an upgraded machine if one can take it, and for the tightest fit within its group. A plan ends with its machine empty.
 - The planner gives up only if its next copy's service is below its minimum, or that copy fits on no other open machine at that point and can't be paused.
 - The planner always finishes. It never panics, unless a sum overflows.
 
@@ -86,6 +87,17 @@ The rules are written out in site/src/safety.stet, and claimed in the files name
 - Once an offered plan's moves and restarts are all made, exactly the copies that ran before it are running.
 - A move or a pause has a warning exactly when it leaves its service with no copy running.
 
+**The upgrade** (rounds.stet, upgrade.stet, edits.stet)
+
+- A round's moves are the planner's own, for the board that the previous round left, so all that's said above holds of them and of its restarts.
+- A round's machine was waiting, and its moves leave it empty. The round ends in the placement that its moves and restarts do, with that machine upgraded and open, and no other marked, reopened or resized.
+- Each round, and the whole upgrade, ends with exactly the copies running that ran before it.
+- Every waiting machine is in exactly one round or among the stuck ones, and no upgraded one is in either.
+- The rounds end only when the planner gets stuck on every machine that's still waiting. Those are listed in the board's order, with attempts on the board that the last round left.
+- Recording a round gives the board that it ends in, which keeps the board's rules. It's refused exactly when the board has changed since the plan was made.
+- Once the first round is recorded, the new plan's rounds are exactly the rest of the old one's, if pausing is set as it was.
+- Starting a new upgrade makes every machine waiting, and changes nothing else.
+
 **The badge** (drain.stet, wording.stet)
 
 - Its words are "No plan found" exactly when the attempt left a copy on the machine, and "Empty" exactly when there was none to move. Otherwise they begin "Drains in" if every copy is still running, and "Drains by pausing" if not.
@@ -93,7 +105,7 @@ The rules are written out in site/src/safety.stet, and claimed in the files name
 
 **Applying a plan or a suggestion** (edits.stet, remedies.stet)
 
-- Applying a plan gives the placement that its moves end in, with its machine empty and closed. That keeps the board's rules, takes no service below its minimum, and stops only the copies that the plan pauses. It's refused exactly when the board has changed since the plan was made.
+- Applying a plan gives the placement that its moves end in, with its machine empty and closed, and no mark changed. That keeps the board's rules, takes no service below its minimum, and stops only the copies that the plan pauses. It's refused exactly when the board has changed since the plan was made.
 - No suggested change to the board leaves a running copy stopped, alters a service or resizes a machine.
 - A suggested move takes its copy between the two machines that it names, and moves no other. It isn't made while that service is below its minimum.
 
@@ -107,32 +119,37 @@ The rules are written out in site/src/safety.stet, and claimed in the files name
 
 ## What's checked as it runs
 
-- Each edit's result goes through the board's check, and is refused if it breaks a rule. Only applying a plan is proved to pass it.
-- Apply and the runbook check on every call that they were given an offered plan, and panic if not.
+- Each edit's result goes through the board's check, and is refused if it breaks a rule. Only applying a plan and recording a round are proved to pass it.
+- Apply and the runbook check on every call that they were given an offered plan, and panic if not. An upgrade's runbook checks that it has a round.
 
 ## What's only tested
 
 - How ties are broken. The planner is compared with a plain second one, on generated boards of up to 12 machines with up to 16 copies on each.
+- Which waiting machine gets the next round, and the round's number. Machines are ranked by a quick forecast of their pauses, which is compared with the planner on generated boards. Whole upgrades are compared with a plain planner that tries every machine in every round.
+- That an upgrade's two suggestions are offered exactly when they'd give every waiting machine a round, and that recording leaves the stuck machines as they were listed.
 - That a failed attempt says that a plan may still exist. One test has a board on which the method does miss a plan.
 - Finding the suggested changes, and that each is accepted and gives a plan. The planner is run again with each before it's offered, and the list isn't complete.
 - That a service keeps its place in the list and its own apart rules through its form, and that cutting its copies drops the unplaced ones first.
 - That a form saves the fields that were changed in it, and keeps another tab's change to a size.
-- Which open machine *Place for me* chooses, that a copy can be placed by hand where it fits, and closing, reopening and twinning a machine.
+- Which open machine *Place for me* chooses, that a copy can be placed by hand where it fits, and closing, reopening, marking and twinning a machine.
 - Tidying names. The proof that machines have different names compares them exactly.
-- That a runbook's text gives the proved steps, with true figures. A test follows the runbooks of 300 generated boards, going by their text alone.
+- That a runbook's text gives the proved steps, with true figures. Tests follow the badges' runbooks and the upgrade's on 300 generated boards each, going by their text alone.
 - That only an empty, closed machine is called ready for its upgrade. That no move goes to a closed one is proved.
+- That boards from before there were marks still open.
 - Finding the newest unreadable board, and downloading it unchanged.
 - That the page calls the proved code with the right board, machine and setting, and draws what it returns. That takes in the badges and their numbers, the buttons, meters, reasons and runbook.
 - Dragging by mouse, keys and touch, and the forms, Undo, saving, files and second tabs. Touch is Chromium's imitation of a phone, and hasn't been tried on a real one. The tests imitate a crash of the browser by taking away its local saves.
 
+The three seconds are measured by hand, with `stet profile site/src/large_upgrade.tests`. The slowest of those boards opens its panel in about one.
+
 ## The code
 
-It's all in site/src. The rules are in resources, cluster, board, moves, drain, restarts, edits, form_edits and remedies, and most of the sentences are in wording. The state is in store and rehearsal, and the views start at app.stet. The code calls a copy a *replica*, since `copy` is a word of Stet's.
+It's all in site/src. The rules are in resources, cluster, board, moves, drain, restarts, forecast, rounds, upgrade, edits, form_edits and remedies, and most of the sentences are in wording. A change to how drain chooses has to be made in forecast too. The state is in store and rehearsal, and the views start at app.stet. The code calls a copy a *replica*, since `copy` is a word of Stet's.
 
 `Board` is a saved type. After a change to its claim or its check, Stet asks you to confirm with `stet accept` that old boards still read, which takes a few minutes. The board is saved in the `:unsent` area, which outlasts a crash. One in `:local` is read if there's none there, and is never written. unreadable.stet looks in both areas, and relies on how Stet numbers the texts that it sets aside. Stet documents only the first of those keys, so the tests cover the rest.
 
 The page uses Stet's look, icons, sortable, undo, uploads, dialog, toasts, menus, tooltips, shortcuts and MultiSelect. It leaves out these:
 
-- **data_table,** since the services and a stuck copy's refusals are short lists in a narrow panel, with no columns to sort, and the order of a plan's moves mustn't change.
+- **data_table,** since the services and a stuck copy's refusals are short lists in a narrow panel, with no columns to sort, and the order of a plan's moves or rounds mustn't change.
 - **panes,** since on a phone the services have to follow the machines down the page, and the panel gains nothing from being wider.
-- **tabs,** since it's a machine's badge that chooses what the panel shows.
+- **tabs,** since it's a machine's badge, or *Plan the upgrade*, that chooses what the panel shows.
