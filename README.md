@@ -153,3 +153,4 @@ The page uses Stet's look, icons, sortable, undo, uploads, dialog, toasts, menus
 - **data_table,** since the services and a stuck copy's refusals are short lists in a narrow panel, with no columns to sort, and the order of a plan's moves or rounds mustn't change.
 - **panes,** since on a phone the services have to follow the machines down the page, and the panel gains nothing from being wider.
 - **tabs,** since it's a machine's badge, or *Plan the upgrade*, that chooses what the panel shows.
+- **tree_view,** since rounds don't nest, only one is open at a time, and its steps are the numbered list that a badge's plan has.
