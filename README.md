@@ -11,7 +11,7 @@ It's written in Stet, whose pages are experimental. It has been tried only in Ch
 
 ## Using it
 
-1. **Add machines and services,** or play with the example. A service has a size, a number of copies, a minimum that must keep running, and rules about what it stays apart from.
+1. **Add machines and services,** or play with the example. A service has a size, a number of copies, a minimum that must keep running, and rules about what it stays apart from. Tick *Stops with its machine* for one that has no use anywhere else, such as a log agent.
 2. **Place the copies.** Drag them out of the tray, or press *Place for me*. While you hold one, the other machines say whether it fits. A finger rests on a copy to lift it. Space and the arrow keys work on a copy's handle too. A copy that's let go off the board stays where it was.
 3. **Click a machine's badge.** You get the ordered moves, which *Rehearse* plays on the board. Or you get the copy that stuck, why it did, and any changes that the page found would give a plan.
 4. **Copy the runbook, or apply the plan.** Applying it empties the machine on the board and closes it, so that no other badge counts on it until you reopen it.
@@ -38,24 +38,34 @@ These must always hold:
 - An upgrade plan upgrades a machine only when it's empty. Every waiting machine is in exactly one round or under "No plan found", and no upgraded one is in either.
 - Recording a round leaves the later rounds exactly as they were shown.
 - Every step of an upgrade plan keeps the rules for runbooks, and each round ends with exactly the copies running that ran before it.
+- No plan or suggestion moves a copy to another machine if its service is ticked *Stops with its machine*.
+- A board with no ticked service gets exactly the plans, suggestions and runbooks that it got before there were ticks.
 
 The owner has settled these, where the brief was silent:
 
-- **A copy may stop with no replacement** only if you turn on *Let spare copies pause*, and only down to its service's minimum. Such a plan has an amber badge that says so. A minimum of 0 lets a service's last copy pause, and that step warns that the service is down until the machine is back.
+- **An unticked service's copy may stop with no replacement** only if you turn on *Let spare copies pause*, and only down to its service's minimum. Such a plan has an amber badge that says so. A minimum of 0 lets a service's last copy pause, and that step warns that the service is down until the machine is back.
 - **An offered plan that pauses copies ends by starting them again** on the drained machine, in the order that they were paused. They go back even if that machine is closed, since they aren't new to it. Those steps come after the upgrade, so the badge, *Rehearse* and *Apply to board* leave them out, and applying puts the paused copies in the tray.
+- **A ticked service's copies stop with their machine,** with pausing on or off, even if another machine has room. These stops follow all the moves and pauses, largest first. The copies start again after the paused ones, in the order that they stopped, and *Rehearse*, *Apply to board* and recording treat them as paused copies. A file has the tick as `"stops_with_machine": true`. New services, and those of older boards, are unticked. Dragging and *Place for me* take no notice of ticks.
+- **A badge counts those stops as neither moves nor pauses.** A plan that has nothing else has a green badge, "Nothing to move", and can be rehearsed, copied and applied.
 - **A service that's already below its minimum blocks a drain.** None of its copies is stopped, even after a replacement has started, so the machines that it's on get no plan. Other machines aren't affected.
 - **An empty machine is never closed unasked,** and is called ready for its upgrade only once it's closed. Until then, its panel offers to close it. One that's already upgraded is said to be, and isn't called ready.
 - **"Largest" means most memory,** and then most processors. Each copy goes to an upgraded machine if one can take it, and otherwise to a waiting one. Within that group it goes to the one with the least free memory, then the fewest free processors, and then the first on the board. A plan moves only the copies of the machine being drained.
 - **A machine is waiting or upgraded.** The mark is part of the board, and a file has it as `"is_upgraded": true`. New machines, and those of older boards, are waiting. *Start a new upgrade* makes them all waiting. *Apply to board* marks nothing, and *Place for me* takes no notice of marks.
 - **A round empties one waiting machine** as its badge would, on the board that the previous round left. That machine is then upgraded and open, even if it began closed, and its paused copies restart on it. Rounds are numbered on from the count of upgraded machines. Copies in the tray stay there, and the plan warns of them.
-- **The next round goes to a waiting machine that's empty or has a plan** at that point. Empty ones come first, then the fewest pauses, the most total memory, the most total processors, and the first on the board.
-- **When no waiting machine can go next,** the rounds so far are still offered, and the rest are listed with their stuck copies, as things stand after the last round. A spare machine the size of the largest of them, or pausing, is suggested only if every waiting machine would then get a round.
+- **The next round goes to a waiting machine that's empty or has a plan** at that point. Those that are empty or have nothing to move come first, then the fewest pauses, not counting ticked services' stops, the most total memory, the most total processors, and the first on the board.
+- **When no waiting machine can go next,** the rounds so far are still offered, and the rest are listed with their stuck copies, as things stand after the last round. A spare machine the size of the largest of them, or pausing, is suggested only if every waiting machine would then get a round. The suggestions come above the stuck machines.
+- **While a round is rehearsed,** the drain badges are hidden, since they're about the board as it stands.
 - **Only the first round can be recorded.** That carries it out on the board, restarts included, and marks its machine, as one change that can be undone. A double click records one round.
 - **The board itself can't break a rule.** An edit or a file that would overfill a machine, or put together copies that must stay apart, is refused. A service may be below its minimum, as it is before you've placed it, and is marked.
-- **If another tab changes the board,** a plan for the old board isn't applied, and its round isn't recorded. A suggested move isn't made if its copy has left that machine, or its service is now below its minimum. Undo and Redo start afresh. A form that was open saves only what was changed in it, so the later save wins only where both tabs changed the same field.
+- **If another tab changes the board,** a plan for the old board isn't applied, and its round isn't recorded. A suggested move isn't made if its copy has left that machine, or its service is now ticked or below its minimum. Undo and Redo start afresh. A form that was open saves only what was changed in it, so the later save wins only where both tabs changed the same field.
 - **Escape closes a form,** and discards what was typed in it.
 - **A saved board that can't be read is kept.** The warning about it offers its text as a download, exactly as it was stored, and so does the Board menu for as long as it's kept. If several are kept, you get the newest.
 - **The page is meant for up to 50 machines and 600 copies.** Larger boards are accepted, but they're slow, since the page is frozen while every badge is worked out again. A change took 0.2 seconds at that size, 2.4 for 100 machines and 3,000 copies, and 26 for 500 and 10,000. At the size that's meant, the upgrade's panel opens within three seconds, and costs nothing while it's shut.
+
+The owner hasn't been asked about these two:
+
+- **A tick doesn't lift a minimum.** If stopping a ticked copy would take its service below its minimum, the machine gets no plan, and its panel says why. So an agent that runs on every machine needs a minimum that's less than its copies.
+- **A copy in the tray is on no machine,** so starting it isn't moving it. The suggestion "Place the copies that aren't running" places ticked copies too, as *Place for me* does.
 
 Sizes run from 0.001 to 1,000,000, and a service has at most 500 copies. A name from a form or a file is trimmed, and each run of white space in it becomes one space.
 
