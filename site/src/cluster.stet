@@ -13,12 +13,14 @@ pub type Count = Int where 0 <= it <= max_copies, "must be a whole number from 0
 pub type Color = Int where 0 <= it < color_count
 
 // `apart_from` names the services that this one never shares a machine with. Its own name there
-// means that its copies don't share one with each other.
+// means that its copies don't share one with each other. A service that `stops_with_machine` is
+// called ticked, after its form's checkbox.
 pub data Service is Json {
   needs: Resources,
   copies: Count,
   minimum: Count,
   apart_from: List<Text> = [],
+  stops_with_machine: Bool = false,
   color: Color = 0,
 }
 

@@ -21,8 +21,10 @@ pub fn service(
   copies: Count = 1,
   minimum: Count = 0,
   apart_from: List<Text> = [],
+  is_ticked: Bool = false,
 ) -> (Text, Service) {
-  (name, Service { needs: Resources { memory, processors }, copies, minimum, apart_from })
+  needs = Resources { memory, processors }
+  (name, Service { needs, copies, minimum, apart_from, stops_with_machine: is_ticked })
 }
 
 pub fn cluster_of(services: List<(Text, Service)>, machines: List<Machine>) -> Cluster {
@@ -51,6 +53,18 @@ pub fn db_pair() -> Cluster {
   cluster_of(services, [
     machine("oak", 16, 8, ["db #1", "web #1"]),
     machine("pine", 12, 4, ["db #2"]),
+  ])
+}
+
+// A log agent runs on both machines, and has nowhere else to go.
+pub fn agent_pair(is_ticked: Bool = true) -> Cluster {
+  services = [
+    service("logs", 3, 0.5, copies: 2, minimum: 1, apart_from: ["logs"], is_ticked: is_ticked),
+    service("web", 2, 1, minimum: 1),
+  ]
+  cluster_of(services, [
+    machine("oak", 16, 8, ["logs #1", "web #1"]),
+    machine("pine", 8, 4, ["logs #2"]),
   ])
 }
 

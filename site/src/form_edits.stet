@@ -13,13 +13,16 @@ pub data ServiceFields {
   copies: Count,
   minimum: Count,
   is_spread: Bool,
+  stops_with_machine: Bool,
   rivals: List<Text>,
 }
 
 pub fn ServiceFields.of(cluster: Cluster, name: Str) -> ServiceFields? {
-  Service { needs, copies, minimum, apart_from, .. } = try cluster.services.get(name)
+  Service { needs, copies, minimum, apart_from, stops_with_machine, .. } =
+    try cluster.services.get(name)
   rivals = edits.rivals(cluster, name)
-  ServiceFields { name, needs, copies, minimum, is_spread: apart_from.has(name), rivals }
+  is_spread = apart_from.has(name)
+  ServiceFields { name, needs, copies, minimum, is_spread, stops_with_machine, rivals }
 }
 
 // `shown` is none for a new machine.
@@ -43,14 +46,14 @@ pub fn save_service(edit cluster: Cluster, shown: ServiceFields?, typed: Service
 }
 
 fn write_service(edit cluster: Cluster, old_name: Str?, fields: ServiceFields) fails Problem {
-  ServiceFields { name, needs, copies, minimum, is_spread, rivals } = fields
+  ServiceFields { name, needs, copies, minimum, is_spread, stops_with_machine, rivals } = fields
   color = if old_name is some(known) {
     cluster.services[known].color
   } else {
     edits.least_used_color(cluster)
   }
 
-  var service = Service { needs, copies, minimum, apart_from: rivals, color }
+  var service = Service { needs, copies, minimum, apart_from: rivals, stops_with_machine, color }
   if is_spread { service.apart_from.push(name) }
   edits.save_service(edit cluster, old_name, name, service)
 }
@@ -60,6 +63,10 @@ fn merged_service(shown: ServiceFields, typed: ServiceFields, now: ServiceFields
   claim if result.copies < now.copies { typed.copies != shown.copies }
   claim if result.minimum < now.minimum { typed.minimum != shown.minimum }
   claim if now.is_spread and not result.is_spread { shown.is_spread and not typed.is_spread }
+  claim if result.stops_with_machine != now.stops_with_machine {
+    typed.stops_with_machine != shown.stops_with_machine
+  }
+
   claim every name: Text {
     is_touched = typed.rivals.has(name) != shown.rivals.has(name)
     result.rivals.has(name)
@@ -74,6 +81,9 @@ fn merged_service(shown: ServiceFields, typed: ServiceFields, now: ServiceFields
     copies: merged(shown.copies, typed.copies, now.copies),
     minimum: merged(shown.minimum, typed.minimum, now.minimum),
     is_spread: merged(shown.is_spread, typed.is_spread, now.is_spread),
+    stops_with_machine: merged(
+      shown.stops_with_machine, typed.stops_with_machine, now.stops_with_machine,
+    ),
     rivals: kept + added,
   }
 }

@@ -5,13 +5,14 @@ import ./reading { choose }
 
 with test_tabs
 
-type Entry = nothing | typed(field: Text, text: Text) | spread | add_rival(Text) | lift_rival
+type Entry = nothing | typed(field: Text, text: Text) | spread | tick | add_rival(Text) | lift_rival
 
 fn enter(tab: BrowserTab, entry: Entry) {
   match entry {
     :nothing => {}
     :typed(field, text) => tab.type(field, text)
     :spread => tab.click("At most one copy on a machine")
+    :tick => tab.click("Stops with its machine")
     :lift_rival => tab.press_in("Never on a machine with", "backspace")
     :add_rival(name) => {
       tab.type("Never on a machine with", name)
@@ -46,6 +47,7 @@ const service_entries: List<Entry> = [
   :add_rival("redis"),
   :typed("Copies", "3"),
   :typed("Must keep running", "1"),
+  :tick,
   :spread,
   :typed("Name", "find"),
 ]

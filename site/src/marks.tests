@@ -2,7 +2,7 @@
 import test_tabs { css, open_tab }
 import ./cluster { Machine }
 import ./fixtures { roomy_pair, roomy_trio }
-import ./reading { badges, choose, copies_on, open_board, open_file, upgraded }
+import ./reading { badges, choose, copies_on, open_board, open_file, ticked, upgraded }
 
 with test_tabs
 
@@ -121,7 +121,7 @@ test "a board that was saved before there were marks opens, with every machine w
   expect badges(tab) == ["Drains in 1 move", "Empty"] and upgraded(tab).is_empty()
 }
 
-test "the file in README.md opens, with its machine waiting" {
+test "the file in README.md opens, with its machine waiting and its service unticked" {
   tab = open_tab("/")
   open_file(tab, `
     {
@@ -133,5 +133,5 @@ test "the file in README.md opens, with its machine waiting" {
       ]
     }
     `)
-  expect badges(tab) == ["No plan found"] and upgraded(tab).is_empty()
+  expect badges(tab) == ["No plan found"] and upgraded(tab).is_empty() and ticked(tab).is_empty()
 }

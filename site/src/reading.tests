@@ -21,6 +21,24 @@ pub fn upgraded(tab: BrowserTab) -> List<Text> {
     .filter(name => tab.texts(css(".machine[aria-label='{name}'] .badge")).has("Upgraded"))
 }
 
+// The services whose rows say "Stops with its machine".
+pub fn ticked(tab: BrowserTab) -> List<Text> {
+  rows = tab.texts(css(".services li"))
+  var names = List<Text>()
+  for at, name in tab.texts(css(".services li b")) {
+    if rows[at].contains("Stops with its machine") { names.push(name) }
+  }
+
+  names
+}
+
+// Ticks a service in its form, or takes its tick away.
+pub fn toggle_tick(tab: BrowserTab, service: Str) {
+  choose(tab, "the {service} service", "Edit…")
+  tab.click("Stops with its machine")
+  tab.click("Save")
+}
+
 pub fn badges(tab: BrowserTab) -> List<Text> { tab.texts(css(".machine .verdict")) }
 
 pub fn copies_on(tab: BrowserTab, machine: Str) -> List<Text> {

@@ -367,6 +367,7 @@ pub spec fn keeps_other_services(
       (none, none) => true
       (some(was), some(now)) => (now.needs, now.copies, now.minimum, now.color)
           == (was.needs, was.copies, was.minimum, was.color)
+        and now.stops_with_machine == was.stops_with_machine
         and every rival: Text {
           rival == first
             or rival == second

@@ -14,6 +14,7 @@ pub view ServiceForm(original: ServiceFields?, on.close) {
   var copies: Count? = original?.copies else 2
   var minimum: Count? = original?.minimum else 1
   var is_spread = original?.is_spread else false
+  var stops_with_machine = original?.stops_with_machine else false
   var rivals: List<Text> = original?.rivals else []
   var search = ""
   var problem: Text? = none
@@ -29,6 +30,7 @@ pub view ServiceForm(original: ServiceFields?, on.close) {
       copies: @copies else return,
       minimum: @minimum else return,
       is_spread: @is_spread,
+      stops_with_machine: @stops_with_machine,
       rivals: @rivals,
     }
 
@@ -62,6 +64,9 @@ pub view ServiceForm(original: ServiceFields?, on.close) {
       <label>"Must keep running" <input required inputmode="numeric" value={edit @minimum}/></label>
     </Pair>
     <label><input type="checkbox" checked={edit @is_spread}/>"At most one copy on a machine"</label>
+    <label>
+      <input type="checkbox" checked={edit @stops_with_machine}/>"Stops with its machine"
+    </label>
     <RivalsField candidates={@candidates} rivals={edit @rivals} search={edit @search}/>
   </FormDialog>
 }

@@ -42,6 +42,7 @@ view ServiceRow(name: Str, service: Service) {
       if wording.apart_rules(name, store.cluster) is some(rules) {
         <small class="rules">{rules}</small>
       }
+      if service.stops_with_machine { <p><small>"Stops with its machine"</small></p> }
     </div>
     <Menu
       class="ghost icon small"
