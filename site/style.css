@@ -36,7 +36,7 @@ h1, h2, h3, p { margin: 0 }
 [data-color="9"] { --hue: 95 }
 
 [data-verdict="empty"] { --tone: var(--muted-foreground) }
-[data-verdict="rehoused"] { --tone: var(--good) }
+[data-verdict="only_stops"], [data-verdict="rehoused"] { --tone: var(--good) }
 [data-verdict="pauses"] { --tone: var(--caution) }
 [data-verdict="stuck"] { --tone: var(--bad) }
 

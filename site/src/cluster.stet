@@ -50,6 +50,10 @@ pub fn Replica.needs(self, resource: Resource, services: Services) -> Int {
   services[@service].needs.thousandths(resource)
 }
 
+pub fn Replica.stops_with_machine(self, services: Services) -> Bool {
+  services[@service].stops_with_machine
+}
+
 // A rule binds both services, whichever of them it's written on.
 pub fn must_stay_apart(a: Str, b: Str, services: Services) -> Bool {
   services[a].apart_from.has(b) or services[b].apart_from.has(a)

@@ -1,12 +1,13 @@
 // The planner, which tries to empty one machine. It takes the largest replica first, sends each to
 // the tightest fit, on an upgraded machine if it can, and never goes back on a choice. So it can
-// miss a plan that exists.
+// miss a plan that exists. The replicas of ticked services aren't sent anywhere, and stop last.
 import ./board { Board }
 import ./cluster { Cluster, Machine, Replica, Services }
 import ./moves { Move, make_move }
 import ./safety
 
-pub type Reason = nowhere_to_go | below_minimum
+// `at_minimum` is for a ticked replica that its service can't spare.
+pub type Reason = nowhere_to_go | at_minimum | below_minimum
 pub data Stuck { replica: Replica, reason: Reason }
 
 // If nothing got `stuck`, the moves are a plan. Otherwise they only say how far the attempt got.
@@ -28,9 +29,14 @@ pub type Attempt {
     safety.keeps_minimums(@start.machines, move.after, @start.services)
   }
 
-  claim safety.loses_only_paused(@start.machines, safety.end(@start.machines, @moves), @moves)
+  claim safety.loses_only_stopped(@start.machines, safety.end(@start.machines, @moves), @moves)
 
-  // Only the source's own replicas are moved or paused, and no machine is resized.
+  // No ticked replica is ever sent to another machine.
+  claim every move in @moves {
+    move.to is none or not safety.is_ticked(move.replica, @start.services)
+  }
+
+  // Only the source's own replicas are moved or stopped, and no machine is resized.
   claim every move in @moves { @start.machines[@source].replicas.has(move.replica) }
   claim safety.are_same_machines(@start.machines, safety.end(@start.machines, @moves))
 
@@ -44,8 +50,10 @@ pub fn attempt_drain(board: Board, source: Size, may_pause: Bool) -> Attempt {
   spec services = board.cluster.services
   claim identical(result.start, board.cluster) and result.source == source
 
-  // Nothing is left stopped unless that was allowed.
-  claim may_pause or every move in result.moves { move.to is not none }
+  // Nothing is left stopped unless that was allowed, by the switch or by its service's tick.
+  claim may_pause or every move in result.moves {
+    move.to is not none or safety.is_ticked(move.replica, services)
+  }
 
   // If it was allowed, the attempt doesn't give up on a replica that its service can spare.
   claim if may_pause and result.stuck is some(stuck) {
@@ -57,14 +65,14 @@ pub fn attempt_drain(board: Board, source: Size, may_pause: Bool) -> Attempt {
   claim never panics except [prelude.Slice.sum]
 
   var now = board.cluster, moves = List<Move>()
-  while largest(now.machines[source].replicas, now.services) is some(replica) {
+  while next_to_leave(now.machines[source].replicas, now.services) is some(replica) {
     decreases now.machines[source].replicas.size
     invariant identical(now.services, services)
     invariant identical(now.machines, safety.reached(start, moves, moves.size))
     invariant safety.are_same_machines(start, now.machines)
     invariant every it in now.machines[source].replicas { start[source].replicas.has(it) }
     invariant safety.is_valid(now.machines, services)
-    invariant safety.loses_only_paused(start, now.machines, moves)
+    invariant safety.loses_only_stopped(start, now.machines, moves)
     invariant safety.keeps_minimums(start, now.machines, services)
     invariant safety.are_safe_moves(start, source, moves, services)
 
@@ -79,6 +87,15 @@ pub fn attempt_drain(board: Board, source: Size, may_pause: Bool) -> Attempt {
   }
 
   Attempt { start: board.cluster, source, moves, stuck: none }
+}
+
+fn next_to_leave(replicas: [Replica], services: Services) -> Replica? {
+  proved require safety.are_known(replicas, services)
+  claim (result is none) == replicas.is_empty()
+  claim if result is some(found) { safety.is_next(found, replicas, services) }
+
+  unticked = replicas.filter(it => not it.stops_with_machine(services))
+  if unticked.is_empty() { largest(replicas, services) } else { largest(unticked, services) }
 }
 
 // Memory decides, and then processors. Ties go by name, so the order on a card changes no plan.
@@ -97,7 +114,7 @@ pub fn largest(replicas: [Replica], services: Services) -> Replica? {
   )
 }
 
-// Returns the machine that the replica moves to, or none if it's to be paused.
+// Returns the machine that the replica moves to, or none if it's to stop with no replacement.
 fn destination(now: Cluster, source: Size, replica: Replica, may_pause: Bool) -> Size?
     fails Reason {
   proved require safety.are_safe(now.machines, now.services) and now.services.has(replica.service)
@@ -106,6 +123,11 @@ fn destination(now: Cluster, source: Size, replica: Replica, may_pause: Bool) ->
 
   // Even with a replacement, stopping the original would leave the service below its minimum.
   if spare < 0 { fail Reason.below_minimum }
+  if replica.stops_with_machine(now.services) {
+    if spare == 0 { fail Reason.at_minimum }
+    return none
+  }
+
   if tightest_fit(now, source, replica) is some(target) { return target }
   if may_pause and spare > 0 { return none }
   fail Reason.nowhere_to_go
@@ -136,7 +158,9 @@ pub fn Attempt.reached(self) -> List<Machine> {
   @moves.last()?.after else @start.machines
 }
 
-pub fn Attempt.paused(self) -> List<Replica> {
+// The replicas that get no replacement, whether they're paused or ticked, in the order that they
+// stop.
+pub fn Attempt.stopped(self) -> List<Replica> {
   claim result.size == @moves.count(move => move.to is none)
 
   // These are just the replicas that were running, and no longer are.
@@ -146,25 +170,39 @@ pub fn Attempt.paused(self) -> List<Replica> {
         < safety.times_placed(@start.machines, replica))
   }
 
-  paused = @moves.filter(move => move.to is none).map(move => move.replica)
+  stopped = @moves.filter(move => move.to is none).map(move => move.replica)
 
   prove every move in @moves {
-    if move.to is none { paused.has(move.replica) }
+    if move.to is none { stopped.has(move.replica) }
   }
 
-  paused
+  stopped
 }
 
-pub type Verdict = empty | rehoused | pauses | stuck
+pub fn Attempt.paused(self) -> List<Replica> {
+  spec end = safety.end(@start.machines, @moves)
+  claim every replica: Replica {
+    result.has(replica) == safety.is_paused(replica, @start.machines, end, @start.services)
+  }
+
+  @stopped().filter(it => not it.stops_with_machine(@start.services))
+}
+
+// How many replicas go to another machine.
+pub fn Attempt.moved_count(self) -> Int { @moves.count(move => move.to is not none) }
+
+pub type Verdict = empty | only_stops | rehoused | pauses | stuck
 
 pub fn Attempt.verdict(self) -> Verdict {
-  claim result == safety.true_verdict(@start.machines, safety.end(@start.machines, @moves), @source)
+  spec end = safety.end(@start.machines, @moves)
+  claim result == safety.true_verdict(@start.machines, end, @source, @start.services)
 
   if @stuck is not none { return :stuck }
   if @moves.is_empty() { return :empty }
   paused = @paused()
   prove if not paused.is_empty() { paused.has(paused[0]) }
-  if paused.is_empty() { :rehoused } else { :pauses }
+  if not paused.is_empty() { return :pauses }
+  if @moved_count() == 0 { :only_stops } else { :rehoused }
 }
 
 // Whether there's a plan to apply, or to copy as a runbook.
@@ -172,5 +210,5 @@ pub fn Attempt.is_offered(self) -> Bool {
   spec end = safety.end(@start.machines, @moves)
   claim result == (safety.is_bare(end, @source) and not safety.is_bare(@start.machines, @source))
 
-  @verdict() is :rehoused | :pauses
+  @verdict() is :only_stops | :rehoused | :pauses
 }

@@ -9,7 +9,7 @@ fn drain_first(
 ) -> List<Text> {
   attempt = attempt_drain(Board.of(cluster_of(services, machines)), 0, may_pause)
   var lines = attempt.moves.map(
-    move => "{move.replica.label()} > {move.to.map(at => machines[at].name) else "paused"}"
+    move => "{move.replica.label()} > {move.to.map(at => machines[at].name) else (if attempt.paused().has(move.replica) { "paused" } else { "stopped" })}"
   )
   if attempt.stuck is some(stuck) { lines.push("{stuck.replica.label()} {stuck.reason.name}") }
   lines
@@ -81,6 +81,31 @@ test "copies are paused only if that's allowed, as a last resort, and down to th
   expect drain_first(services, machines) == ["api #1 > b", "api #2 nowhere_to_go"]
   expect drain_first(services, machines, may_pause: true)
     == ["api #1 > b", "api #2 > paused", "api #3 nowhere_to_go"]
+}
+
+test "ticked copies stop though there's room for them, after all the others and largest first" {
+  services = [
+    service("cache", 2, 1, copies: 2, is_ticked: true),
+    service("logs", 8, 1, is_ticked: true),
+    service("job", 1, 9),
+    service("web", 1, 1),
+  ]
+  source = machine("a", 16, 16, ["cache #2", "logs #1", "web #1", "cache #1", "job #1"])
+  expect drain_first(services, [source, machine("b", 16, 8)], may_pause: true) == [
+    "job #1 > paused", "web #1 > b", "logs #1 > stopped", "cache #1 > stopped",
+    "cache #2 > stopped",
+  ]
+}
+
+test "a ticked copy that its service can't spare is neither stopped nor moved" {
+  machines = [machine("a", 8, 8, ["logs #1", "logs #2"]), machine("b", 8, 8)]
+  (minimum, lines) = each(
+    (1, "logs #1 > stopped, logs #2 at_minimum"),
+    (2, "logs #1 at_minimum"),
+    (3, "logs #1 below_minimum"),
+  )
+  services = [service("logs", 1, 1, copies: 3, minimum: minimum, is_ticked: true)]
+  expect drain_first(services, machines, may_pause: each(false, true)).join(", ") == lines
 }
 
 test "the method can miss a plan, which is why the page never says that there's none" {

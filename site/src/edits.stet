@@ -330,7 +330,7 @@ pub fn carry_out(edit cluster: Cluster, plan: Attempt) fails Problem {
   }
 
   claim if succeeds {
-    safety.loses_only_paused(before.machines, cluster.machines, plan.moves)
+    safety.loses_only_stopped(before.machines, cluster.machines, plan.moves)
   }
 
   if cluster != plan.start { fail Problem.out_of_date }

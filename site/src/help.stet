@@ -19,6 +19,11 @@ pub view Help(on.close) {
         "No move overfills a machine, breaks a rule to stay apart, or leaves its service below its minimum."
       </p>
       <p>
+        <b>"Some copies stop with their machine. "</b>
+        "If that's ticked for a service, its copies aren't moved. "
+        "They stop last, never below its minimum, and start again once the machine is back."
+      </p>
+      <p>
         <b>"One machine at a time. "</b>
         "Each badge assumes that all the other machines stay as they are."
       </p>

@@ -74,7 +74,7 @@ view Badge(name: Str, position: Size) {
 pub view VerdictIcon(verdict: Verdict) {
   match verdict {
     :empty => <Icon name={icons.circle_dashed}/>
-    :rehoused => <Icon name={icons.circle_check}/>
+    :only_stops | :rehoused => <Icon name={icons.circle_check}/>
     :pauses => <Icon name={icons.circle_pause}/>
     :stuck => <Icon name={icons.triangle_alert}/>
   }

@@ -3,9 +3,10 @@
 import ./cluster { Cluster, Machine, Replica }
 import ./safety
 
-// `to` is a machine's position, or none if the replica is paused, which stops it with no
-// replacement. A move keeps the machines as they are `during` it, while the replica occupies two of
-// them, and `after` it. The page draws those, so what it shows is what the claims are about.
+// `to` is a machine's position, or none if the replica stops with no replacement. That's a pause,
+// unless its service is ticked. A move keeps the machines as they are `during` it, while the
+// replica occupies two of them, and `after` it. The page draws those, so what it shows is what the
+// claims are about.
 pub data Move { replica: Replica, to: Size?, during: List<Machine>, after: List<Machine> }
 
 pub fn make_move(before: Cluster, source: Size, replica: Replica, to: Size?) -> Move {

@@ -30,11 +30,15 @@ pub view PlanPanel(subject: Subject) {
         <Caveat/>
         <RemedyList source={subject.source}/>
       } else if @attempt.moves.is_empty() {
-        <NothingToMove machine={@attempt.machine()}/>
+        <EmptyMachine machine={@attempt.machine()}/>
       }
       if not @attempt.moves.is_empty() {
         <h3>
-          if @attempt.stuck is none { "Moves, in order" } else { "How far it got (not a plan)" }
+          match @attempt.verdict() {
+            :stuck => "How far it got (not a plan)"
+            :only_stops => "Stops, in order"
+            else => "Moves, in order"
+          }
         </h3>
         <Player/>
         <MoveList subject={subject}/>
@@ -55,7 +59,7 @@ pub view CloseButton() {
   </button>
 }
 
-view NothingToMove(machine: Machine) {
+view EmptyMachine(machine: Machine) {
   if machine.is_upgraded {
     <p>"Nothing runs on {machine.name}, and it's already upgraded."</p>
   } else if machine.is_closed {

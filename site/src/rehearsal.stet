@@ -11,7 +11,7 @@ const move_time = 2s
 pub data Subject { name: Text, source: Size, attempt: Attempt, is_round: Bool = false }
 
 // The part that a copy plays in what's on the screen.
-pub type Role = resting | starting | leaving | pausing | stuck
+pub type Role = resting | starting | leaving | pausing | stopping | stuck
 
 type Choice = nothing | badge(machine: Text) | upgrade | round(machine: Text)
 
@@ -41,7 +41,7 @@ pub live move: Move? = (try @subject).attempt.moves.get(@scene - 1)
 
 pub live machines = machines_in_scene()
 
-// This includes any copies that the rehearsal has paused so far.
+// This includes any copies that the rehearsal has stopped so far.
 pub live unplaced = Cluster { ..store.cluster, machines: @machines }.unplaced()
 
 fn chosen_subject() -> Subject? {
@@ -75,6 +75,7 @@ task follow_the_board {
 pub fn role_of(replica: Replica, position: Size) -> Role {
   if @move is some(move) {
     if move.replica != replica { return :resting }
+    if replica.stops_with_machine(store.cluster.services) { return :stopping }
     target = move.to else return :pausing
     return if target == position { :starting } else { :leaving }
   }

@@ -1,4 +1,4 @@
-// The end of a plan that pauses replicas: once the drained machine is back, they start on it again.
+// The end of a plan that stops replicas: once the drained machine is back, they start on it again.
 import ./cluster { Machine, Replica, Services }
 import ./drain { Attempt }
 import ./safety
@@ -11,9 +11,9 @@ pub fn restarts_after(attempt: Attempt) -> List<Restart> {
   spec start = attempt.start.machines
   spec services = attempt.start.services
   spec drained = safety.end(start, attempt.moves)
-  spec pauses = attempt.moves.filter(move => move.to is none)
+  spec stops = attempt.moves.filter(move => move.to is none)
   claim if attempt.is_offered() {
-    result.map(it => it.replica) == pauses.map(it => it.replica)
+    result.map(it => it.replica) == stops.map(it => it.replica)
   } else {
     result.is_empty()
   }
@@ -32,28 +32,28 @@ pub fn restarts_after(attempt: Attempt) -> List<Restart> {
   }
 
   if not attempt.is_offered() { return [] }
-  paused = attempt.paused()
+  stopped = attempt.stopped()
   spec home = start[attempt.source]
-  proof paused_were_on_the_source(attempt, paused)
+  proof stopped_were_on_the_source(attempt, stopped)
 
   var machines = attempt.reached(), restarts = List<Restart>()
-  for at, replica in paused {
+  for at, replica in stopped {
     invariant identical(machines, safety.restarted(drained, restarts, restarts.size))
     invariant machines.size == start.size
     invariant machines[attempt.source].capacity == home.capacity
-    invariant machines[attempt.source].replicas == paused[..at]
+    invariant machines[attempt.source].replicas == stopped[..at]
     invariant safety.are_safe(machines, services)
     invariant safety.keeps_minimums(start, machines, services)
     invariant every one: Replica {
       safety.times_placed(machines, one)
-        == safety.times_placed(drained, one) + paused[..at].count(it => it == one)
+        == safety.times_placed(drained, one) + stopped[..at].count(it => it == one)
     }
 
     invariant every i, restart in restarts {
       safety.only_starts(safety.restarted(drained, restarts, i), attempt.source, restart)
     }
 
-    proof a_part_fits(home, paused[..at + 1], home.replicas, services)
+    proof a_part_fits(home, stopped[..at + 1], home.replicas, services)
     restart = make_restart(machines, attempt.source, replica)
     prove safety.are_safe(restart.after, services)
     machines = restart.after
@@ -77,23 +77,23 @@ fn make_restart(before: List<Machine>, source: Size, replica: Replica) -> Restar
   Restart { replica, after }
 }
 
-proof fn paused_were_on_the_source(attempt: Attempt, paused: [Replica]) {
+proof fn stopped_were_on_the_source(attempt: Attempt, stopped: [Replica]) {
   spec start = attempt.start.machines
 
-  require paused == attempt.paused()
+  require stopped == attempt.stopped()
 
   claim every one: Replica {
-    paused.count(it => it == one)
+    stopped.count(it => it == one)
       == safety.times_placed(start, one)
         - safety.times_placed(safety.end(start, attempt.moves), one)
   }
 
   claim every one: Replica {
-    paused.count(it => it == one) <= start[attempt.source].replicas.count(it => it == one)
+    stopped.count(it => it == one) <= start[attempt.source].replicas.count(it => it == one)
   }
 
-  prove every one in paused { start[attempt.source].replicas.has(one) }
-  prove every one: Replica { paused.count(it => it == one) <= 1 }
+  prove every one in stopped { start[attempt.source].replicas.has(one) }
+  prove every one: Replica { stopped.count(it => it == one) <= 1 }
 }
 
 // A machine that may hold some replicas may hold any part of them, in any order.

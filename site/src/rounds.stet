@@ -1,5 +1,5 @@
 // One round of an upgrade: a waiting machine is emptied, upgraded and reopened, and the replicas
-// that were paused start on it again.
+// that were stopped start on it again.
 import ./board { Board }
 import ./cluster { Cluster, Machine, Replica, Services }
 import ./drain { Attempt, attempt_drain }

@@ -19,6 +19,10 @@ pub spec fn processors_of(replica: Replica, services: Services) -> Int {
   if services.get(replica.service) is some(service) { service.needs.processors.units } else { 0 }
 }
 
+pub spec fn is_ticked(replica: Replica, services: Services) -> Bool {
+  services.get(replica.service) is some(service) and service.stops_with_machine
+}
+
 pub spec fn shuns(replica: Replica, other: Replica, services: Services) -> Bool {
   services.get(replica.service) is some(service) and service.apart_from.has(other.service)
 }
@@ -165,8 +169,8 @@ pub spec fn reached(start: [Machine], moves: [Move], count: Int) -> [Machine] {
 
 pub spec fn end(start: [Machine], moves: [Move]) -> [Machine] { reached(start, moves, moves.size) }
 
-// Every replica is still running, unless one of the moves says that it's paused. None has appeared.
-pub spec fn loses_only_paused(start: [Machine], later: [Machine], moves: [Move]) -> Bool {
+// Every replica is still running, unless one of the moves says that it stops. None has appeared.
+pub spec fn loses_only_stopped(start: [Machine], later: [Machine], moves: [Move]) -> Bool {
   every replica: Replica {
     times_placed(later, replica)
       == times_placed(start, replica)
@@ -178,6 +182,19 @@ pub spec fn is_largest(replica: Replica, replicas: [Replica], services: Services
   replicas.has(replica) and every other in replicas {
     (memory_of(other, services), processors_of(other, services))
       <= (memory_of(replica, services), processors_of(replica, services))
+  }
+}
+
+// The unticked replicas leave first, and then the ticked ones. In each group the largest goes
+// first.
+pub spec fn is_next(replica: Replica, replicas: [Replica], services: Services) -> Bool {
+  replicas.has(replica) and every other in replicas {
+    if is_ticked(other, services) == is_ticked(replica, services) {
+      (memory_of(other, services), processors_of(other, services))
+        <= (memory_of(replica, services), processors_of(replica, services))
+    } else {
+      is_ticked(other, services)
+    }
   }
 }
 
@@ -219,14 +236,16 @@ pub spec fn can_spare(machines: [Machine], name: Str, services: Services) -> Boo
 
 pub spec fn is_safe_move(before: [Machine], source: Int, move: Move, services: Services) -> Bool {
   0 <= source < before.size
-    and is_largest(move.replica, before[source].replicas, services)
+    and is_next(move.replica, before[source].replicas, services)
     and starts_then_stops(before, source, move)
     and are_safe(move.during, services)
     and are_safe(move.after, services)
     and has_minimum(move.after, move.replica.service, services)
     and match move.to {
-      some(target) => is_tightest_fit(before, source, target, move.replica, services)
-      none => has_nowhere_to_go(before, source, move.replica, services)
+      some(target) => not is_ticked(move.replica, services)
+        and is_tightest_fit(before, source, target, move.replica, services)
+      none => is_ticked(move.replica, services)
+        or has_nowhere_to_go(before, source, move.replica, services)
     }
 }
 
@@ -258,9 +277,12 @@ pub spec fn has_nowhere_to_go(
 
 spec fn is_stuck(machines: [Machine], source: Int, stuck: Stuck, services: Services) -> Bool {
   0 <= source < machines.size
-    and is_largest(stuck.replica, machines[source].replicas, services)
+    and is_next(stuck.replica, machines[source].replicas, services)
     and match stuck.reason {
-      :nowhere_to_go => has_nowhere_to_go(machines, source, stuck.replica, services)
+      :nowhere_to_go => not is_ticked(stuck.replica, services)
+        and has_nowhere_to_go(machines, source, stuck.replica, services)
+      :at_minimum => is_ticked(stuck.replica, services)
+        and not can_spare(machines, stuck.replica.service, services)
       :below_minimum => not has_minimum(machines, stuck.replica.service, services)
     }
 }
@@ -299,10 +321,30 @@ pub spec fn only_starts(before: [Machine], source: Int, restart: Restart) -> Boo
 }
 
 // This goes by what became of the machines, and not by what the attempt says of itself.
-pub spec fn true_verdict(before: [Machine], after: [Machine], source: Int) -> Verdict {
+pub spec fn true_verdict(
+  before: [Machine],
+  after: [Machine],
+  source: Int,
+  services: Services,
+) -> Verdict {
   if not is_bare(after, source) { return :stuck }
   if is_bare(before, source) { return :empty }
-  if run_the_same_replicas(before, after) { :rehoused } else { :pauses }
+  if any replica: Replica { is_paused(replica, before, after, services) } { return :pauses }
+  if has_only_ticked(before, source, services) { :only_stops } else { :rehoused }
+}
+
+pub spec fn is_paused(
+  replica: Replica,
+  before: [Machine],
+  after: [Machine],
+  services: Services,
+) -> Bool {
+  not is_ticked(replica, services) and times_placed(after, replica) < times_placed(before, replica)
+}
+
+spec fn has_only_ticked(machines: [Machine], at: Int, services: Services) -> Bool {
+  0 <= at < machines.size
+    and every replica in machines[at].replicas { is_ticked(replica, services) }
 }
 
 pub spec fn only_closes(before: [Machine], after: [Machine], source: Int) -> Bool {

@@ -77,7 +77,8 @@ view Hint() {
 
 view Caption(subject: Subject) {
   if rehearsal.move is some(move) {
-    <h2>"Move {rehearsal.scene} of {rehearsal.move_count}: {wording.move_title(move)}"</h2>
+    title = wording.move_title(move, subject.attempt.start.services)
+    <h2>"Move {rehearsal.scene} of {rehearsal.move_count}: {title}"</h2>
     if move.to is none and subject.is_round {
       <p>"It stops with no replacement, and starts again once {subject.name} is back."</p>
     } else if move.to is none {

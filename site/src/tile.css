@@ -29,6 +29,6 @@ mark {
 
 .tile:not([data-role="resting"]) { outline: 1.5px solid var(--edge) }
 .tile[data-role="starting"] { --edge: var(--foreground) }
-.tile[data-role="leaving"] { --edge: var(--foreground); outline-style: dashed }
+.tile[data-role="leaving"], .tile[data-role="stopping"] { --edge: var(--foreground); outline-style: dashed }
 .tile[data-role="pausing"] { --edge: var(--caution); outline-style: dashed }
 .tile[data-role="stuck"] { --edge: var(--bad) }

@@ -9,7 +9,7 @@ pub view Tile(replica: Replica, services: Services, role: Role = :resting) {
   is_long = replica.label().char_count() > 13 or service.needs.summary().char_count() > 18
 
   <div
-    id={if role is :starting | :pausing { "moving-copy" } else { none }}
+    id={if role is :starting | :pausing | :stopping { "moving-copy" } else { none }}
     class="tile"
     class.long={is_long}
     data-color={service.color}

@@ -16,6 +16,7 @@ pub fn copies(count: Int) -> Text { count.with_noun("copy", "copies") }
 pub fn badge(attempt: Attempt) -> Text {
   claim match attempt.verdict() {
     :empty => result == "Empty"
+    :only_stops => result == "Nothing to move"
     :rehoused => result.starts_with("Drains in ")
     :pauses => result.starts_with("Drains by pausing ")
     :stuck => result == "No plan found"
@@ -23,7 +24,8 @@ pub fn badge(attempt: Attempt) -> Text {
 
   match attempt.verdict() {
     :empty => "Empty"
-    :rehoused => "Drains in {attempt.moves.size.with_noun("move", "moves")}"
+    :only_stops => "Nothing to move"
+    :rehoused => "Drains in {attempt.moved_count().with_noun("move", "moves")}"
     :pauses => "Drains by pausing {copies(attempt.paused().size)}"
     :stuck => "No plan found"
   }
@@ -34,12 +36,14 @@ pub fn headline(attempts: [Attempt]) -> Text {
   "Plans found for {planned} of {attempts.size.with_noun("machine", "machines")}"
 }
 
-pub fn move_title(move: Move) -> Text {
+pub fn move_title(move: Move, services: Services) -> Text {
+  if move.replica.stops_with_machine(services) { return "Stop {move.replica.label()}" }
   target = move.to else return "Pause {move.replica.label()}"
   "{move.replica.label()} → {move.after[target].name}"
 }
 
-pub fn instruction(move: Move, source: Str) -> Text {
+pub fn instruction(move: Move, source: Str, services: Services) -> Text {
+  if move.replica.stops_with_machine(services) { return "It stops with {source}, and isn't moved." }
   target = move.to else return "No machine can take it at this point, so stop it on {source}."
   "Start on {move.after[target].name}. Once it's up, stop on {source}."
 }
@@ -94,11 +98,11 @@ pub fn runbook(plan: Attempt) -> Text {
 }
 
 fn move_steps(plan: Attempt) -> Text {
-  source = plan.machine().name
+  (source, services) = (plan.machine().name, plan.start.services)
   var text = ""
   for at, move in plan.moves {
-    text.add("\n{at + 1}. {move_title(move)}\n   - {instruction(move, source)}")
-    for check in checks(move, source, plan.start.services) { text.add("\n   - {check.text}") }
+    text.add("\n{at + 1}. {move_title(move, services)}\n   - {instruction(move, source, services)}")
+    for check in checks(move, source, services) { text.add("\n   - {check.text}") }
   }
 
   text
@@ -162,6 +166,7 @@ pub fn stuck_reason(stuck: Stuck, moves_made: Int, cluster: Cluster) -> Text {
   match stuck.reason {
     :nowhere_to_go if moves_made == 0 => "This copy got stuck. No other machine could take it."
     :nowhere_to_go => "This copy got stuck. After {moves_made.with_noun("move", "moves")}, no other machine could take it."
+    :at_minimum => "This copy stops with its machine, but that would take {name} below its minimum of {cluster.services[name].minimum}."
     :below_minimum => "This copy can't be stopped: {name} has only {cluster.running(name)} running, and its minimum is {cluster.services[name].minimum}."
   }
 }
