@@ -119,8 +119,13 @@ pub data MachineSketch { memory: Small, processors: Small, state: Small, service
 pub type ServiceSketches = List<ServiceSketch> where 1 <= it.size <= 8
 pub type MachineSketches = List<MachineSketch> where it.size <= 12
 
-// `upgraded` has the positions of the machines that are marked.
-pub data Sketch { services: ServiceSketches, machines: MachineSketches, upgraded: Picks = [] }
+// `upgraded` has the positions of the machines that are marked, and `ticked` those of the services.
+pub data Sketch {
+  services: ServiceSketches,
+  machines: MachineSketches,
+  upgraded: Picks = [],
+  ticked: Picks = [],
+}
 
 // Places each of the sketch's copies that the rules allow.
 pub fn Sketch.board(self) -> Board {
@@ -132,7 +137,13 @@ pub fn Sketch.board(self) -> Board {
     }
 
     apart_from = it.apart_from.filter_map(pick => @service_name(try pick))
-    cluster.services["s{at}"] = Service { needs, copies: max_copies, minimum: 0, apart_from }
+    cluster.services["s{at}"] = Service {
+      needs,
+      copies: max_copies,
+      minimum: 0,
+      apart_from,
+      stops_with_machine: @ticked.has(at),
+    }
   }
 
   for at, it in @machines {
@@ -187,6 +198,16 @@ pub fn Sketch.from_seed(seed: Int) -> Sketch {
 pub fn Sketch.marked_from_seed(seed: Int) -> Sketch {
   var dice = random.new(seed + 1)
   Sketch { ..Sketch.from_seed(seed), upgraded: List.filled_by(dice.below(9), _ => dice.below(13)) }
+}
+
+// The same again, with some services ticked.
+pub fn Sketch.ticked_from_seed(seed: Int) -> Sketch {
+  var dice = random.new(seed + 2)
+  sketch = Sketch.marked_from_seed(seed)
+  Sketch {
+    ..sketch,
+    ticked: List.filled_by(1 + dice.below(3), _ => dice.below(sketch.services.size)),
+  }
 }
 
 fn rare_pick(edit dice: random.Rng) -> Pick? {

@@ -53,7 +53,7 @@ fn steps_in(part: Str, first_number: Int) -> List<(Text, List<Text>)> {
   steps
 }
 
-// Returns how many copies the runbook paused.
+// Returns how many copies the runbook paused or stopped.
 fn follow(runbook: Str, before: Cluster, source: Str) -> Int {
   body = runbook.strip_prefix("# Draining {source}\n\n") else panic("the runbook has no title")
   (draining, afterward) = body.cut_text("\n\n## Once {source} is back\n\n")
@@ -63,7 +63,7 @@ fn follow(runbook: Str, before: Cluster, source: Str) -> Int {
 }
 
 // Makes the moves, and then the restarts in the text that comes `afterward`. Returns how many
-// copies were paused.
+// copies were paused or stopped.
 fn follow_steps(
   edit cluster: Cluster,
   source: Str,
@@ -72,15 +72,22 @@ fn follow_steps(
   first_restart: Int,
 ) -> Int {
   before = copy cluster
-  var paused = List<Replica>()
+  var paused = List<Replica>(), ticked = List<Replica>()
   for (title, details) in moves {
-    if title.cut_text(" → ") is (label, some(target)) {
+    if title.strip_prefix("Stop ") is some(label) {
+      expect cluster.services[replica(label).service].stops_with_machine
+      count = stop(edit cluster, replica(label), source)
+      expect details == ["It stops with {source}, and isn't moved.", count]
+      ticked.push(replica(label))
+    } else if title.cut_text(" → ") is (label, some(target)) {
+      expect ticked.is_empty() and not cluster.services[replica(label).service].stops_with_machine
       expect not cluster.machines.any(it => it.name == target and it.is_closed)
       load = start(edit cluster, replica(label), target)
       count = stop(edit cluster, replica(label), source)
       expect details == ["Start on {target}. Once it's up, stop on {source}.", load, count]
     } else {
       stopped = replica(title.strip_prefix("Pause ") else panic("a move is of no known kind"))
+      expect ticked.is_empty() and not cluster.services[stopped.service].stops_with_machine
       count = stop(edit cluster, stopped, source)
       expect details == ["No machine can take it at this point, so stop it on {source}.", count]
       paused.push(stopped)
@@ -89,25 +96,28 @@ fn follow_steps(
 
   // This is when the machine is upgraded.
   expect cluster.machines.any(it => it.name == source and it.replicas.is_empty())
-  expect (afterward is none) == paused.is_empty()
+  down = paused + ticked
+  expect (afterward is none) == down.is_empty()
 
   restarts = steps_in(afterward else "", first_restart)
-  expect restarts.map(it => it.0) == paused.map(it => "Start {it.label()} on {source}")
-  for at, started in paused {
+  expect restarts.map(it => it.0) == down.map(it => "Start {it.label()} on {source}")
+  for at, started in down {
     load = start(edit cluster, started, source)
     count = "{started.service} is back to {cluster.running(started.service)} running"
     expect restarts[at].1 == [load, count]
   }
 
   expect running_copies(cluster) == running_copies(before)
-  paused.size
+  down.size
 }
 
 test "every step of a runbook is safe and true, and the same copies run at its end" {
   set_time_limit(120s)
+  has_ticks = each(false, true)
   var kinds = Set<(Int, Bool)>()
   for seed in 0..300 {
-    board = Sketch.from_seed(seed).board()
+    sketch = if has_ticks { Sketch.ticked_from_seed(seed) } else { Sketch.from_seed(seed) }
+    board = sketch.board()
     for source, machine in board.cluster.machines {
       plan = attempt_drain(board, source, true)
       if not plan.is_offered() { continue }
@@ -122,7 +132,8 @@ test "every step of a runbook is safe and true, and the same copies run at its e
   }
 }
 
-// Follows one round, whose text begins after "## Round ". Returns how many copies it paused.
+// Follows one round, whose text begins after "## Round ". Returns how many copies it paused or
+// stopped.
 fn follow_round(edit cluster: Cluster, text: Str) -> Int {
   (title, some(body)) = text.cut_text("\n\n") else panic("a round has no steps")
   number = cluster.machines.count(it => it.is_upgraded) + 1
@@ -141,9 +152,11 @@ fn follow_round(edit cluster: Cluster, text: Str) -> Int {
 
 test "following an upgrade's runbook is safe, and deals with every waiting machine once" {
   set_time_limit(120s)
+  has_ticks = each(false, true)
   var kinds = Set<(Int, Bool)>()
   for seed in 0..300 {
-    board = Sketch.marked_from_seed(seed).board()
+    sketch = if has_ticks { Sketch.ticked_from_seed(seed) } else { Sketch.marked_from_seed(seed) }
+    board = sketch.board()
     plan = plan_upgrade(board, seed % 3 > 0)
     if plan.rounds.is_empty() { continue }
     runbook = wording.upgrade_runbook(plan)

@@ -5,7 +5,7 @@ import ./cluster { Cluster, Machine }
 
 // `spare` is how many more replicas are running than have to. `is_barred` says, for each machine,
 // whether it runs something that the service must stay apart from.
-data Demand { memory: Int, processors: Int, spare: Int, is_barred: List<Bool> }
+data Demand { memory: Int, processors: Int, spare: Int, is_ticked: Bool, is_barred: List<Bool> }
 
 // The room that's left on the open machine at this position.
 data Gap { at: Size, is_upgraded: Bool, memory: Int, processors: Int }
@@ -40,6 +40,7 @@ fn demands_of(cluster: Cluster) -> Map<Text, Demand> {
       memory: service.needs.memory.units,
       processors: service.needs.processors.units,
       spare: -service.minimum,
+      is_ticked: service.stops_with_machine,
       is_barred: List.filled(cluster.machines.size, false),
     }
   }
@@ -62,6 +63,7 @@ fn demands_of(cluster: Cluster) -> Map<Text, Demand> {
 }
 
 // The source's replicas already share a machine, so moving one never bars another from following.
+// A ticked replica takes no room elsewhere, so it makes no difference when its turn comes.
 fn pauses(
   source: Machine,
   take gaps: List<Gap>,
@@ -73,21 +75,22 @@ fn pauses(
     (-demand.memory, -demand.processors, it.service[..])
   })
 
-  var paused = Map<Text, Int>()
+  var stopped = Map<Text, Int>(), paused = 0
   for replica in largest_first {
     demand = demands[replica.service]
     if demand.spare < 0 { return none }
-    if tightest_gap(gaps, demand) is some(best) {
+    if not demand.is_ticked and tightest_gap(gaps, demand) is some(best) {
       gaps[best].memory -= demand.memory
       gaps[best].processors -= demand.processors
     } else {
-      edit count = paused.get_or_insert(replica.service, 0)
+      edit count = stopped.get_or_insert(replica.service, 0)
       count += 1
-      if not may_pause or count > demand.spare { return none }
+      if not (may_pause or demand.is_ticked) or count > demand.spare { return none }
+      if not demand.is_ticked { paused += 1 }
     }
   }
 
-  paused.values().sum()
+  paused
 }
 
 fn tightest_gap(gaps: [Gap], demand: Demand) -> Size? {

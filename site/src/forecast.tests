@@ -19,10 +19,11 @@ test "a forecast says what an attempt would" (sketch: Sketch, may_pause: Bool) {
 
 test "forecasts are right on boards of every size, about few pauses, many, and getting stuck" {
   set_time_limit(120s)
+  has_ticks = each(false, true)
   var seen = Set<Int?>()
   for seed in 0..2000 {
-    board = Sketch.marked_from_seed(seed).board()
-    for forecast in checked_forecasts(board, seed % 4 > 0) { _ = seen.add(forecast) }
+    sketch = if has_ticks { Sketch.ticked_from_seed(seed) } else { Sketch.marked_from_seed(seed) }
+    for forecast in checked_forecasts(sketch.board(), seed % 4 > 0) { _ = seen.add(forecast) }
   }
 
   expect seen.has(none) and seen.has(0) and seen.has(1) and seen.has(10)

@@ -11,6 +11,10 @@ fn total(cluster: Cluster, replicas: [Replica]) -> (Int, Int) {
   (needs.sum(it => it.memory.units), needs.sum(it => it.processors.units))
 }
 
+fn is_ticked(cluster: Cluster, replica: Replica) -> Bool {
+  cluster.services[replica.service].stops_with_machine
+}
+
 // What would be left on the machine if it took the replica, or none if it can't.
 fn left_over(cluster: Cluster, machine: Machine, replica: Replica) -> (Int, Int)? {
   for other in machine.replicas {
@@ -28,12 +32,13 @@ fn plain_drain(start: Cluster, source: Int, may_pause: Bool) -> (List<(Replica, 
   var queue = start.machines[source].replicas.sorted_by(it => (it.service[..], it.number))
   queue.sort_by(it => -total(start, [it]).1)
   queue.sort_by(it => -total(start, [it]).0)
+  queue.sort_by(it => is_ticked(start, it))
   for replica in queue {
     all = cluster.machines.flat_map(machine => machine.replicas)
     running = all.count(it => it.service == replica.service)
     var best: ((Int, Int), Size)? = none
     for wants_upgraded in [true, false] {
-      if best is not none { break }
+      if best is not none or is_ticked(start, replica) { break }
       for at, machine in cluster.machines {
         if machine.is_upgraded != wants_upgraded { continue }
         left = left_over(cluster, machine, replica) else continue
@@ -43,7 +48,7 @@ fn plain_drain(start: Cluster, source: Int, may_pause: Bool) -> (List<(Replica, 
 
     remaining = if best is none { running - 1 } else { running }
     if remaining < cluster.services[replica.service].minimum { return (moves, replica) }
-    if best is none and not may_pause { return (moves, replica) }
+    if best is none and not may_pause and not is_ticked(start, replica) { return (moves, replica) }
     if best is some((_, at)) { cluster.machines[at].replicas.push(replica) }
     cluster.machines[source].replicas.retain(it => it != replica)
     moves.push((replica, best?.1))
@@ -88,6 +93,19 @@ test "the planners agree partway through an upgrade" {
   }
 }
 
+test "the planners agree on boards with ticked services, which between them end in every way" {
+  var endings = Set<(Verdict, Reason?)>()
+  for seed in 0..600 {
+    for attempt in compare_planners(Sketch.ticked_from_seed(seed).board(), seed % 2 == 0) {
+      stops = attempt.moves.count(move => is_ticked(attempt.start, move.replica))
+      if stops >= 2 { _ = endings.add((attempt.verdict(), attempt.stuck?.reason)) }
+    }
+  }
+
+  expect [Verdict.only_stops, :rehoused, :pauses].all(verdict => endings.has((verdict, none)))
+  expect endings.has((:stuck, :at_minimum)) and endings.has((:stuck, :below_minimum))
+}
+
 test "with an empty machine of the same size, every copy has somewhere to go" (sketch: Sketch) {
   cluster = sketch.board().cluster
   for source, machine in cluster.machines {
@@ -109,10 +127,11 @@ fn plain_upgrade(
     for at, machine in cluster.machines {
       if machine.is_upgraded { continue }
       (moves, stuck) = plain_drain(cluster, at, may_pause)
-      pauses = moves.count(it => it.1 is none)
+      counted = moves.filter(it => not is_ticked(cluster, it.0))
+      pauses = counted.count(it => it.1 is none)
       (memory, processors) = (machine.capacity.memory.units, machine.capacity.processors.units)
       if stuck is none {
-        able.push((not moves.is_empty(), pauses, -memory, -processors, at))
+        able.push((not counted.is_empty(), pauses, -memory, -processors, at))
       } else {
         left_out.push((at, stuck))
       }
@@ -147,9 +166,11 @@ test "an upgrade's rounds agree with a plain planner's" (sketch: Sketch, may_pau
 
 test "the rounds agree on upgrades that are long and short, that pause, and that get stuck" {
   set_time_limit(120s)
+  has_ticks = each(false, true)
   var kinds = Set<(Bool, Bool, Bool)>()
   for seed in 0..400 {
-    _ = kinds.add(compare_upgrades(Sketch.marked_from_seed(seed).board(), seed % 2 == 0))
+    sketch = if has_ticks { Sketch.ticked_from_seed(seed) } else { Sketch.marked_from_seed(seed) }
+    _ = kinds.add(compare_upgrades(sketch.board(), seed % 2 == 0))
   }
 
   expect kinds.size == 8

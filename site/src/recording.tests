@@ -3,10 +3,10 @@ import json
 import test_tabs { BrowserTab, css, open_tab, wait }
 import ./edits
 import ./example { example_board }
-import ./fixtures { db_pair, roomy_trio }
+import ./fixtures { agent_pair, db_pair, machine, roomy_trio }
 import ./reading {
   badges, choose, choose_round, copied_runbook, copies_on, open_file, open_upgrade, panel_title,
-  round_titles, upgraded,
+  round_outcomes, round_titles, steps, upgraded,
 }
 
 with test_tabs
@@ -70,6 +70,19 @@ test "a round is recorded with its restarts as one change, whichever is being re
   expect panel_title(tab) == "Rounds found for 1 of 1 waiting machine"
   tab.click("Undo")
   expect tab.stored(:unsent, "drain-board") == json.encode(db_pair()) and tab.is_disabled("Undo")
+}
+
+test "a ticked copy stops for its machine's round, and is back there once that's recorded" {
+  var cluster = agent_pair()
+  cluster.machines.push(machine("elm", 6, 4))
+  tab = open_upgrade(cluster)
+  expect round_titles(tab) == ["Round 1: pine", "Round 2: elm", "Round 3: oak"]
+  expect round_outcomes(tab) == ["Nothing to move", "Empty", "Drains in 1 move"]
+  choose_round(tab, "Round 1: pine")
+  expect steps(tab) == ["Stop logs #2", "Upgrade pine", "Start logs #2 on pine"]
+  for name in ["pine", "elm", "oak"] { tab.click("Record {name} as done") }
+  expect copies_on(tab, "oak") == ["logs #1"] and copies_on(tab, "pine") == ["logs #2", "web #1"]
+  expect copies_on(tab, "elm").is_empty() and tab.count(css(".tray .tile")) == 0
 }
 
 test "recording reopens the round's own machine, and no other" {

@@ -44,8 +44,9 @@ pub fn next_round(board: Board, may_pause: Bool) -> Round? {
   none
 }
 
-// Empty machines come first, then the fewest pauses, and then the largest. Ties stay in the board's
-// order. Those that are forecast to get stuck come last, so that the planner has the final word.
+// Machines with nothing to move come first, as they pause nothing either. Then it's the fewest
+// pauses, and then the largest. Ties stay in the board's order. Those that are forecast to get
+// stuck come last, so that the planner has the final word.
 fn waiting_in_order(cluster: Cluster, may_pause: Bool) -> List<Size> {
   claim every at in result {
     at < cluster.machines.size and not cluster.machines[at].is_upgraded
@@ -56,7 +57,8 @@ fn waiting_in_order(cluster: Cluster, may_pause: Bool) -> List<Size> {
   pauses = forecast_pauses(cluster, may_pause)
   waiting(cluster.machines).sorted_by(at => {
     Machine { replicas, capacity, .. } = cluster.machines[at]
-    (not replicas.is_empty(), pauses[at] else Int.max_value(), capacity.largest_first())
+    has_unticked = replicas.any(it => not it.stops_with_machine(cluster.services))
+    (pauses[at] else Int.max_value(), has_unticked, capacity.largest_first())
   })
 }
 

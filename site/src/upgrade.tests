@@ -38,6 +38,19 @@ test "fewer pauses count for more than size" {
     == ["b", "c", "a"]
 }
 
+test "stops aren't pauses, and a machine with nothing to move ranks with the empty ones" {
+  services = [service("logs", 1, 1, copies: 5, is_ticked: true), service("web", 1, 1, copies: 2)]
+  machines = [
+    machine("a", 8, 8, ["web #1"]),
+    machine("b", 9, 8, ["web #2", "logs #1", "logs #2"]),
+    machine("c", 2, 8, ["logs #3"]),
+    machine("d", 3, 8),
+    machine("e", 4, 8, ["logs #4", "logs #5"]),
+  ]
+  expect order(cluster_of(services, machines), may_pause: each(false, true))
+    == ["e", "d", "c", "b", "a"]
+}
+
 test "a round reopens its machine and restarts its paused copies there" {
   var pair = db_pair()
   pair.machines[0].is_closed = true
