@@ -266,12 +266,13 @@ pub fn place(edit cluster: Cluster, replica: Replica, name: Str, index: Size) fa
   replicas.insert(min(index, replicas.size), replica)
 }
 
-// Makes a move that the page suggested, which keeps the same rule about minimums as a plan's moves
-// do. Another tab may have changed the board since then.
+// Makes a move that the page suggested, which keeps the same rules about minimums and ticks as a
+// plan's moves do. Another tab may have changed the board since then.
 pub fn shift(edit cluster: Cluster, replica: Replica, from: Str, to: Str) fails Problem {
   spec before = old cluster
   claim safety.differ_only_in(replica, before.machines, cluster.machines)
   claim identical(cluster.services, before.services)
+  claim fails or not safety.is_ticked(replica, before.services)
   claim if succeeds {
     safety.is_on(from, replica, before.machines) and safety.is_on(to, replica, cluster.machines)
   }
@@ -282,6 +283,7 @@ pub fn shift(edit cluster: Cluster, replica: Replica, from: Str, to: Str) fails 
   }
 
   if not cluster.machines[locate(cluster, from)].replicas.has(replica) { fail Problem.out_of_date }
+  if replica.stops_with_machine(cluster.services) { fail Problem.out_of_date }
   if cluster.running(replica.service) < cluster.services[replica.service].minimum {
     fail Problem.out_of_date
   }

@@ -29,6 +29,9 @@ pub fn Remedy.apply(self, edit cluster: Cluster) fails Problem {
   claim identical(cluster.services, before.services)
   claim safety.keeps_sizes(before.machines, cluster.machines)
 
+  // Every ticked replica that's running stays on its machine.
+  claim safety.keeps_ticked_in_place(before.machines, cluster.machines, before.services)
+
   // A move stops the original, so its service can't be left below its minimum.
   claim if succeeds and safety.are_placed_once(before.machines) and self is :shift(replica, _, _) {
     safety.has_minimum(cluster.machines, replica.service, cluster.services)
@@ -94,6 +97,7 @@ fn promising_shifts(cluster: Cluster, source: Size, attempt: Attempt) -> List<Re
       if not cleared.obstacles(stuck.replica, cluster.services).is_empty() { continue }
 
       // Such a move would be refused, so it shouldn't use up one of the tries.
+      if replica.stops_with_machine(cluster.services) { continue }
       if cluster.running(replica.service) < cluster.services[replica.service].minimum { continue }
       hosts = cluster.hosts_for(replica).filter(to => to != from and to != source)
       for to in hosts.sorted_by(at => cluster.machines[at].room(cluster.services)) {

@@ -23,6 +23,24 @@ test "a copy isn't shifted while its service is below its minimum" {
   expect find_remedies(sample(2), 0, false) == [:add_twin("a")]
 }
 
+test "ticked copies aren't shifted, and don't use up the tries" {
+  services = [
+    service("db", 8, 1, minimum: 1),
+    service("logs", 1, 0.1, copies: 13, is_ticked: true),
+    service("web", 2, 1),
+  ]
+  machines = [machine("a", 8, 4, ["db #1"]), machine("b", 8, 4, ["web #1"]), machine("c", 2, 4)]
+  crowd = List.filled_by(13, i => machine("m{i}", 8, 1, ["logs #{i + 1}"]))
+  board = Board.of(cluster_of(services, machines + crowd))
+  expect find_remedies(board, 0, false) == [:shift(replica("web #1"), "b", "c"), :add_twin("a")]
+}
+
+test "placing its other copies helps a ticked service that can't spare one" {
+  services = [service("logs", 1, 1, copies: 2, minimum: 1, is_ticked: true)]
+  board = Board.of(cluster_of(services, [machine("a", 2, 2, ["logs #1"]), machine("b", 2, 2)]))
+  expect find_remedies(board, 0, each(false, true)) == [:place_the_rest]
+}
+
 test "only placing its other copies helps a service that's below its minimum" {
   expect find_remedies(sample(2), 1, false) == [:place_the_rest]
 }
@@ -49,9 +67,11 @@ test "a remedy may count on a pause only if pausing is allowed" {
 }
 
 test "on generated boards, every remedy that's offered is accepted, and gives a plan" {
+  has_ticks = each(false, true)
   var shifts = 0
   for seed in 0..300 {
-    (board, may_pause) = (Sketch.from_seed(seed).board(), seed % 3 == 0)
+    sketch = if has_ticks { Sketch.ticked_from_seed(seed) } else { Sketch.from_seed(seed) }
+    (board, may_pause) = (sketch.board(), seed % 3 == 0)
     for source, drained in board.cluster.machines {
       stuck = attempt_drain(board, source, may_pause).stuck else continue
       for remedy in find_remedies(board, source, may_pause) {
@@ -59,6 +79,7 @@ test "on generated boards, every remedy that's offered is accepted, and gives a 
         expect attempt_drain(changed, source, may_pause or remedy == :allow_pausing).is_offered()
         if remedy is :shift(moved, from, to) {
           shifts += 1
+          expect not board.cluster.services[moved.service].stops_with_machine
           expect moved != stuck.replica and from != to and not [from, to].has(drained.name)
         }
       }
@@ -91,9 +112,11 @@ test "a spare that would leave any machine without a round isn't suggested" {
 }
 
 test "on generated boards, an upgrade's remedies are offered exactly when they complete it" {
+  has_ticks = each(false, true)
   var counts = Set<Int>()
   for seed in 0..300 {
-    (board, may_pause) = (Sketch.marked_from_seed(seed).board(), seed % 3 == 0)
+    sketch = if has_ticks { Sketch.ticked_from_seed(seed) } else { Sketch.marked_from_seed(seed) }
+    (board, may_pause) = (sketch.board(), seed % 3 == 0)
     left_over = plan_upgrade(board, may_pause).stuck.map(it => it.machine())
     var expected = List<Remedy>()
     if left_over.sorted_by(it => (-it.capacity.memory.units, -it.capacity.processors.units)).first()

@@ -388,6 +388,14 @@ pub spec fn stops_nothing(before: [Machine], after: [Machine]) -> Bool {
   }) and every service: Text { running(after, service) >= running(before, service) }
 }
 
+pub spec fn keeps_ticked_in_place(before: [Machine], after: [Machine], services: Services) -> Bool {
+  after.size >= before.size and every at, machine in before {
+    every replica in machine.replicas {
+      if is_ticked(replica, services) { after[at].replicas.has(replica) }
+    }
+  }
+}
+
 // Every other replica is on the machine that it was on.
 pub spec fn differ_only_in(replica: Replica, before: [Machine], after: [Machine]) -> Bool {
   are_same_machines(before, after) and every at, machine in before {
