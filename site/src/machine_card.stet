@@ -39,7 +39,8 @@ pub view MachineCard(machine: Machine, held: Replica?, children: view()) {
       />
     }
     children()
-    <Badge name={machine.name} position={position}/>
+    // A badge is about the board as it stands, and a round may start from a very different one.
+    if not rehearsal.is_round { <Badge name={machine.name} position={position}/> }
     if held is some(replica) and not machine.replicas.has(replica) {
       <Welcome machine={machine} replica={replica}/>
     }

@@ -1,7 +1,9 @@
 // Choosing a round, to see its steps and the board as it would then be.
 import test_tabs { BrowserTab, css, open_tab }
 import ./fixtures { db_pair, roomy_trio }
-import ./reading { choose, choose_round, copies_on, open_upgrade, round_titles, steps, upgraded }
+import ./reading {
+  badges, choose, choose_round, copies_on, open_upgrade, round_titles, steps, upgraded,
+}
 
 with test_tabs
 
@@ -76,10 +78,25 @@ test "a change to the board ends a round's rehearsal, and leaves the new rounds 
   expect copies_on(tab, "maple") == ["worker #3", "api #6"]
 }
 
-test "during a round's rehearsal, its machine's badge opens the plan for the board as it stands" {
+test "the drain badges are hidden while a round is rehearsed, and the marks aren't" {
+  tab = open_tab("/")
+  tab.click("Plan the upgrade")
+  tab.click("Record cedar as done")
+  before = badges(tab)
+  choose_round(tab, "Round 3: birch")
+  expect badges(tab).is_empty() and upgraded(tab) == ["alder", "cedar"]
+  expect tab.texts(css(".summary p")) == ["This is a rehearsal. Your board hasn't changed."]
+  tab.press("k")
+  expect badges(tab).is_empty()
+  tab.click(each("Back to the board", "Close the plan", css(".round[aria-expanded=true]")))
+  expect badges(tab) == before and before.size == 6
+}
+
+test "after a round's rehearsal, its machine's badge opens the plan for the board as it stands" {
   tab = open_tab("/")
   tab.click("Plan the upgrade")
   choose_round(tab, "Round 2: alder")
+  tab.click("Back to the board")
   tab.click("alder: No plan found")
   expect tab.is_visible("Draining alder") and copies_on(tab, "alder").size == 4
 }

@@ -93,6 +93,5 @@ view Caption(subject: Subject) {
       <h2>"{subject.name} would be empty"</h2>
     }
     <p>"This is a rehearsal. Your board hasn't changed."</p>
-    if subject.is_round { <p>"The badges are still about the board as it stands."</p> }
   }
 }
