@@ -64,6 +64,7 @@ view RoundRow(round: Round, is_first: Bool) {
 }
 
 view LeftOver(plan: Upgrade) {
+  <UpgradeRemedyList plan={plan}/>
   <h3>"No plan found"</h3>
   for attempt in plan.stuck key attempt.machine().name {
     <section class="left-over">
@@ -72,5 +73,4 @@ view LeftOver(plan: Upgrade) {
     </section>
   }
   <Caveat/>
-  <UpgradeRemedyList plan={plan}/>
 }

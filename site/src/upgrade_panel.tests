@@ -1,5 +1,5 @@
 import test_tabs { css, open_tab }
-import ./fixtures { db_pair, lopsided_pair, roomy_pair, roomy_trio }
+import ./fixtures { agent_pair, db_pair, lopsided_pair, roomy_pair, roomy_trio }
 import ./reading {
   badges, choose, copied_runbook, open_board, open_upgrade, panel_title, round_outcomes,
   round_titles,
@@ -69,12 +69,22 @@ test "an upgrade's runbook has each round's moves, its upgrade and its restarts"
 test "with no rounds there's no runbook, and the panel follows the switch" {
   tab = open_upgrade(db_pair())
   expect panel_title(tab) == "Rounds found for 0 of 2 waiting machines"
-  expect tab.texts(css(".panel h3"))[0] == "No plan found"
+  expect tab.texts(css(".panel h3")) == ["What would give a plan", "No plan found"]
   expect tab.texts(css(".left-over h4, .left-over .stuck b")) == ["oak", "db #1", "pine", "db #2"]
   expect tab.has_text(css(".panel"), "A plan may still exist.")
   expect not tab.is_visible("Copy runbook")
   tab.click("Let spare copies pause")
   expect round_titles(tab).size == 2 and tab.is_visible("Copy runbook")
+}
+
+test "the suggestions come above the stuck machines" {
+  tab = open_upgrade(agent_pair(is_ticked: false))
+  expect tab.texts(css(".remedy, .left-over h4")) == [
+    "Add a spare machine the size of oak",
+    "Pause spare copies that have nowhere to go",
+    "oak",
+    "pine",
+  ]
 }
 
 test "a stuck copy is explained as things stand after the last round" {
