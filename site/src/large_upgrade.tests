@@ -85,3 +85,23 @@ test "a large fleet's rounds are rehearsed and recorded, and it's edited with th
   choose(tab, "node-1", "Mark as upgraded")
   expect tab.count(css(".machine .badge")) == 2
 }
+
+test "a large fleet runs ticked services on every machine" {
+  set_time_limit(120s)
+  var fleet = even_fleet(32)
+  for i in 0..each(1, 12) { fleet.services["service-{i}"].stops_with_machine = true }
+  expect panel_title(open_upgrade(fleet)) == "Rounds found for 50 of 50 waiting machines"
+}
+
+test "half of a large fleet has nothing to move, but can't spare its last copies" {
+  set_time_limit(120s)
+  var fleet = even_fleet(32, service_count: 600)
+  for _, edit agent in fleet.services { agent.stops_with_machine = true }
+  for host in fleet.machines[..25] {
+    edit last = fleet.services[host.replicas[0].service]
+    last.needs.memory = 1
+    last.minimum = 1
+  }
+
+  expect panel_title(open_upgrade(fleet)) == "Rounds found for 25 of 50 waiting machines"
+}
