@@ -40,6 +40,9 @@ pub type Attempt {
   claim every move in @moves { @start.machines[@source].replicas.has(move.replica) }
   claim safety.are_same_machines(@start.machines, safety.end(@start.machines, @moves))
 
+  // A replica leaves the source only by a move of its own.
+  claim safety.leave_by_moves(@start.machines, safety.end(@start.machines, @moves), @source, @moves)
+
   // A plan empties the machine, and an attempt gives up only for the reason that it gives.
   claim safety.ends_as(@stuck, safety.end(@start.machines, @moves), @source, @start.services)
 
@@ -71,6 +74,7 @@ pub fn attempt_drain(board: Board, source: Size, may_pause: Bool) -> Attempt {
     invariant identical(now.machines, safety.reached(start, moves, moves.size))
     invariant safety.are_same_machines(start, now.machines)
     invariant every it in now.machines[source].replicas { start[source].replicas.has(it) }
+    invariant safety.leave_by_moves(start, now.machines, source, moves)
     invariant safety.is_valid(now.machines, services)
     invariant safety.loses_only_stopped(start, now.machines, moves)
     invariant safety.keeps_minimums(start, now.machines, services)

@@ -178,6 +178,12 @@ pub spec fn loses_only_stopped(start: [Machine], later: [Machine], moves: [Move]
   }
 }
 
+pub spec fn leave_by_moves(start: [Machine], later: [Machine], source: Int, moves: [Move]) -> Bool {
+  0 <= source < min(start.size, later.size) and every replica in start[source].replicas {
+    later[source].replicas.has(replica) or any move in moves { move.replica == replica }
+  }
+}
+
 pub spec fn is_largest(replica: Replica, replicas: [Replica], services: Services) -> Bool {
   replicas.has(replica) and every other in replicas {
     (memory_of(other, services), processors_of(other, services))
