@@ -185,6 +185,8 @@ pub fn Attempt.stopped(self) -> List<Replica> {
 
 pub fn Attempt.paused(self) -> List<Replica> {
   spec end = safety.end(@start.machines, @moves)
+  claim result.size
+    == @moves.count(move => move.to is none and not safety.is_ticked(move.replica, @start.services))
   claim every replica: Replica {
     result.has(replica) == safety.is_paused(replica, @start.machines, end, @start.services)
   }
