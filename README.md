@@ -13,7 +13,7 @@ It's written in Stet, whose pages are experimental. It has been tried only in Ch
 
 1. **Add machines and services,** or play with the example. A service has a size, a number of copies, a minimum that must keep running, and rules about what it stays apart from. Tick *Stops with its machine* for one that has no use anywhere else, such as a log agent.
 2. **Place the copies.** Drag them out of the tray, or press *Place for me*. While you hold one, the other machines say whether it fits. A finger rests on a copy to lift it. Space and the arrow keys work on a copy's handle too. A copy that's let go off the board stays where it was.
-3. **Click a machine's badge.** You get the ordered moves, which *Rehearse* plays on the board. Or you get the copy that stuck, why it did, and any changes that the page found would give a plan.
+3. **Click a machine's badge.** You get the ordered moves and stops, which *Rehearse* plays on the board. Or you get the copy that stuck, why it did, and any changes that the page found would give a plan.
 4. **Copy the runbook, or apply the plan.** Applying it empties the machine on the board and closes it, so that no other badge counts on it until you reopen it.
 5. **Press *Plan the upgrade*** for an order in which to upgrade every waiting machine. Choose a round to see its steps and rehearse it, or copy one runbook for them all. Record each round once it's done. A machine's menu also marks it as upgraded or waiting.
 
@@ -85,17 +85,18 @@ The rules are written out in site/src/safety.stet, and claimed in the files name
 - Capacity and staying apart hold during every move, and all of the board's rules hold after it.
 - A moving copy is on both machines during its move, and leaves the old one only afterward. No other copy is touched, and no move goes to a closed machine.
 - No move takes a service below its minimum, or stops a copy of one that's already below it.
-- A copy is paused only if pausing is allowed, and no other machine could take it at that point. Every other copy is still running at the end.
-- Copies leave largest first, each for an upgraded machine if one can take it, and for the tightest fit within its group. A plan ends with its machine empty.
-- The planner gives up only if its next copy's service is below its minimum, or that copy fits on no other open machine at that point and can't be paused.
+- A ticked service's copy is never sent to another machine. It stops, and only if that leaves its service at its minimum or above.
+- An unticked copy is paused only if pausing is allowed, and no other machine could take it at that point. Every copy that isn't paused or stopped is still running at the end.
+- The unticked copies leave first and then the ticked ones, each lot largest first. A copy that moves goes to an upgraded machine if one can take it, and to the tightest fit within its group. A plan ends with its machine empty.
+- The planner gives up only if its next copy's service is below its minimum, or that copy is ticked and can't be spared, or it's unticked, fits on no other open machine at that point and can't be paused.
 - The planner always finishes. It never panics, unless a sum overflows.
 
-**Pauses and restarts** (restarts.stet, wording.stet)
+**Pauses, stops and restarts** (restarts.stet, wording.stet)
 
-- An offered plan has one restart for each copy that it pauses, in the same order. Any other attempt has none.
+- An offered plan has one restart for each copy that it pauses or stops, in the same order. Any other attempt has none.
 - Each restart adds its copy to the drained machine, and changes nothing else. Capacity and staying apart hold after it, and it takes no service below its minimum.
 - Once an offered plan's moves and restarts are all made, exactly the copies that ran before it are running.
-- A move or a pause has a warning exactly when it leaves its service with no copy running.
+- A move, a pause or a stop has a warning exactly when it leaves its service with no copy running.
 
 **The upgrade** (rounds.stet, upgrade.stet, edits.stet)
 
@@ -110,20 +111,20 @@ The rules are written out in site/src/safety.stet, and claimed in the files name
 
 **The badge** (drain.stet, wording.stet)
 
-- Its words are "No plan found" exactly when the attempt left a copy on the machine, and "Empty" exactly when there was none to move. Otherwise they begin "Drains in" if every copy is still running, and "Drains by pausing" if not.
+- Its words are "No plan found" exactly when the attempt left a copy on the machine, and "Empty" exactly when it had none. They're "Nothing to move" exactly when it was emptied and had only ticked copies. Otherwise they begin "Drains in" if every unticked copy is still running, and "Drains by pausing" if not.
 - A plan counts as offered, for Apply and the runbook, exactly when it empties a machine that had copies.
 
 **Applying a plan or a suggestion** (edits.stet, remedies.stet)
 
-- Applying a plan gives the placement that its moves end in, with its machine empty and closed, and no mark changed. That keeps the board's rules, takes no service below its minimum, and stops only the copies that the plan pauses. It's refused exactly when the board has changed since the plan was made.
-- No suggested change to the board leaves a running copy stopped, alters a service or resizes a machine.
-- A suggested move takes its copy between the two machines that it names, and moves no other. It isn't made while that service is below its minimum.
+- Applying a plan gives the placement that its moves end in, with its machine empty and closed, and no mark changed. That keeps the board's rules, takes no service below its minimum, and stops only the copies that the plan pauses or stops. It's refused exactly when the board has changed since the plan was made.
+- No suggested change to the board leaves a running copy stopped, takes a ticked copy off its machine, alters a service or resizes a machine.
+- A suggested move takes its copy between the two machines that it names, and moves no other. It isn't made while that service is ticked or below its minimum.
 
 **Other edits** (edits.stet, form_edits.stet)
 
 - Editing, renaming or removing a service leaves the other services as they were, with their copies in place and the apart rules among them.
 - An edited service is saved as it was given. Each copy whose number is within its new count stays on its machine.
-- Merging a service's form with another tab's changes lowers its copies or its minimum, or lifts an apart rule, only if that field was changed in the form.
+- Merging a service's form with another tab's changes lowers its copies or its minimum, lifts an apart rule, or changes its tick, only if that field was changed in the form.
 - Placing a copy, or putting it in the tray, moves no other. Neither placing one by hand nor *Place for me* adds a copy to a closed machine.
 - Editing a machine sets its name and its size, and changes nothing else about any machine. Removing one leaves the others as they were. *Place for me* stops no copy.
 
@@ -135,17 +136,18 @@ The rules are written out in site/src/safety.stet, and claimed in the files name
 ## What's only tested
 
 - How ties are broken. The planner is compared with a plain second one, on generated boards of up to 12 machines with up to 16 copies on each.
+- That a board with no ticked service gets what it did before. The badges, suggestions and runbooks of 300 generated boards, with pausing on and off, are compared with a digest of the earlier page's.
 - Which waiting machine gets the next round, and the round's number. Machines are ranked by a quick forecast of their pauses, which is compared with the planner on generated boards. Whole upgrades are compared with a plain planner that tries every machine in every round.
 - That an upgrade's two suggestions are offered exactly when they'd give every waiting machine a round, and that recording leaves the stuck machines as they were listed.
 - That a failed attempt says that a plan may still exist. One test has a board on which the method does miss a plan.
 - Finding the suggested changes, and that each is accepted and gives a plan. The planner is run again with each before it's offered, and the list isn't complete.
-- That a service keeps its place in the list and its own apart rules through its form, and that cutting its copies drops the unplaced ones first.
+- That a service keeps its place in the list and its own apart rules and tick through its form, and that cutting its copies drops the unplaced ones first.
 - That a form saves the fields that were changed in it, and keeps another tab's change to a size.
 - Which open machine *Place for me* chooses, that a copy can be placed by hand where it fits, and closing, reopening, marking and twinning a machine.
 - Tidying names. The proof that machines have different names compares them exactly.
-- That a runbook's text gives the proved steps, with true figures. Tests follow the badges' runbooks and the upgrade's on 300 generated boards each, going by their text alone.
+- That a runbook's text gives the proved steps, with true figures. Tests follow the badges' runbooks and the upgrade's on 300 generated boards each, and on 300 more with ticks, going by their text alone.
 - That only an empty, closed machine is called ready for its upgrade. That no move goes to a closed one is proved.
-- That boards from before there were marks still open.
+- That boards from before there were marks or ticks still open.
 - Finding the newest unreadable board, and downloading it unchanged.
 - That the page calls the proved code with the right board, machine and setting, and draws what it returns. That takes in the badges and their numbers, the buttons, meters, reasons and runbook.
 - Dragging by mouse, keys and touch, and the forms, Undo, saving, files and second tabs. Touch is Chromium's imitation of a phone, and hasn't been tried on a real one. The tests imitate a crash of the browser by taking away its local saves.
@@ -154,7 +156,7 @@ The three seconds are measured by hand, with `stet profile site/src/large_upgrad
 
 ## The code
 
-It's all in site/src. The rules are in resources, cluster, board, moves, drain, restarts, forecast, rounds, upgrade, edits, form_edits and remedies, and most of the sentences are in wording. A change to how drain chooses has to be made in forecast too. The state is in store and rehearsal, and the views start at app.stet. The code calls a copy a *replica*, since `copy` is a word of Stet's.
+It's all in site/src. The rules are in resources, cluster, board, moves, drain, restarts, forecast, rounds, upgrade, edits, form_edits and remedies, and most of the sentences are in wording. A change to how drain chooses has to be made in forecast too. The state is in store and rehearsal, and the views start at app.stet. The code calls a copy a *replica*, since `copy` is a word of Stet's, and a plan's `moves` take in its pauses and stops.
 
 `Board` is a saved type. After a change to its claim or its check, Stet asks you to confirm with `stet accept` that old boards still read, which takes a few minutes. The board is saved in the `:unsent` area, which outlasts a crash. One in `:local` is read if there's none there, and is never written. unreadable.stet looks in both areas, and relies on how Stet numbers the texts that it sets aside. Stet documents only the first of those keys, so the tests cover the rest.
 
