@@ -71,25 +71,31 @@ Sizes run from 0.001 to 1,000,000, and a service has at most 500 copies. A name 
 
 ## What's proved
 
-The rules are written out in site/src/safety.stet, and claimed in the files named here. Unless it says otherwise, each is about a call that returns.
+The proofs cover the code that makes plans and changes the board. They don't cover the page around it, which reads your clicks, drops and forms, and draws the answers. That's only tested. Unless a rule says so, it doesn't promise that the code finishes.
+
+An *attempt* is the planner's try at emptying one machine, and it's a *plan* if it succeeds. The rules are written out in site/src/safety.stet, and claimed in the files named here.
 
 **The board** (board.stet, cluster.stet)
 
 - No machine is over its memory or its processors, and copies that must stay apart don't share one.
 - Each copy is in one place at most, and is one of its service's. The unplaced copies are exactly the rest.
 - Machines have different names, no name is blank, no minimum is above its service's copies, and every apart rule names a service.
-- Every board keeps those rules, whether it comes from an edit, a file or the browser's storage. The check finishes, and refuses nothing that keeps them.
+- Every board keeps those rules, whether it comes from an edit, a file or the browser's storage. The check finishes, and refuses nothing that keeps them. Keeping a minimum running isn't one of them, so your own edits can take a service below it.
 
 **The planner** (drain.stet, moves.stet)
 
 - Capacity and staying apart hold during every move, and all of the board's rules hold after it.
 - A moving copy is on both machines during its move, and leaves the old one only afterward. No other copy is touched, and no move goes to a closed machine.
-- No move takes a service below its minimum, or stops a copy of one that's already below it.
+- No step takes a service below its minimum, or stops a copy of one that's already below it.
 - A ticked service's copy is never sent to another machine. It stops, and only if that leaves its service at its minimum or above.
 - An unticked copy is paused only if pausing is allowed, and no other machine could take it at that point. Every copy that isn't paused or stopped is still running at the end.
-- The unticked copies leave first and then the ticked ones, each lot largest first. A copy that moves goes to an upgraded machine if one can take it, and to the tightest fit within its group. A plan ends with its machine empty.
-- The planner gives up only if its next copy's service is below its minimum, or that copy is ticked and can't be spared, or it's unticked, fits on no other open machine at that point and can't be paused.
-- The planner always finishes. It never panics, unless a sum overflows.
+- The unticked copies leave first, largest first, and then the ticked ones, largest first. A plan ends with its machine empty.
+- A copy that moves goes to the tightest fit among the upgraded machines. If none of them can take it, it goes to the tightest fit among the waiting ones.
+- The planner gives up on its next copy for only three reasons:
+  - Its service is already below its minimum.
+  - It's ticked, and stopping it would take its service below its minimum.
+  - It's unticked, no other machine can take it at that point, and it can't be paused.
+- An attempt always finishes. It never panics, unless a sum overflows.
 
 **Pauses, stops and restarts** (restarts.stet, wording.stet)
 
@@ -104,29 +110,33 @@ The rules are written out in site/src/safety.stet, and claimed in the files name
 - A round's machine was waiting, and its moves leave it empty. The round ends in the placement that its moves and restarts do, with that machine upgraded and open, and no other marked, reopened or resized.
 - Each round, and the whole upgrade, ends with exactly the copies running that ran before it.
 - Every waiting machine is in exactly one round or among the stuck ones, and no upgraded one is in either.
-- The rounds end only when the planner gets stuck on every machine that's still waiting. Those are listed in the board's order, with attempts on the board that the last round left.
+- The rounds end only when the planner gets stuck on every machine that's still waiting. Those are listed in the board's order, as things stand after the last round.
 - Recording a round gives the board that it ends in, which keeps the board's rules. It's refused exactly when the board has changed since the plan was made.
 - Once the first round is recorded, the new plan's rounds are exactly the rest of the old one's, if pausing is set as it was.
 - Starting a new upgrade makes every machine waiting, and changes nothing else.
 
 **The badge** (drain.stet, wording.stet)
 
-- Its words are "No plan found" exactly when the attempt left a copy on the machine, and "Empty" exactly when it had none. They're "Nothing to move" exactly when it was emptied and had only ticked copies. Otherwise they begin "Drains in" if every unticked copy is still running, and "Drains by pausing" if not.
+- It says "No plan found" exactly when the attempt left a copy on the machine, and "Empty" exactly when the machine had none.
+- It says "Nothing to move" exactly when a plan empties a machine that had copies, and they were all ticked.
+- Any other plan's badge begins "Drains by pausing" if it pauses a copy, and "Drains in" if not.
 - A plan counts as offered, for Apply and the runbook, exactly when it empties a machine that had copies.
 
 **Applying a plan or a suggestion** (edits.stet, remedies.stet)
 
 - Applying a plan gives the placement that its moves end in, with its machine empty and closed, and no mark changed. That keeps the board's rules, takes no service below its minimum, and stops only the copies that the plan pauses or stops. It's refused exactly when the board has changed since the plan was made.
-- No suggested change to the board leaves a running copy stopped, takes a ticked copy off its machine, alters a service or resizes a machine.
+- No suggested change to the board leaves a running copy stopped, alters a service or resizes a machine.
+- No suggestion takes a ticked copy off the machine that it's running on. That doesn't cover one in the tray, which a suggestion may start on a different machine from the one that it stopped with.
 - A suggested move takes its copy between the two machines that it names, and moves no other. It isn't made while that service is ticked or below its minimum.
 
 **Other edits** (edits.stet, form_edits.stet)
 
 - Editing, renaming or removing a service leaves the other services as they were, with their copies in place and the apart rules among them.
-- An edited service is saved as it was given. Each copy whose number is within its new count stays on its machine.
-- Merging a service's form with another tab's changes lowers its copies or its minimum, lifts an apart rule, or changes its tick, only if that field was changed in the form.
+- When a service is edited, each copy whose number is within its new count stays on its machine.
+- When a service's form is merged with another tab's changes, only what you changed in the form can lower its copies or its minimum, lift an apart rule, or change its tick.
 - Placing a copy, or putting it in the tray, moves no other. Neither placing one by hand nor *Place for me* adds a copy to a closed machine.
-- Editing a machine sets its name and its size, and changes nothing else about any machine. Removing one leaves the others as they were. *Place for me* stops no copy.
+- Editing or removing a machine leaves the others as they were. An edit changes nothing about that machine but its name and its size.
+- *Place for me* stops no copy.
 
 ## What's checked as it runs
 
@@ -137,12 +147,12 @@ The rules are written out in site/src/safety.stet, and claimed in the files name
 
 - How ties are broken. The planner is compared with a plain second one, on generated boards of up to 12 machines with up to 16 copies on each.
 - That a board with no ticked service gets what it did before. The badges, suggestions and runbooks of 300 generated boards, with pausing on and off, are compared with a digest of the earlier page's.
-- Which waiting machine gets the next round, and the round's number. Machines are ranked by a quick forecast of their pauses, which is compared with the planner on generated boards. Whole upgrades are compared with a plain planner that tries every machine in every round.
+- Which waiting machine gets the next round, the round's number, and which copy is named for a stuck machine. Machines are ranked by a quick forecast of their pauses, which is compared with the planner on generated boards. Whole upgrades are compared with a plain planner that tries every machine in every round.
 - That an upgrade's two suggestions are offered exactly when they'd give every waiting machine a round, and that recording leaves the stuck machines as they were listed.
 - That a failed attempt says that a plan may still exist. One test has a board on which the method does miss a plan.
 - Finding the suggested changes, and that each is accepted and gives a plan. The planner is run again with each before it's offered, and the list isn't complete.
 - That a service keeps its place in the list and its own apart rules and tick through its form, and that cutting its copies drops the unplaced ones first.
-- That a form saves the fields that were changed in it, and keeps another tab's change to a size.
+- That a form saves what you typed, to the machine or service that you opened it on, and keeps another tab's change to a size.
 - Which open machine *Place for me* chooses, that a copy can be placed by hand where it fits, and closing, reopening, marking and twinning a machine.
 - Tidying names. The proof that machines have different names compares them exactly.
 - That a runbook's text gives the proved steps, with true figures. Tests follow the badges' runbooks and the upgrade's on 300 generated boards each, and on 300 more with ticks, going by their text alone.
