@@ -41,3 +41,57 @@ Each of these was seen, and may be what's wanted. README.md already asks about t
 7. **A badge's rehearsal can still show "Empty" on a machine that holds copies.** The ticket had the badges hidden for that reason, but only in a round's rehearsal. Here the badge is only gray.
 8. **A pause is sometimes called a move.** An attempt whose only step was "Pause db #1" says "After 1 move, no other machine could take it."
 9. **From step 10, a runbook's details aren't nested under their step** when it's rendered as Markdown. They become a separate list after it. The words and the numbers stay right.
+
+## 2027-01-08, a second review, of 13e1ee6
+
+Four more bugs were found, all in how the page is drawn or touched. None gives a wrong plan or loses data. The code hasn't changed since the review above, so its two bugs are still open.
+
+### What was tried
+
+It was all done on the released page, in Chromium. Touch and high contrast were Chromium's imitations, and the planner wasn't compared with a second one again.
+
+- About 1,500 random actions in two tabs: badges, rehearsals, rounds, suggestions, forms, menus and Undo. After every second one, a tab was compared with a freshly loaded one. All 768 pairs agreed, and nothing threw an error.
+- 270 random drops by mouse and finger in six sizes of window, with the board scrolled and a plan open. Also moving a copy by the keys, by tapping its handle, and while turning the wheel.
+- Short and narrow windows, dark mode, high contrast, and names in Hebrew or with HTML in them.
+- Files with a byte order mark, in UTF-16, or with repeated keys, nulls or deep nesting. Each opened rightly or was refused.
+- Blocked storage, which the page warns of. Plain HTTP, the Back button after another tab's change, Ctrl+Z in a form, and 13 runs of keys and clicks in *Never on a machine with*.
+- Eight boards of about 600 copies, in shapes such as 600 services, thousands of apart rules, and every copy on one machine. Nothing took over 1.5 seconds.
+
+### Bugs
+
+**1. In a short, narrow window, the tray covers a plan's title and its close button.**
+
+- Input: on the example, drag api #1 to the tray. Then click maple's badge in a window of 667 × 331 with touch, like a small phone on its side. Or use 683 × 328 with a mouse, like a 1366 × 768 laptop at 200% zoom.
+- Right answer: the panel says "Draining maple" and "Drains in 2 moves", its steps can be read, and × closes it, as on an upright phone.
+- What it did: the tray hid the title, the verdict and all of ×. A click there hit the tray, and Escape didn't close the plan either. No step was in sight, and they scrolled through a slit of 22 or 35 pixels. **Apply to board was in full view, with nothing on the screen to say which machine it would drain.** The machines had 36 pixels, and the page didn't scroll.
+- At 667 × 375 and 640 × 360, about a fifth of × could be hit. With an empty tray at 667 × 331, × showed, but the steps had the same 22 pixels.
+
+**2. After a tap on a copy's handle, a tap on "fits here" doesn't put it there.**
+
+- Input: on the example, click or tap the handle of api #1, which lifts it. Then click or tap the dashed "fits here" box on birch. This was tried at 1280 × 800 with a mouse, and at 390 × 844 with touch.
+- Right answer: api #1 is on birch. The box is drawn as the place to put it, and a tap on one of birch's copies does move it there. This is the only way to move a copy by pointer without dragging.
+- What it did: the move was canceled, which was said only to a screen reader. A tap on birch's name, on its meter, or on the tray's "Drop a copy to stop it" canceled it too.
+
+**3. In high contrast, the step that's being rehearsed can't be read.**
+
+- Input: with forced colors on, as in Windows' contrast themes, open maple's badge on the example and click step 1.
+- Right answer: "worker #3 → elm" and its instruction can be read, as step 2's can.
+- What it did: they were white on pale lilac in the light theme, and black on dark purple in the dark one, and the step's number was blank. In the dark theme, the copies' "starting" and "leaving" tags were blank too. Neither theme drew any meter's bar, though the figures showed.
+
+**4. With right-to-left names, a move's arrow points from the machine to the copy.**
+
+- Input: a service called `שרת` (1 GiB, 1 CPU, 1 copy) runs on `אלון`, and `אורן` is empty. Both have 8 GiB and 8 CPU. Open the first machine's badge.
+- Right answer: the arrow in the step's title points at the machine that the copy goes to, as in "web #1 → pine".
+- What it did: it drew the machine on the left, then →, and then the copy. The sentence under the title was right.
+
+### For the owner to decide
+
+Each of these was seen, and may be what's wanted.
+
+1. **On a phone, a swipe that begins on a copy's handle moves or stops it.** On the example at 390 × 844, a quick swipe down from api #1's handle put it in the tray. A swipe up from api #3's moved it from cedar to birch. No message was shown, and a swipe from the middle of a copy moved nothing. README.md says only that a finger rests on a copy to lift it.
+2. **Clicking one handle and then another moves the first copy.** On the example, clicking api #1's handle and then redis #2's put api #1 on hazel. Neither README.md nor the help says that a click lifts a copy.
+3. **A rehearsal can pass for the real board once it's scrolled.** "This is a rehearsal" and *Back to the board* scroll away with the first row of cards, and *Rehearse* can itself scroll them away. With 12 machines and round 8 chosen, cards said "Upgraded" that weren't, with no such words in sight.
+4. **Cutting a service's copies can rename a running one.** On the example, put api #2 in the tray, and change api from 6 copies to 5. maple's api #6 becomes api #2 without a word, so a runbook that was copied earlier names a different copy.
+5. **A suggestion can reopen a machine that's out for its upgrade.** On the example, apply maple's plan. hazel's panel then suggests "Reopen maple", and doesn't say that maple is still waiting.
+6. **A refused file doesn't say which service is at fault.** One with `"memory": 0.0625`, which is 64 MiB, gets `"services.*.needs.memory": must have at most 3 digits after the point`. A machine's fault does give its position.
+7. **Letting go over the heading moves a copy.** At 1920 × 1080, a copy that was let go on the heading above the cards went to a machine in the first row. This is like number 3 in the review above.
