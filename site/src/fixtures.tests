@@ -14,6 +14,11 @@ pub fn machine(name: Str, memory: Amount, processors: Amount, labels: [Str] = []
   Machine { name, capacity: Resources { memory, processors }, replicas: labels.map(replica) }
 }
 
+// A name as long as a cloud gives its machines.
+pub fn cloud_name(number: Int) -> Text {
+  "gke-production-europe-west4-default-pool-8f3a2c1d-x7k{number}"
+}
+
 pub fn service(
   name: Str,
   memory: Amount,
