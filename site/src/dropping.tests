@@ -1,7 +1,9 @@
 // Where a dragged copy ends up, going by what's under the pointer when it's let go.
-import test_tabs { BrowserTab, css, open_tab, wait }
-import ./cluster { Machine }
-import ./fixtures { agent_pair, cloud_name, cluster_of, machine, service }
+import json
+import random
+import test_tabs { BoundingBox, BrowserTab, css, open_blank_tab, open_tab, wait }
+import ./cluster { Cluster, Machine }
+import ./fixtures { agent_pair, cloud_name, cluster_of, machine, replica, service }
 import ./reading { copies_on, open_board }
 
 with test_tabs
@@ -22,7 +24,7 @@ test "a copy that's let go on a long name goes to that machine" {
   (height, down) = each((900, 16.0), (560, 36.0))
   var machines =
     List.filled_by(6, i => Machine { ..machine(cloud_name(i), 8, 8), is_upgraded: true })
-  machines[0].replicas = [fixtures.replica("web #1")]
+  machines[0].replicas = [replica("web #1")]
   tab = open_board(cluster_of([service("web", 1, 1, minimum: 1)], machines))
   tab.resize(1280, height)
   drag(tab, "web #1", card(cloud_name(4)), 100.0, down)
@@ -41,4 +43,137 @@ test "a copy that's let go on the heading stays where it was" {
   drag(tab, "api #1", css(".top"), 700.0, tab.bounding_box(css(".top")).height + 25.0)
   expect copies_on(tab, "alder") == ["postgres #1", "redis #1", "api #1", "gateway #1"]
   expect tab.is_disabled("Undo")
+}
+
+data Point { x: F64, y: F64 }
+
+fn holds(box: BoundingBox, point: Point) -> Bool {
+  box.x <= point.x < box.x + box.width and box.y <= point.y < box.y + box.height
+}
+
+// The cards have names of up to five lines. Every copy fits on each, so no drop is refused.
+fn roomy_board(edit dice: random.Rng) -> Cluster {
+  var machines = List.filled_by(2 + dice.below(7), i => Machine {
+    ..machine("m{i}{"-pool".repeat(dice.below(22))}", 64, 64),
+    is_upgraded: dice.below(2) == 0,
+  })
+
+  for number in 1..=16 {
+    at = dice.below(machines.size)
+    machines[at].replicas.push(replica("web #{number}"))
+  }
+
+  cluster_of([service("web", 1, 1, copies: 20 + dice.below(6))], machines)
+}
+
+// The label of the card or the tray that can be seen at a point.
+fn seen_at(tab: BrowserTab, point: Point) -> Text? {
+  if holds(tab.bounding_box(css(".tray")), point) { return "Not placed" }
+  if not holds(tab.bounding_box(css(".scroller")), point) { return none }
+  at = try tab.bounding_boxes(css(".machine")).find_where(box => holds(box, point))
+  tab.texts(css(".machine h3"))[at]
+}
+
+// An edge is only exact to a pixel, and a card's corners are rounded.
+fn is_borderline(tab: BrowserTab, point: Point) -> Bool {
+  tab.bounding_boxes(css(".machine, .tray, .scroller")).any(box => {
+    across = min((point.x - box.x).abs(), (point.x - box.x - box.width).abs())
+    down = min((point.y - box.y).abs(), (point.y - box.y - box.height).abs())
+    min(across, down) < 1.0 or max(across, down) < 14.0
+  })
+}
+
+// A point in the window, in or around one of the page's parts. Half are near its top or its bottom.
+fn draw_point(tab: BrowserTab, window: BoundingBox, edit dice: random.Rng) -> Point {
+  parts = tab.bounding_boxes(css(".machine, .tray, .summary, .panel"))
+  loop {
+    box = parts[dice.below(parts.size)]
+    down = match dice.below(4) {
+      0 => dice.float() * 50.0 - 15.0
+      1 => box.height + dice.float() * 50.0 - 25.0
+      else => dice.float() * box.height
+    }
+
+    point = Point { x: box.x - 20.0 + dice.float() * (box.width + 40.0), y: box.y + down }
+    if holds(window, point) { return point }
+  }
+}
+
+fn move_to(tab: BrowserTab, point: Point, by_finger: Bool) {
+  origin = tab.bounding_box(css(".app"))
+  (x, y) = (point.x - origin.x, point.y - origin.y)
+  if by_finger { tab.finger_move(css(".app"), x, y) } else { tab.point_at(css(".app"), x, y) }
+}
+
+// Drags a copy to a drawn point and lets go. Returns what could be seen there.
+fn drag_anywhere(
+  tab: BrowserTab,
+  label: Str,
+  window: BoundingBox,
+  by_finger: Bool,
+  edit dice: random.Rng,
+) -> Text? {
+  if by_finger {
+    tab.finger_down(tile(label), 10.0, 8.0)
+    wait(600ms)
+  } else {
+    tab.point_at(tile(label), 10.0, 8.0)
+    tab.pointer_down()
+    tab.point_at(tile(label), 30.0, 8.0)
+  }
+
+  loop {
+    point = draw_point(tab, window, edit dice)
+    move_to(tab, point, by_finger)
+    wait(40ms)
+    if is_borderline(tab, point) { continue }
+    seen = seen_at(tab, point)
+    if by_finger { tab.finger_up() } else { tab.pointer_up() }
+    wait(400ms)
+    return seen
+  }
+}
+
+fn copies_in_sight(tab: BrowserTab, window: BoundingBox) -> List<Text> {
+  labels = tab.texts(css(".machine .tile b"))
+  boxes = tab.bounding_boxes(css(".machine .tile b"))
+  (scroller, tray) = (tab.bounding_box(css(".scroller")), tab.bounding_box(css(".tray")))
+  var found = List<Text>()
+  for at, box in boxes {
+    point = Point { x: box.x + 10.0, y: box.y + 8.0 }
+    is_clear = holds(scroller, point) and point.y + 20.0 < tray.y
+    if holds(window, point) and is_clear { found.push(labels[at]) }
+  }
+
+  found + tab.texts(css(".tray li:first-child b"))
+}
+
+test "on drawn boards, a copy ends on what's seen under the pointer, or else stays where it was" {
+  set_time_limit(180s)
+  (width, height, by_finger) = each((1280, 560, false), (1920, 1080, false), (390, 844, true))
+  var dice = random.new(width)
+  window = BoundingBox { x: 0.0, y: 0.0, width: F64(width), height: F64(height) }
+  tab = open_blank_tab()
+  if by_finger { tab.add_touch_screen() }
+  tab.resize(width, height)
+  tab.visit("/")
+
+  var landed = 0, stayed = 0
+  for _ in 0..3 {
+    tab.store(:unsent, "drain-board", json.encode(roomy_board(edit dice)))
+    for _ in 0..8 {
+      labels = copies_in_sight(tab, window)
+      label = labels[dice.below(labels.size)]
+      before = tab.stored(:unsent, "drain-board")
+      if drag_anywhere(tab, label, window, by_finger, edit dice) is some(place) {
+        expect tab.texts(css("main [aria-label='{place}'] .tile b")).has(label)
+        landed += 1
+      } else {
+        expect tab.stored(:unsent, "drain-board") == before
+        stayed += 1
+      }
+    }
+  }
+
+  expect landed >= 5 and stayed >= 3
 }
