@@ -12,7 +12,7 @@ It's written in Stet, whose pages are experimental. It has been tried only in Ch
 ## Using it
 
 1. **Add machines and services,** or play with the example. A service has a size, a number of copies, a minimum that must keep running, and rules about what it stays apart from. Tick *Stops with its machine* for one that has no use anywhere else, such as a log agent.
-2. **Place the copies.** Drag them out of the tray, or press *Place for me*. While you hold one, the other machines say whether it fits. A finger rests on a copy to lift it. Space and the arrow keys work on a copy's handle too. A copy that's let go off the board stays where it was.
+2. **Place the copies.** Drag them out of the tray, or press *Place for me*. While you hold one, the other machines say whether it fits. A finger rests on a copy to lift it. Space and the arrow keys work on a copy's handle too.
 3. **Click a machine's badge.** You get the ordered moves and stops, which *Rehearse* plays on the board. Or you get the copy that stuck, why it did, and any changes that the page found would give a plan.
 4. **Copy the runbook, or apply the plan.** Applying it empties the machine on the board and closes it, so that no other badge counts on it until you reopen it.
 5. **Press *Plan the upgrade*** for an order in which to upgrade every waiting machine. Choose a round to see its steps and rehearse it, or copy one runbook for them all. Record each round once it's done. A machine's menu also marks it as upgraded or waiting.
@@ -39,6 +39,7 @@ These must always hold:
 - Recording a round leaves the later rounds exactly as they were shown.
 - Every step of an upgrade plan keeps the rules for runbooks, and each round ends with exactly the copies running that ran before it.
 - No plan or suggestion moves a copy to another machine if its service is ticked *Stops with its machine*.
+- A dragged copy ends where it's let go, or stays where it was.
 - A board with no ticked service gets exactly the plans, suggestions and runbooks that it got before there were ticks.
 
 The owner has settled these, where the brief was silent:
@@ -56,6 +57,7 @@ The owner has settled these, where the brief was silent:
 - **When no waiting machine can go next,** the rounds so far are still offered, and the rest are listed with their stuck copies, as things stand after the last round. A spare machine the size of the largest of them, or pausing, is suggested only if every waiting machine would then get a round. The suggestions come above the stuck machines.
 - **While a round is rehearsed,** the drain badges are hidden, since they're about the board as it stands.
 - **Only the first round can be recorded.** That carries it out on the board, restarts included, and marks its machine, as one change that can be undone. A double click records one round.
+- **A dragged copy goes to the card that's seen under the pointer,** on any part of it, or to the tray if that's what's seen there. Anywhere else, the spaces between cards included, it stays where it was, and there's nothing to undo. No gap is shown for it there.
 - **The board itself can't break a rule.** An edit or a file that would overfill a machine, or put together copies that must stay apart, is refused. A service may be below its minimum, as it is before you've placed it, and is marked.
 - **If another tab changes the board,** a plan for the old board isn't applied, and its round isn't recorded. A suggested move isn't made if its copy has left that machine, or its service is now ticked or below its minimum. Undo and Redo start afresh. A form that was open saves only what was changed in it, so the later save wins only where both tabs changed the same field.
 - **Escape closes a form,** and discards what was typed in it.
@@ -160,7 +162,8 @@ An *attempt* is the planner's try at emptying one machine, and it's a *plan* if 
 - That boards from before there were marks or ticks still open.
 - Finding the newest unreadable board, and downloading it unchanged.
 - That the page calls the proved code with the right board, machine and setting, and draws what it returns. That takes in the badges and their numbers, the buttons, meters, reasons and runbook.
-- Dragging by mouse, keys and touch, and the forms, Undo, saving, files and second tabs. Touch is Chromium's imitation of a phone, and hasn't been tried on a real one. The tests imitate a crash of the browser by taking away its local saves.
+- Where a dragged copy lands. Copies are let go at drawn points, by mouse and by finger, on cards with names of up to five lines.
+- Moving by the keys, and the forms, Undo, saving, files and second tabs. Touch is Chromium's imitation of a phone, and hasn't been tried on a real one. The tests imitate a crash of the browser by taking away its local saves.
 
 The three seconds are measured by hand, with `stet profile site/src/large_upgrade.tests`. The slowest of those boards opens its panel in about one.
 
@@ -170,7 +173,7 @@ It's all in site/src. The rules are in resources, cluster, board, moves, drain, 
 
 `Board` is a saved type. After a change to its claim or its check, Stet asks you to confirm with `stet accept` that old boards still read, which takes a few minutes. The board is saved in the `:unsent` area, which outlasts a crash. One in `:local` is read if there's none there, and is never written. unreadable.stet looks in both areas, and relies on how Stet numbers the texts that it sets aside. Stet documents only the first of those keys, so the tests cover the rest.
 
-The page uses Stet's look, icons, sortable, undo, uploads, dialog, toasts, menus, tooltips, shortcuts and MultiSelect. It leaves out these:
+The page uses Stet's look, icons, sortable, undo, uploads, dialog, toasts, menus, tooltips, shortcuts and MultiSelect. Sortable would drop a copy in the nearest list, so fleet.stet decides where a dragged one lands. The page leaves out these:
 
 - **data_table,** since the services and a stuck copy's refusals are short lists in a narrow panel, with no columns to sort, and the order of a plan's moves or rounds mustn't change.
 - **panes,** since on a phone the services have to follow the machines down the page, and the panel gains nothing from being wider.

@@ -45,6 +45,17 @@ test "a copy that's let go on the heading stays where it was" {
   expect tab.is_disabled("Undo")
 }
 
+test "a tray whose row is full doesn't grow to take a copy that's let go just above it" {
+  services = [service("web", 1, 1, copies: 5)]
+  tab = open_board(cluster_of(services, [machine("oak", 8, 8, ["web #1"])]))
+  height = tab.bounding_box(css(".tray")).height
+  drag(tab, "web #1", css(".tray"), 400.0, -10.0)
+  expect copies_on(tab, "oak") == ["web #1"] and tab.is_disabled("Undo")
+
+  drag(tab, "web #1", css(".tray"), 400.0, 10.0)
+  expect copies_on(tab, "oak").is_empty() and tab.bounding_box(css(".tray")).height > height + 20.0
+}
+
 data Point { x: F64, y: F64 }
 
 fn holds(box: BoundingBox, point: Point) -> Bool {
@@ -125,9 +136,16 @@ fn drag_anywhere(
   loop {
     point = draw_point(tab, window, edit dice)
     move_to(tab, point, by_finger)
-    wait(40ms)
+    wait(100ms)
     if is_borderline(tab, point) { continue }
     seen = seen_at(tab, point)
+
+    // The gap shows where the copy would land, and nowhere else.
+    expect tab.is_visible(css(".sortable-gap")) == (seen is not none)
+    if seen is some(place) {
+      expect tab.is_visible(css("[aria-label='{place}'] .sortable-gap"))
+    }
+
     if by_finger { tab.finger_up() } else { tab.pointer_up() }
     wait(400ms)
     return seen
@@ -157,6 +175,7 @@ test "on drawn boards, a copy ends on what's seen under the pointer, or else sta
   if by_finger { tab.add_touch_screen() }
   tab.resize(width, height)
   tab.visit("/")
+  tab.set_frame_rate(20)
 
   var landed = 0, stayed = 0
   for _ in 0..3 {

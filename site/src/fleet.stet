@@ -1,4 +1,5 @@
 // The grid of machines, and the tray of copies that are on none. Copies are dragged among them all.
+import browser
 import extra/sortable
 import ./cluster { Replica }
 import ./edits
@@ -10,33 +11,76 @@ import ./summary { Summary }
 import ./tile { Tile }
 import ./tray { Tray }
 
+// A mouse or a finger, and where it is in the window.
+data Pointer { id: Int = 0, x: F64 = 0.0, y: F64 = 0.0 }
+
 pub view Fleet() {
-  // There's a list for the tray, and then one for each machine. The tray's comes first so that it
-  // gets a drop, and not a machine that has scrolled out of sight behind it.
+  var pointer = Pointer {}
+  var aimed_at: Size? = none
+  var is_let_go = false
+
+  // There's a list for the tray, and then one for each machine. The first list that has the pointer
+  // in it gets the gap, so the tray gets it before a machine that has scrolled out of sight behind.
   live lists = [rehearsal.unplaced] + rehearsal.machines.map(machine => machine.replicas)
+
+  // Sortable would drop a copy in the nearest list, however far off, so `let_go` sees to a drag.
   live drag = sortable.board(
     @lists,
     it => it,
     it => it.label(),
     flow: :across,
-    on.move: if not @is_off_board { drop(value) },
+    on.move: if not @is_let_go { drop(value.id, value.to) },
   )
 
-  // A drop goes to the nearest list, which off the board may be one that can't be seen.
-  var is_off_board = false
+  live is_gap_astray = @drag.is_pressed and @drag.planned?.to.list != @aimed_at
 
-  fn follow(pointer: PointerEvent) {
-    is_inside = 0.0 <= pointer.x <= pointer.width and 0.0 <= pointer.y <= pointer.height
-    @is_off_board = @drag.is_pressed and not is_inside
+  // Each event is heard before sortable hears it. So a release is judged before the gap closes,
+  // which can shift the cards.
+  fn listen() {
+    window.on_pointerdown(it => if not @drag.is_pressed { follow(it) }, capture: true)
+    window.on_pointermove(it => if is_dragging(it) { follow(it) }, capture: true)
+    window.on_pointerup(it => if is_dragging(it) { let_go(it) }, capture: true)
   }
 
-  task forget_the_pointer {
+  fn is_dragging(event: browser.PointerEvent) -> Bool {
+    @drag.is_pressed and event.pointer_id == @pointer.id
+  }
+
+  fn follow(event: browser.PointerEvent) {
+    @pointer = Pointer { id: event.pointer_id, x: event.client_x, y: event.client_y }
+    if @drag.is_pressed { aim() }
+  }
+
+  fn aim() { @aimed_at = list_at(@pointer.x, @pointer.y) }
+
+  // The cards may scroll under a pointer that's still.
+  task keep_aiming {
+    run while @drag.is_pressed
+
+    loop {
+      aim()
+      _ = await Window.next_frame()
+    }
+  }
+
+  fn let_go(event: browser.PointerEvent) {
+    @is_let_go = true
+    move = @drag.planned else return
+    list = list_at(event.client_x, event.client_y) else return
+    if list == move.to.list and move.to != move.from {
+      drop(move.id, move.to)
+    } else if list != move.from.list {
+      drop(move.id, sortable.Place { list, index: @lists[list].size })
+    }
+  }
+
+  task forget_the_release {
     run while not @drag.is_pressed
 
-    @is_off_board = false
+    @is_let_go = false
   }
 
-  <main on.pointermove={follow(event)} on.pointerleave={follow(event)}>
+  <main class.astray={@is_gap_astray} on.mount={listen()}>
     <div class="scroller">
       <Summary/>
       <div class="machines">
@@ -53,6 +97,7 @@ pub view Fleet() {
                 class="tiles"
                 board={@drag}
                 index={at + 1}
+                data-list={at + 1}
                 label="Copies on {machine.name}"
               >
                 view row(replica) { <PlacedTile replica={replica} position={at}/> }
@@ -64,7 +109,13 @@ pub view Fleet() {
       </div>
     </div>
     <Tray>
-      <sortable.Column class="tiles" board={@drag} index={0} label="Copies that aren't placed">
+      <sortable.Column
+        class="tiles"
+        board={@drag}
+        index={0}
+        data-list={0}
+        label="Copies that aren't placed"
+      >
         view row(replica) {
           <Tile replica={replica} services={store.cluster.services}/>
         }
@@ -81,10 +132,16 @@ view PlacedTile(replica: Replica, position: Size) {
   />
 }
 
-fn drop(move: sortable.Move<Replica>) {
-  machine = copy store.cluster.machines.get(move.to.list - 1)?.name
+// The list of the card or the tray that's seen at this point of the window.
+fn list_at(x: F64, y: F64) -> Size? {
+  holder = try document.element_from_point(x, y)?.closest(".machine, .tray")
+  Size.of(try holder.query_selector("[data-list]")?.get_attribute("data-list")?.to_int())
+}
+
+fn drop(replica: Replica, to: sortable.Place) {
+  machine = copy store.cluster.machines.get(to.list - 1)?.name
   store.change_or_explain(it => match machine {
-    some(name) => edits.place(edit it, move.id, name, move.to.index)
-    none => edits.unplace(edit it, move.id)
+    some(name) => edits.place(edit it, replica, name, to.index)
+    none => edits.unplace(edit it, replica)
   })
 }

@@ -11,8 +11,8 @@
 h3 { font-size: 0.85rem }
 small { color: var(--muted-foreground); font-size: 0.75rem }
 
-/* The list fills the tray, under its heading and its button. A drop on any part that it left out
-   would go to a machine that has scrolled out of sight behind the tray. */
+/* The list fills the tray, under its heading and its button. Over any part that it left out, the
+   gap would open in a machine that has scrolled out of sight behind the tray. */
 .tray > :global(ul) { grid-area: 1 / 1; max-height: 9rem; margin: -1px 0 0; padding: 8px 20px 8px 10.3rem; overflow-y: auto }
 .tray.filled > :global(ul) { padding-right: 9.5rem }
 
