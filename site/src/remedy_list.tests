@@ -2,8 +2,11 @@ import json
 import test_tabs { css, open_tab }
 import ./edits
 import ./example { example_board }
-import ./fixtures { db_pair, lopsided_pair, replica }
-import ./reading { choose_round, open_upgrade, panel_title, round_outcomes, round_titles, steps }
+import ./fixtures { agent_pair, cluster_of, db_pair, lopsided_pair, machine, replica, service }
+import ./reading {
+  badges, choose_round, copies_on, open_board, open_upgrade, panel_title, round_outcomes,
+  round_titles, steps,
+}
 
 with test_tabs
 
@@ -29,6 +32,28 @@ test "a suggested move isn't made once another tab has stopped that copy, or one
   tab.click("Move redis #2 from hazel to cedar first")
   expect tab.stored(:unsent, "drain-board") == theirs
   expect tab.is_visible("Another tab has changed the board, so that wasn't done.")
+}
+
+test "no suggestion starts a stopped agent on another machine, though Place for me does" {
+  var cluster = agent_pair()
+  cluster.machines.push(machine("elm", 6, 4))
+  tab = open_board(cluster)
+  tab.click("oak: Drains in 1 move")
+  tab.click("Apply to board")
+  tab.click("pine: No plan found")
+  expect tab.texts(css(".panel .stuck b")) == ["logs #2"] and tab.texts(css(".remedy")).is_empty()
+  tab.click("Place for me")
+  expect copies_on(tab, "elm") == ["logs #1"]
+}
+
+test "the suggestion to place copies leaves the ticked ones in the tray" {
+  services = [service("logs", 3, 0.5, is_ticked: true), service("web", 2, 1, copies: 2, minimum: 2)]
+  tab = open_board(cluster_of(services, [machine("oak", 16, 8, ["web #1"]), machine("pine", 8, 4)]))
+  tab.click("oak: No plan found")
+  expect tab.texts(css(".remedy")) == ["Place the copies that aren't running"]
+  tab.click("Place the copies that aren't running")
+  expect copies_on(tab, "oak") == ["web #1", "web #2"]
+  expect tab.texts(css(".tray .tile b")) == ["logs #1"] and badges(tab)[0] == "Drains in 2 moves"
 }
 
 test "a spare machine, or pausing, gives every waiting machine a round" {
