@@ -29,7 +29,7 @@ pub fn Remedy.apply(self, edit cluster: Cluster) fails Problem {
   claim identical(cluster.services, before.services)
   claim safety.keeps_sizes(before.machines, cluster.machines)
 
-  // Every ticked replica that's running stays on its machine.
+  // Every ticked replica stays where it is, on its machine or in the tray.
   claim safety.keeps_ticked_in_place(before.machines, cluster.machines, before.services)
 
   // A move stops the original, so its service can't be left below its minimum.

@@ -394,10 +394,13 @@ pub spec fn stops_nothing(before: [Machine], after: [Machine]) -> Bool {
   }) and every service: Text { running(after, service) >= running(before, service) }
 }
 
+// No ticked replica is taken off a machine, or put on one, even a new one.
 pub spec fn keeps_ticked_in_place(before: [Machine], after: [Machine], services: Services) -> Bool {
-  after.size >= before.size and every at, machine in before {
-    every replica in machine.replicas {
-      if is_ticked(replica, services) { after[at].replicas.has(replica) }
+  after.size >= before.size and every at, machine in after {
+    every replica: Replica {
+      if is_ticked(replica, services) {
+        machine.replicas.has(replica) == (at < before.size and before[at].replicas.has(replica))
+      }
     }
   }
 }
