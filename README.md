@@ -38,7 +38,7 @@ These must always hold:
 - An upgrade plan upgrades a machine only when it's empty. Every waiting machine is in exactly one round or under "No plan found", and no upgraded one is in either.
 - Recording a round leaves the later rounds exactly as they were shown.
 - Every step of an upgrade plan keeps the rules for runbooks, and each round ends with exactly the copies running that ran before it.
-- No plan or suggestion moves a copy to another machine if its service is ticked *Stops with its machine*.
+- No plan moves a copy to another machine if its service is ticked *Stops with its machine*. No suggestion puts such a copy on a machine, or takes one off.
 - A dragged copy ends where it's let go, or stays where it was.
 - A board with no ticked service gets exactly the plans, suggestions and runbooks that it got before there were ticks.
 
@@ -47,7 +47,9 @@ The owner has settled these, where the brief was silent:
 - **An unticked service's copy may stop with no replacement** only if you turn on *Let spare copies pause*, and only down to its service's minimum. Such a plan has an amber badge that says so. A minimum of 0 lets a service's last copy pause, and that step warns that the service is down until the machine is back.
 - **An offered plan that pauses copies ends by starting them again** on the drained machine, in the order that they were paused. They go back even if that machine is closed, since they aren't new to it. Those steps come after the upgrade, so the badge, *Rehearse* and *Apply to board* leave them out, and applying puts the paused copies in the tray.
 - **A ticked service's copies stop with their machine,** with pausing on or off, even if another machine has room. These stops follow all the moves and pauses, largest first. The copies start again after the paused ones, in the order that they stopped, and *Rehearse*, *Apply to board* and recording treat them as paused copies. A file has the tick as `"stops_with_machine": true`. New services, and those of older boards, are unticked. Dragging and *Place for me* take no notice of ticks.
-- **A badge counts those stops as neither moves nor pauses.** A plan that has nothing else has a green badge, "Nothing to move", and can be rehearsed, copied and applied.
+- **A tick doesn't lift a minimum.** If stopping a ticked copy would take its service below its minimum, the machine gets no plan, and its panel says why. So an agent that runs on every machine needs a minimum that's less than its copies.
+- **"Place the copies that aren't running" leaves ticked copies in the tray.** It's suggested only if placing the others gives a plan.
+- **A badge counts a ticked service's stops as neither moves nor pauses.** A plan that has nothing else has a green badge, "Nothing to move", and can be rehearsed, copied and applied.
 - **A service that's already below its minimum blocks a drain.** None of its copies is stopped, even after a replacement has started, so the machines that it's on get no plan. Other machines aren't affected.
 - **An empty machine is never closed unasked,** and is called ready for its upgrade only once it's closed. Until then, its panel offers to close it. One that's already upgraded is said to be, and isn't called ready.
 - **"Largest" means most memory,** and then most processors. Each copy goes to an upgraded machine if one can take it, and otherwise to a waiting one. Within that group it goes to the one with the least free memory, then the fewest free processors, and then the first on the board. A plan moves only the copies of the machine being drained.
@@ -63,11 +65,6 @@ The owner has settled these, where the brief was silent:
 - **Escape closes a form,** and discards what was typed in it.
 - **A saved board that can't be read is kept.** The warning about it offers its text as a download, exactly as it was stored, and so does the Board menu for as long as it's kept. If several are kept, you get the newest.
 - **The page is meant for up to 50 machines and 600 copies.** Larger boards are accepted, but they're slow, since the page is frozen while every badge is worked out again. A change took 0.2 seconds at that size, 2.4 for 100 machines and 3,000 copies, and 26 for 500 and 10,000. At the size that's meant, the upgrade's panel opens within three seconds, and costs nothing while it's shut.
-
-The owner hasn't been asked about these two:
-
-- **A tick doesn't lift a minimum.** If stopping a ticked copy would take its service below its minimum, the machine gets no plan, and its panel says why. So an agent that runs on every machine needs a minimum that's less than its copies.
-- **A copy in the tray is on no machine,** so starting it isn't moving it. The suggestion "Place the copies that aren't running" places ticked copies too, as *Place for me* does.
 
 Sizes run from 0.001 to 1,000,000, and a service has at most 500 copies. A name from a form or a file is trimmed, and each run of white space in it becomes one space.
 
@@ -128,7 +125,7 @@ An *attempt* is the planner's try at emptying one machine, and it's a *plan* if 
 
 - Applying a plan gives the placement that its moves end in, with its machine empty and closed, and no mark changed. That keeps the board's rules, takes no service below its minimum, and stops only the copies that the plan pauses or stops. It's refused exactly when the board has changed since the plan was made.
 - No suggested change to the board leaves a running copy stopped, alters a service or resizes a machine.
-- No suggestion takes a ticked copy off the machine that it's running on. That doesn't cover one in the tray, which a suggestion may start on a different machine from the one that it stopped with.
+- No suggestion puts a ticked copy on a machine, or takes one off, so one that's in the tray stays there.
 - A suggested move takes its copy between the two machines that it names, and moves no other. It isn't made while that service is ticked or below its minimum.
 
 **Other edits** (edits.stet, form_edits.stet)

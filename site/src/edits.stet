@@ -292,12 +292,15 @@ pub fn shift(edit cluster: Cluster, replica: Replica, from: Str, to: Str) fails 
 }
 
 // Places each unplaced replica that fits, largest first, on the machine with the most room.
-pub fn place_the_rest(edit cluster: Cluster) {
+pub fn place_the_rest(edit cluster: Cluster, leaves_ticked: Bool = false) {
   spec before = old cluster
   claim identical(cluster.services, before.services)
   claim safety.stops_nothing(before.machines, cluster.machines)
   claim safety.are_same_machines(before.machines, cluster.machines)
   claim safety.adds_nothing_to_closed(before.machines, cluster.machines)
+  claim if leaves_ticked {
+    safety.keeps_ticked_in_place(before.machines, cluster.machines, before.services)
+  }
 
   var waiting = cluster.unplaced()
   while largest(waiting, cluster.services) is some(replica) {
@@ -305,6 +308,7 @@ pub fn place_the_rest(edit cluster: Cluster) {
     invariant safety.adds_nothing_to_closed(before.machines, cluster.machines)
 
     waiting.retain(it => it != replica)
+    if leaves_ticked and replica.stops_with_machine(cluster.services) { continue }
     roomiest = cluster.hosts_for(replica).max_by(at => cluster.machines[at].room(cluster.services))
     if roomiest is some(at) { cluster.machines[at].replicas.push(replica) }
   }

@@ -90,6 +90,12 @@ test "placing the rest is never refused, and leaves nothing that fits" (sketch: 
   expect cluster.unplaced().all(it => cluster.hosts_for(it).is_empty())
 }
 
+test "leaving the ticked copies leaves no other that fits" (sketch: Sketch) {
+  cluster = sketch.board().edited(it => place_the_rest(edit it, leaves_ticked: true)).cluster
+  others = cluster.unplaced().filter(it => not it.stops_with_machine(cluster.services))
+  expect others.all(it => cluster.hosts_for(it).is_empty())
+}
+
 test "a plan can't be carried out on a board that has changed" {
   plan = attempt_drain(sample(), 0, false)
   changed = sample().edited(it => remove_machine(edit it, "c"))

@@ -39,7 +39,7 @@ pub fn Remedy.apply(self, edit cluster: Cluster) fails Problem {
 
   match self {
     :shift(replica, from, to) => edits.shift(edit cluster, replica, from, to)
-    :place_the_rest => edits.place_the_rest(edit cluster)
+    :place_the_rest => edits.place_the_rest(edit cluster, leaves_ticked: true)
     :reopen(machine) => edits.set_closed(edit cluster, machine, false)
     :add_twin(machine) => edits.add_twin(edit cluster, machine)
     :allow_pausing => {}

@@ -35,10 +35,16 @@ test "ticked copies aren't shifted, and don't use up the tries" {
   expect find_remedies(board, 0, false) == [:shift(replica("web #1"), "b", "c"), :add_twin("a")]
 }
 
-test "placing its other copies helps a ticked service that can't spare one" {
+test "placing a ticked service's other copies isn't suggested, though it could then spare one" {
   services = [service("logs", 1, 1, copies: 2, minimum: 1, is_ticked: true)]
   board = Board.of(cluster_of(services, [machine("a", 2, 2, ["logs #1"]), machine("b", 2, 2)]))
-  expect find_remedies(board, 0, each(false, true)) == [:place_the_rest]
+  expect find_remedies(board, 0, each(false, true)).is_empty()
+}
+
+test "placing the others is suggested even where a ticked copy would have taken their room" {
+  services = [service("logs", 3, 1, is_ticked: true), service("web", 2, 1, copies: 2, minimum: 2)]
+  board = Board.of(cluster_of(services, [machine("a", 2, 2, ["web #1"]), machine("b", 4, 2)]))
+  expect find_remedies(board, 0, false) == [:place_the_rest]
 }
 
 test "only placing its other copies helps a service that's below its minimum" {
