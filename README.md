@@ -57,6 +57,7 @@ The owner has settled these, where the brief was silent:
 - **A round empties one waiting machine** as its badge would, on the board that the previous round left. That machine is then upgraded and open, even if it began closed, and its paused copies restart on it. Rounds are numbered on from the count of upgraded machines. Copies in the tray stay there, and the plan warns of them.
 - **The next round goes to a waiting machine that's empty or has a plan** at that point. Those that are empty or have nothing to move come first, then the fewest pauses, not counting ticked services' stops, the most total memory, the most total processors, and the first on the board.
 - **When no waiting machine can go next,** the rounds so far are still offered, and the rest are listed with their stuck copies, as things stand after the last round. A spare machine the size of the largest of them, or pausing, is suggested only if every waiting machine would then get a round. The suggestions come above the stuck machines.
+- **During any rehearsal,** a badge's or a round's, a line that calls it one and *Back to the board* stay in sight above the cards, and cover none of them.
 - **While a round is rehearsed,** the drain badges are hidden, since they're about the board as it stands.
 - **Only the first round can be recorded.** That carries it out on the board, restarts included, and marks its machine, as one change that can be undone. A double click records one round.
 - **A dragged copy goes to the card that's seen under the pointer,** on any part of it, or to the tray if that's what's seen there. Anywhere else, the spaces between cards included, it stays where it was, and there's nothing to undo. No gap is shown for it there.
@@ -159,6 +160,7 @@ An *attempt* is the planner's try at emptying one machine, and it's a *plan* if 
 - That boards from before there were marks or ticks still open.
 - Finding the newest unreadable board, and downloading it unchanged.
 - That the page calls the proved code with the right board, machine and setting, and draws what it returns. That takes in the badges and their numbers, the buttons, meters, reasons and runbook.
+- That a rehearsal says what it is in every scene, and keeps the moving copy in sight.
 - Where a dragged copy lands. Copies are let go at drawn points, by mouse and by finger, on cards with names of up to five lines.
 - Moving by the keys, and the forms, Undo, saving, files and second tabs. Touch is Chromium's imitation of a phone, and hasn't been tried on a real one. The tests imitate a crash of the browser by taking away its local saves.
 

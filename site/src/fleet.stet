@@ -7,7 +7,7 @@ import ./machine_card { MachineCard }
 import ./move_arrow { MoveArrow }
 import ./rehearsal
 import ./store
-import ./summary { Summary }
+import ./summary { RehearsalNotice, Summary }
 import ./tile { Tile }
 import ./tray { Tray }
 
@@ -81,7 +81,9 @@ pub view Fleet() {
   }
 
   <main class.astray={@is_gap_astray} on.mount={listen()}>
-    <div class="scroller">
+    // This is outside the scroller, so it neither scrolls away nor covers a card.
+    if rehearsal.is_under_way { <RehearsalNotice/> }
+    <div class="scroller" class.rehearsing={rehearsal.is_under_way}>
       <Summary/>
       <div class="machines">
         for at, machine in rehearsal.machines key machine.name {

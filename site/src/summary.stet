@@ -42,9 +42,7 @@ view Headline() {
         <Hint/>
       }
     </div>
-    if rehearsal.is_under_way {
-      <button on.click={rehearsal.back_to_the_board()}>"Back to the board"</button>
-    } else {
+    if not rehearsal.is_under_way {
       <label data-tip={pause_tip}>
         <input
           type="checkbox"
@@ -86,12 +84,16 @@ view Caption(subject: Subject) {
     } else {
       <p>"It occupies both machines until its replacement has started."</p>
     }
+  } else if subject.attempt.stuck is some(stuck) {
+    <h2>"Here {stuck.replica.label()} gets stuck"</h2>
   } else {
-    if subject.attempt.stuck is some(stuck) {
-      <h2>"Here {stuck.replica.label()} gets stuck"</h2>
-    } else {
-      <h2>"{subject.name} would be empty"</h2>
-    }
-    <p>"This is a rehearsal. Your board hasn't changed."</p>
+    <h2>"{subject.name} would be empty"</h2>
   }
+}
+
+pub view RehearsalNotice() {
+  <div class="summary notice">
+    <p role="status">"This is a rehearsal. Your board hasn't changed."</p>
+    <button on.click={rehearsal.back_to_the_board()}>"Back to the board"</button>
+  </div>
 }

@@ -9,7 +9,6 @@
   border-radius: 6px;
   background-color: var(--wash);
   line-height: 1.35;
-  scroll-margin: 8rem 0 3rem;
 }
 
 b { font: 600 0.78rem/1.4 var(--names); overflow-wrap: anywhere }
