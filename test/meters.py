@@ -1,6 +1,7 @@
 #!/usr/bin/env python3
 """Reads the meters' bars from pictures of the built page, a pixel at a time."""
 import itertools
+import random
 import re
 import sys
 
@@ -79,7 +80,41 @@ def small_copies_fill_their_bar(tab):
         assert re.fullmatch(r"0+\.+", bar) and abs(bar.count("0") - 0.9375 * len(bar)) <= 2, f"oak: {bar!r}"
 
 
+def draw_copies(dice):
+    """Up to 600 copies in any order, of up to 600 services, which nearly always include small ones."""
+    sizes = [0.001, 0.05, 0.1, 0.25, 0.5, 1, 2, 8][: dice.randint(2, 8)]
+    kinds = [
+        (dice.randrange(10), dice.choice(sizes), round(dice.uniform(0.001, max(sizes)), 3))
+        for _ in range(dice.choice([2, 3, 12, 600]))
+    ]
+    return [kinds[at % len(kinds)] for at in dice.sample(range(600), dice.choice([5, 40, 200, 600]))]
+
+
+def each_color_has_its_share(tab, seed):
+    dice = random.Random(seed)
+    resize(tab, dice.randint(320, 1400), 800)
+    copies = draw_copies(dice)
+    capacity = [round(sum(it[at] for it in copies) * dice.choice([1, 1.1, 3]), 3) for at in (1, 2)]
+    for at, bar in enumerate(show(tab, f"m{seed}", capacity, copies)):
+        report = f"seed {seed}: {bar!r}"
+        widths = [(str(it[0]), it[at + 1] / capacity[at] * len(bar)) for it in copies]
+        used = bar.rstrip(".")
+        assert "." not in used and abs(len(used) - sum(width for _, width in widths)) <= 2, report
+
+        # Only a copy of four pixels or more can spare one for a divider.
+        assert "  " not in used and used.count(" ") <= sum(width >= 4 for _, width in widths), report
+
+        # Each end of a stretch of color is rounded to a pixel.
+        for color in {color for color, _ in widths}:
+            own = [width for other, width in widths if other == color]
+            slack = 2 + 2 * sum(width >= 4 for width in own)
+            assert abs(used.count(color) - sum(own)) <= slack, f"color {color}, {report}"
+
+
 with open_site() as tab:
     resize(tab, 1280, 800)
     neighbors_can_be_told_apart(tab)
+    for seed in range(30):
+        each_color_has_its_share(tab, seed)
+    resize(tab, 1280, 800)
     small_copies_fill_their_bar(tab)
