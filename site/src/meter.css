@@ -11,7 +11,8 @@
   background: color-mix(in srgb, var(--foreground) 8%, transparent);
 }
 
-.track span { flex: none; background-color: var(--ink); box-shadow: inset -1px 0 var(--paper) }
+.track span { flex: none; background-color: var(--ink) }
+.track .divided:not(:last-child) { box-shadow: inset -1px 0 var(--paper) }
 
 /* A moving copy is striped on both of the machines that it occupies. */
 .track .moving { background-image: repeating-linear-gradient(-45deg, #fff9 0 3px, transparent 3px 6px) }

@@ -1,5 +1,6 @@
-// A bar that shows how much of one resource a machine's copies use, with a piece for each copy.
+// A bar that shows how much of one resource a machine's copies use, in their services' colors.
 import ./cluster { Machine, Replica, Services }
+import ./pieces { pieces_of }
 import ./resources { Resource, figure }
 
 pub view Meter(machine: Machine, resource: Resource, services: Services, moving: Replica?) {
@@ -12,11 +13,12 @@ pub view Meter(machine: Machine, resource: Resource, services: Services, moving:
       " / {resource.quantity(@capacity)}"
     </span>
     <div class="track" aria-hidden="true">
-      for replica in machine.replicas key replica.label() {
-        percent = F64(replica.needs(resource, services)) * 100.0 / F64(@capacity)
+      for at, piece in pieces_of(machine, resource, services, moving) key at {
+        percent = F64(piece.thousandths) * 100.0 / F64(@capacity)
         <span
-          class.moving={moving == replica}
-          data-color={services[replica.service].color}
+          class.divided={piece.is_wide}
+          class.moving={piece.is_moving}
+          data-color={piece.color}
           style.width="{percent}%"
         ></span>
       }
