@@ -1,8 +1,10 @@
 // A plan's panel in a window with little height, such as a phone on its side.
-import test_tabs { css }
+import test_tabs { css, wait }
+import ./cluster { Cluster, Machine }
 import ./edits
 import ./example { example_board }
-import ./fixtures { replica }
+import ./fixtures { cloud_name, cluster_of, machine, replica, service }
+import ./reading { choose_round }
 import ./sight { Screen, open_screen }
 
 with test_tabs
@@ -37,4 +39,68 @@ test "in a short window, a plan's title, verdict and steps can be read, and it c
   expect can_read(screen, ".moves li:first-child")
   if has_touch { tab.tap("Close the plan") } else { tab.click("Close the plan") }
   expect not tab.is_visible("Draining maple")
+}
+
+// The tray is overflowing, and the one waiting machine has a long name and a step of each kind.
+fn crowded_board() -> Cluster {
+  services = [
+    service("db", 32, 1),
+    service("web", 2, 1, copies: 30, minimum: 1),
+    service("logs", 1, 1, is_ticked: true),
+  ]
+  cluster_of(services, [
+    machine(cloud_name(0), 64, 8, ["db #1", "web #1", "logs #1"]),
+    Machine { ..machine(cloud_name(1), 8, 8), is_upgraded: true },
+  ])
+}
+
+test "in any window from 640 by 320, nothing covers a panel's heading, and each step can be read" {
+  set_time_limit(120s)
+
+  // Besides the smallest, these are on each side of the sizes at which the layout changes.
+  (width, height, has_touch) = each(
+    (640, 320, true),
+    (640, 320, false),
+    (736, 360, true),
+    (1280, 320, false),
+    (640, 639, true),
+    (640, 640, true),
+    (736, 640, false),
+  )
+  screen = open_screen(crowded_board(), width, height, has_touch: has_touch)
+  tab = screen.tab
+  tab.click("Let spare copies pause")
+  for is_round in [false, true] {
+    tab.click(if is_round { "Plan the upgrade" } else { css("#badge-0") })
+    expect shows_heading(screen) and (is_round or screen.shows(".panel header .outcome"))
+    expect not tab.overflows_horizontally(css("html, .scroller, .panel-body"))
+    if is_round { choose_round(tab, "Round 2: {cloud_name(0)}") }
+
+    for (list, count) in [(".moves", if is_round { 4 } else { 3 }), ("ol:not(.moves)", 2)] {
+      expect tab.count(css(".panel {list} li")) == count
+      for step in 1..=count {
+        expect can_read(screen, "{list} li:nth-child({step})") and shows_heading(screen)
+      }
+    }
+
+    tab.click(css(".moves li:nth-child(2) button"))
+    expect screen.shows("#moving-copy") and screen.shows(".notice") and shows_heading(screen)
+    tab.click("Close the plan")
+  }
+
+  tab.click("Place for me")
+  expect tab.count(css(".tray .tile")) == 20
+}
+
+test "toasts don't pile up over a panel's heading" {
+  screen = open_screen(crowded_board(), 640, 320)
+  screen.tab.click("Let spare copies pause")
+  screen.tab.click(css("#badge-0"))
+  for _ in 0..5 {
+    screen.tab.click("Copy runbook")
+    wait(600ms)
+  }
+
+  expect screen.tab.count(css(".toast")) == 5
+  expect shows_heading(screen) and screen.shows(".outcome")
 }
