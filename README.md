@@ -63,6 +63,7 @@ The owner has settled these, where the brief was silent:
 - **Only the first round can be recorded.** That carries it out on the board, restarts included, and marks its machine, as one change that can be undone. A double click records one round.
 - **A dragged copy goes to the card that's seen under the pointer,** on any part of it, or to the tray if that's what's seen there. Anywhere else, the spaces between cards included, it stays where it was, and there's nothing to undo. No gap is shown for it there.
 - **A meter's bar shows its services' colors,** however small the copies. A copy that's at least a fortieth of the bar has its own piece and a divider. Smaller ones of one color are drawn together.
+- **In windows as small as 640 × 320,** nothing covers a panel's title, verdict or ×, and a whole step can be read at once. In a short window the panel goes beside the machines, and in the shortest the page scrolls to give it the toolbar's height too. At that size there's room for a step whose machines have names of about 55 characters.
 - **The board itself can't break a rule.** An edit or a file that would overfill a machine, or put together copies that must stay apart, is refused. A service may be below its minimum, as it is before you've placed it, and is marked.
 - **If another tab changes the board,** a plan for the old board isn't applied, and its round isn't recorded. A suggested move isn't made if its copy has left that machine, or its service is now ticked or below its minimum. Undo and Redo start afresh. A form that was open saves only what was changed in it, so the later save wins only where both tabs changed the same field.
 - **Escape closes a form,** and discards what was typed in it.
@@ -164,6 +165,7 @@ An *attempt* is the planner's try at emptying one machine, and it's a *plan* if 
 - That the page calls the proved code with the right board, machine and setting, and draws what it returns. That takes in the badges and their numbers, the buttons, meters, reasons and runbook.
 - That a rehearsal says what it is in every scene, and keeps the moving copy in sight.
 - That each color has its share of a meter's bar. test/meters.py reads the pixels of the built page, for generated machines of up to 600 copies.
+- That a panel's heading and each kind of step can be read in small windows.
 - Where a dragged copy lands. Copies are let go at drawn points, by mouse and by finger, on cards with names of up to five lines.
 - Moving by the keys, and the forms, Undo, saving, files and second tabs. Touch is Chromium's imitation of a phone, and hasn't been tried on a real one. The tests imitate a crash of the browser by taking away its local saves.
 

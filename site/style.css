@@ -18,6 +18,16 @@ h1, h2, h3, p { margin: 0 }
 /* Toasts stay clear of the buttons under a plan. */
 .toasts { --toasts-inset: auto 1rem 4.75rem auto }
 
+/* They stay clear of its heading too, so the oldest of a tall pile are cut off. */
+.has-plan .toasts {
+  display: flex;
+  flex-direction: column;
+  justify-content: end;
+  max-height: max(6rem, 48dvh - 11rem) !important;
+  overflow: clip;
+  overflow-clip-margin: 6px;
+}
+
 /* Each service has one color, which its copies and its share of each meter are drawn in. */
 [data-color] {
   --ink: light-dark(oklch(62% 0.15 var(--hue)), oklch(72% 0.13 var(--hue)));
@@ -55,7 +65,7 @@ h1, h2, h3, p { margin: 0 }
 .panel h2 { font-size: 1.15rem }
 .panel h2:focus { outline: none }
 .panel h3 { margin-top: 4px; color: var(--muted-foreground); font-size: 0.8rem }
-.panel-body { display: grid; flex: 1; grid-auto-rows: max-content; align-content: start; gap: 10px; padding: 4px 18px 18px; overflow: auto }
+.panel-body { display: grid; flex: 1; grid-template-columns: minmax(0, 1fr); grid-auto-rows: max-content; align-content: start; gap: 10px; padding: 4px 18px 18px; overflow: auto }
 
 /* A sortable row is only a frame for its tile, which the handle sits on. */
 .sortable-row { position: relative; align-items: stretch; padding: 0; border-width: 0; border-radius: 6px }
@@ -75,4 +85,12 @@ h1, h2, h3, p { margin: 0 }
 @media (width < 46rem) {
   .panel { border-inline-start: 0; border-top: 1px solid var(--border) }
   .panel > header { padding-top: 10px }
+}
+
+/* In a short window, a panel gives its room to the steps. */
+@media (height < 40rem) and (width >= 35rem) {
+  .has-plan .panel { border-inline-start: 1px solid var(--border); border-top: 0 }
+  .has-plan .panel > header { padding: 6px 6px 4px 12px }
+  .has-plan .panel h2 { font-size: 0.95rem; line-height: 1.2 }
+  .has-plan .panel-body { padding: 4px 12px 12px }
 }

@@ -1,5 +1,5 @@
 // A plan's panel in a window with little height, such as a phone on its side.
-import test_tabs { css, wait }
+import test_tabs { css }
 import ./cluster { Cluster, Machine }
 import ./edits
 import ./example { example_board }
@@ -57,13 +57,14 @@ fn crowded_board() -> Cluster {
 test "in any window from 640 by 320, nothing covers a panel's heading, and each step can be read" {
   set_time_limit(120s)
 
-  // Besides the smallest, these are on each side of the sizes at which the layout changes.
+  // Besides the smallest, these are the tightest sizes for each of the other layouts.
   (width, height, has_touch) = each(
     (640, 320, true),
     (640, 320, false),
     (736, 360, true),
     (1280, 320, false),
-    (640, 639, true),
+    (640, 416, false),
+    (640, 512, false),
     (640, 640, true),
     (736, 640, false),
   )
@@ -94,13 +95,8 @@ test "in any window from 640 by 320, nothing covers a panel's heading, and each 
 
 test "toasts don't pile up over a panel's heading" {
   screen = open_screen(crowded_board(), 640, 320)
-  screen.tab.click("Let spare copies pause")
   screen.tab.click(css("#badge-0"))
-  for _ in 0..5 {
-    screen.tab.click("Copy runbook")
-    wait(600ms)
-  }
-
+  for _ in 0..5 { screen.tab.click("Place for me") }
   expect screen.tab.count(css(".toast")) == 5
   expect shows_heading(screen) and screen.shows(".outcome")
 }

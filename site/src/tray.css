@@ -26,3 +26,11 @@ small { color: var(--muted-foreground); font-size: 0.75rem }
   /* Nothing can be dragged during a rehearsal, which needs the room. */
   .tray[inert] { display: none }
 }
+
+/* Beside a plan in a short window, the tray is as narrow as on a phone, or more so. */
+@media (height < 40rem) and (35rem <= width < 54rem) {
+  :global(.has-plan) .tray.filled > div { align-self: start; width: auto; max-width: calc(100% - 9.5rem); margin: 4px 12px }
+  :global(.has-plan) .tray.filled > button { align-self: start; margin: 4px 8px }
+  :global(.has-plan) .tray.filled > :global(ul) { max-height: 3.5rem; padding-inline: 12px; border-top: 3.2rem solid transparent }
+  .tray[inert] { display: none }
+}
