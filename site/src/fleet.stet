@@ -48,17 +48,14 @@ pub view Fleet() {
 
   fn follow(event: browser.PointerEvent) {
     @pointer = Pointer { id: event.pointer_id, x: event.client_x, y: event.client_y }
-    if @drag.is_pressed { aim() }
   }
 
-  fn aim() { @aimed_at = list_at(@pointer.x, @pointer.y) }
-
-  // The cards may scroll under a pointer that's still.
+  // This looks once a frame, since the cards may scroll under a pointer that's still.
   task keep_aiming {
     run while @drag.is_pressed
 
     loop {
-      aim()
+      @aimed_at = list_at(@pointer.x, @pointer.y)
       _ = await Window.next_frame()
     }
   }
