@@ -100,3 +100,14 @@ test "toasts don't pile up over a panel's heading" {
   expect screen.tab.count(css(".toast")) == 5
   expect shows_heading(screen) and screen.shows(".outcome")
 }
+
+test "beside a plan, a card with room for one column doesn't squeeze a copy into a second" {
+  cluster = cluster_of(
+    [service("db", 1, 1, copies: 2), service("checkout-frontend", 1, 1)],
+    [machine("oak", 8, 8, ["db #1", "db #2", "checkout-frontend #1"])],
+  )
+  tab = open_screen(cluster, 640, 320).tab
+  tab.click("oak: No plan found")
+  widths = tab.bounding_boxes(css(".machine .tile")).map(box => box.width)
+  expect widths == List.filled(3, widths[2]) and widths[2] > 120.0
+}
