@@ -18,9 +18,12 @@ main { display: flex; flex-direction: column; min-width: 0 }
   list-style: none;
 }
 
-/* The gap opens in the first list that has the pointer in it, or else in the nearest. So a
-   machine's list reaches past each edge of its card, however long its name, and the card clips it. */
-.machines .tiles { margin: -1000rem -14px -4rem; padding: 1000.25rem 14px 4.25rem }
+/* A machine's list reaches under the rest of its card. */
+.machines .tiles { margin: -7.75rem -12px -3.25rem; padding: 8rem 12px 3.5rem }
+
+/* The gap opens in the first list that has the pointer in it, or else in the nearest. So during a
+   drag a list reaches past each edge of its card, however long the machine's name is. */
+.carrying .machines .tiles { margin: -1000rem -14px -4rem; padding: 1000.25rem 14px 4.25rem; pointer-events: none }
 
 /* A gap that isn't where the copy would land is left out, so that it can't push a card or the tray
    under the pointer. */

@@ -32,7 +32,9 @@ pub view Fleet() {
     on.move: if not @is_let_go { drop(value.id, value.to) },
   )
 
-  live is_gap_astray = @drag.is_pressed and @drag.planned?.to.list != @aimed_at
+  // This is false for a copy that was lifted by the keys, or by a tap on its handle.
+  live is_carrying = @drag.is_pressed and @drag.planned is not none
+  live is_gap_astray = @is_carrying and @drag.planned?.to.list != @aimed_at
 
   // Each event is heard before sortable hears it. So a release is judged before the gap closes,
   // which can shift the cards.
@@ -52,7 +54,7 @@ pub view Fleet() {
 
   // This looks once a frame, since the cards may scroll under a pointer that's still.
   task keep_aiming {
-    run while @drag.is_pressed
+    run while @is_carrying
 
     loop {
       @aimed_at = list_at(@pointer.x, @pointer.y)
@@ -77,7 +79,7 @@ pub view Fleet() {
     @is_let_go = false
   }
 
-  <main class.astray={@is_gap_astray} on.mount={listen()}>
+  <main class.carrying={@is_carrying} class.astray={@is_gap_astray} on.mount={listen()}>
     // This is outside the scroller, so it neither scrolls away nor covers a card.
     if rehearsal.is_under_way { <RehearsalNotice/> }
     <div class="scroller" class.rehearsing={rehearsal.is_under_way}>

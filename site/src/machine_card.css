@@ -4,7 +4,6 @@
   flex-direction: column;
   gap: 8px;
   min-width: 0;
-  overflow: clip;
   padding: 10px 12px 12px;
   border: 1px solid var(--border);
   border-radius: 14px;
