@@ -61,9 +61,9 @@ The owner has settled these, where the brief was silent:
 - **During any rehearsal,** a badge's or a round's, a line that calls it one and *Back to the board* stay in sight above the cards, and cover none of them.
 - **While a round is rehearsed,** the drain badges are hidden, since they're about the board as it stands.
 - **Only the first round can be recorded.** That carries it out on the board, restarts included, and marks its machine, as one change that can be undone. A double click records one round.
-- **A dragged copy goes to the card that's seen under the pointer,** on any part of it, or to the tray if that's what's seen there. Anywhere else, the spaces between cards included, it stays where it was, and there's nothing to undo. No gap is shown for it there.
-- **A meter's bar shows its services' colors,** however small the copies. A copy that's at least a fortieth of the bar has its own piece and a divider. Smaller ones of one color are drawn together.
-- **In windows as small as 640 × 320,** nothing covers a panel's title, verdict or ×, and a whole step can be read at once. In a short window the panel goes beside the machines, and in the shortest the page scrolls to give it the toolbar's height too. At that size there's room for a step whose machines have names of about 55 characters.
+- **A dragged copy goes to the card that's seen under the pointer,** on any part of it, or to the tray if that's what's seen there. Anywhere else, the spaces between cards included, it stays where it was, and there's nothing to undo.
+- **A meter's bar shows its services' colors,** however small the copies. Only copies that are wide enough have dividers.
+- **In windows as small as 640 × 320,** nothing covers a panel's title, verdict or ×, and a whole step can be read at once. The machines and the tray stay within reach.
 - **The board itself can't break a rule.** An edit or a file that would overfill a machine, or put together copies that must stay apart, is refused. A service may be below its minimum, as it is before you've placed it, and is marked.
 - **If another tab changes the board,** a plan for the old board isn't applied, and its round isn't recorded. A suggested move isn't made if its copy has left that machine, or its service is now ticked or below its minimum. Undo and Redo start afresh. A form that was open saves only what was changed in it, so the later save wins only where both tabs changed the same field.
 - **Escape closes a form,** and discards what was typed in it.
@@ -71,6 +71,10 @@ The owner has settled these, where the brief was silent:
 - **The page is meant for up to 50 machines and 600 copies.** Larger boards are accepted, but they're slow, since the page is frozen while every badge is worked out again. A change took 0.2 seconds at that size, 2.4 for 100 machines and 3,000 copies, and 26 for 500 and 10,000. At the size that's meant, the upgrade's panel opens within three seconds, and costs nothing while it's shut.
 
 Sizes run from 0.001 to 1,000,000, and a service has at most 500 copies. A name from a form or a file is trimmed, and each run of white space in it becomes one space.
+
+In a bar, a copy is wide enough for a divider if it's at least a fortieth of the machine. Smaller ones of one color are drawn together.
+
+In a short window the panel goes beside the machines, and in the shortest the page scrolls to give it the toolbar's height too. At 640 × 320 a step fits whole with machine names of 54 characters. Much longer names, or long ones on a small upright phone, can make a step that has to be scrolled through.
 
 ## What's proved
 
@@ -173,11 +177,11 @@ The three seconds are measured by hand, with `stet profile site/src/large_upgrad
 
 ## The code
 
-It's all in site/src. The rules are in resources, cluster, board, moves, drain, restarts, forecast, rounds, upgrade, edits, form_edits and remedies, and most of the sentences are in wording. A change to how drain chooses has to be made in forecast too. The state is in store and rehearsal, and the views start at app.stet. The code calls a copy a *replica*, since `copy` is a word of Stet's, and a plan's `moves` take in its pauses and stops.
+It's all in site/src. The rules are in resources, cluster, board, moves, drain, restarts, forecast, rounds, upgrade, edits, form_edits, remedies and pieces, and most of the sentences are in wording. A change to how drain chooses has to be made in forecast too. The state is in store and rehearsal, and the views start at app.stet. The code calls a copy a *replica*, since `copy` is a word of Stet's, and a plan's `moves` take in its pauses and stops.
 
 `Board` is a saved type. After a change to its claim or its check, Stet asks you to confirm with `stet accept` that old boards still read, which takes a few minutes. The board is saved in the `:unsent` area, which outlasts a crash. One in `:local` is read if there's none there, and is never written. unreadable.stet looks in both areas, and relies on how Stet numbers the texts that it sets aside. Stet documents only the first of those keys, so the tests cover the rest.
 
-The page uses Stet's look, icons, sortable, undo, uploads, dialog, toasts, menus, tooltips, shortcuts and MultiSelect. Sortable would drop a copy in the nearest list, so fleet.stet decides where a dragged one lands. The page leaves out these:
+The page uses Stet's look, icons, sortable, undo, uploads, dialog, toasts, menus, tooltips, shortcuts and MultiSelect. Sortable would drop a copy in the nearest list, so fleet.stet decides where a dragged one lands, and hides the gap anywhere else. That relies on sortable's class for the gap, and on its choosing the first of two lists that overlap, so the tests cover both. The page leaves out these:
 
 - **data_table,** since the services and a stuck copy's refusals are short lists in a narrow panel, with no columns to sort, and the order of a plan's moves or rounds mustn't change.
 - **panes,** since on a phone the services have to follow the machines down the page, and the panel gains nothing from being wider.
