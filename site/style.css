@@ -23,7 +23,7 @@ h1, h2, h3, p { margin: 0 }
   display: flex;
   flex-direction: column;
   justify-content: end;
-  max-height: max(6rem, 48dvh - 11rem) !important;
+  max-height: max(5.75rem, 48dvh - 11rem) !important;
   overflow: clip;
   overflow-clip-margin: 6px;
 }
@@ -90,7 +90,6 @@ h1, h2, h3, p { margin: 0 }
 /* In a short window, a panel gives its room to the steps. */
 @media (height < 40rem) and (width >= 35rem) {
   .has-plan .panel { border-inline-start: 1px solid var(--border); border-top: 0 }
-  .has-plan .panel > header { padding: 6px 6px 4px 12px }
+  .has-plan .panel > header { padding: 6px 6px 4px 18px }
   .has-plan .panel h2 { font-size: 0.95rem; line-height: 1.2 }
-  .has-plan .panel-body { padding: 4px 12px 12px }
 }

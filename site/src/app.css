@@ -17,7 +17,7 @@
   .app.has-plan { grid-template: auto minmax(min(20rem, 100dvh), 1fr) / minmax(0, 1fr) var(--panel-width) }
 }
 
-/* A wider panel makes each step shorter. */
+/* With less height still, the panel takes its full width, which makes each step shorter. */
 @media (height < 32rem) {
-  .app.has-plan { --panel-width: min(25rem, 61vw) }
+  .app.has-plan { --panel-width: min(23rem, 61vw) }
 }

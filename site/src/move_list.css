@@ -36,7 +36,8 @@ small.warning { display: flex; align-items: center; gap: 5px; color: var(--cauti
 .move:hover, .move[aria-pressed="true"] { background: var(--wash) }
 .move[aria-pressed="true"] { border-color: var(--ink) }
 
-@media (height < 40rem) and (width >= 35rem) {
+/* In the shortest windows, a step with long names wouldn't otherwise fit whole. */
+@media (height < 25rem) {
   .move, .upgrade, .restart { padding-block: 6px; line-height: 1.3 }
   .move::before, .upgrade::before, .restart::before { top: 4px }
   b { line-height: inherit }

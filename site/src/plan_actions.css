@@ -2,5 +2,5 @@ footer { display: grid; grid-auto-columns: 1fr; grid-auto-flow: column; gap: 8px
 .record { height: auto; padding-block: 7px; white-space: normal }
 
 @media (height < 40rem) and (width >= 35rem) {
-  footer { padding: 3px 12px }
+  footer { padding-block: 3px }
 }

@@ -63,7 +63,8 @@ test "in any window from 640 by 320, nothing covers a panel's heading, and each 
     (640, 320, false),
     (736, 360, true),
     (1280, 320, false),
-    (640, 416, false),
+    (640, 400, false),
+    (640, 480, false),
     (640, 512, false),
     (640, 640, true),
     (736, 640, false),
