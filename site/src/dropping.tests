@@ -2,15 +2,12 @@
 import json
 import random
 import test_tabs { BoundingBox, BrowserTab, css, open_blank_tab, open_tab, wait }
+import ./carrying { Point, card, holds, let_go, lift, move_to, tile }
 import ./cluster { Cluster, Machine }
 import ./fixtures { agent_pair, cloud_name, cluster_of, machine, replica, service }
 import ./reading { copies_on, open_board }
 
 with test_tabs
-
-fn card(name: Str) -> Text { css(".machine[aria-label='{name}']") }
-
-fn tile(label: Str) -> Text { css("main .tile b", text: label) }
 
 fn drag(tab: BrowserTab, label: Str, target: Str, x: F64, y: F64) {
   tab.point_at(tile(label), 10.0, 8.0)
@@ -54,12 +51,6 @@ test "a tray whose row is full doesn't grow to take a copy that's let go just ab
 
   drag(tab, "web #1", css(".tray"), 400.0, 10.0)
   expect copies_on(tab, "oak").is_empty() and tab.bounding_box(css(".tray")).height > height + 20.0
-}
-
-data Point { x: F64, y: F64 }
-
-fn holds(box: BoundingBox, point: Point) -> Bool {
-  box.x <= point.x < box.x + box.width and box.y <= point.y < box.y + box.height
 }
 
 // The cards have names of up to five lines. Every copy fits on each, so no drop is refused.
@@ -110,12 +101,6 @@ fn draw_point(tab: BrowserTab, window: BoundingBox, edit dice: random.Rng) -> Po
   }
 }
 
-fn move_to(tab: BrowserTab, point: Point, by_finger: Bool) {
-  origin = tab.bounding_box(css(".app"))
-  (x, y) = (point.x - origin.x, point.y - origin.y)
-  if by_finger { tab.finger_move(css(".app"), x, y) } else { tab.point_at(css(".app"), x, y) }
-}
-
 // Drags a copy to a drawn point and lets go. Returns what could be seen there.
 fn drag_anywhere(
   tab: BrowserTab,
@@ -124,15 +109,7 @@ fn drag_anywhere(
   by_finger: Bool,
   edit dice: random.Rng,
 ) -> Text? {
-  if by_finger {
-    tab.finger_down(tile(label), 10.0, 8.0)
-    wait(600ms)
-  } else {
-    tab.point_at(tile(label), 10.0, 8.0)
-    tab.pointer_down()
-    tab.point_at(tile(label), 30.0, 8.0)
-  }
-
+  lift(tab, label, by_finger)
   loop {
     point = draw_point(tab, window, edit dice)
     move_to(tab, point, by_finger)
@@ -146,8 +123,7 @@ fn drag_anywhere(
       expect tab.is_visible(css("[aria-label='{place}'] .sortable-gap"))
     }
 
-    if by_finger { tab.finger_up() } else { tab.pointer_up() }
-    wait(400ms)
+    let_go(tab, by_finger)
     return seen
   }
 }

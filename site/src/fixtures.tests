@@ -97,6 +97,14 @@ pub fn roomy_trio() -> Cluster {
   )
 }
 
+// These are more than a window can show at once. Each runs one copy.
+pub fn twelve_machines() -> Cluster {
+  cluster_of(
+    [service("web", 1, 0.25, copies: 12, minimum: 1)],
+    List.filled_by(12, i => machine("n{i}", 16, 8, ["web #{i + 1}"])),
+  )
+}
+
 // A line for each machine, such as "a: api #1, db #1".
 pub fn placement(machines: [Machine]) -> List<Text> {
   machines.map(it => "{it.name}: {it.replicas.map(one => one.label()).join(", ")}")

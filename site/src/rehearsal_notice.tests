@@ -2,7 +2,7 @@
 import random
 import test_tabs { css }
 import ./cluster { Cluster }
-import ./fixtures { cloud_name, cluster_of, machine, service }
+import ./fixtures { cloud_name, cluster_of, machine, service, twelve_machines }
 import ./reading { choose_round, upgraded }
 import ./sight { Screen, open_screen }
 
@@ -12,13 +12,6 @@ const notice = "This is a rehearsal. Your board hasn't changed."
 
 fn shows_notice(screen: Screen) -> Bool {
   screen.shows("p", text: notice) and screen.shows("button", text: "Back to the board")
-}
-
-fn twelve_machines() -> Cluster {
-  cluster_of(
-    [service("web", 1, 0.25, copies: 12, minimum: 1)],
-    List.filled_by(12, i => machine("n{i}", 16, 8, ["web #{i + 1}"])),
-  )
 }
 
 test "a round's rehearsal still says what it is once the machines are scrolled to the end" {

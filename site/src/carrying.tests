@@ -1,0 +1,34 @@
+// Ways for page tests to carry a copy to a point of the window, by mouse or by finger.
+import test_tabs { BoundingBox, BrowserTab, css, wait }
+
+pub data Point { x: F64, y: F64 }
+
+pub fn holds(box: BoundingBox, point: Point) -> Bool {
+  box.x <= point.x < box.x + box.width and box.y <= point.y < box.y + box.height
+}
+
+pub fn card(name: Str) -> Text { css(".machine[aria-label='{name}']") }
+
+pub fn tile(label: Str) -> Text { css("main .tile b", text: label) }
+
+pub fn lift(tab: BrowserTab, label: Str, by_finger: Bool) {
+  if by_finger {
+    tab.finger_down(tile(label), 20.0, 8.0)
+    wait(600ms)
+  } else {
+    tab.point_at(tile(label), 20.0, 8.0)
+    tab.pointer_down()
+    tab.point_at(tile(label), 40.0, 8.0)
+  }
+}
+
+pub fn move_to(tab: BrowserTab, point: Point, by_finger: Bool) {
+  origin = tab.bounding_box(css(".app"))
+  (x, y) = (point.x - origin.x, point.y - origin.y)
+  if by_finger { tab.finger_move(css(".app"), x, y) } else { tab.point_at(css(".app"), x, y) }
+}
+
+pub fn let_go(tab: BrowserTab, by_finger: Bool) {
+  if by_finger { tab.finger_up() } else { tab.pointer_up() }
+  wait(400ms)
+}
