@@ -11,6 +11,21 @@ pub fn card(name: Str) -> Text { css(".machine[aria-label='{name}']") }
 
 pub fn tile(label: Str) -> Text { css("main .tile b", text: label) }
 
+// The copies on machines that can be lifted without scrolling.
+pub fn copies_in_sight(tab: BrowserTab, window: BoundingBox) -> List<Text> {
+  labels = tab.texts(css(".machine .tile b"))
+  boxes = tab.bounding_boxes(css(".machine .tile b"))
+  (scroller, tray) = (tab.bounding_box(css(".scroller")), tab.bounding_box(css(".tray")))
+  var found = List<Text>()
+  for at, box in boxes {
+    point = Point { x: box.x + 10.0, y: box.y + 8.0 }
+    is_clear = holds(scroller, point) and point.y + 20.0 < tray.y
+    if holds(window, point) and is_clear { found.push(labels[at]) }
+  }
+
+  found
+}
+
 pub fn lift(tab: BrowserTab, label: Str, by_finger: Bool) {
   if by_finger {
     tab.finger_down(tile(label), 20.0, 8.0)

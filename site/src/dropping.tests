@@ -2,7 +2,7 @@
 import json
 import random
 import test_tabs { BoundingBox, BrowserTab, css, open_blank_tab, open_tab, wait }
-import ./carrying { Point, card, holds, let_go, lift, move_to, tile }
+import ./carrying { Point, card, copies_in_sight, holds, let_go, lift, move_to, tile }
 import ./cluster { Cluster, Machine }
 import ./fixtures { agent_pair, cloud_name, cluster_of, machine, replica, service }
 import ./reading { copies_on, open_board }
@@ -128,20 +128,6 @@ fn drag_anywhere(
   }
 }
 
-fn copies_in_sight(tab: BrowserTab, window: BoundingBox) -> List<Text> {
-  labels = tab.texts(css(".machine .tile b"))
-  boxes = tab.bounding_boxes(css(".machine .tile b"))
-  (scroller, tray) = (tab.bounding_box(css(".scroller")), tab.bounding_box(css(".tray")))
-  var found = List<Text>()
-  for at, box in boxes {
-    point = Point { x: box.x + 10.0, y: box.y + 8.0 }
-    is_clear = holds(scroller, point) and point.y + 20.0 < tray.y
-    if holds(window, point) and is_clear { found.push(labels[at]) }
-  }
-
-  found + tab.texts(css(".tray li:first-child b"))
-}
-
 test "on drawn boards, a copy ends on what's seen under the pointer, or else stays where it was" {
   set_time_limit(180s)
   (width, height, by_finger) = each((1280, 560, false), (1920, 1080, false), (390, 844, true))
@@ -157,7 +143,7 @@ test "on drawn boards, a copy ends on what's seen under the pointer, or else sta
   for _ in 0..3 {
     tab.store(:unsent, "drain-board", json.encode(roomy_board(edit dice)))
     for _ in 0..8 {
-      labels = copies_in_sight(tab, window)
+      labels = copies_in_sight(tab, window) + tab.texts(css(".tray li:first-child b"))
       label = labels[dice.below(labels.size)]
       before = tab.stored(:unsent, "drain-board")
       if drag_anywhere(tab, label, window, by_finger, edit dice) is some(place) {

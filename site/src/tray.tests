@@ -1,12 +1,14 @@
 // Holding a copy over the tray, which is at the window's edge, where a drag scrolls things.
-import test_tabs { BrowserTab, css, wait }
-import ./carrying { Point, card, holds, let_go, lift, move_to }
-import ./cluster { Cluster }
+import json
+import random
+import test_tabs { BrowserTab, becomes_true, css, wait }
+import ./carrying { Point, card, copies_in_sight, holds, let_go, lift, move_to, tile }
+import ./cluster { Cluster, Service }
 import ./edits
 import ./example { example_board }
-import ./fixtures { replica, twelve_machines }
+import ./fixtures { cluster_of, machine, replica, service, twelve_machines }
 import ./reading { copies_on }
-import ./sight { open_screen }
+import ./sight { Screen, open_screen }
 
 with test_tabs
 
@@ -98,4 +100,142 @@ test "a copy that's held on the tray and then let go on the services stays where
   tab.point_at(css(".services"), 100.0, 300.0)
   let_go(tab, false)
   expect copies_on(tab, "alder").has("api #1") and tab.is_disabled("Undo")
+}
+
+// These make the list of services longer than a window.
+fn idle_services() -> List<(Text, Service)> {
+  List.filled_by(14, i => service("s{i}", 1, 1, copies: 0))
+}
+
+test "a tray that follows the machines doesn't dodge a copy whose card loses a row without it" {
+  set_time_limit(120s)
+  by_finger = each(true, false)
+  oak = machine("oak", 8, 8, ["api #1", "api #2", "api #3"])
+  cluster = cluster_of([service("api", 1, 1, copies: 3)] + idle_services(), [oak])
+  tab = open_screen(cluster, 390, 844, has_touch: by_finger).tab
+
+  // A browser scrolls to make up for a lost row, if what's below it is near the window's top.
+  if each(false, true) {
+    tab.scroll_by(css(".scroller"), 0.0, tab.bounding_box(tile("api #3")).y - 20.0)
+  }
+
+  tray = tab.bounding_box(css(".tray"))
+  lift(tab, "api #3", by_finger)
+  for down in [-8.0, 30.0] {
+    move_to(tab, Point { x: 200.0, y: tray.y + down }, by_finger)
+    wait(200ms)
+    expect tab.bounding_box(css(".tray")) == tray
+  }
+
+  let_go(tab, by_finger)
+  expect unplaced(tab) == ["api #3"]
+}
+
+test "a tray at the top of the window stays under a copy, while the machines scroll back into reach" {
+  set_time_limit(120s)
+  var cluster = example()
+  edits.unplace(edit cluster, replica("api #1"))
+  screen = open_screen(cluster, 640, 320)
+  tab = screen.tab
+  tab.scroll_by(css(".scroller"), 0.0, 9000.0)
+  tab.scroll_by(css(".services"), 0.0, tab.bounding_box(css(".tray")).y)
+  tray = tab.bounding_box(css(".tray"))
+  expect tray.y.abs() < 1.0
+  lift(tab, "api #1", false)
+  tab.point_at(css(".tray"), 200.0, 5.0)
+  wait(3s)
+  expect tab.bounding_box(css(".tray")) == tray and tab.bounding_box(css(".top")).y == 0.0
+
+  // Once the copy has left it, the tray goes back to the bottom, where it scrolls the other way.
+  point = Point { x: 200.0, y: 315.0 }
+  move_to(tab, point, false)
+  wait(3s)
+  expect holds(tab.bounding_box(css(".tray")), point)
+  tab.point_at(css("[aria-label=maple] .welcome"), 100.0, 10.0)
+  let_go(tab, false)
+  expect copies_on(tab, "maple").has("api #1")
+}
+
+test "Escape frees a tray that a copy was held on, and the page scrolls to the services again" {
+  screen = open_screen(example(), 700, 800)
+  tab = screen.tab
+  _ = bring_low(tab)
+  wait(1s)
+  tab.press("escape")
+  let_go(tab, false)
+  tab.scroll_by(css(".scroller"), 0.0, 9000.0)
+  expect tab.is_disabled("Undo") and screen.shows(".services li:last-child")
+}
+
+// The tray is empty, has a few copies or overflows. Either the machines or the services may be
+// shorter than the window, and a card may lose a row when a copy leaves it.
+fn drawn_board(edit dice: random.Rng) -> Cluster {
+  var machines = List.filled_by(1 + dice.below(4), i => machine("m{i}", 64, 64)), placed = 0
+  for edit it in machines {
+    for _ in 0..=dice.below(5) {
+      placed += 1
+      it.replicas.push(replica("web #{placed}"))
+    }
+  }
+
+  others = if dice.below(2) == 0 { [] } else { idle_services() }
+  copies = placed + [0, 0, 2, 4, 30][dice.below(5)]
+  cluster_of([service("web", 1, 1, copies: copies)] + others, machines)
+}
+
+// Half of these are within a few pixels of an end.
+fn draw_between(low: F64, high: F64, edit dice: random.Rng) -> F64 {
+  match dice.below(4) {
+    0 => low + 1.0 + dice.float() * 5.0
+    1 => high - 1.0 - dice.float() * 5.0
+    else => low + 1.0 + dice.float() * (high - low - 2.0)
+  }
+}
+
+// Scrolls to somewhere that shows both a copy and some of the tray, and returns that copy.
+fn draw_view(screen: Screen, edit dice: random.Rng) -> Text {
+  tab = screen.tab
+  loop {
+    tab.scroll_by(css(".scroller"), 0.0, F64(dice.below(1000) - 400))
+    labels = copies_in_sight(tab, screen.window)
+    has_tray = tab.bounding_box(css(".tray")).y < screen.window.height - 10.0
+    if has_tray and not labels.is_empty() { return labels[dice.below(labels.size)] }
+  }
+}
+
+test "on drawn boards, any part of the tray stays under a copy that's held there, and then has it" {
+  set_time_limit(180s)
+  (width, height, by_finger) = each(
+    (1280, 800, false),
+    (1024, 768, true),
+    (700, 800, false),
+    (390, 844, true),
+    (640, 320, true),
+    (900, 340, false),
+  )
+  var dice = random.new(width)
+  screen = open_screen(example(), width, height, has_touch: by_finger)
+  tab = screen.tab
+  tab.set_frame_rate(10)
+  for trial in 0..8 {
+    tab.store(:unsent, "drain-board", json.encode(drawn_board(edit dice)))
+    if trial == 5 { tab.click(css("#badge-0")) }
+    label = draw_view(screen, edit dice)
+    lift(tab, label, by_finger)
+    tray = tab.bounding_box(css(".tray"))
+    point = Point {
+      x: draw_between(tray.x, tray.x + tray.width, edit dice),
+      y: draw_between(tray.y, min(tray.y + tray.height, F64(height)), edit dice),
+    }
+
+    move_to(tab, point, by_finger)
+    for _ in 0..dice.below(5) {
+      wait(500ms)
+      expect holds(tab.bounding_box(css(".tray")), point)
+      expect holds(tab.bounding_box(css(".lifted")), point)
+    }
+
+    let_go(tab, by_finger)
+    expect unplaced(tab).has(label)
+  }
 }
