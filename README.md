@@ -41,6 +41,7 @@ These must always hold:
 - Every step of an upgrade plan keeps the rules for runbooks, and each round ends with exactly the copies running that ran before it.
 - No plan moves a copy to another machine if its service is ticked *Stops with its machine*. No suggestion puts such a copy on a machine, or takes one off.
 - A dragged copy ends where it's let go, or stays where it was.
+- A copy that's brought onto the tray, and let go without moving the pointer, ends in the tray. One that's let go where neither a card nor the tray is seen stays where it was.
 - A board with no ticked service gets exactly the plans, suggestions and runbooks that it got before there were ticks.
 
 The owner has settled these, where the brief was silent:
@@ -62,6 +63,7 @@ The owner has settled these, where the brief was silent:
 - **While a round is rehearsed,** the drain badges are hidden, since they're about the board as it stands.
 - **Only the first round can be recorded.** That carries it out on the board, restarts included, and marks its machine, as one change that can be undone. A double click records one round.
 - **A dragged copy goes to the card that's seen under the pointer,** on any part of it, or to the tray if that's what's seen there. Anywhere else, the spaces between cards included, it stays where it was, and there's nothing to undo.
+- **The tray stays under a copy that's held still on any part of it,** by mouse or finger. The machines may scroll behind it, and one that's out of sight can still be reached while a copy is held, on a phone too.
 - **A meter's bar shows its services' colors,** however small the copies. Only copies that are wide enough have dividers.
 - **In windows as small as 640 × 320,** nothing covers a panel's title, verdict or ×, and a whole step can be read at once. The machines and the tray stay within reach.
 - **The board itself can't break a rule.** An edit or a file that would overfill a machine, or put together copies that must stay apart, is refused. A service may be below its minimum, as it is before you've placed it, and is marked.
@@ -73,6 +75,8 @@ The owner has settled these, where the brief was silent:
 Sizes run from 0.001 to 1,000,000, and a service has at most 500 copies. A name from a form or a file is trimmed, and each run of white space in it becomes one space.
 
 In a bar, a copy is wide enough for a divider if it's at least a fortieth of the machine. Smaller ones of one color are drawn together.
+
+To scroll during a drag, hold the copy near the top or the bottom of the machines. Where the services follow the machines down the page, as on a phone, the bottom is the tray itself, and holding a copy there scrolls as far as the last machine.
 
 In a short window the panel goes beside the machines, and in the shortest the page scrolls to give it the toolbar's height too. At 640 × 320 a step fits whole with machine names of 54 characters. Much longer names, or long ones on a small upright phone, can make a step that has to be scrolled through.
 
@@ -171,6 +175,7 @@ An *attempt* is the planner's try at emptying one machine, and it's a *plan* if 
 - That each color has its share of a meter's bar. test/meters.py reads the pixels of the built page, for generated machines of up to 600 copies.
 - That a panel's heading and each kind of step can be read in small windows.
 - Where a dragged copy lands. Copies are let go at drawn points, by mouse and by finger, on cards with names of up to five lines.
+- That the tray stays under a held copy. Copies are held at drawn points of empty and filled trays, in six sizes of window, with a plan open and without.
 - Moving by the keys, and the forms, Undo, saving, files and second tabs. Touch is Chromium's imitation of a phone, and hasn't been tried on a real one. The tests imitate a crash of the browser by taking away its local saves.
 
 The three seconds are measured by hand, with `stet profile site/src/large_upgrade.tests`. The slowest of those boards opens its panel in about one.
@@ -181,7 +186,7 @@ It's all in site/src. The rules are in resources, cluster, board, moves, drain, 
 
 `Board` is a saved type. After a change to its claim or its check, Stet asks you to confirm with `stet accept` that old boards still read, which takes a few minutes. The board is saved in the `:unsent` area, which outlasts a crash. One in `:local` is read if there's none there, and is never written. unreadable.stet looks in both areas, and relies on how Stet numbers the texts that it sets aside. Stet documents only the first of those keys, so the tests cover the rest.
 
-The page uses Stet's look, icons, sortable, undo, uploads, dialog, toasts, menus, tooltips, shortcuts and MultiSelect. Sortable would drop a copy in the nearest list, so fleet.stet decides where a dragged one lands, and hides the gap anywhere else. That relies on sortable's class for the gap, and on its choosing the first of two lists that overlap, so the tests cover both. The page leaves out these:
+The page uses Stet's look, icons, sortable, undo, uploads, dialog, toasts, menus, tooltips, shortcuts and MultiSelect. Sortable would drop a copy in the nearest list, so fleet.stet decides where a dragged one lands, and hides the gap anywhere else. That relies on sortable's class for the gap, and on its choosing the first of two lists that overlap, so the tests cover both. Sortable also scrolls the page near the window's edges, so tray.stet pins the tray while a copy is over it. The page leaves out these:
 
 - **data_table,** since the services and a stuck copy's refusals are short lists in a narrow panel, with no columns to sort, and the order of a plan's moves or rounds mustn't change.
 - **panes,** since on a phone the services have to follow the machines down the page, and the panel gains nothing from being wider.

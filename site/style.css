@@ -68,7 +68,10 @@ h1, h2, h3, p { margin: 0 }
 .panel-body { display: grid; flex: 1; grid-template-columns: minmax(0, 1fr); grid-auto-rows: max-content; align-content: start; gap: 10px; padding: 4px 18px 18px; overflow: auto }
 
 /* A sortable row is only a frame for its tile, which the handle sits on. */
-.sortable-row { position: relative; align-items: stretch; padding: 0; border-width: 0; border-radius: 6px }
+.sortable-row { align-items: stretch; padding: 0; border-width: 0; border-radius: 6px }
+
+/* A lifted row has to stay fixed to the window, or it would stretch the page when it's near an edge. */
+.sortable-row:not(.lifted) { position: relative }
 
 .sortable-row .sortable-handle {
   position: absolute;

@@ -1,5 +1,9 @@
 main { display: flex; flex-direction: column; min-width: 0 }
 
+/* The board keeps its height during a drag. So if the browser scrolled to make up for a card's lost
+   row, it would move the tray. */
+.carrying { overflow-anchor: none }
+
 .machines {
   position: relative;
   display: grid;

@@ -1,6 +1,7 @@
 // The grid of machines, and the tray of copies that are on none. Copies are dragged among them all.
 import browser
 import extra/sortable
+import page
 import ./cluster { Replica }
 import ./edits
 import ./machine_card { MachineCard }
@@ -18,6 +19,10 @@ pub view Fleet() {
   var pointer = Pointer {}
   var aimed_at: Size? = none
   var is_let_go = false
+
+  // A card may lose a row when its copy leaves, which would pull the tray away from where it's
+  // being aimed at. So the board stays at least as tall as it was at the press.
+  var pressed_height = 0.0
 
   // There's a list for the tray, and then one for each machine. The first list that has the pointer
   // in it gets the gap, so the tray gets it before a machine that has scrolled out of sight behind.
@@ -39,7 +44,7 @@ pub view Fleet() {
   // Each event is heard before sortable hears it. So a release is judged before the gap closes,
   // which can shift the cards.
   fn listen() {
-    window.on_pointerdown(it => if not @drag.is_pressed { follow(it) }, capture: true)
+    window.on_pointerdown(it => if not @drag.is_pressed { press(it) }, capture: true)
     window.on_pointermove(it => if is_dragging(it) { follow(it) }, capture: true)
     window.on_pointerup(it => if is_dragging(it) { let_go(it) }, capture: true)
   }
@@ -48,8 +53,16 @@ pub view Fleet() {
     @drag.is_pressed and event.pointer_id == @pointer.id
   }
 
+  fn press(event: browser.PointerEvent) {
+    follow(event)
+    if page.rect("main") is some(board) { @pressed_height = board.height }
+  }
+
   fn follow(event: browser.PointerEvent) {
     @pointer = Pointer { id: event.pointer_id, x: event.client_x, y: event.client_y }
+
+    // This can't wait for the next frame, in which sortable may scroll the page.
+    if @is_carrying { tray.pin_if_under(@pointer.x, @pointer.y) }
   }
 
   // This looks once a frame, since the cards may scroll under a pointer that's still.
@@ -57,9 +70,16 @@ pub view Fleet() {
     run while @is_carrying
 
     loop {
+      tray.pin_if_under(@pointer.x, @pointer.y)
       @aimed_at = list_at(@pointer.x, @pointer.y)
       _ = await Window.next_frame()
     }
+  }
+
+  task free_the_tray {
+    run while not @is_carrying
+
+    tray.unpin()
   }
 
   fn let_go(event: browser.PointerEvent) {
@@ -79,7 +99,12 @@ pub view Fleet() {
     @is_let_go = false
   }
 
-  <main class.carrying={@is_carrying} class.astray={@is_gap_astray} on.mount={listen()}>
+  <main
+    class.carrying={@is_carrying}
+    class.astray={@is_gap_astray}
+    style.min-height={if @is_carrying { "{@pressed_height}px" } else { none }}
+    on.mount={listen()}
+  >
     // This is outside the scroller, so it neither scrolls away nor covers a card.
     if rehearsal.is_under_way { <RehearsalNotice/> }
     <div class="scroller" class.rehearsing={rehearsal.is_under_way}>
