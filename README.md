@@ -80,6 +80,8 @@ To scroll during a drag, hold the copy near the top or the bottom of the machine
 
 In a short window the panel goes beside the machines, and in the shortest the page scrolls to give it the toolbar's height too. At 640 × 320 a step fits whole with machine names of 54 characters. Much longer names, or long ones on a small upright phone, can make a step that has to be scrolled through.
 
+A screen reader may be told "Dropped" of a copy that was let go in blank space, though it stayed where it was.
+
 ## What's proved
 
 The proofs cover the code that makes plans and changes the board. They don't cover the page around it, which reads your clicks, drops and forms, and draws the answers. That's only tested. Unless a rule says so, it doesn't promise that the code finishes.
