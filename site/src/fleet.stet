@@ -1,7 +1,7 @@
 // The grid of machines, and the tray of copies that are on none. Copies are dragged among them all.
 import browser
-import extra/sortable
 import page
+import extra/sortable
 import ./cluster { Replica }
 import ./edits
 import ./machine_card { MachineCard }
