@@ -1,5 +1,6 @@
 import test_tabs { BrowserTab, css, open_tab, wait }
-import ./reading { badges, copies_on, meters }
+import ./carrying { card, let_go, lift, tile }
+import ./reading { badges, choose, copies_on, meters }
 
 with test_tabs
 
@@ -99,4 +100,41 @@ test "the keys can't stop a copy by moving it to a tray that isn't shown" {
   expect tab.is_visible("Not placed") and held.overlaps(tab.bounding_box(css(".tray")))
   tab.press("space")
   expect tab.texts(css(".tray .tile b")) == ["postgres #1"]
+}
+
+test "a drag that Escape cancels changes nothing, and the mouse and the keys still move copies" {
+  tab = open_tab("/")
+  cards = css(".machine :is(h3, .reading, .tile, .verdict)")
+  example = tab.texts(cards)
+  lift(tab, "api #1", false)
+  tab.point_at(card("birch"), 100.0, 30.0)
+  expect tab.is_visible(css("[aria-label=birch] .welcome"))
+  tab.press("escape")
+  let_go(tab, false)
+  expect copies_on(tab, "alder").has("api #1") and tab.is_disabled("Undo")
+
+  drag(tab, "api #1", "birch")
+  expect copies_on(tab, "birch").has("api #1")
+  tab.press_in("Move redis #2", "space")
+  for key in ["right", "space"] { tab.press(key) }
+  expect copies_on(tab, "hazel") == ["api #5", "redis #2", "gateway #3"]
+  for _ in 0..2 { tab.click("Undo") }
+  expect tab.texts(cards) == example and tab.is_disabled("Undo")
+}
+
+test "a closed machine says so to a copy that's held over it, and refuses it" {
+  tab = open_tab("/")
+  choose(tab, "cedar", "Close to new copies")
+  lift(tab, "api #1", false)
+  tab.point_at(card("cedar"), 100.0, 30.0)
+  expect tab.texts(css("[aria-label=cedar] .welcome")) == ["closed"]
+  let_go(tab, false)
+  expect tab.is_visible("cedar is closed to new copies.") and copies_on(tab, "alder").has("api #1")
+}
+
+test "a click on a copy's handle lifts it, and a click on another copy puts it there" {
+  tab = open_tab("/")
+  tab.click("Move api #1")
+  tab.click(tile("worker #1"))
+  expect copies_on(tab, "birch") == ["postgres #2", "api #1", "worker #1", "api #2"]
 }

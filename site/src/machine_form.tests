@@ -69,3 +69,13 @@ test "a change from another tab rewinds a rehearsal" {
   choose(other, "hazel", "Remove")
   expect copies_on(tab, "elm").size == 3 and tab.texts(css(".outcome")) == ["No plan found"]
 }
+
+test "Escape closes a form, and discards what was typed" {
+  tab = open_tab("/")
+  choose(tab, "maple", "Edit…")
+  tab.type("Name", "oak")
+  tab.press("escape")
+  expect tab.count(css("form")) == 0 and tab.is_disabled("Undo")
+  choose(tab, "maple", "Edit…")
+  expect tab.value("Name") == "maple"
+}

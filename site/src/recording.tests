@@ -1,9 +1,10 @@
 // Recording a round as done.
 import json
 import test_tabs { BrowserTab, css, open_tab, wait }
+import ./cluster { Machine }
 import ./edits
 import ./example { example_board }
-import ./fixtures { agent_pair, db_pair, machine, roomy_trio }
+import ./fixtures { agent_pair, cluster_of, db_pair, machine, roomy_trio, service }
 import ./reading {
   badges, choose, choose_round, copied_runbook, copies_on, open_file, open_upgrade, panel_title,
   round_outcomes, round_titles, steps, upgraded,
@@ -136,4 +137,45 @@ test "the keyboard alone opens the plan, rehearses a round and records it" {
   expect tab.is_focused("Record cedar as done")
   for _ in 0..2 { tab.press("enter") }
   expect upgraded(tab) == ["cedar"]
+}
+
+test "a round with a step of each kind is numbered alike in the panel and the runbook, and recorded" {
+  services = [
+    service("db", 8, 2),
+    service("web", 2, 1, minimum: 1),
+    service("logs", 3, 0.5, is_ticked: true),
+  ]
+  cluster = cluster_of(services, [
+    Machine { ..machine("oak", 16, 8, ["db #1", "web #1", "logs #1"]), is_closed: true },
+    Machine { ..machine("pine", 4, 4), is_upgraded: true },
+  ])
+
+  tab = open_upgrade(cluster, may_pause: true)
+  expect round_titles(tab) == ["Round 2: oak"]
+  choose_round(tab, "Round 2: oak")
+  expect tab.texts(css(".moves b"))
+    == ["Pause db #1", "web #1 → pine", "Stop logs #1", "Upgrade oak"]
+  expect tab.texts(css(".restart b")) == ["Start db #1 on oak", "Start logs #1 on oak"]
+  expect tab.attribute(css("ol:has(.restart)"), "start") == "5"
+  expect tab.texts(css(".panel li:has(> * > .warning) b")) == ["Pause db #1", "Stop logs #1"]
+  expect copied_runbook(tab).lines().filter(it => it.contains(" #1") or it.contains("oak")) == [
+    "## Round 2: oak",
+    "1. Pause db #1",
+    "   - No machine can take it at this point, so stop it on oak.",
+    "   - db is down until oak is back",
+    "2. web #1 → pine",
+    "   - Start on pine. Once it's up, stop on oak.",
+    "3. Stop logs #1",
+    "   - It stops with oak, and isn't moved.",
+    "   - logs is down until oak is back",
+    "4. Upgrade oak",
+    "### Once oak is back",
+    "5. Start db #1 on oak",
+    "   - oak reaches 8 / 16 GiB and 2 / 8 CPU",
+    "6. Start logs #1 on oak",
+    "   - oak reaches 11 / 16 GiB and 2.5 / 8 CPU",
+  ]
+
+  tab.click("Record oak as done")
+  expect copies_on(tab, "oak") == ["db #1", "logs #1"] and tab.count(css(".machine.closed")) == 0
 }

@@ -1,5 +1,6 @@
 import json
 import test_tabs { css, open_tab }
+import ./cluster { Machine }
 import ./edits
 import ./example { example_board }
 import ./fixtures { agent_pair, cluster_of, db_pair, lopsided_pair, machine, replica, service }
@@ -86,4 +87,28 @@ test "a spare machine, or pausing, gives every waiting machine a round" {
 test "pausing isn't suggested for an upgrade that it wouldn't complete" {
   expect open_upgrade(lopsided_pair()).texts(css(".remedy"))
     == ["Add a spare machine the size of oak"]
+}
+
+test "suggestions of four kinds come in order, and each alone gives its own step" {
+  set_time_limit(120s)
+  offers: List<(Text, Text)> = [
+    ("Move web #1 from pine to elm first", "db #1 → pine"),
+    ("Reopen ash", "db #1 → ash"),
+    ("Add a spare machine the size of oak", "db #1 → spare-1"),
+    ("Pause spare copies that have nowhere to go", "Pause db #1"),
+  ]
+  services = [service("db", 8, 1, copies: 2, minimum: 1), service("web", 2, 1, minimum: 1)]
+  tab = open_board(cluster_of(services, [
+    machine("oak", 8, 4, ["db #1"]),
+    machine("pine", 8, 4, ["web #1"]),
+    machine("elm", 2, 4),
+    Machine { ..machine("ash", 8, 4), is_closed: true },
+    machine("fir", 8, 4, ["db #2"]),
+  ]))
+
+  tab.click("oak: No plan found")
+  expect tab.texts(css(".remedy")) == offers.map(it => it.0)
+  (remedy, step) = each(offers)
+  tab.click(remedy)
+  expect tab.texts(css(".move b")) == [step]
 }

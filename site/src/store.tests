@@ -3,7 +3,7 @@ import json
 import random
 import test_tabs { BrowserTab, css, open_blank_tab, open_tab }
 import ./fixtures { cluster_of, machine }
-import ./reading { badges, choose }
+import ./reading { badges, choose, open_file }
 
 with test_tabs
 
@@ -108,4 +108,14 @@ test "an earlier version's board that can't be read is reported, and kept" {
   expect tab.is_visible("Your saved board couldn't be read, so this is the example.")
   tab.click("start your own board")
   expect tab.count(css("main .alert")) == 0 and tab.stored(:local, "drain-board") == "damaged"
+}
+
+test "the pause switch isn't a change to undo, and outlasts a reload and a file" {
+  tab = open_tab("/")
+  tab.click("Let spare copies pause")
+  expect tab.is_disabled("Undo")
+  tab.reload()
+  expect tab.is_checked("Let spare copies pause")
+  open_file(tab, json.encode(cluster_of([], [machine("oak", 8, 4)])))
+  expect badges(tab) == ["Empty"] and tab.is_checked("Let spare copies pause")
 }

@@ -239,3 +239,18 @@ test "on drawn boards, any part of the tray stays under a copy that's held there
     expect unplaced(tab).has(label)
   }
 }
+
+test "on a phone, a copy that's held near the top scrolls back to the first machine" {
+  set_time_limit(120s)
+  screen = open_screen(example(), 390, 844, has_touch: true)
+  tab = screen.tab
+  tab.scroll_by(css(".scroller"), 0.0, tab.bounding_box(card("maple")).y - 300.0)
+  expect screen.shows("[aria-label=maple]") and not screen.shows("[aria-label=alder] h3")
+  lift(tab, "api #6", true)
+  move_to(tab, Point { x: 200.0, y: 10.0 }, true)
+  wait(6s)
+  expect screen.shows("[aria-label=alder]")
+  tab.finger_move(card("alder"), 100.0, 30.0)
+  let_go(tab, true)
+  expect copies_on(tab, "alder").has("api #6") and unplaced(tab).is_empty()
+}
