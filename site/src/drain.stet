@@ -3,7 +3,7 @@
 // miss a plan that exists. The replicas of ticked services aren't sent anywhere, and stop last.
 import ./board { Board }
 import ./cluster { Cluster, Machine, Replica, Services }
-import ./moves { Move, make_move }
+import ./moves { Move, MoveKind, make_move }
 import ./safety
 
 // `at_minimum` is for a ticked replica that its service can't spare.
@@ -31,9 +31,9 @@ pub type Attempt {
 
   claim safety.loses_only_stopped(@start.machines, safety.end(@start.machines, @moves), @moves)
 
-  // No ticked replica is ever sent to another machine.
+  // No ticked replica is ever sent to another machine or paused, and no other is called a stop.
   claim every move in @moves {
-    move.to is none or not safety.is_ticked(move.replica, @start.services)
+    (move.kind is :stop) == safety.is_ticked(move.replica, @start.services)
   }
 
   // Only the source's own replicas are moved or stopped, and no machine is resized.
@@ -55,7 +55,7 @@ pub fn attempt_drain(board: Board, source: Size, may_pause: Bool) -> Attempt {
 
   // Nothing is left stopped unless that was allowed, by the switch or by its service's tick.
   claim may_pause or every move in result.moves {
-    move.to is not none or safety.is_ticked(move.replica, services)
+    move.kind is :transfer(_) or safety.is_ticked(move.replica, services)
   }
 
   // If it was allowed, the attempt doesn't give up on a replica that its service can spare.
@@ -80,11 +80,11 @@ pub fn attempt_drain(board: Board, source: Size, may_pause: Bool) -> Attempt {
     invariant safety.keeps_minimums(start, now.machines, services)
     invariant safety.are_safe_moves(start, source, moves, services)
 
-    to = destination(now, source, replica, may_pause) catch reason {
+    kind = choose_move(now, source, replica, may_pause) catch reason {
       return Attempt { start: board.cluster, source, moves, stuck: Stuck { replica, reason } }
     }
 
-    move = make_move(now, source, replica, to)
+    move = make_move(now, source, replica, kind)
     prove safety.is_safe_move(now.machines, source, move, services)
     now.machines = move.after
     moves.push(move)
@@ -118,8 +118,7 @@ pub fn largest(replicas: [Replica], services: Services) -> Replica? {
   )
 }
 
-// Returns the machine that the replica moves to, or none if it's to stop with no replacement.
-fn destination(now: Cluster, source: Size, replica: Replica, may_pause: Bool) -> Size?
+fn choose_move(now: Cluster, source: Size, replica: Replica, may_pause: Bool) -> MoveKind
     fails Reason {
   proved require safety.are_safe(now.machines, now.services) and now.services.has(replica.service)
 
@@ -129,11 +128,11 @@ fn destination(now: Cluster, source: Size, replica: Replica, may_pause: Bool) ->
   if spare < 0 { fail Reason.below_minimum }
   if replica.stops_with_machine(now.services) {
     if spare == 0 { fail Reason.at_minimum }
-    return none
+    return :stop
   }
 
-  if tightest_fit(now, source, replica) is some(target) { return target }
-  if may_pause and spare > 0 { return none }
+  if tightest_fit(now, source, replica) is some(target) { return :transfer(target) }
+  if may_pause and spare > 0 { return :pause }
   fail Reason.nowhere_to_go
 }
 
@@ -165,7 +164,7 @@ pub fn Attempt.reached(self) -> List<Machine> {
 // The replicas that get no replacement, whether they're paused or ticked, in the order that they
 // stop.
 pub fn Attempt.stopped(self) -> List<Replica> {
-  claim result.size == @moves.count(move => move.to is none)
+  claim result.size == @moves.count(move => move.kind is not :transfer(_))
 
   // These are just the replicas that were running, and no longer are.
   claim every replica: Replica {
@@ -174,10 +173,10 @@ pub fn Attempt.stopped(self) -> List<Replica> {
         < safety.times_placed(@start.machines, replica))
   }
 
-  stopped = @moves.filter(move => move.to is none).map(move => move.replica)
+  stopped = @moves.filter(move => move.kind is not :transfer(_)).map(move => move.replica)
 
   prove every move in @moves {
-    if move.to is none { stopped.has(move.replica) }
+    if move.kind is not :transfer(_) { stopped.has(move.replica) }
   }
 
   stopped
@@ -185,17 +184,24 @@ pub fn Attempt.stopped(self) -> List<Replica> {
 
 pub fn Attempt.paused(self) -> List<Replica> {
   spec end = safety.end(@start.machines, @moves)
-  claim result.size
-    == @moves.count(move => move.to is none and not safety.is_ticked(move.replica, @start.services))
+  claim result.size == @moves.count(
+    move => move.kind is not :transfer(_) and not safety.is_ticked(move.replica, @start.services)
+  )
   claim every replica: Replica {
     result.has(replica) == safety.is_paused(replica, @start.machines, end, @start.services)
   }
 
-  @stopped().filter(it => not it.stops_with_machine(@start.services))
+  paused = @moves.filter(move => move.kind is :pause).map(move => move.replica)
+
+  prove every move in @moves {
+    if move.kind is :pause { paused.has(move.replica) }
+  }
+
+  paused
 }
 
 // How many replicas go to another machine.
-pub fn Attempt.moved_count(self) -> Int { @moves.count(move => move.to is not none) }
+pub fn Attempt.moved_count(self) -> Int { @moves.count(move => move.kind is :transfer(_)) }
 
 pub type Verdict = empty | only_stops | rehoused | pauses | stuck
 

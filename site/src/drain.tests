@@ -9,7 +9,7 @@ fn drain_first(
 ) -> List<Text> {
   attempt = attempt_drain(Board.of(cluster_of(services, machines)), 0, may_pause)
   var lines = attempt.moves.map(
-    move => "{move.replica.label()} > {move.to.map(at => machines[at].name) else (if attempt.paused().has(move.replica) { "paused" } else { "stopped" })}"
+    move => "{move.replica.label()} > {move.target().map(at => machines[at].name) else (if attempt.paused().has(move.replica) { "paused" } else { "stopped" })}"
   )
   if attempt.stuck is some(stuck) { lines.push("{stuck.replica.label()} {stuck.reason.name}") }
   lines

@@ -17,7 +17,7 @@ pub view MachineCard(machine: Machine, held: Replica?, children: view()) {
     class="machine"
     class.closed={machine.is_closed}
     class.source={rehearsal.subject?.source == position}
-    class.target={rehearsal.move?.to == position}
+    class.target={rehearsal.move?.target() == position}
     class.rehearsing={rehearsal.is_under_way}
     aria-label={machine.name}
   >

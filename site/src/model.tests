@@ -61,7 +61,7 @@ fn plain_drain(start: Cluster, source: Int, may_pause: Bool) -> (List<(Replica, 
 fn compare_planners(board: Board, may_pause: Bool) -> List<Attempt> {
   List.filled_by(board.cluster.machines.size, source => {
     attempt = attempt_drain(board, source, may_pause)
-    expect (attempt.moves.map(move => (move.replica, move.to)), attempt.stuck?.replica)
+    expect (attempt.moves.map(move => (move.replica, move.target())), attempt.stuck?.replica)
       == plain_drain(board.cluster, source, may_pause)
     attempt
   })

@@ -32,8 +32,8 @@ view MoveDetails(move: Move, source: Str, scene: Int) {
     aria-pressed={rehearsal.scene == scene}
     on.click={rehearsal.show(scene)}
   >
-    <b><Unbroken text={wording.move_title(move, store.cluster.services)}/></b>
-    <span><Unbroken text={wording.instruction(move, source, store.cluster.services)}/></span>
+    <b><Unbroken text={wording.move_title(move)}/></b>
+    <span><Unbroken text={wording.instruction(move, source)}/></span>
     for check in wording.checks(move, source, store.cluster.services) key check.text {
       <small class.warning={check.is_warning}>
         if check.is_warning { <Icon name={icons.triangle_alert}/> }

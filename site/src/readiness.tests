@@ -35,7 +35,7 @@ test "on any board, no plan sends a copy to a machine that's called ready" {
 
     machines = board.cluster.machines
     attempts = List.filled_by(machines.size, source => attempt_drain(board, source, false))
-    targets = attempts.flat_map(attempt => attempt.moves.filter_map(move => move.to))
+    targets = attempts.flat_map(attempt => attempt.moves.filter_map(move => move.target()))
     tab.store(:unsent, "drain-board", json.encode(board))
     for at, machine in machines {
       tab.click(css("#badge-{at}"))

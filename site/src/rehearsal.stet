@@ -75,9 +75,11 @@ task follow_the_board {
 pub fn role_of(replica: Replica, position: Size) -> Role {
   if @move is some(move) {
     if move.replica != replica { return :resting }
-    if replica.stops_with_machine(store.cluster.services) { return :stopping }
-    target = move.to else return :pausing
-    return if target == position { :starting } else { :leaving }
+    return match move.kind {
+      :transfer(target) => if target == position { :starting } else { :leaving }
+      :pause => :pausing
+      :stop => :stopping
+    }
   }
 
   if @is_under_way and @subject?.source != position { return :resting }

@@ -11,7 +11,7 @@ pub fn restarts_after(attempt: Attempt) -> List<Restart> {
   spec start = attempt.start.machines
   spec services = attempt.start.services
   spec drained = safety.end(start, attempt.moves)
-  spec stops = attempt.moves.filter(move => move.to is none)
+  spec stops = attempt.moves.filter(move => move.kind is not :transfer(_))
   claim if attempt.is_offered() {
     result.map(it => it.replica) == stops.map(it => it.replica)
   } else {
@@ -90,6 +90,11 @@ proof fn stopped_were_on_the_source(attempt: Attempt, stopped: [Replica]) {
 
   claim every one: Replica {
     stopped.count(it => it == one) <= start[attempt.source].replicas.count(it => it == one)
+  }
+
+  prove every one: Replica {
+    stopped.count(it => it == one)
+      == attempt.moves.count(move => move.kind is not :transfer(_) and move.replica == one)
   }
 
   prove every one in stopped { start[attempt.source].replicas.has(one) }

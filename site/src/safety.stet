@@ -141,7 +141,7 @@ pub spec fn are_same_machines(before: [Machine], after: [Machine]) -> Bool {
 // During a move, the target has gained the replica and the source still has it. Afterward the
 // source has lost it. Nothing else changes.
 pub spec fn starts_then_stops(before: [Machine], source: Int, move: Move) -> Bool {
-  (if move.to is some(target) { target < before.size and target != source } else { true })
+  (if move.kind is :transfer(target) { target < before.size and target != source } else { true })
     and move.during.size == before.size
     and move.after.size == before.size
     and every at in 0..before.size {
@@ -152,7 +152,7 @@ pub spec fn starts_then_stops(before: [Machine], source: Int, move: Move) -> Boo
           middle.replicas == first.replicas and any i in 0..first.replicas.size {
             first.replicas[i] == move.replica and last.replicas == first.replicas.without(i)
           }
-        } else if move.to == at {
+        } else if move.kind is :transfer(target) and target == at {
           not first.is_closed
             and middle.replicas == first.replicas + [move.replica]
             and last == middle
@@ -174,7 +174,7 @@ pub spec fn loses_only_stopped(start: [Machine], later: [Machine], moves: [Move]
   every replica: Replica {
     times_placed(later, replica)
       == times_placed(start, replica)
-        - moves.count(move => move.to is none and move.replica == replica)
+        - moves.count(move => move.kind is not :transfer(_) and move.replica == replica)
   }
 }
 
@@ -247,11 +247,12 @@ pub spec fn is_safe_move(before: [Machine], source: Int, move: Move, services: S
     and are_safe(move.during, services)
     and are_safe(move.after, services)
     and has_minimum(move.after, move.replica.service, services)
-    and match move.to {
-      some(target) => not is_ticked(move.replica, services)
+    and match move.kind {
+      :transfer(target) => not is_ticked(move.replica, services)
         and is_tightest_fit(before, source, target, move.replica, services)
-      none => is_ticked(move.replica, services)
-        or has_nowhere_to_go(before, source, move.replica, services)
+      :pause => not is_ticked(move.replica, services)
+        and has_nowhere_to_go(before, source, move.replica, services)
+      :stop => is_ticked(move.replica, services)
     }
 }
 

@@ -75,14 +75,13 @@ view Hint() {
 
 view Caption(subject: Subject) {
   if rehearsal.move is some(move) {
-    title = wording.move_title(move, subject.attempt.start.services)
-    <h2>"Move {rehearsal.scene} of {rehearsal.move_count}: {title}"</h2>
-    if move.to is none and subject.is_round {
-      <p>"It stops with no replacement, and starts again once {subject.name} is back."</p>
-    } else if move.to is none {
-      <p>"It stops with no replacement, and stays stopped until you place it again."</p>
-    } else {
+    <h2>"Move {rehearsal.scene} of {rehearsal.move_count}: {wording.move_title(move)}"</h2>
+    if move.kind is :transfer(_) {
       <p>"It occupies both machines until its replacement has started."</p>
+    } else if subject.is_round {
+      <p>"It stops with no replacement, and starts again once {subject.name} is back."</p>
+    } else {
+      <p>"It stops with no replacement, and stays stopped until you place it again."</p>
     }
   } else if subject.attempt.stuck is some(stuck) {
     <h2>"Here {stuck.replica.label()} gets stuck"</h2>

@@ -36,16 +36,20 @@ pub fn headline(attempts: [Attempt]) -> Text {
   "Plans found for {planned} of {attempts.size.with_noun("machine", "machines")}"
 }
 
-pub fn move_title(move: Move, services: Services) -> Text {
-  if move.replica.stops_with_machine(services) { return "Stop {move.replica.label()}" }
-  target = move.to else return "Pause {move.replica.label()}"
-  "{move.replica.label()} → {move.after[target].name}"
+pub fn move_title(move: Move) -> Text {
+  match move.kind {
+    :transfer(target) => "{move.replica.label()} → {move.after[target].name}"
+    :pause => "Pause {move.replica.label()}"
+    :stop => "Stop {move.replica.label()}"
+  }
 }
 
-pub fn instruction(move: Move, source: Str, services: Services) -> Text {
-  if move.replica.stops_with_machine(services) { return "It stops with {source}, and isn't moved." }
-  target = move.to else return "No machine can take it at this point, so stop it on {source}."
-  "Start on {move.after[target].name}. Once it's up, stop on {source}."
+pub fn instruction(move: Move, source: Str) -> Text {
+  match move.kind {
+    :transfer(target) => "Start on {move.after[target].name}. Once it's up, stop on {source}."
+    :pause => "No machine can take it at this point, so stop it on {source}."
+    :stop => "It stops with {source}, and isn't moved."
+  }
 }
 
 pub data Check { text: Text, is_warning: Bool = false }
@@ -56,7 +60,7 @@ pub fn checks(move: Move, source: Str, services: Services) -> List<Check> {
     == (safety.running(move.after, move.replica.service) == 0)
 
   left = still_running(move, source, services)
-  target = move.to else return [left]
+  target = move.target() else return [left]
   [Check { text: load(move.during[target], services) }, left]
 }
 
@@ -101,7 +105,7 @@ fn move_steps(plan: Attempt) -> Text {
   (source, services) = (plan.machine().name, plan.start.services)
   var text = ""
   for at, move in plan.moves {
-    text.add("\n{at + 1}. {move_title(move, services)}\n   - {instruction(move, source, services)}")
+    text.add("\n{at + 1}. {move_title(move)}\n   - {instruction(move, source)}")
     for check in checks(move, source, services) { text.add("\n   - {check.text}") }
   }
 
