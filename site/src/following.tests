@@ -4,8 +4,8 @@ import ./cluster { Cluster, Replica }
 import ./drain { attempt_drain }
 import ./fixtures { Sketch, replica }
 import ./resources { figure }
+import ./runbook { drain_runbook, upgrade_runbook }
 import ./upgrade { plan_upgrade }
-import ./wording
 
 fn running_copies(cluster: Cluster) -> List<Text> {
   cluster.machines.flat_map(machine => machine.replicas.map(it => it.label())).sorted()
@@ -121,7 +121,7 @@ test "every step of a runbook is safe and true, and the same copies run at its e
     for source, machine in board.cluster.machines {
       plan = attempt_drain(board, source, true)
       if not plan.is_offered() { continue }
-      runbook = wording.runbook(plan)
+      runbook = drain_runbook(plan)
       _ = kinds.add((follow(runbook, board.cluster, machine.name), machine.is_closed))
     }
   }
@@ -159,7 +159,7 @@ test "following an upgrade's runbook is safe, and deals with every waiting machi
     board = sketch.board()
     plan = plan_upgrade(board, seed % 3 > 0)
     if plan.rounds.is_empty() { continue }
-    runbook = wording.upgrade_runbook(plan)
+    runbook = upgrade_runbook(plan)
     (found, not_found) = runbook.cut_text("\n\n## No plan found\n\n")
     var cluster = board.cluster
     for at, text in found.split_text("\n\n## Round ").list()[1..] {

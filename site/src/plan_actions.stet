@@ -4,14 +4,14 @@ import widgets/toasts
 import ./edits
 import ./rehearsal { Subject }
 import ./rounds { Round }
+import ./runbook { drain_runbook, upgrade_runbook }
 import ./store
 import ./unbroken { Unbroken }
 import ./upgrade { Upgrade }
-import ./wording
 
 pub view PlanActions(subject: Subject) {
   <footer>
-    <CopyButton on.click={copy_runbook(wording.runbook(subject.attempt))}/>
+    <CopyButton on.click={copy_runbook(drain_runbook(subject.attempt))}/>
     <button
       data-tip="Makes these moves on the board, and closes {subject.name} for its upgrade."
       on.click={apply(subject)}
@@ -23,7 +23,7 @@ pub view PlanActions(subject: Subject) {
 }
 
 pub view UpgradeActions(plan: Upgrade) {
-  <footer><CopyButton on.click={copy_runbook(wording.upgrade_runbook(plan))}/></footer>
+  <footer><CopyButton on.click={copy_runbook(upgrade_runbook(plan))}/></footer>
 }
 
 pub view RecordButton(round: Round) {

@@ -4,11 +4,11 @@ import ./cluster { Machine }
 import ./drain { Attempt }
 import ./machine_card { VerdictIcon }
 import ./machine_menu { set_closed }
-import ./move_list { MoveList, RestartList }
 import ./plan_actions { PlanActions }
 import ./player { Player }
 import ./rehearsal { Subject }
 import ./remedy_list { RemedyList }
+import ./step_list { StepList }
 import ./store
 import ./stuck_report { Caveat, StuckReport }
 import ./wording
@@ -41,8 +41,7 @@ pub view PlanPanel(subject: Subject) {
           }
         </h3>
         <Player/>
-        <MoveList subject={subject}/>
-        <RestartList subject={subject}/>
+        <StepList subject={subject}/>
       }
     </div>
     if @attempt.is_offered() { <PlanActions subject={subject}/> }

@@ -5,6 +5,7 @@ import ./board { Board }
 import ./drain { attempt_drain }
 import ./fixtures { Sketch }
 import ./remedies { find_remedies, find_upgrade_remedies }
+import ./runbook { drain_runbook, upgrade_runbook }
 import ./upgrade { plan_upgrade }
 import ./wording
 
@@ -14,7 +15,7 @@ fn advice(board: Board, may_pause: Bool) -> Text {
   for source in 0..board.cluster.machines.size {
     attempt = attempt_drain(board, source, may_pause)
     lines.push(wording.badge(attempt))
-    if attempt.is_offered() { lines.push(wording.runbook(attempt)) }
+    if attempt.is_offered() { lines.push(drain_runbook(attempt)) }
     stuck = attempt.stuck else continue
     lines.push(stuck.replica.label())
     lines.push(wording.stuck_reason(stuck, attempt.moves.size, attempt.start))
@@ -22,7 +23,7 @@ fn advice(board: Board, may_pause: Bool) -> Text {
   }
 
   plan = plan_upgrade(board, may_pause)
-  if not plan.rounds.is_empty() { lines.push(wording.upgrade_runbook(plan)) }
+  if not plan.rounds.is_empty() { lines.push(upgrade_runbook(plan)) }
   lines.append(find_upgrade_remedies(board, plan, may_pause).map(wording.remedy))
   lines.join("\n")
 }

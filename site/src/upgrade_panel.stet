@@ -1,10 +1,10 @@
 // What "Plan the upgrade" opens: the rounds, and the machines that got none.
-import ./move_list { MoveList, RestartList }
 import ./plan_actions { RecordButton, UpgradeActions }
 import ./plan_panel { CloseButton, Outcome }
 import ./rehearsal
 import ./remedy_list { UpgradeRemedyList }
 import ./rounds { Round }
+import ./step_list { StepList }
 import ./stuck_report { Caveat, StuckReport }
 import ./unbroken { Unbroken }
 import ./upgrade { Upgrade }
@@ -55,10 +55,7 @@ view RoundRow(round: Round, is_first: Bool) {
       " "
       <Outcome attempt={round.drain}/>
     </button>
-    if @is_chosen and rehearsal.subject is some(subject) {
-      <MoveList subject={subject}/>
-      <RestartList subject={subject}/>
-    }
+    if @is_chosen and rehearsal.subject is some(subject) { <StepList subject={subject}/> }
     if is_first { <RecordButton round={round}/> }
   </li>
 }

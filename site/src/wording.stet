@@ -6,7 +6,7 @@ import ./edits
 import ./moves { Move }
 import ./remedies { Remedy }
 import ./resources { Resource, figure }
-import ./restarts { Restart, restarts_after }
+import ./restarts { Restart }
 import ./rounds { Round }
 import ./safety
 import ./upgrade { Upgrade }
@@ -44,7 +44,7 @@ pub fn move_title(move: Move) -> Text {
   }
 }
 
-pub fn instruction(move: Move, source: Str) -> Text {
+pub fn move_instruction(move: Move, source: Str) -> Text {
   match move.kind {
     :transfer(target) => "Start on {move.after[target].name}. Once it's up, stop on {source}."
     :pause => "No machine can take it at this point, so stop it on {source}."
@@ -55,20 +55,20 @@ pub fn instruction(move: Move, source: Str) -> Text {
 pub data Check { text: Text, is_warning: Bool = false }
 
 // The figures that show a move to be safe, or a warning that it takes a service down.
-pub fn checks(move: Move, source: Str, services: Services) -> List<Check> {
+pub fn move_checks(move: Move, source: Str, services: Services) -> List<Check> {
   claim (any check in result { check.is_warning })
     == (safety.running(move.after, move.replica.service) == 0)
 
   left = still_running(move, source, services)
   target = move.target() else return [left]
-  [Check { text: load(move.during[target], services) }, left]
+  [load(move.during[target], services), left]
 }
 
-fn load(machine: Machine, services: Services) -> Text {
+fn load(machine: Machine, services: Services) -> Check {
   readings = Resource.all.map(
     it => "{figure(machine.used(it, services))} / {it.quantity(machine.capacity.thousandths(it))}"
   )
-  "{machine.name} reaches {readings.join(" and ")}"
+  Check { text: "{machine.name} reaches {readings.join(" and ")}" }
 }
 
 fn still_running(move: Move, source: Str, services: Services) -> Check {
@@ -87,43 +87,10 @@ pub fn restart_title(restart: Restart, source: Str) -> Text {
   "Start {restart.replica.label()} on {source}"
 }
 
-pub fn restart_checks(restart: Restart, source: Size, services: Services) -> List<Text> {
+pub fn restart_checks(restart: Restart, source: Size, services: Services) -> List<Check> {
   name = restart.replica.service
   running = Cluster { services, machines: restart.after }.running(name)
-  [load(restart.after[source], services), "{name} is back to {running} running"]
-}
-
-// A plan in Markdown, to paste into a ticket.
-pub fn runbook(plan: Attempt) -> Text {
-  require plan.is_offered()
-
-  restarts = restart_steps(plan, "##", plan.moves.size + 1)
-  "# Draining {plan.machine().name}\n{move_steps(plan)}{restarts}"
-}
-
-fn move_steps(plan: Attempt) -> Text {
-  (source, services) = (plan.machine().name, plan.start.services)
-  var text = ""
-  for at, move in plan.moves {
-    text.add("\n{at + 1}. {move_title(move)}\n   - {instruction(move, source)}")
-    for check in checks(move, source, services) { text.add("\n   - {check.text}") }
-  }
-
-  text
-}
-
-fn restart_steps(plan: Attempt, heading_mark: Str, first_number: Int) -> Text {
-  (source, restarts) = (plan.machine().name, restarts_after(plan))
-  if restarts.is_empty() { return "" }
-  var text = "\n\n{heading_mark} {restarts_heading(source)}\n"
-  for at, restart in restarts {
-    text.add("\n{first_number + at}. {restart_title(restart, source)}")
-    for check in restart_checks(restart, plan.source, plan.start.services) {
-      text.add("\n   - {check}")
-    }
-  }
-
-  text
+  [load(restart.after[source], services), Check { text: "{name} is back to {running} running" }]
 }
 
 pub fn upgrade_heading(plan: Upgrade) -> Text {
@@ -142,28 +109,6 @@ pub fn round_title(round: Round) -> Text { "Round {round.number()}: {round.drain
 pub fn upgrade_title(machine: Str) -> Text { "Upgrade {machine}" }
 
 pub const upgrade_instruction = "Close it, upgrade it and reopen it."
-
-pub fn upgrade_runbook(plan: Upgrade) -> Text {
-  require not plan.rounds.is_empty()
-
-  var text = "# Upgrade plan\n\n{upgrade_heading(plan)}"
-  if tray_warning(plan) is some(warning) { text.add("\n\n{warning}") }
-  for round in plan.rounds {
-    (name, number) = (round.drain.machine().name, round.drain.moves.size + 1)
-    text.add("\n\n## {round_title(round)}\n{move_steps(round.drain)}")
-    text.add("\n{number}. {upgrade_title(name)}\n   - {upgrade_instruction}")
-    text.add(restart_steps(round.drain, "###", number + 1))
-  }
-
-  if plan.stuck.is_empty() { return text }
-  text.add("\n\n## No plan found\n")
-  for attempt in plan.stuck {
-    stuck = attempt.stuck else panic("a machine with a plan got no round")
-    text.add("\n- {attempt.machine().name}: {stuck.replica.label()} got stuck")
-  }
-
-  "{text}\n\nA plan may still exist."
-}
 
 pub fn stuck_reason(stuck: Stuck, moves_made: Int, cluster: Cluster) -> Text {
   name = stuck.replica.service
