@@ -1,8 +1,9 @@
-import json
 import test_tabs { css, open_tab, role, wait }
 import ./cluster { Replica }
-import ./fixtures { cluster_of, machine, service }
-import ./reading { badges, choose, copies_on, meters }
+import ./support/clicking { choose }
+import ./support/fixtures { cluster_of, machine, service }
+import ./support/opening { open_board }
+import ./support/reading { badges, copies_on, meters }
 
 with test_tabs
 
@@ -77,8 +78,7 @@ test "a board of 50 machines and 600 copies can be planned and changed" {
       List.filled_by(12, i => Replica { service: "s{i}", number: at + 1 })
   }
 
-  tab = open_tab("/")
-  tab.store(:unsent, "drain-board", json.encode(large))
+  tab = open_board(large)
   tab.click("m0: Drains in 12 moves")
   tab.click("Apply to board")
   expect ["m0", "m1", "m3", "m4"].map(name => copies_on(tab, name).size) == [0, 16, 16, 12]

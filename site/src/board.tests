@@ -1,5 +1,5 @@
 import json
-import ./fixtures { cluster_of, machine, replica, service }
+import ./support/fixtures { cluster_of, machine, service }
 
 fn board_with(machines: List<Machine>) -> Board {
   api = service("api", 2, 0.1, copies: 3)

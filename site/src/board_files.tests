@@ -1,6 +1,9 @@
+import json
 import test_tabs { css, open_tab }
-import ./fixtures { cluster_of, machine, service }
-import ./reading { badges, copies_on, open_file }
+import ./support/clicking { open_file }
+import ./support/fixtures { cluster_of, machine, service }
+import ./support/reading { badges, copies_in_tray, copies_on }
+import ./support/storing { saved_key, store_text }
 
 with test_tabs
 
@@ -25,7 +28,7 @@ test "a downloaded board opens again after the board has been cleared" {
 test "a file that's written by hand opens, and Undo brings back the old board" {
   tab = open_tab("/")
   open_file(tab, by_hand)
-  expect copies_on(tab, "a") == ["api #1"] and tab.texts(css(".tray .tile b")) == ["api #2"]
+  expect copies_on(tab, "a") == ["api #1"] and copies_in_tray(tab) == ["api #2"]
   tab.click("Undo")
   expect badges(tab).size == 6
 }
@@ -54,12 +57,12 @@ test "a bad file is refused with the reason, and the board stays" {
 
 test "a saved board that can't be read isn't silently swapped for the example" {
   tab = open_tab("/")
-  tab.store(:unsent, "drain-board", by_hand.replace("0.5", "9"))
+  store_text(tab, by_hand.replace("0.5", "9"))
   tab.reload()
   expect tab.has_text(css("main .alert"), "couldn't be read") and badges(tab).size == 6
   tab.click("start your own board")
   expect tab.count(css("main .alert")) == 0
-    and tab.stored(:unsent, "drain-board.unread") is not none
+    and tab.stored(:unsent, "{saved_key}.unread") is not none
 }
 
 test "services that come without colors get different ones" {

@@ -1,5 +1,5 @@
 import ./cluster { Service }
-import ./fixtures { cluster_of, machine, service }
+import ./support/fixtures { cluster_of, machine, service }
 
 // Drains the first machine, and returns a line for each move and for the copy that got stuck.
 fn drain_first(

@@ -1,11 +1,12 @@
 // Where a dragged copy ends up, going by what's under the pointer when it's let go.
-import json
 import random
 import test_tabs { BoundingBox, BrowserTab, css, open_blank_tab, open_tab, wait }
-import ./carrying { Point, card, copies_in_sight, holds, let_go, lift, move_to, tile }
 import ./cluster { Cluster, Machine }
-import ./fixtures { agent_pair, cloud_name, cluster_of, machine, replica, service }
-import ./reading { copies_on, open_board }
+import ./support/carrying { Point, card, copies_in_sight, holds, let_go, lift, move_to, tile }
+import ./support/fixtures { agent_pair, cloud_name, cluster_of, machine, replica, service }
+import ./support/opening { open_board }
+import ./support/reading { copies_on }
+import ./support/storing { store_board, stored_text }
 
 with test_tabs
 
@@ -141,16 +142,16 @@ test "on drawn boards, a copy ends on what's seen under the pointer, or else sta
 
   var landed = 0, stayed = 0
   for _ in 0..3 {
-    tab.store(:unsent, "drain-board", json.encode(roomy_board(edit dice)))
+    store_board(tab, roomy_board(edit dice))
     for _ in 0..8 {
       labels = copies_in_sight(tab, window) + tab.texts(css(".tray li:first-child b"))
       label = labels[dice.below(labels.size)]
-      before = tab.stored(:unsent, "drain-board")
+      before = stored_text(tab)
       if drag_anywhere(tab, label, window, by_finger, edit dice) is some(place) {
         expect tab.texts(css("main [aria-label='{place}'] .tile b")).has(label)
         landed += 1
       } else {
-        expect tab.stored(:unsent, "drain-board") == before
+        expect stored_text(tab) == before
         stayed += 1
       }
     }

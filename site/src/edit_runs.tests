@@ -4,7 +4,7 @@ import random
 import ./board { Board }
 import ./cluster { Cluster, Count }
 import ./edits
-import ./fixtures { Sketch }
+import ./support/fixtures { Sketch }
 import ./form_edits { ServiceFields }
 
 // A service is known by its place in the list, so renaming one changes only `names`. A rule is a

@@ -1,6 +1,6 @@
 import ./board { Board }
 import ./drain { attempt_drain }
-import ./fixtures { Sketch, cluster_of, machine, placement, replica, service }
+import ./support/fixtures { Sketch, cluster_of, machine, placement, replica, service }
 
 fn sample() -> Board {
   Board.of(

@@ -1,6 +1,8 @@
 import test_tabs { BrowserTab, css, open_tab, wait }
-import ./carrying { card, let_go, lift, tile }
-import ./reading { badges, choose, copies_on, meters }
+import ./support/carrying { card, let_go, lift, tile }
+import ./support/clicking { choose }
+import ./support/reading { badges, copies_in_tray, copies_on, meters }
+import ./support/storing { stored_text }
 
 with test_tabs
 
@@ -30,7 +32,7 @@ test "while a copy is held, each other machine says whether it fits, and Escape 
   expect tab.texts(css(".welcome"))
     == ["clashes with redis #1", "fits here", "fits here", "2 GiB short", "2 GiB short"]
   tab.press("escape")
-  expect tab.count(css(".welcome")) == 0 and tab.stored(:unsent, "drain-board") is none
+  expect tab.count(css(".welcome")) == 0 and stored_text(tab) is none
 }
 
 test "a copy in the tray isn't running, which can block the drain of another" {
@@ -45,11 +47,10 @@ test "a copy in the tray isn't running, which can block the drain of another" {
 
 test "Place for me rehouses what it can of a removed machine, and says what's left" {
   tab = open_tab("/")
-  tab.click("Options for birch")
-  tab.click("Remove")
-  expect tab.texts(css(".tray .tile b")) == ["postgres #2", "api #2", "worker #1"]
+  choose(tab, "birch", "Remove")
+  expect copies_in_tray(tab) == ["postgres #2", "api #2", "worker #1"]
   tab.click("Place for me")
-  expect tab.texts(css(".tray .tile b")) == ["postgres #2"]
+  expect copies_in_tray(tab) == ["postgres #2"]
   expect tab.is_visible("No place was found for 1 copy.")
 }
 
@@ -58,7 +59,7 @@ test "the tray gets a drop even when a machine is hidden behind it" {
   tab.resize(1280, 630)
   expect tab.bounding_box(css(".tray ul")).overlaps(tab.bounding_box(css("[aria-label=hazel] ul")))
   drag(tab, "api #1", "Not placed")
-  expect tab.texts(css(".tray .tile b")) == ["api #1"]
+  expect copies_in_tray(tab) == ["api #1"]
 }
 
 test "a rehearsal that interrupts a drag leaves no copy held" {
@@ -68,7 +69,7 @@ test "a rehearsal that interrupts a drag leaves no copy held" {
   tab.press("j")
   wait(1s)
   expect tab.is_visible("Move 1 of 3: search #2 → hazel") and tab.count(css(".welcome")) == 0
-  expect tab.stored(:unsent, "drain-board") is none
+  expect stored_text(tab) is none
 }
 
 test "a copy can be moved by the keys, and lands where its gap was" {
@@ -99,7 +100,7 @@ test "the keys can't stop a copy by moving it to a tray that isn't shown" {
   held = tab.bounding_box(css("main .tile b", text: "postgres #1"))
   expect tab.is_visible("Not placed") and held.overlaps(tab.bounding_box(css(".tray")))
   tab.press("space")
-  expect tab.texts(css(".tray .tile b")) == ["postgres #1"]
+  expect copies_in_tray(tab) == ["postgres #1"]
 }
 
 test "a drag that Escape cancels changes nothing, and the mouse and the keys still move copies" {

@@ -2,7 +2,7 @@
 import ./board { Board }
 import ./cluster { Cluster, Replica }
 import ./drain { attempt_drain }
-import ./fixtures { Sketch, replica }
+import ./support/fixtures { Sketch, replica }
 import ./resources { figure }
 import ./runbook { drain_runbook, upgrade_runbook }
 import ./upgrade { plan_upgrade }

@@ -1,6 +1,6 @@
 import ./board { Board }
 import ./drain { attempt_drain }
-import ./fixtures { Sketch }
+import ./support/fixtures { Sketch }
 
 // Returns the forecasts, once each has been compared with a real attempt.
 fn checked_forecasts(board: Board, may_pause: Bool) -> List<Int?> {

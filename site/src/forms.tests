@@ -1,7 +1,7 @@
 // A form saves what was changed in it, and nothing else.
 import test_tabs { BrowserTab, css, open_tab, role }
 import ./example { example_board }
-import ./reading { choose }
+import ./support/clicking { choose }
 
 with test_tabs
 

@@ -1,9 +1,11 @@
 // Upgrades of 50 machines and 600 copies. `stet profile` of this file times each panel's opening.
 import test_tabs { css }
 import ./cluster { Cluster, Count, Replica }
-import ./fixtures { cluster_of, machine, service }
-import ./reading { choose, choose_round, copies_on, open_upgrade, panel_title }
 import ./resources { Amount }
+import ./support/clicking { choose, choose_round }
+import ./support/fixtures { cluster_of, machine, service }
+import ./support/opening { open_upgrade }
+import ./support/reading { copies_on, panel_title }
 
 with test_tabs
 

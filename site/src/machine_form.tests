@@ -1,5 +1,6 @@
 import test_tabs { BrowserTab, css, open_tab }
-import ./reading { badges, choose, copies_on, meters }
+import ./support/clicking { choose }
+import ./support/reading { badges, copies_on, meters }
 
 with test_tabs
 

@@ -1,8 +1,11 @@
 // Marking machines as upgraded, or as waiting.
 import test_tabs { css, open_tab }
 import ./cluster { Machine }
-import ./fixtures { roomy_pair, roomy_trio }
-import ./reading { badges, choose, copies_on, open_board, open_file, ticked, upgraded }
+import ./support/clicking { choose, open_file }
+import ./support/fixtures { roomy_pair, roomy_trio }
+import ./support/opening { open_board }
+import ./support/reading { badges, copies_on, ticked, upgraded }
+import ./support/storing { saved_key, stored_text }
 
 with test_tabs
 
@@ -40,11 +43,11 @@ test "a form that was open keeps a mark that another tab has set" {
 test "starting a new upgrade lifts every mark and changes nothing else, in one step" {
   tab = open_tab("/")
   choose(tab, "elm", "Close to new copies")
-  before = tab.stored(:unsent, "drain-board")
+  before = stored_text(tab)
   for name in ["birch", "elm"] { choose(tab, name, "Mark as upgraded") }
   tab.click("Board")
   tab.click("Start a new upgrade")
-  expect upgraded(tab).is_empty() and tab.stored(:unsent, "drain-board") == before
+  expect upgraded(tab).is_empty() and stored_text(tab) == before
   tab.click("Undo")
   expect upgraded(tab) == ["birch", "elm"]
 }
@@ -116,7 +119,7 @@ const unmarked = `{"services":{"web":{"needs":{"memory":2.000,"processors":1.000
 
 test "a board that was saved before there were marks opens, with every machine waiting" {
   tab = open_tab("/")
-  tab.store(each(:unsent, :local), "drain-board", unmarked)
+  tab.store(each(:unsent, :local), saved_key, unmarked)
   tab.reload()
   expect badges(tab) == ["Drains in 1 move", "Empty"] and upgraded(tab).is_empty()
 }

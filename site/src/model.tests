@@ -3,7 +3,7 @@
 import ./board { Board }
 import ./cluster { Cluster, Machine, Replica }
 import ./drain { Attempt, Reason, Verdict, attempt_drain }
-import ./fixtures { Sketch }
+import ./support/fixtures { Sketch }
 import ./upgrade { plan_upgrade }
 
 fn total(cluster: Cluster, replicas: [Replica]) -> (Int, Int) {

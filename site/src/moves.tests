@@ -1,4 +1,4 @@
-import ./fixtures { cluster_of, machine, placement, replica, service }
+import ./support/fixtures { cluster_of, machine, placement, replica, service }
 
 fn sample() -> Cluster {
   cluster_of(

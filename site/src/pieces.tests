@@ -1,4 +1,4 @@
-import ./fixtures { cluster_of, machine, replica, service }
+import ./support/fixtures { cluster_of, machine, replica, service }
 
 test "small copies of one color share a piece, and wide or moving ones keep their own" {
   var cluster = cluster_of(

@@ -2,8 +2,11 @@ import json
 import test_tabs { css, open_tab }
 import ./edits
 import ./example { example_board }
-import ./fixtures { cluster_of, machine, replica, service }
-import ./reading { badges, choose, copies_on }
+import ./support/clicking { choose }
+import ./support/fixtures { cluster_of, machine, replica, service }
+import ./support/opening { open_board }
+import ./support/reading { badges, copies_in_tray, copies_on }
+import ./support/storing { store_text, stored_text }
 
 with test_tabs
 
@@ -41,7 +44,7 @@ test "a paused copy waits in the tray" {
   tab.click("Let spare copies pause")
   tab.click("birch: Drains by pausing 1 copy")
   tab.click("Apply to board")
-  expect tab.texts(css(".tray .tile b")) == ["postgres #2"]
+  expect copies_in_tray(tab) == ["postgres #2"]
 }
 
 test "once a plan is lost, there's nothing to apply or to copy" {
@@ -75,9 +78,7 @@ test "each verdict has its own badge, and only a whole plan can be applied or co
     machine("d", 4, 1),
   ])
 
-  tab = open_tab("/")
-  tab.store(:unsent, "drain-board", json.encode(cluster))
-  tab.click("Let spare copies pause")
+  tab = open_board(cluster, may_pause: true)
   expect tab.is_visible("Plans found for 3 of 4 machines")
   tab.click("{name}: {words}")
   expect tab.attribute("{name}: {words}", "data-verdict") == verdict
@@ -94,8 +95,8 @@ test "a plan isn't applied over a change that another tab has just made" {
 
   // The plan pauses postgres #2, which is now the only one running.
   theirs = json.encode(example_board().edited(it => edits.unplace(edit it, replica("postgres #1"))))
-  tab.store(:unsent, "drain-board", theirs, is_heard: false)
+  store_text(tab, theirs, is_heard: false)
   tab.click("Apply to board")
   expect tab.is_visible("Another tab has changed the board, so that wasn't done.")
-  expect tab.stored(:unsent, "drain-board") == theirs
+  expect stored_text(tab) == theirs
 }

@@ -1,6 +1,6 @@
 import test_tabs { css, open_tab }
-import ./fixtures { roomy_pair }
-import ./reading { open_board }
+import ./support/fixtures { roomy_pair }
+import ./support/opening { open_board }
 
 with test_tabs
 

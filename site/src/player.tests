@@ -1,5 +1,6 @@
 import test_tabs { BrowserTab, css, open_tab, wait }
-import ./reading { choose, copies_on, meters }
+import ./support/clicking { choose }
+import ./support/reading { caption, copies_on, meters }
 
 with test_tabs
 
@@ -9,12 +10,10 @@ fn open_elm() -> BrowserTab {
   tab
 }
 
-fn heading(tab: BrowserTab) -> Text { tab.texts(css(".summary h2")).join("") }
-
 test "during a move, the copy is on both machines and in both meters" {
   tab = open_elm()
   tab.click("Step forward")
-  expect heading(tab) == "Move 1 of 3: search #2 → hazel"
+  expect caption(tab) == "Move 1 of 3: search #2 → hazel"
   expect tab.texts(css("[aria-label=elm] [data-role=leaving] b")) == ["search #2"]
   expect tab.texts(css("[aria-label=hazel] [data-role=starting] b")) == ["search #2"]
   expect meters(tab, "elm") == ["26 / 32 GiB", "9 / 12 CPU"]
@@ -30,10 +29,10 @@ test "a rehearsal plays to an empty machine, and leaves the board as it was" {
   tab = open_elm()
   tab.click("Rehearse")
   wait(7s)
-  expect heading(tab) == "elm would be empty" and copies_on(tab, "elm").is_empty()
+  expect caption(tab) == "elm would be empty" and copies_on(tab, "elm").is_empty()
   tab.click("Step forward")
   tab.click("Step back")
-  expect heading(tab) == "Move 3 of 3: api #4 → cedar"
+  expect caption(tab) == "Move 3 of 3: api #4 → cedar"
   tab.click("Back to the board")
   expect copies_on(tab, "elm") == ["search #2", "worker #2", "api #4"]
 }
@@ -44,7 +43,7 @@ test "holding a rehearsal, or picking a move, stops it there" {
   wait(3s)
   tab.click(each("Hold", css(".moves li:nth-child(2) button")))
   wait(10s)
-  expect heading(tab) == "Move 2 of 3: worker #2 → maple"
+  expect caption(tab) == "Move 2 of 3: worker #2 → maple"
 }
 
 test "a rehearsal doesn't run on into another machine's plan" {
@@ -52,7 +51,7 @@ test "a rehearsal doesn't run on into another machine's plan" {
   tab.click("Rehearse")
   tab.click("maple: Drains in 2 moves")
   wait(10s)
-  expect heading(tab) == "Plans found for 4 of 6 machines"
+  expect caption(tab) == "Plans found for 4 of 6 machines"
 }
 
 test "the board marks each copy that would get stuck" {
@@ -78,5 +77,5 @@ test "a change to the board stops a rehearsal, and rewinds the new plan" {
   tab.click("Rehearse")
   tab.click("Undo")
   wait(3s)
-  expect heading(tab) == "Plans found for 4 of 6 machines" and tab.is_visible("Draining elm")
+  expect caption(tab) == "Plans found for 4 of 6 machines" and tab.is_visible("Draining elm")
 }

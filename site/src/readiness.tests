@@ -1,9 +1,10 @@
 // When the page calls a machine ready for its upgrade.
-import json
 import test_tabs { css, open_tab }
 import ./drain { attempt_drain }
-import ./fixtures { Sketch, roomy_pair }
-import ./reading { badges, open_board }
+import ./support/fixtures { Sketch, roomy_pair }
+import ./support/opening { open_board }
+import ./support/reading { badges }
+import ./support/storing { store_board }
 
 with test_tabs
 
@@ -36,7 +37,7 @@ test "on any board, no plan sends a copy to a machine that's called ready" {
     machines = board.cluster.machines
     attempts = List.filled_by(machines.size, source => attempt_drain(board, source, false))
     targets = attempts.flat_map(attempt => attempt.moves.filter_map(move => move.target()))
-    tab.store(:unsent, "drain-board", json.encode(board))
+    store_board(tab, board.cluster)
     for at, machine in machines {
       tab.click(css("#badge-{at}"))
       is_called_ready = tab.has_text(css("body"), "ready for its upgrade")

@@ -4,11 +4,13 @@ import test_tabs { BrowserTab, css, open_tab, wait }
 import ./cluster { Machine }
 import ./edits
 import ./example { example_board }
-import ./fixtures { agent_pair, cluster_of, db_pair, machine, roomy_trio, service }
-import ./reading {
-  badges, choose, choose_round, copied_runbook, copies_on, open_file, open_upgrade, panel_title,
-  round_outcomes, round_titles, steps, upgraded,
+import ./support/clicking { choose, choose_round, copied_runbook, open_file }
+import ./support/fixtures { agent_pair, cluster_of, db_pair, machine, roomy_trio, service }
+import ./support/opening { open_upgrade }
+import ./support/reading {
+  badges, copies_on, panel_title, round_outcomes, round_titles, steps, upgraded,
 }
+import ./support/storing { store_text, stored_text }
 
 with test_tabs
 
@@ -70,7 +72,7 @@ test "a round is recorded with its restarts as one change, whichever is being re
   expect tab.count(css(".tray .tile")) == 0 and tab.is_focused(css("#plan-title"))
   expect panel_title(tab) == "Rounds found for 1 of 1 waiting machine"
   tab.click("Undo")
-  expect tab.stored(:unsent, "drain-board") == json.encode(db_pair()) and tab.is_disabled("Undo")
+  expect stored_text(tab) == json.encode(db_pair()) and tab.is_disabled("Undo")
 }
 
 test "a ticked copy stops for its machine's round, and is back there once that's recorded" {
@@ -97,10 +99,10 @@ test "recording reopens the round's own machine, and no other" {
 test "a round isn't recorded over a change that another tab has just made" {
   tab = open_example()
   theirs = json.encode(example_board().edited(it => edits.set_upgraded(edit it, "maple", true)))
-  tab.store(:unsent, "drain-board", theirs, is_heard: false)
+  store_text(tab, theirs, is_heard: false)
   tab.click("Record cedar as done")
   expect tab.is_visible("Another tab has changed the board, so that wasn't done.")
-  expect tab.stored(:unsent, "drain-board") == theirs and upgraded(tab) == ["maple"]
+  expect stored_text(tab) == theirs and upgraded(tab) == ["maple"]
 }
 
 test "two tabs take turns at recording the same upgrade" {

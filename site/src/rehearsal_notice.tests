@@ -2,9 +2,10 @@
 import random
 import test_tabs { css }
 import ./cluster { Cluster }
-import ./fixtures { cloud_name, cluster_of, machine, service, twelve_machines }
-import ./reading { choose_round, upgraded }
-import ./sight { Screen, open_screen }
+import ./support/clicking { choose_round }
+import ./support/fixtures { cloud_name, cluster_of, machine, service, twelve_machines }
+import ./support/reading { upgraded }
+import ./support/sight { Screen, open_screen }
 
 with test_tabs
 

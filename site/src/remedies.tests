@@ -1,5 +1,5 @@
 import ./cluster { Count }
-import ./fixtures { Sketch, cluster_of, machine, replica, service }
+import ./support/fixtures { Sketch, cluster_of, machine, replica, service }
 
 fn sample(web_minimum: Count) -> Board {
   services = [

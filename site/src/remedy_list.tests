@@ -3,11 +3,15 @@ import test_tabs { css, open_tab }
 import ./cluster { Machine }
 import ./edits
 import ./example { example_board }
-import ./fixtures { agent_pair, cluster_of, db_pair, lopsided_pair, machine, replica, service }
-import ./reading {
-  badges, choose_round, copies_on, open_board, open_upgrade, panel_title, round_outcomes,
-  round_titles, steps,
+import ./support/clicking { choose_round }
+import ./support/fixtures {
+  agent_pair, cluster_of, db_pair, lopsided_pair, machine, replica, service,
 }
+import ./support/opening { open_board, open_upgrade }
+import ./support/reading {
+  badges, copies_in_tray, copies_on, panel_title, round_outcomes, round_titles, steps,
+}
+import ./support/storing { store_text, stored_text }
 
 with test_tabs
 
@@ -29,9 +33,9 @@ test "a suggested move isn't made once another tab has stopped that copy, or one
   tab.click("alder: No plan found")
   stopped = replica(each("redis #1", "redis #2"))
   theirs = json.encode(example_board().edited(it => edits.unplace(edit it, stopped)))
-  tab.store(:unsent, "drain-board", theirs, is_heard: false)
+  store_text(tab, theirs, is_heard: false)
   tab.click("Move redis #2 from hazel to cedar first")
-  expect tab.stored(:unsent, "drain-board") == theirs
+  expect stored_text(tab) == theirs
   expect tab.is_visible("Another tab has changed the board, so that wasn't done.")
 }
 
@@ -54,7 +58,7 @@ test "the suggestion to place copies leaves the ticked ones in the tray" {
   expect tab.texts(css(".remedy")) == ["Place the copies that aren't running"]
   tab.click("Place the copies that aren't running")
   expect copies_on(tab, "oak") == ["web #1", "web #2"]
-  expect tab.texts(css(".tray .tile b")) == ["logs #1"] and badges(tab)[0] == "Drains in 2 moves"
+  expect copies_in_tray(tab) == ["logs #1"] and badges(tab)[0] == "Drains in 2 moves"
 }
 
 test "a spare machine, or pausing, gives every waiting machine a round" {

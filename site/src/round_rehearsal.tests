@@ -1,13 +1,12 @@
 // Choosing a round, to see its steps and the board as it would then be.
-import test_tabs { BrowserTab, css, open_tab }
-import ./fixtures { db_pair, roomy_trio }
-import ./reading {
-  badges, choose, choose_round, copies_on, open_upgrade, round_titles, steps, upgraded,
-}
+import test_tabs { css, open_tab }
+import ./support/clicking { choose, choose_round }
+import ./support/fixtures { db_pair, roomy_trio }
+import ./support/opening { open_upgrade }
+import ./support/reading { badges, caption, copies_on, round_titles, steps, upgraded }
+import ./support/storing { stored_text }
 
 with test_tabs
-
-fn caption(tab: BrowserTab) -> Text { tab.texts(css(".summary h2")).join("") }
 
 test "a round shows its steps and its machine just emptied, and changes nothing" {
   tab = open_tab("/")
@@ -29,7 +28,7 @@ test "a round shows its steps and its machine just emptied, and changes nothing"
 
   tab.click(each("Back to the board", css(".round[aria-expanded=true]")))
   expect tab.texts(css(".machine")) == before and steps(tab).is_empty()
-  expect tab.is_disabled("Undo") and tab.stored(:unsent, "drain-board") is none
+  expect tab.is_disabled("Undo") and stored_text(tab) is none
   expect tab.is_focused("Round 2: alder Drains in 4 moves")
 }
 

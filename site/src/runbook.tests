@@ -1,7 +1,8 @@
 // A plan's steps, as the runbook and the panel give them.
 import test_tabs { css, wait }
-import ./fixtures { cluster_of, crowded_pair, machine, roomy_pair, service }
-import ./reading { copies_on, open_board }
+import ./support/fixtures { cluster_of, crowded_pair, machine, roomy_pair, service }
+import ./support/opening { open_board }
+import ./support/reading { copies_in_tray, copies_on }
 
 with test_tabs
 
@@ -64,7 +65,7 @@ test "rehearsing and applying a plan leave out its restarts" {
   tab.click("Apply to board")
   expect copies_on(tab, "oak").is_empty() and copies_on(tab, "pine") == ["db #2", "web #1"]
   expect tab.texts(css(".machine.closed h3")) == ["oak"]
-  expect tab.texts(css(".tray .tile b")) == ["db #1", "batch #1"]
+  expect copies_in_tray(tab) == ["db #1", "batch #1"]
 }
 
 test "a failed attempt has no restarts, though it paused copies" {

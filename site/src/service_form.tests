@@ -1,12 +1,13 @@
 import test_tabs { BrowserTab, css, open_tab, role }
-import ./reading { badges, copies_on, meters }
+import ./support/clicking { choose }
+import ./support/reading { badges, copies_on, meters }
+import ./support/storing { stored_text }
 
 with test_tabs
 
 fn open_service(name: Str) -> BrowserTab {
   tab = open_tab("/")
-  tab.click("Options for the {name} service")
-  tab.click("Edit…")
+  choose(tab, "the {name} service", "Edit…")
   tab
 }
 
@@ -74,15 +75,14 @@ test "a mistake in the form is explained, and changes nothing" {
   tab.type(field, typed)
   expect refusal(tab) == why
   tab.click("Cancel")
-  expect tab.stored(:unsent, "drain-board") is none
+  expect stored_text(tab) is none
 }
 
 test "removing a service frees what its copies used" {
   tab = open_tab("/")
-  tab.click("Options for the postgres service")
-  tab.click("Remove")
+  choose(tab, "the postgres service", "Remove")
   expect meters(tab, "birch") == ["10 / 48 GiB", "5 / 12 CPU"]
-  expect tab.stored(:unsent, "drain-board") is not none
+  expect stored_text(tab) is not none
 }
 
 test "saving an untouched form changes nothing, not even the color" {
@@ -106,8 +106,7 @@ test "a form that's left open doesn't erase a rule that another tab adds meanwhi
 
 test "a form can't bring back a service that another tab has removed" {
   (tab, other) = (open_service("worker"), open_tab("/"))
-  other.click("Options for the worker service")
-  other.click("Remove")
+  choose(other, "the worker service", "Remove")
   expect refusal(tab) == "The board has no worker."
 }
 
@@ -156,7 +155,7 @@ test "whatever is left in a field is saved, or else the form stays open with it"
   if tab.count(css("form")) == 0 {
     expect tab.has_text(css(".services li:nth-child(4)"), typed.trim())
   } else {
-    expect tab.value(field) == typed and tab.stored(:unsent, "drain-board") is none
+    expect tab.value(field) == typed and stored_text(tab) is none
   }
 }
 

@@ -3,9 +3,9 @@ import test_tabs { css }
 import ./cluster { Cluster, Machine }
 import ./edits
 import ./example { example_board }
-import ./fixtures { cloud_name, cluster_of, machine, replica, service }
-import ./reading { choose_round }
-import ./sight { Screen, open_screen }
+import ./support/clicking { choose_round }
+import ./support/fixtures { cloud_name, cluster_of, machine, replica, service }
+import ./support/sight { Screen, open_screen }
 
 with test_tabs
 

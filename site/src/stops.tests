@@ -2,8 +2,11 @@
 import json
 import test_tabs { css, wait }
 import ./cluster { Cluster }
-import ./fixtures { agent_pair, cluster_of, machine, replica, service }
-import ./reading { badges, copied_runbook, copies_on, open_board, steps, toggle_tick }
+import ./support/clicking { copied_runbook, toggle_tick }
+import ./support/fixtures { agent_pair, cluster_of, machine, replica, service }
+import ./support/opening { open_board }
+import ./support/reading { badges, copies_in_tray, copies_on, steps }
+import ./support/storing { store_text, stored_text }
 
 with test_tabs
 
@@ -65,7 +68,7 @@ test "applying a plan leaves its ticked copy in the tray" {
   tab.click("Apply to board")
   expect copies_on(tab, "oak").is_empty() and copies_on(tab, "pine") == ["logs #2", "web #1"]
   expect tab.texts(css(".machine.closed h3")) == ["oak"]
-  expect tab.texts(css(".tray .tile b")) == ["logs #1"]
+  expect copies_in_tray(tab) == ["logs #1"]
 }
 
 test "a plan with nothing to move is rehearsed and applied, and only then is its machine ready" {
@@ -81,7 +84,7 @@ test "a plan with nothing to move is rehearsed and applied, and only then is its
   expect tab.is_visible("pine would be empty") and tab.has_text(css(".tray"), "logs #2")
   tab.click("Apply to board")
   expect tab.is_visible("Nothing runs on pine, so it's ready for its upgrade.")
-  expect tab.texts(css(".tray .tile b")) == ["logs #2"]
+  expect copies_in_tray(tab) == ["logs #2"]
 }
 
 test "a tick lets no other service pause, and its copy starts again after the paused ones" {
@@ -155,8 +158,8 @@ test "a copy isn't moved by a suggestion or a plan from before another tab ticke
   )
   tab.click(badge)
   theirs = json.encode(agent_in_the_way(true))
-  tab.store(:unsent, "drain-board", theirs, is_heard: false)
+  store_text(tab, theirs, is_heard: false)
   tab.click(button)
   expect tab.is_visible("Another tab has changed the board, so that wasn't done.")
-  expect tab.stored(:unsent, "drain-board") == theirs
+  expect stored_text(tab) == theirs
 }

@@ -2,8 +2,10 @@
 import json
 import random
 import test_tabs { BrowserTab, css, open_blank_tab, open_tab }
-import ./fixtures { cluster_of, machine }
-import ./reading { badges, choose, open_file }
+import ./support/clicking { choose, open_file }
+import ./support/fixtures { cluster_of, machine }
+import ./support/reading { badges }
+import ./support/storing { saved_key, store_board, store_text, stored_text }
 
 with test_tabs
 
@@ -11,9 +13,9 @@ test "Undo doesn't erase a board that this tab hasn't heard of" {
   tab = open_tab("/")
   choose(tab, "maple", "Remove")
   theirs = json.encode(cluster_of([], [machine("oak", 8, 4)]))
-  tab.store(:unsent, "drain-board", theirs, is_heard: false)
+  store_text(tab, theirs, is_heard: false)
   tab.click("Undo")
-  expect tab.stored(:unsent, "drain-board") == theirs
+  expect stored_text(tab) == theirs
   expect badges(tab) == ["Empty"] and tab.is_disabled("Undo") and tab.is_disabled("Redo")
 }
 
@@ -21,7 +23,7 @@ test "Undo doesn't erase a board that this tab hasn't heard of" {
 type Step = undo | redo | leave_example | add_here | add_elsewhere | add_unheard
 
 fn stored_cluster(tab: BrowserTab) -> Cluster {
-  json.decode<Cluster>(tab.stored(:unsent, "drain-board") else return example_cluster)
+  json.decode<Cluster>(stored_text(tab) else return example_cluster)
 }
 
 test "whatever another tab adds stays on the board, heard of or not" {
@@ -31,7 +33,7 @@ test "whatever another tab adds stays on the board, heard of or not" {
   tab = open_tab("/")
   var dice = random.new(1)
   for _ in 0..60 {
-    tab.store(:unsent, "drain-board", json.encode(example_cluster))
+    store_board(tab, example_cluster)
     take_steps(tab, List.filled_by(8, _ => Step.all[dice.below(Step.all.size)]))
   }
 }
@@ -51,7 +53,7 @@ fn take_steps(tab: BrowserTab, steps: [Step]) {
       :add_elsewhere | :add_unheard => {
         var newer = stored_cluster(tab)
         newer.machines.push(machine("oak-{at}", 8, 4))
-        tab.store(:unsent, "drain-board", json.encode(newer), is_heard: step == :add_elsewhere)
+        store_board(tab, newer, is_heard: step == :add_elsewhere)
         theirs.push("oak-{at}")
       }
     }
@@ -64,9 +66,9 @@ fn take_steps(tab: BrowserTab, steps: [Step]) {
 test "leaving the example doesn't clear a board that has taken its place" {
   tab = open_tab("/")
   theirs = json.encode(cluster_of([], [machine("oak", 8, 4)]))
-  tab.store(:unsent, "drain-board", theirs, is_heard: false)
+  store_text(tab, theirs, is_heard: false)
   tab.click("start your own board")
-  expect tab.stored(:unsent, "drain-board") == theirs and badges(tab) == ["Empty"]
+  expect stored_text(tab) == theirs and badges(tab) == ["Empty"]
   expect tab.is_visible("Another tab has changed the board, so that wasn't done.")
 }
 
@@ -88,7 +90,7 @@ test "a change outlasts a crash that takes the browser's latest local saves" {
 
 fn open_with_earlier(text: Str) -> BrowserTab {
   tab = open_blank_tab()
-  tab.store(:local, "drain-board", text)
+  tab.store(:local, saved_key, text)
   tab.visit("/")
   tab
 }
@@ -99,7 +101,7 @@ test "a board that an earlier version saved opens, and can be changed" {
   tab.click("Undo")
   tab.reload()
   expect tab.texts(css(".machine h3")) == ["oak", "spare-1"]
-  tab.store(:unsent, "drain-board", "damaged")
+  store_text(tab, "damaged")
   expect tab.is_visible("Your saved board couldn't be read, so this is an earlier one.")
 }
 
@@ -107,7 +109,7 @@ test "an earlier version's board that can't be read is reported, and kept" {
   tab = open_with_earlier("damaged")
   expect tab.is_visible("Your saved board couldn't be read, so this is the example.")
   tab.click("start your own board")
-  expect tab.count(css("main .alert")) == 0 and tab.stored(:local, "drain-board") == "damaged"
+  expect tab.count(css("main .alert")) == 0 and tab.stored(:local, saved_key) == "damaged"
 }
 
 test "the pause switch isn't a change to undo, and outlasts a reload and a file" {

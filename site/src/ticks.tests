@@ -1,7 +1,10 @@
 // Ticking a service as one that stops with its machine.
 import test_tabs { css, open_tab }
-import ./fixtures { agent_pair }
-import ./reading { badges, choose, open_board, open_file, ticked, toggle_tick }
+import ./support/clicking { choose, open_file, toggle_tick }
+import ./support/fixtures { agent_pair }
+import ./support/opening { open_board }
+import ./support/reading { badges, ticked }
+import ./support/storing { saved_key }
 
 with test_tabs
 
@@ -51,7 +54,7 @@ const older = `{"services":{"logs":{"needs":{"memory":3.000,"processors":0.500},
 
 test "a board that was saved before there were ticks opens, with no service ticked" {
   tab = open_tab("/")
-  tab.store(each(:unsent, :local), "drain-board", older)
+  tab.store(each(:unsent, :local), saved_key, older)
   tab.reload()
   expect badges(tab) == ["No plan found", "No plan found"] and ticked(tab).is_empty()
 }

@@ -1,5 +1,6 @@
 import test_tabs { css, open_tab }
-import ./reading { badges, choose, copies_on }
+import ./support/clicking { choose }
+import ./support/reading { badges, copies_on }
 
 with test_tabs
 

@@ -1,6 +1,7 @@
 // Moves copies with a finger, on a phone's screen.
 import test_tabs { BrowserTab, css, open_blank_tab, wait }
-import ./reading { copies_on }
+import ./support/reading { copies_in_tray, copies_on }
+import ./support/storing { stored_text }
 
 with test_tabs
 
@@ -42,20 +43,20 @@ test "a finger's drop that breaks a rule is refused" {
   lift(tab, "postgres #1")
   drop_on(tab, "birch")
   expect tab.has_text(css(".toast"), "must stay apart, but would share birch.")
-  expect tab.stored(:unsent, "drain-board") is none
+  expect stored_text(tab) is none
 }
 
 test "a finger drags a copy to the tray, and out again" {
   tab = open_phone()
   lift(tab, "api #1")
   drop_on(tab, "Not placed")
-  expect tab.texts(css(".tray .tile b")) == ["api #1"]
+  expect copies_in_tray(tab) == ["api #1"]
   lift(tab, "gateway #1")
   drop_on(tab, "Not placed")
-  expect tab.texts(css(".tray .tile b")) == ["api #1", "gateway #1"]
+  expect copies_in_tray(tab) == ["api #1", "gateway #1"]
   lift(tab, "api #1")
   drop_on(tab, "birch")
-  expect copies_on(tab, "birch").has("api #1") and tab.texts(css(".tray .tile b")) == ["gateway #1"]
+  expect copies_on(tab, "birch").has("api #1") and copies_in_tray(tab) == ["gateway #1"]
 }
 
 test "no part of the tray lets a drop through to a machine that's hidden behind it" {
@@ -88,7 +89,7 @@ test "a swipe across a copy scrolls the page, and moves nothing" {
   tab.finger_up()
   wait(1s)
   expect tab.bounding_box(heading("alder")).y < top - 100.0
-  expect tab.stored(:unsent, "drain-board") is none
+  expect stored_text(tab) is none
 }
 
 test "a touch that's interrupted puts the copy back" {
@@ -99,7 +100,7 @@ test "a touch that's interrupted puts the copy back" {
   tab.cancel_touch()
   wait(1s)
   expect copies_on(tab, "alder").has("gateway #1") and tab.count(css(".welcome")) == 0
-  expect tab.stored(:unsent, "drain-board") is none
+  expect stored_text(tab) is none
 }
 
 test "a copy that's let go anywhere off the board stays where it was, and can then be moved" {
@@ -113,7 +114,7 @@ test "a copy that's let go anywhere off the board stays where it was, and can th
   tab.finger_move(css(part), box.width * across, box.height * 0.3)
   tab.finger_up()
   wait(1s)
-  expect tab.stored(:unsent, "drain-board") is none and tab.count(css(".welcome")) == 0
+  expect stored_text(tab) is none and tab.count(css(".welcome")) == 0
 
   tab.press_in("Move api #1", "space")
   for key in ["down", "space"] { tab.press(key) }

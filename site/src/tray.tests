@@ -1,20 +1,18 @@
 // Holding a copy over the tray, which is at the window's edge, where a drag scrolls things.
-import json
 import random
-import test_tabs { BrowserTab, becomes_true, css, wait }
-import ./carrying { Point, card, copies_in_sight, holds, let_go, lift, move_to, tile }
+import test_tabs { BrowserTab, css, wait }
 import ./cluster { Cluster, Service }
 import ./edits
 import ./example { example_board }
-import ./fixtures { cluster_of, machine, replica, service, twelve_machines }
-import ./reading { copies_on }
-import ./sight { Screen, open_screen }
+import ./support/carrying { Point, card, copies_in_sight, holds, let_go, lift, move_to, tile }
+import ./support/fixtures { cluster_of, machine, replica, service, twelve_machines }
+import ./support/reading { copies_in_tray, copies_on }
+import ./support/sight { Screen, open_screen }
+import ./support/storing { store_board }
 
 with test_tabs
 
 fn example() -> Cluster { example_board().cluster }
-
-fn unplaced(tab: BrowserTab) -> List<Text> { tab.texts(css(".tray .tile b")) }
 
 // Lifts api #1, and brings it low on the tray. Returns that point.
 fn bring_low(tab: BrowserTab, by_finger: Bool = false) -> Point {
@@ -36,11 +34,11 @@ test "a copy that's held low on the tray moves neither it nor the page, and is s
   }
 
   let_go(tab, false)
-  expect unplaced(tab) == ["api #1"]
+  expect copies_in_tray(tab) == ["api #1"]
   expect copies_on(tab, "alder") == ["postgres #1", "redis #1", "gateway #1"]
   tab.click("Undo")
   expect copies_on(tab, "alder") == ["postgres #1", "redis #1", "api #1", "gateway #1"]
-  expect unplaced(tab).is_empty() and tab.is_disabled("Undo")
+  expect copies_in_tray(tab).is_empty() and tab.is_disabled("Undo")
 }
 
 test "a copy that's held low on a filled tray is stopped, with a plan open" {
@@ -51,7 +49,7 @@ test "a copy that's held low on a filled tray is stopped, with a plan open" {
   _ = bring_low(tab)
   wait(1s)
   let_go(tab, false)
-  expect unplaced(tab) == ["api #1", "api #3"]
+  expect copies_in_tray(tab) == ["api #1", "api #3"]
 }
 
 test "on a tablet, a phone or a narrow window, the tray stays under a copy that's held on it" {
@@ -63,7 +61,7 @@ test "on a tablet, a phone or a narrow window, the tray stays under a copy that'
   wait(time)
   expect holds(tab.bounding_box(css(".tray")), point)
   let_go(tab, by_finger)
-  expect unplaced(tab) == ["api #1"]
+  expect copies_in_tray(tab) == ["api #1"]
 }
 
 test "a copy that's held just above the tray scrolls the last machine into reach" {
@@ -128,7 +126,7 @@ test "a tray that follows the machines doesn't dodge a copy whose card loses a r
   }
 
   let_go(tab, by_finger)
-  expect unplaced(tab) == ["api #3"]
+  expect copies_in_tray(tab) == ["api #3"]
 }
 
 test "a tray at the top of the window stays under a copy, while the machines scroll back into reach" {
@@ -218,7 +216,7 @@ test "on drawn boards, any part of the tray stays under a copy that's held there
   tab = screen.tab
   tab.set_frame_rate(10)
   for trial in 0..8 {
-    tab.store(:unsent, "drain-board", json.encode(drawn_board(edit dice)))
+    store_board(tab, drawn_board(edit dice))
     if trial == 5 { tab.click(css("#badge-0")) }
     label = draw_view(screen, edit dice)
     lift(tab, label, by_finger)
@@ -236,7 +234,7 @@ test "on drawn boards, any part of the tray stays under a copy that's held there
     }
 
     let_go(tab, by_finger)
-    expect unplaced(tab).has(label)
+    expect copies_in_tray(tab).has(label)
   }
 }
 
@@ -252,5 +250,5 @@ test "on a phone, a copy that's held near the top scrolls back to the first mach
   expect screen.shows("[aria-label=alder]")
   tab.finger_move(card("alder"), 100.0, 30.0)
   let_go(tab, true)
-  expect copies_on(tab, "alder").has("api #6") and unplaced(tab).is_empty()
+  expect copies_on(tab, "alder").has("api #6") and copies_in_tray(tab).is_empty()
 }

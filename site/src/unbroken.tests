@@ -1,7 +1,9 @@
 import test_tabs { BrowserTab, css }
 import ./cluster { Machine }
-import ./fixtures { cluster_of, machine, service }
-import ./reading { choose_round, open_board, steps }
+import ./support/clicking { choose_round }
+import ./support/fixtures { cluster_of, machine, service }
+import ./support/opening { open_board }
+import ./support/reading { steps }
 
 with test_tabs
 

@@ -3,7 +3,7 @@ import codec
 import sha256
 import ./board { Board }
 import ./drain { attempt_drain }
-import ./fixtures { Sketch }
+import ./support/fixtures { Sketch }
 import ./remedies { find_remedies, find_upgrade_remedies }
 import ./runbook { drain_runbook, upgrade_runbook }
 import ./upgrade { plan_upgrade }

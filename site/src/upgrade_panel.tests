@@ -1,9 +1,8 @@
 import test_tabs { css, open_tab }
-import ./fixtures { agent_pair, db_pair, lopsided_pair, roomy_pair, roomy_trio }
-import ./reading {
-  badges, choose, copied_runbook, open_board, open_upgrade, panel_title, round_outcomes,
-  round_titles,
-}
+import ./support/clicking { choose, copied_runbook }
+import ./support/fixtures { agent_pair, db_pair, lopsided_pair, roomy_pair, roomy_trio }
+import ./support/opening { open_board, open_upgrade }
+import ./support/reading { badges, panel_title, round_outcomes, round_titles }
 
 with test_tabs
 

@@ -1,7 +1,7 @@
 // Ways for page tests to ask what a person can see, in a window of a known size.
-import json
 import test_tabs { BoundingBox, BrowserTab, css, open_blank_tab }
-import ./cluster { Cluster }
+import ../cluster { Cluster }
+import ./storing { store_board }
 
 pub data Screen { tab: BrowserTab, window: BoundingBox }
 
@@ -10,7 +10,7 @@ pub fn open_screen(cluster: Cluster, width: Int, height: Int, has_touch: Bool = 
   if has_touch { tab.add_touch_screen() }
   tab.resize(width, height)
   tab.visit("/")
-  tab.store(:unsent, "drain-board", json.encode(cluster))
+  store_board(tab, cluster)
   Screen { tab, window: BoundingBox { x: 0.0, y: 0.0, width: F64(width), height: F64(height) } }
 }
 

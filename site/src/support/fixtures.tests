@@ -1,8 +1,8 @@
 // Short ways for tests to write a cluster.
 import random
-import ./board { Board }
-import ./cluster { Cluster, Count, Machine, Replica, Service, max_copies }
-import ./resources { Amount, Resources }
+import ../board { Board }
+import ../cluster { Cluster, Count, Machine, Replica, Service, max_copies }
+import ../resources { Amount, Resources }
 
 // Reads a label such as "api #2".
 pub fn replica(label: Str) -> Replica {
