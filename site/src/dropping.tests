@@ -1,22 +1,15 @@
 // Where a dragged copy ends up, going by what's under the pointer when it's let go.
 import random
-import test_tabs { BoundingBox, BrowserTab, css, open_blank_tab, open_tab, wait }
+import test_tabs { BoundingBox, BrowserTab, css, open_tab, wait }
 import ./cluster { Cluster, Machine }
-import ./support/carrying { Point, card, copies_in_sight, holds, let_go, lift, move_to, tile }
+import ./support/carrying { Point, card, copies_in_sight, drag, holds, let_go, lift, move_to }
 import ./support/fixtures { agent_pair, cloud_name, cluster_of, machine, replica, service }
 import ./support/opening { open_board }
 import ./support/reading { copies_on }
+import ./support/sight { Screen, open_first_screen }
 import ./support/storing { store_board, stored_text }
 
 with test_tabs
-
-fn drag(tab: BrowserTab, label: Str, target: Str, x: F64, y: F64) {
-  tab.point_at(tile(label), 10.0, 8.0)
-  tab.pointer_down()
-  tab.point_at(target, x, y)
-  tab.pointer_up()
-  wait(1s)
-}
 
 test "a copy that's let go on a long name goes to that machine" {
   (height, down) = each((900, 16.0), (560, 36.0))
@@ -110,10 +103,10 @@ fn drag_anywhere(
   by_finger: Bool,
   edit dice: random.Rng,
 ) -> Text? {
-  lift(tab, label, by_finger)
+  lift(tab, label, by_finger: by_finger)
   loop {
     point = draw_point(tab, window, edit dice)
-    move_to(tab, point, by_finger)
+    move_to(tab, point, by_finger: by_finger)
     wait(100ms)
     if is_borderline(tab, point) { continue }
     seen = seen_at(tab, point)
@@ -124,7 +117,7 @@ fn drag_anywhere(
       expect tab.is_visible(css("[aria-label='{place}'] .sortable-gap"))
     }
 
-    let_go(tab, by_finger)
+    let_go(tab, by_finger: by_finger)
     return seen
   }
 }
@@ -133,11 +126,7 @@ test "on drawn boards, a copy ends on what's seen under the pointer, or else sta
   set_time_limit(180s)
   (width, height, by_finger) = each((1280, 560, false), (1920, 1080, false), (390, 844, true))
   var dice = random.new(width)
-  window = BoundingBox { x: 0.0, y: 0.0, width: F64(width), height: F64(height) }
-  tab = open_blank_tab()
-  if by_finger { tab.add_touch_screen() }
-  tab.resize(width, height)
-  tab.visit("/")
+  Screen { tab, window } = open_first_screen(width, height, has_touch: by_finger)
   tab.set_frame_rate(20)
 
   var landed = 0, stayed = 0

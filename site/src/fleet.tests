@@ -1,19 +1,14 @@
-import test_tabs { BrowserTab, css, open_tab, wait }
-import ./support/carrying { card, let_go, lift, tile }
+import test_tabs { css, open_tab, wait }
+import ./support/carrying { card, drag, heading, let_go, lift, tile }
 import ./support/clicking { choose }
 import ./support/reading { badges, copies_in_tray, copies_on, meters }
 import ./support/storing { stored_text }
 
 with test_tabs
 
-fn drag(tab: BrowserTab, label: Str, list: Str) {
-  tab.drag(css(".tile b", text: label), css("[aria-label='{list}'] h3"))
-  wait(1s)
-}
-
 test "dragging one copy gives every machine a plan" {
   tab = open_tab("/")
-  drag(tab, "redis #2", "cedar")
+  drag(tab, "redis #2", heading("cedar"))
   expect copies_on(tab, "hazel") == ["api #5", "gateway #3"]
   expect meters(tab, "cedar") == ["29 / 32 GiB", "7.5 / 12 CPU"]
   expect tab.is_visible("Plans found for 6 of 6 machines")
@@ -21,7 +16,7 @@ test "dragging one copy gives every machine a plan" {
 
 test "a drop that breaks a rule is refused, with the reason" {
   tab = open_tab("/")
-  drag(tab, "postgres #1", "hazel")
+  drag(tab, "postgres #1", heading("hazel"))
   expect tab.is_visible("That would put hazel 5 GiB over its capacity.")
   expect copies_on(tab, "alder")[0] == "postgres #1" and copies_on(tab, "hazel").size == 3
 }
@@ -37,7 +32,7 @@ test "while a copy is held, each other machine says whether it fits, and Escape 
 
 test "a copy in the tray isn't running, which can block the drain of another" {
   tab = open_tab("/")
-  drag(tab, "redis #1", "Not placed")
+  drag(tab, "redis #1", heading("Not placed"))
   expect tab.is_visible("1 copy not running") and badges(tab)[4] == "No plan found"
   tab.click("hazel: No plan found")
   expect tab.is_visible(
@@ -58,7 +53,7 @@ test "the tray gets a drop even when a machine is hidden behind it" {
   tab = open_tab("/")
   tab.resize(1280, 630)
   expect tab.bounding_box(css(".tray ul")).overlaps(tab.bounding_box(css("[aria-label=hazel] ul")))
-  drag(tab, "api #1", "Not placed")
+  drag(tab, "api #1", heading("Not placed"))
   expect copies_in_tray(tab) == ["api #1"]
 }
 
@@ -83,11 +78,7 @@ test "a copy that's dropped on a plan doesn't land on a machine that's hidden be
   tab = open_tab("/")
   tab.resize(360, 740)
   tab.click("alder: No plan found")
-  tab.point_at(css(".tile b", text: "api #1"), 5.0, 5.0)
-  tab.pointer_down()
-  tab.point_at(css(".panel"), 100.0, 150.0)
-  tab.pointer_up()
-  wait(1s)
+  drag(tab, "api #1", css(".panel"), 100.0, 150.0)
   expect copies_on(tab, "alder").has("api #1") and tab.is_disabled("Undo")
 }
 
@@ -97,7 +88,7 @@ test "the keys can't stop a copy by moving it to a tray that isn't shown" {
   tab.click("alder: No plan found")
   tab.press_in("Move postgres #1", "space")
   tab.press("up")
-  held = tab.bounding_box(css("main .tile b", text: "postgres #1"))
+  held = tab.bounding_box(tile("postgres #1"))
   expect tab.is_visible("Not placed") and held.overlaps(tab.bounding_box(css(".tray")))
   tab.press("space")
   expect copies_in_tray(tab) == ["postgres #1"]
@@ -107,14 +98,14 @@ test "a drag that Escape cancels changes nothing, and the mouse and the keys sti
   tab = open_tab("/")
   cards = css(".machine :is(h3, .reading, .tile, .verdict)")
   example = tab.texts(cards)
-  lift(tab, "api #1", false)
+  lift(tab, "api #1")
   tab.point_at(card("birch"), 100.0, 30.0)
   expect tab.is_visible(css("[aria-label=birch] .welcome"))
   tab.press("escape")
-  let_go(tab, false)
+  let_go(tab)
   expect copies_on(tab, "alder").has("api #1") and tab.is_disabled("Undo")
 
-  drag(tab, "api #1", "birch")
+  drag(tab, "api #1", heading("birch"))
   expect copies_on(tab, "birch").has("api #1")
   tab.press_in("Move redis #2", "space")
   for key in ["right", "space"] { tab.press(key) }
@@ -126,10 +117,10 @@ test "a drag that Escape cancels changes nothing, and the mouse and the keys sti
 test "a closed machine says so to a copy that's held over it, and refuses it" {
   tab = open_tab("/")
   choose(tab, "cedar", "Close to new copies")
-  lift(tab, "api #1", false)
+  lift(tab, "api #1")
   tab.point_at(card("cedar"), 100.0, 30.0)
   expect tab.texts(css("[aria-label=cedar] .welcome")) == ["closed"]
-  let_go(tab, false)
+  let_go(tab)
   expect tab.is_visible("cedar is closed to new copies.") and copies_on(tab, "alder").has("api #1")
 }
 

@@ -7,25 +7,23 @@ import ./example { example_board }
 import ./support/carrying { Point, card, copies_in_sight, holds, let_go, lift, move_to, tile }
 import ./support/fixtures { cluster_of, machine, replica, service, twelve_machines }
 import ./support/reading { copies_in_tray, copies_on }
-import ./support/sight { Screen, open_screen }
+import ./support/sight { Screen, open_first_screen, open_screen }
 import ./support/storing { store_board }
 
 with test_tabs
-
-fn example() -> Cluster { example_board().cluster }
 
 // Lifts api #1, and brings it low on the tray. Returns that point.
 fn bring_low(tab: BrowserTab, by_finger: Bool = false) -> Point {
   tray = tab.bounding_box(css(".tray"))
   point = Point { x: tray.x + 200.0, y: tray.y + 52.0 }
-  lift(tab, "api #1", by_finger)
-  move_to(tab, point, by_finger)
+  lift(tab, "api #1", by_finger: by_finger)
+  move_to(tab, point, by_finger: by_finger)
   point
 }
 
 test "a copy that's held low on the tray moves neither it nor the page, and is stopped" {
   (width, height) = each((1280, 800), (1920, 1080))
-  tab = open_screen(example(), width, height).tab
+  tab = open_first_screen(width, height).tab
   frame = tab.bounding_boxes(css(".top, .tray"))
   _ = bring_low(tab)
   if each(true, false) {
@@ -33,7 +31,7 @@ test "a copy that's held low on the tray moves neither it nor the page, and is s
     expect tab.bounding_boxes(css(".top, .tray")) == frame
   }
 
-  let_go(tab, false)
+  let_go(tab)
   expect copies_in_tray(tab) == ["api #1"]
   expect copies_on(tab, "alder") == ["postgres #1", "redis #1", "gateway #1"]
   tab.click("Undo")
@@ -42,13 +40,13 @@ test "a copy that's held low on the tray moves neither it nor the page, and is s
 }
 
 test "a copy that's held low on a filled tray is stopped, with a plan open" {
-  var cluster = example()
+  var cluster = example_board().cluster
   edits.unplace(edit cluster, replica("api #3"))
   tab = open_screen(cluster, 1280, 800).tab
   tab.click("maple: Drains in 2 moves")
   _ = bring_low(tab)
   wait(1s)
-  let_go(tab, false)
+  let_go(tab)
   expect copies_in_tray(tab) == ["api #1", "api #3"]
 }
 
@@ -56,11 +54,11 @@ test "on a tablet, a phone or a narrow window, the tray stays under a copy that'
   set_time_limit(120s)
   (width, height, by_finger, time) =
     each((1024, 768, true, 1s), (390, 844, true, 5s), (700, 800, false, 1s))
-  tab = open_screen(example(), width, height, has_touch: by_finger).tab
+  tab = open_first_screen(width, height, has_touch: by_finger).tab
   point = bring_low(tab, by_finger: by_finger)
   wait(time)
   expect holds(tab.bounding_box(css(".tray")), point)
-  let_go(tab, by_finger)
+  let_go(tab, by_finger: by_finger)
   expect copies_in_tray(tab) == ["api #1"]
 }
 
@@ -68,18 +66,18 @@ test "a copy that's held just above the tray scrolls the last machine into reach
   screen = open_screen(twelve_machines(), 1280, 800)
   tab = screen.tab
   expect not screen.shows("[aria-label=n11] h3")
-  lift(tab, "web #1", false)
+  lift(tab, "web #1")
   tab.point_at(css(".tray"), 200.0, -10.0)
   wait(3s)
   expect screen.shows("[aria-label=n11] h3")
   tab.point_at(card("n11"), 100.0, 30.0)
-  let_go(tab, false)
+  let_go(tab)
   expect copies_on(tab, "n11").has("web #1")
 }
 
 test "on a phone, a copy that's held on the tray scrolls to the last machine, and no further" {
   set_time_limit(120s)
-  screen = open_screen(example(), 390, 844, has_touch: true)
+  screen = open_first_screen(390, 844, has_touch: true)
   tab = screen.tab
   expect not screen.shows("[aria-label=maple] h3")
   _ = bring_low(tab, by_finger: true)
@@ -87,16 +85,16 @@ test "on a phone, a copy that's held on the tray scrolls to the last machine, an
   expect screen.shows("[aria-label=maple]")
   expect not screen.window.overlaps(tab.bounding_box(css(".services h2")))
   tab.finger_move(card("maple"), 100.0, 30.0)
-  let_go(tab, true)
+  let_go(tab, by_finger: true)
   expect copies_on(tab, "maple").has("api #1")
 }
 
 test "a copy that's held on the tray and then let go on the services stays where it was" {
-  tab = open_screen(example(), 1280, 800).tab
+  tab = open_first_screen(1280, 800).tab
   _ = bring_low(tab)
   wait(1s)
   tab.point_at(css(".services"), 100.0, 300.0)
-  let_go(tab, false)
+  let_go(tab)
   expect copies_on(tab, "alder").has("api #1") and tab.is_disabled("Undo")
 }
 
@@ -118,20 +116,20 @@ test "a tray that follows the machines doesn't dodge a copy whose card loses a r
   }
 
   tray = tab.bounding_box(css(".tray"))
-  lift(tab, "api #3", by_finger)
+  lift(tab, "api #3", by_finger: by_finger)
   for down in [-8.0, 30.0] {
-    move_to(tab, Point { x: 200.0, y: tray.y + down }, by_finger)
+    move_to(tab, Point { x: 200.0, y: tray.y + down }, by_finger: by_finger)
     wait(200ms)
     expect tab.bounding_box(css(".tray")) == tray
   }
 
-  let_go(tab, by_finger)
+  let_go(tab, by_finger: by_finger)
   expect copies_in_tray(tab) == ["api #3"]
 }
 
 test "a tray at the top of the window stays under a copy, while the machines scroll back into reach" {
   set_time_limit(120s)
-  var cluster = example()
+  var cluster = example_board().cluster
   edits.unplace(edit cluster, replica("api #1"))
   screen = open_screen(cluster, 640, 320)
   tab = screen.tab
@@ -139,28 +137,28 @@ test "a tray at the top of the window stays under a copy, while the machines scr
   tab.scroll_by(css(".services"), 0.0, tab.bounding_box(css(".tray")).y)
   tray = tab.bounding_box(css(".tray"))
   expect tray.y.abs() < 1.0
-  lift(tab, "api #1", false)
+  lift(tab, "api #1")
   tab.point_at(css(".tray"), 200.0, 5.0)
   wait(3s)
   expect tab.bounding_box(css(".tray")) == tray and tab.bounding_box(css(".top")).y == 0.0
 
   // Once the copy has left it, the tray goes back to the bottom, where it scrolls the other way.
   point = Point { x: 200.0, y: 315.0 }
-  move_to(tab, point, false)
+  move_to(tab, point)
   wait(3s)
   expect holds(tab.bounding_box(css(".tray")), point)
   tab.point_at(css("[aria-label=maple] .welcome"), 100.0, 10.0)
-  let_go(tab, false)
+  let_go(tab)
   expect copies_on(tab, "maple").has("api #1")
 }
 
 test "Escape frees a tray that a copy was held on, and the page scrolls to the services again" {
-  screen = open_screen(example(), 700, 800)
+  screen = open_first_screen(700, 800)
   tab = screen.tab
   _ = bring_low(tab)
   wait(1s)
   tab.press("escape")
-  let_go(tab, false)
+  let_go(tab)
   tab.scroll_by(css(".scroller"), 0.0, 9000.0)
   expect tab.is_disabled("Undo") and screen.shows(".services li:last-child")
 }
@@ -212,43 +210,43 @@ test "on drawn boards, any part of the tray stays under a copy that's held there
     (900, 340, false),
   )
   var dice = random.new(width)
-  screen = open_screen(example(), width, height, has_touch: by_finger)
+  screen = open_first_screen(width, height, has_touch: by_finger)
   tab = screen.tab
   tab.set_frame_rate(10)
   for trial in 0..8 {
     store_board(tab, drawn_board(edit dice))
     if trial == 5 { tab.click(css("#badge-0")) }
     label = draw_view(screen, edit dice)
-    lift(tab, label, by_finger)
+    lift(tab, label, by_finger: by_finger)
     tray = tab.bounding_box(css(".tray"))
     point = Point {
       x: draw_between(tray.x, tray.x + tray.width, edit dice),
       y: draw_between(tray.y, min(tray.y + tray.height, F64(height)), edit dice),
     }
 
-    move_to(tab, point, by_finger)
+    move_to(tab, point, by_finger: by_finger)
     for _ in 0..dice.below(5) {
       wait(500ms)
       expect holds(tab.bounding_box(css(".tray")), point)
       expect holds(tab.bounding_box(css(".lifted")), point)
     }
 
-    let_go(tab, by_finger)
+    let_go(tab, by_finger: by_finger)
     expect copies_in_tray(tab).has(label)
   }
 }
 
 test "on a phone, a copy that's held near the top scrolls back to the first machine" {
   set_time_limit(120s)
-  screen = open_screen(example(), 390, 844, has_touch: true)
+  screen = open_first_screen(390, 844, has_touch: true)
   tab = screen.tab
   tab.scroll_by(css(".scroller"), 0.0, tab.bounding_box(card("maple")).y - 300.0)
   expect screen.shows("[aria-label=maple]") and not screen.shows("[aria-label=alder] h3")
-  lift(tab, "api #6", true)
-  move_to(tab, Point { x: 200.0, y: 10.0 }, true)
+  lift(tab, "api #6", by_finger: true)
+  move_to(tab, Point { x: 200.0, y: 10.0 }, by_finger: true)
   wait(6s)
   expect screen.shows("[aria-label=alder]")
   tab.finger_move(card("alder"), 100.0, 30.0)
-  let_go(tab, true)
+  let_go(tab, by_finger: true)
   expect copies_on(tab, "alder").has("api #6") and copies_in_tray(tab).is_empty()
 }

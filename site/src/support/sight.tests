@@ -5,13 +5,19 @@ import ./storing { store_board }
 
 pub data Screen { tab: BrowserTab, window: BoundingBox }
 
-pub fn open_screen(cluster: Cluster, width: Int, height: Int, has_touch: Bool = false) -> Screen {
+// Opens the example, as a first visit does, with nothing saved.
+pub fn open_first_screen(width: Int, height: Int, has_touch: Bool = false) -> Screen {
   tab = open_blank_tab()
   if has_touch { tab.add_touch_screen() }
   tab.resize(width, height)
   tab.visit("/")
-  store_board(tab, cluster)
   Screen { tab, window: BoundingBox { x: 0.0, y: 0.0, width: F64(width), height: F64(height) } }
+}
+
+pub fn open_screen(cluster: Cluster, width: Int, height: Int, has_touch: Bool = false) -> Screen {
+  screen = open_first_screen(width, height, has_touch: has_touch)
+  store_board(screen.tab, cluster)
+  screen
 }
 
 // Scrolling stops on a whole pixel, so half of one may be cut off.
