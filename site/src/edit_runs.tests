@@ -4,8 +4,8 @@ import random
 import ./board { Board }
 import ./cluster { Cluster, Count }
 import ./edits
-import ./support/fixtures { Sketch }
 import ./form_edits { ServiceFields }
+import ./support/sketches { seeded_board }
 
 // A service is known by its place in the list, so renaming one changes only `names`. A rule is a
 // pair of places, and is listed both ways round.
@@ -35,7 +35,7 @@ fn resave(board: Board, old_name: Str, name: Str, copies: Count) -> Board {
 }
 
 test "renaming, recounting and removing services changes nothing else" (seed: u16) {
-  var dice = random.new(seed), board = Sketch.from_seed(seed).board()
+  var dice = random.new(seed), board = seeded_board(seed, :plain)
   var expected = account_of(board.cluster)
   for _ in 0..8 {
     if expected.names.is_empty() { return }

@@ -1,6 +1,7 @@
 import ./board { Board }
 import ./drain { attempt_drain }
-import ./support/fixtures { Sketch, cluster_of, machine, placement, replica, service }
+import ./support/fixtures { cluster_of, machine, placement, replica, service }
+import ./support/sketches { Sketch }
 
 fn sample() -> Board {
   Board.of(

@@ -2,10 +2,11 @@
 import ./board { Board }
 import ./cluster { Cluster, Replica }
 import ./drain { attempt_drain }
-import ./support/fixtures { Sketch, replica }
 import ./resources { figure }
 import ./runbook { drain_runbook, upgrade_runbook }
 import ./upgrade { plan_upgrade }
+import ./support/fixtures { replica }
+import ./support/sketches { Variety, seeded_board }
 
 fn running_copies(cluster: Cluster) -> List<Text> {
   cluster.machines.flat_map(machine => machine.replicas.map(it => it.label())).sorted()
@@ -113,11 +114,10 @@ fn follow_steps(
 
 test "every step of a runbook is safe and true, and the same copies run at its end" {
   set_time_limit(120s)
-  has_ticks = each(false, true)
+  variety = each(Variety.plain, Variety.ticked)
   var kinds = Set<(Int, Bool)>()
   for seed in 0..300 {
-    sketch = if has_ticks { Sketch.ticked_from_seed(seed) } else { Sketch.from_seed(seed) }
-    board = sketch.board()
+    board = seeded_board(seed, variety)
     for source, machine in board.cluster.machines {
       plan = attempt_drain(board, source, true)
       if not plan.is_offered() { continue }
@@ -152,11 +152,10 @@ fn follow_round(edit cluster: Cluster, text: Str) -> Int {
 
 test "following an upgrade's runbook is safe, and deals with every waiting machine once" {
   set_time_limit(120s)
-  has_ticks = each(false, true)
+  variety = each(Variety.marked, Variety.ticked)
   var kinds = Set<(Int, Bool)>()
   for seed in 0..300 {
-    sketch = if has_ticks { Sketch.ticked_from_seed(seed) } else { Sketch.marked_from_seed(seed) }
-    board = sketch.board()
+    board = seeded_board(seed, variety)
     plan = plan_upgrade(board, seed % 3 > 0)
     if plan.rounds.is_empty() { continue }
     runbook = upgrade_runbook(plan)

@@ -1,6 +1,6 @@
 import ./board { Board }
 import ./drain { attempt_drain }
-import ./support/fixtures { Sketch }
+import ./support/sketches { Sketch, Variety, seeded_board }
 
 // Returns the forecasts, once each has been compared with a real attempt.
 fn checked_forecasts(board: Board, may_pause: Bool) -> List<Int?> {
@@ -19,11 +19,12 @@ test "a forecast says what an attempt would" (sketch: Sketch, may_pause: Bool) {
 
 test "forecasts are right on boards of every size, about few pauses, many, and getting stuck" {
   set_time_limit(120s)
-  has_ticks = each(false, true)
+  variety = each(Variety.marked, Variety.ticked)
   var seen = Set<Int?>()
   for seed in 0..2000 {
-    sketch = if has_ticks { Sketch.ticked_from_seed(seed) } else { Sketch.marked_from_seed(seed) }
-    for forecast in checked_forecasts(sketch.board(), seed % 4 > 0) { _ = seen.add(forecast) }
+    for forecast in checked_forecasts(seeded_board(seed, variety), seed % 4 > 0) {
+      _ = seen.add(forecast)
+    }
   }
 
   expect seen.has(none) and seen.has(0) and seen.has(1) and seen.has(10)

@@ -3,8 +3,8 @@
 import ./board { Board }
 import ./cluster { Cluster, Machine, Replica }
 import ./drain { Attempt, Reason, Verdict, attempt_drain }
-import ./support/fixtures { Sketch }
 import ./upgrade { plan_upgrade }
+import ./support/sketches { Sketch, Variety, seeded_board }
 
 fn total(cluster: Cluster, replicas: [Replica]) -> (Int, Int) {
   needs = replicas.map(replica => cluster.services[replica.service].needs)
@@ -74,7 +74,7 @@ test "the planner agrees with a plain one" (sketch: Sketch, may_pause: Bool) {
 test "the planners agree on boards of every size, which between them end in every way" {
   var sizes = Set<Int>(), endings = Set<(Verdict, Reason?)>()
   for seed in 0..1000 {
-    board = Sketch.from_seed(seed).board()
+    board = seeded_board(seed, :plain)
     _ = sizes.add(board.cluster.machines.size)
     for attempt in compare_planners(board, false) + compare_planners(board, true) {
       if attempt.moves.size >= 6 { _ = endings.add((attempt.verdict(), attempt.stuck?.reason)) }
@@ -89,14 +89,14 @@ test "the planners agree on boards of every size, which between them end in ever
 
 test "the planners agree partway through an upgrade" {
   for seed in 0..300 {
-    _ = compare_planners(Sketch.marked_from_seed(seed).board(), seed % 2 == 0)
+    _ = compare_planners(seeded_board(seed, :marked), seed % 2 == 0)
   }
 }
 
 test "the planners agree on boards with ticked services, which between them end in every way" {
   var endings = Set<(Verdict, Reason?)>()
   for seed in 0..600 {
-    for attempt in compare_planners(Sketch.ticked_from_seed(seed).board(), seed % 2 == 0) {
+    for attempt in compare_planners(seeded_board(seed, :ticked), seed % 2 == 0) {
       stops = attempt.moves.count(move => is_ticked(attempt.start, move.replica))
       if stops >= 2 { _ = endings.add((attempt.verdict(), attempt.stuck?.reason)) }
     }
@@ -166,11 +166,10 @@ test "an upgrade's rounds agree with a plain planner's" (sketch: Sketch, may_pau
 
 test "the rounds agree on upgrades that are long and short, that pause, and that get stuck" {
   set_time_limit(120s)
-  has_ticks = each(false, true)
+  variety = each(Variety.marked, Variety.ticked)
   var kinds = Set<(Bool, Bool, Bool)>()
   for seed in 0..400 {
-    sketch = if has_ticks { Sketch.ticked_from_seed(seed) } else { Sketch.marked_from_seed(seed) }
-    _ = kinds.add(compare_upgrades(sketch.board(), seed % 2 == 0))
+    _ = kinds.add(compare_upgrades(seeded_board(seed, variety), seed % 2 == 0))
   }
 
   expect kinds.size == 8

@@ -1,9 +1,10 @@
 // When the page calls a machine ready for its upgrade.
 import test_tabs { css, open_tab }
 import ./drain { attempt_drain }
-import ./support/fixtures { Sketch, roomy_pair }
+import ./support/fixtures { roomy_pair }
 import ./support/opening { open_board }
 import ./support/reading { badges }
+import ./support/sketches { seeded_board }
 import ./support/storing { store_board }
 
 with test_tabs
@@ -30,7 +31,7 @@ test "on any board, no plan sends a copy to a machine that's called ready" {
   tab = open_tab("/")
   var kinds = Set<(Bool, Bool)>()
   for seed in 0..10 {
-    board = Sketch.from_seed(seed).board().edited(it => {
+    board = seeded_board(seed, :plain).edited(it => {
       for at in 0..it.machines.size by 2 { it.machines[at].replicas.clear() }
     })
 

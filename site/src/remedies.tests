@@ -1,5 +1,6 @@
 import ./cluster { Count }
-import ./support/fixtures { Sketch, cluster_of, machine, replica, service }
+import ./support/fixtures { cluster_of, machine, replica, service }
+import ./support/sketches { Variety, seeded_board }
 
 fn sample(web_minimum: Count) -> Board {
   services = [
@@ -73,11 +74,10 @@ test "a remedy may count on a pause only if pausing is allowed" {
 }
 
 test "on generated boards, every remedy that's offered is accepted, and gives a plan" {
-  has_ticks = each(false, true)
+  variety = each(Variety.plain, Variety.ticked)
   var shifts = 0
   for seed in 0..300 {
-    sketch = if has_ticks { Sketch.ticked_from_seed(seed) } else { Sketch.from_seed(seed) }
-    (board, may_pause) = (sketch.board(), seed % 3 == 0)
+    (board, may_pause) = (seeded_board(seed, variety), seed % 3 == 0)
     for source, drained in board.cluster.machines {
       stuck = attempt_drain(board, source, may_pause).stuck else continue
       for remedy in find_remedies(board, source, may_pause) {
@@ -118,11 +118,10 @@ test "a spare that would leave any machine without a round isn't suggested" {
 }
 
 test "on generated boards, an upgrade's remedies are offered exactly when they complete it" {
-  has_ticks = each(false, true)
+  variety = each(Variety.marked, Variety.ticked)
   var counts = Set<Int>()
   for seed in 0..300 {
-    sketch = if has_ticks { Sketch.ticked_from_seed(seed) } else { Sketch.marked_from_seed(seed) }
-    (board, may_pause) = (sketch.board(), seed % 3 == 0)
+    (board, may_pause) = (seeded_board(seed, variety), seed % 3 == 0)
     left_over = plan_upgrade(board, may_pause).stuck.map(it => it.machine())
     var expected = List<Remedy>()
     if left_over.sorted_by(it => (-it.capacity.memory.units, -it.capacity.processors.units)).first()

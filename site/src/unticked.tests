@@ -3,11 +3,11 @@ import codec
 import sha256
 import ./board { Board }
 import ./drain { attempt_drain }
-import ./support/fixtures { Sketch }
 import ./remedies { find_remedies, find_upgrade_remedies }
 import ./runbook { drain_runbook, upgrade_runbook }
 import ./upgrade { plan_upgrade }
 import ./wording
+import ./support/sketches { seeded_board }
 
 // The board's badges, stuck copies, suggestions and runbooks, as the page words them.
 fn advice(board: Board, may_pause: Bool) -> Text {
@@ -34,7 +34,7 @@ test "300 boards with no ticks get the same plans, suggestions and runbooks as b
   set_time_limit(120s)
   var all = ""
   for seed in 0..300 {
-    board = Sketch.marked_from_seed(seed).board()
+    board = seeded_board(seed, :marked)
     for may_pause in [false, true] { all.add(advice(board, may_pause)) }
   }
 

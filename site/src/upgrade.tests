@@ -1,6 +1,7 @@
 import ./cluster { Machine }
 import ./example { example_board }
-import ./support/fixtures { Sketch, cluster_of, db_pair, machine, placement, roomy_trio, service }
+import ./support/fixtures { cluster_of, db_pair, machine, placement, roomy_trio, service }
+import ./support/sketches { Sketch }
 
 fn order(cluster: Cluster, may_pause: Bool = false) -> List<Text> {
   plan_upgrade(Board.of(cluster), may_pause).rounds.map(it => it.drain.machine().name)

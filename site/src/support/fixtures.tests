@@ -1,6 +1,4 @@
 // Short ways for tests to write a cluster.
-import random
-import ../board { Board }
 import ../cluster { Cluster, Count, Machine, Replica, Service, max_copies }
 import ../resources { Amount, Resources }
 
@@ -49,7 +47,7 @@ pub fn crowded_pair(pine_memory: Amount = 12) -> Cluster {
   ])
 }
 
-// The ticket's board A. Either machine can be drained only by pausing its db.
+// Either machine can be drained only by pausing its db.
 pub fn db_pair() -> Cluster {
   services = [
     service("db", 8, 2, copies: 2, minimum: 1, apart_from: ["db"]),
@@ -108,121 +106,4 @@ pub fn twelve_machines() -> Cluster {
 // A line for each machine, such as "a: api #1, db #1".
 pub fn placement(machines: [Machine]) -> List<Text> {
   machines.map(it => "{it.name}: {it.replicas.map(one => one.label()).join(", ")}")
-}
-
-// A generated board. Its sizes are small and its services few, so that ties, exact fits and clashes
-// are common. A Pick chooses from a list, going round it if need be.
-pub type Small = Int where 1 <= it <= 4
-pub type Pick = Int where 0 <= it <= 12
-pub type Picks = List<Pick> where it.size <= 16
-
-// How many more copies are running than have to.
-pub type Spare = Int where -3 <= it <= 12
-
-pub data ServiceSketch {
-  memory: Small,
-  processors: Small,
-  spare: Spare,
-  unplaced: Pick,
-  apart_from: [Pick?; 2],
-}
-
-pub data MachineSketch { memory: Small, processors: Small, state: Small, services: Picks }
-
-pub type ServiceSketches = List<ServiceSketch> where 1 <= it.size <= 8
-pub type MachineSketches = List<MachineSketch> where it.size <= 12
-
-// `upgraded` has the positions of the machines that are marked, and `ticked` those of the services.
-pub data Sketch {
-  services: ServiceSketches,
-  machines: MachineSketches,
-  upgraded: Picks = [],
-  ticked: Picks = [],
-}
-
-// Places each of the sketch's copies that the rules allow.
-pub fn Sketch.board(self) -> Board {
-  var cluster = Cluster.empty()
-  for at, it in @services {
-    needs = Resources {
-      memory: Amount.units(it.memory * 500),
-      processors: Amount.units(it.processors * 100),
-    }
-
-    apart_from = it.apart_from.filter_map(pick => @service_name(try pick))
-    cluster.services["s{at}"] = Service {
-      needs,
-      copies: max_copies,
-      minimum: 0,
-      apart_from,
-      stops_with_machine: @ticked.has(at),
-    }
-  }
-
-  for at, it in @machines {
-    // The largest machines hold many copies, and the smallest one or two.
-    (memory, processors) = (1000 << it.memory, 200 << it.processors)
-    var filled = machine("m{at}", Amount.units(memory), Amount.units(processors))
-    for pick in it.services {
-      name = @service_name(pick)
-      number = cluster.running(name) + filled.replicas.count(one => one.service == name) + 1
-      next = Replica { service: name, number }
-      if filled.obstacles(next, cluster.services).is_empty() { filled.replicas.push(next) }
-    }
-
-    (is_closed, is_upgraded) = (it.state == 4, @upgraded.has(at))
-    cluster.machines.push(Machine { ..filled, is_closed, is_upgraded })
-  }
-
-  for at, it in @services {
-    running = cluster.running("s{at}")
-    edit counted = cluster.services["s{at}"]
-    counted.minimum = max(running - it.spare, 0)
-    counted.copies = max(running + it.unplaced, counted.minimum)
-  }
-
-  Board.of(cluster)
-}
-
-fn Sketch.service_name(self, pick: Pick) -> Text { "s{pick % @services.size}" }
-
-// A test's parameters lean toward short lists. This spreads its sketches over all the sizes.
-pub fn Sketch.from_seed(seed: Int) -> Sketch {
-  var dice = random.new(seed)
-  services = List.filled_by(1 + dice.below(8), _ => ServiceSketch {
-    memory: 1 + dice.below(4),
-    processors: 1 + dice.below(4),
-    spare: dice.below(12) - 1,
-    unplaced: dice.below(4),
-    apart_from: [rare_pick(edit dice), rare_pick(edit dice)],
-  })
-
-  machines = List.filled_by(dice.below(13), _ => MachineSketch {
-    memory: 1 + dice.below(4),
-    processors: 1 + dice.below(4),
-    state: 1 + dice.below(4),
-    services: List.filled_by(dice.below(17), _ => dice.below(13)),
-  })
-
-  Sketch { services, machines }
-}
-
-// The same, partway through an upgrade.
-pub fn Sketch.marked_from_seed(seed: Int) -> Sketch {
-  var dice = random.new(seed + 1)
-  Sketch { ..Sketch.from_seed(seed), upgraded: List.filled_by(dice.below(9), _ => dice.below(13)) }
-}
-
-// The same again, with some services ticked.
-pub fn Sketch.ticked_from_seed(seed: Int) -> Sketch {
-  var dice = random.new(seed + 2)
-  sketch = Sketch.marked_from_seed(seed)
-  Sketch {
-    ..sketch,
-    ticked: List.filled_by(1 + dice.below(3), _ => dice.below(sketch.services.size)),
-  }
-}
-
-fn rare_pick(edit dice: random.Rng) -> Pick? {
-  if dice.below(6) == 0 { dice.below(13) } else { none }
 }
