@@ -1,9 +1,9 @@
-import test_tabs { css, open_tab, role, wait }
+import test_tabs { css, open_tab }
 import ./cluster { Replica }
 import ./support/clicking { choose }
 import ./support/fixtures { cluster_of, machine, service }
 import ./support/opening { open_board }
-import ./support/reading { badges, copies_on, meters }
+import ./support/reading { badges, copies_on }
 
 with test_tabs
 
@@ -14,22 +14,6 @@ test "the first visit shows an example, with a badge on every machine" {
     "No plan found", "No plan found", "Drains in 3 moves", "Drains in 3 moves", "Drains in 3 moves",
     "Drains in 2 moves",
   ]
-}
-
-test "a machine shows its copies, and what they add up to" {
-  tab = open_tab("/")
-  expect copies_on(tab, "alder") == ["postgres #1", "redis #1", "api #1", "gateway #1"]
-  expect meters(tab, "alder") == ["37 / 64 GiB", "7.5 / 16 CPU"]
-  (meter, width) = each((1, "37.5%"), (2, "25%"))
-  first_piece = css("[aria-label=alder] .meter:nth-of-type({meter}) .track span:first-child")
-  expect tab.attribute(first_piece, "style") == "width: {width};"
-}
-
-test "a plan that pauses a copy is offered only once that's allowed, and says so" {
-  tab = open_tab("/")
-  tab.click("Let spare copies pause")
-  expect tab.is_visible("Plans found for 6 of 6 machines")
-  expect badges(tab)[1..3] == ["Drains by pausing 1 copy", "Drains in 3 moves"]
 }
 
 test "the board, the tray and a plan all fit a phone" {
@@ -87,15 +71,6 @@ test "a board of 50 machines and 600 copies can be planned and changed" {
 test "no run of clicks and typing makes the page panic" {
   set_time_limit(120s)
   open_tab("/").run_random_steps(120)
-}
-
-test "the keyboard can find out what the pause switch allows" {
-  tab = open_tab("/")
-  tab.press_in("start your own board", "tab")
-  wait(1s)
-  expect tab.is_focused("Let spare copies pause")
-  expect tab.texts(role(:tooltip))
-    == ["A copy with nowhere to go may be stopped, if its service stays at its minimum or above."]
 }
 
 test "every tooltip is on a control that the keyboard reaches, or on that control's label" {

@@ -3,7 +3,6 @@ import test_tabs { css, open_tab }
 import ./support/clicking { open_file }
 import ./support/fixtures { cluster_of, machine, service }
 import ./support/reading { badges, copies_in_tray, copies_on }
-import ./support/storing { saved_key, store_text }
 
 with test_tabs
 
@@ -53,16 +52,6 @@ test "a bad file is refused with the reason, and the board stays" {
   tab = open_tab("/")
   open_file(tab, text)
   expect tab.has_text(css(".toast"), reason) and badges(tab).size == 6
-}
-
-test "a saved board that can't be read isn't silently swapped for the example" {
-  tab = open_tab("/")
-  store_text(tab, by_hand.replace("0.5", "9"))
-  tab.reload()
-  expect tab.has_text(css("main .alert"), "couldn't be read") and badges(tab).size == 6
-  tab.click("start your own board")
-  expect tab.count(css("main .alert")) == 0
-    and tab.stored(:unsent, "{saved_key}.unread") is not none
 }
 
 test "services that come without colors get different ones" {

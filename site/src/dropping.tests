@@ -2,10 +2,12 @@
 import random
 import test_tabs { BoundingBox, BrowserTab, css, open_tab, wait }
 import ./cluster { Cluster, Machine }
-import ./support/carrying { Point, card, copies_in_sight, drag, holds, let_go, lift, move_to }
+import ./support/carrying {
+  Point, card, copies_in_sight, drag, heading, holds, let_go, lift, move_to,
+}
 import ./support/fixtures { agent_pair, cloud_name, cluster_of, machine, replica, service }
 import ./support/opening { open_board }
-import ./support/reading { copies_on }
+import ./support/reading { copies_in_tray, copies_on }
 import ./support/sight { Screen, open_first_screen }
 import ./support/storing { store_board, stored_text }
 
@@ -147,4 +149,20 @@ test "on drawn boards, a copy ends on what's seen under the pointer, or else sta
   }
 
   expect landed >= 5 and stayed >= 3
+}
+
+test "the tray gets a drop even when a machine is hidden behind it" {
+  tab = open_tab("/")
+  tab.resize(1280, 630)
+  expect tab.bounding_box(css(".tray ul")).overlaps(tab.bounding_box(css("[aria-label=hazel] ul")))
+  drag(tab, "api #1", heading("Not placed"))
+  expect copies_in_tray(tab) == ["api #1"]
+}
+
+test "a copy that's dropped on a plan doesn't land on a machine that's hidden behind it" {
+  tab = open_tab("/")
+  tab.resize(360, 740)
+  tab.click("alder: No plan found")
+  drag(tab, "api #1", css(".panel"), 100.0, 150.0)
+  expect copies_on(tab, "alder").has("api #1") and tab.is_disabled("Undo")
 }

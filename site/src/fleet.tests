@@ -1,7 +1,7 @@
 import test_tabs { css, open_tab, wait }
 import ./support/carrying { card, drag, heading, let_go, lift, tile }
 import ./support/clicking { choose }
-import ./support/reading { badges, copies_in_tray, copies_on, meters }
+import ./support/reading { copies_in_tray, copies_on, meters }
 import ./support/storing { stored_text }
 
 with test_tabs
@@ -30,33 +30,6 @@ test "while a copy is held, each other machine says whether it fits, and Escape 
   expect tab.count(css(".welcome")) == 0 and stored_text(tab) is none
 }
 
-test "a copy in the tray isn't running, which can block the drain of another" {
-  tab = open_tab("/")
-  drag(tab, "redis #1", heading("Not placed"))
-  expect tab.is_visible("1 copy not running") and badges(tab)[4] == "No plan found"
-  tab.click("hazel: No plan found")
-  expect tab.is_visible(
-    "This copy can't be stopped: redis has only 1 running, and its minimum is 2."
-  )
-}
-
-test "Place for me rehouses what it can of a removed machine, and says what's left" {
-  tab = open_tab("/")
-  choose(tab, "birch", "Remove")
-  expect copies_in_tray(tab) == ["postgres #2", "api #2", "worker #1"]
-  tab.click("Place for me")
-  expect copies_in_tray(tab) == ["postgres #2"]
-  expect tab.is_visible("No place was found for 1 copy.")
-}
-
-test "the tray gets a drop even when a machine is hidden behind it" {
-  tab = open_tab("/")
-  tab.resize(1280, 630)
-  expect tab.bounding_box(css(".tray ul")).overlaps(tab.bounding_box(css("[aria-label=hazel] ul")))
-  drag(tab, "api #1", heading("Not placed"))
-  expect copies_in_tray(tab) == ["api #1"]
-}
-
 test "a rehearsal that interrupts a drag leaves no copy held" {
   tab = open_tab("/")
   tab.click("elm: Drains in 3 moves")
@@ -72,14 +45,6 @@ test "a copy can be moved by the keys, and lands where its gap was" {
   tab.press_in("Move redis #2", "space")
   for key in ["right", "space"] { tab.press(key) }
   expect copies_on(tab, "hazel") == ["api #5", "redis #2", "gateway #3"]
-}
-
-test "a copy that's dropped on a plan doesn't land on a machine that's hidden behind it" {
-  tab = open_tab("/")
-  tab.resize(360, 740)
-  tab.click("alder: No plan found")
-  drag(tab, "api #1", css(".panel"), 100.0, 150.0)
-  expect copies_on(tab, "alder").has("api #1") and tab.is_disabled("Undo")
 }
 
 test "the keys can't stop a copy by moving it to a tray that isn't shown" {

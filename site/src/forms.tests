@@ -74,3 +74,10 @@ test "no service's form changes the board if it's saved untouched" {
   enter(tab, :nothing)
   expect tab.is_disabled("Undo")
 }
+
+test "a form that changes nothing adds no step" {
+  tab = open_tab("/")
+  choose(tab, "maple", "Edit…")
+  tab.click("Save")
+  expect tab.is_disabled("Undo")
+}

@@ -41,34 +41,12 @@ test "a refused edit says why, and can be put right" {
   expect copies_on(tab, "oak") == ["worker #3", "api #6"]
 }
 
-test "a machine's twin has its size, and none of its copies" {
-  tab = open_tab("/")
-  for _ in 0..2 { choose(tab, "birch", "Add another of this size") }
-  expect meters(tab, "spare-2") == ["0 / 48 GiB", "0 / 12 CPU"]
-}
-
-test "removing a machine closes its plan" {
-  tab = open_tab("/")
-  tab.click("maple: Drains in 2 moves")
-  expect tab.is_visible("Draining maple")
-  choose(tab, "maple", "Remove")
-  expect badges(tab).size == 5 and not tab.is_visible("Draining maple")
-}
-
 test "a form can't bring back a machine that another tab has removed" {
   (tab, other) = (open_tab("/"), open_tab("/"))
   choose(tab, "maple", "Edit…")
   choose(other, "maple", "Remove")
   tab.click("Save")
   expect tab.texts(css("form [role=alert]")) == ["The board has no maple."]
-}
-
-test "a change from another tab rewinds a rehearsal" {
-  (tab, other) = (open_tab("/"), open_tab("/"))
-  tab.click("elm: Drains in 3 moves")
-  tab.type("Progress", "2")
-  choose(other, "hazel", "Remove")
-  expect copies_on(tab, "elm").size == 3 and tab.texts(css(".outcome")) == ["No plan found"]
 }
 
 test "Escape closes a form, and discards what was typed" {

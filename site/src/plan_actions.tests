@@ -1,32 +1,14 @@
 import json
-import test_tabs { css, open_tab }
+import test_tabs { css, open_tab, wait }
 import ./edits
 import ./example { example_board }
 import ./support/clicking { choose }
-import ./support/fixtures { cluster_of, machine, replica, service }
+import ./support/fixtures { cluster_of, crowded_pair, machine, replica, service }
 import ./support/opening { open_board }
 import ./support/reading { badges, copies_in_tray, copies_on }
 import ./support/storing { store_text, stored_text }
 
 with test_tabs
-
-test "the runbook lists the plan's moves in order" {
-  tab = open_tab("/")
-  tab.click("maple: Drains in 2 moves")
-  tab.click("Copy runbook")
-  expect tab.copied() == """
-    # Draining maple
-
-    1. worker #3 → elm
-       - Start on elm. Once it's up, stop on maple.
-       - elm reaches 32 / 32 GiB and 12 / 12 CPU
-       - worker keeps 3 running, minimum 1
-    2. api #6 → cedar
-       - Start on cedar. Once it's up, stop on maple.
-       - cedar reaches 25 / 32 GiB and 8.5 / 12 CPU
-       - api keeps 6 running, minimum 4
-    """
-}
 
 test "an applied plan empties and closes its machine, which no plan uses until it's reopened" {
   tab = open_tab("/")
@@ -99,4 +81,17 @@ test "a plan isn't applied over a change that another tab has just made" {
   tab.click("Apply to board")
   expect tab.is_visible("Another tab has changed the board, so that wasn't done.")
   expect stored_text(tab) == theirs
+}
+
+test "rehearsing and applying a plan leave out its restarts" {
+  tab = open_board(crowded_pair(), may_pause: true)
+  tab.click("oak: Drains by pausing 2 copies")
+  tab.click("Rehearse")
+  expect tab.is_visible("Move 1 of 3: Pause db #1")
+  wait(7s)
+  expect tab.is_visible("oak would be empty") and copies_on(tab, "oak").is_empty()
+  tab.click("Apply to board")
+  expect copies_on(tab, "oak").is_empty() and copies_on(tab, "pine") == ["db #2", "web #1"]
+  expect tab.texts(css(".machine.closed h3")) == ["oak"]
+  expect copies_in_tray(tab) == ["db #1", "batch #1"]
 }

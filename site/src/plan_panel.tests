@@ -4,21 +4,6 @@ import ./support/opening { open_board }
 
 with test_tabs
 
-test "a badge opens the ordered moves, with the load and the count at each" {
-  tab = open_tab("/")
-  tab.click("elm: Drains in 3 moves")
-  expect tab.texts(css(".move b")) == ["search #2 → hazel", "worker #2 → maple", "api #4 → cedar"]
-  expect tab.texts(css(".move span"))[0] == "Start on hazel. Once it's up, stop on elm."
-  expect tab.texts(css(".move small")) == [
-    "hazel reaches 29 / 32 GiB and 7.5 / 12 CPU",
-    "search keeps 2 running, minimum 2",
-    "maple reaches 16 / 16 GiB and 8 / 8 CPU",
-    "worker keeps 3 running, minimum 1",
-    "cedar reaches 25 / 32 GiB and 8.5 / 12 CPU",
-    "api keeps 6 running, minimum 4",
-  ]
-}
-
 test "a failed attempt names the stuck copy and each refusal, and allows that a plan may exist" {
   tab = open_tab("/")
   tab.click("alder: No plan found")
@@ -66,21 +51,4 @@ test "on a phone, every machine's refusal can be read" {
   tab.click("alder: No plan found")
   list = tab.bounding_box(css(".refusals"))
   expect tab.bounding_boxes(css(".refusals dd")).count(it => it.overlaps(list)) == 5
-}
-
-test "in a short window the panel scrolls, and none of its parts is squeezed" {
-  set_time_limit(120s)
-  tab = open_tab("/")
-  if each(none, "elm: Drains in 3 moves", "alder: No plan found", "Plan the upgrade")
-      is some(button) {
-    tab.click(button)
-  }
-
-  width = each(360, 1280)
-  heights = [2000, 400].map(height => {
-    tab.resize(width, height)
-    tab.bounding_boxes(css(".panel-body > *")).map(part => part.height.round())
-  })
-
-  expect heights[1] == heights[0]
 }

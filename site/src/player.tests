@@ -79,3 +79,11 @@ test "a change to the board stops a rehearsal, and rewinds the new plan" {
   wait(3s)
   expect caption(tab) == "Plans found for 4 of 6 machines" and tab.is_visible("Draining elm")
 }
+
+test "a change from another tab rewinds a rehearsal" {
+  (tab, other) = (open_tab("/"), open_tab("/"))
+  tab.click("elm: Drains in 3 moves")
+  tab.type("Progress", "2")
+  choose(other, "hazel", "Remove")
+  expect copies_on(tab, "elm").size == 3 and tab.texts(css(".outcome")) == ["No plan found"]
+}

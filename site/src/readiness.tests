@@ -1,6 +1,7 @@
 // When the page calls a machine ready for its upgrade.
 import test_tabs { css, open_tab }
 import ./drain { attempt_drain }
+import ./support/clicking { choose }
 import ./support/fixtures { roomy_pair }
 import ./support/opening { open_board }
 import ./support/reading { badges }
@@ -51,4 +52,12 @@ test "on any board, no plan sends a copy to a machine that's called ready" {
 
   // Machines have been seen empty and not, both closed and open.
   expect kinds.size == 4
+}
+
+test "an empty machine that's upgraded isn't said to need its upgrade" {
+  tab = open_board(roomy_pair())
+  tab.click("pine: Empty")
+  expect tab.has_text(css(".panel"), "its upgrade")
+  choose(tab, "pine", "Mark as upgraded")
+  expect tab.texts(css(".panel-body p")) == ["Nothing runs on pine, and it's already upgraded."]
 }

@@ -1,9 +1,9 @@
 import json
 import test_tabs { css, open_tab }
-import ./cluster { Machine }
+import ./cluster { Cluster, Machine }
 import ./edits
 import ./example { example_board }
-import ./support/clicking { choose_round }
+import ./support/clicking { choose_round, toggle_tick }
 import ./support/fixtures {
   agent_pair, cluster_of, db_pair, lopsided_pair, machine, replica, service,
 }
@@ -115,4 +115,42 @@ test "suggestions of four kinds come in order, and each alone gives its own step
   (remedy, step) = each(offers)
   tab.click(remedy)
   expect tab.texts(css(".move b")) == [step]
+}
+
+// Only pine could take db #1, and only without logs #1.
+fn agent_in_the_way(is_ticked: Bool) -> Cluster {
+  services = [service("db", 6, 1, minimum: 1), service("logs", 3, 0.5, is_ticked: is_ticked)]
+  cluster_of(services, [
+    machine("oak", 8, 4, ["db #1"]),
+    machine("pine", 8, 4, ["logs #1"]),
+    machine("elm", 4, 4),
+  ])
+}
+
+test "no suggestion moves a ticked copy, and stopping its last one is a warning" {
+  tab = open_board(agent_in_the_way(false))
+  tab.click("oak: No plan found")
+  expect tab.texts(css(".remedy"))
+    == ["Move logs #1 from pine to elm first", "Add a spare machine the size of oak"]
+  tab.click("Close the plan")
+  toggle_tick(tab, "logs")
+  tab.click("oak: No plan found")
+  expect tab.texts(css(".remedy")) == ["Add a spare machine the size of oak"]
+  tab.click("pine: Nothing to move")
+  expect steps(tab) == ["Stop logs #1", "Start logs #1 on pine"]
+  expect tab.texts(css(".move .warning")) == ["logs is down until pine is back"]
+}
+
+test "a copy isn't moved by a suggestion or a plan from before another tab ticked it" {
+  tab = open_board(agent_in_the_way(false))
+  (badge, button) = each(
+    ("oak: No plan found", "Move logs #1 from pine to elm first"),
+    ("pine: Drains in 1 move", "Apply to board"),
+  )
+  tab.click(badge)
+  theirs = json.encode(agent_in_the_way(true))
+  store_text(tab, theirs, is_heard: false)
+  tab.click(button)
+  expect tab.is_visible("Another tab has changed the board, so that wasn't done.")
+  expect stored_text(tab) == theirs
 }

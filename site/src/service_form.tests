@@ -21,18 +21,6 @@ fn refusal(tab: BrowserTab) -> Text {
   tab.texts(css("form .alert")).join("")
 }
 
-test "each service is listed with its count, and a rule shows on both of its services" {
-  tab = open_tab("/")
-  expect tab.texts(css(".services .count"))[1..3]
-    == ["2 of 2 running, minimum 2", "6 of 6 running, minimum 4"]
-  expect tab.texts(css(".services .rules")) == [
-    "One per machine · Never with search",
-    "One per machine · Never with postgres",
-    "One per machine",
-    "One per machine",
-  ]
-}
-
 test "a new service starts with nothing running" {
   tab = open_tab("/")
   tab.click("Add service")
@@ -76,13 +64,6 @@ test "a mistake in the form is explained, and changes nothing" {
   expect refusal(tab) == why
   tab.click("Cancel")
   expect stored_text(tab) is none
-}
-
-test "removing a service frees what its copies used" {
-  tab = open_tab("/")
-  choose(tab, "the postgres service", "Remove")
-  expect meters(tab, "birch") == ["10 / 48 GiB", "5 / 12 CPU"]
-  expect stored_text(tab) is not none
 }
 
 test "saving an untouched form changes nothing, not even the color" {

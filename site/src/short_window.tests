@@ -1,5 +1,5 @@
 // A plan's panel in a window with little height, such as a phone on its side.
-import test_tabs { css }
+import test_tabs { css, open_tab }
 import ./cluster { Cluster, Machine }
 import ./edits
 import ./example { example_board }
@@ -111,4 +111,21 @@ test "beside a plan, a card with room for one column doesn't squeeze a copy into
   tab.click("oak: No plan found")
   widths = tab.bounding_boxes(css(".machine .tile")).map(box => box.width)
   expect widths == List.filled(3, widths[2]) and widths[2] > 120.0
+}
+
+test "in a short window the panel scrolls, and none of its parts is squeezed" {
+  set_time_limit(120s)
+  tab = open_tab("/")
+  if each(none, "elm: Drains in 3 moves", "alder: No plan found", "Plan the upgrade")
+      is some(button) {
+    tab.click(button)
+  }
+
+  width = each(360, 1280)
+  heights = [2000, 400].map(height => {
+    tab.resize(width, height)
+    tab.bounding_boxes(css(".panel-body > *")).map(part => part.height.round())
+  })
+
+  expect heights[1] == heights[0]
 }

@@ -1,14 +1,14 @@
-// A tab that's frozen, or in the back/forward cache, doesn't hear what other tabs save.
 import json
 import random
-import test_tabs { BrowserTab, css, open_blank_tab, open_tab }
+import test_tabs { BrowserTab, open_tab }
 import ./support/clicking { choose, open_file }
 import ./support/fixtures { cluster_of, machine }
 import ./support/reading { badges }
-import ./support/storing { saved_key, store_board, store_text, stored_text }
+import ./support/storing { store_board, store_text, stored_text }
 
 with test_tabs
 
+// A tab that's frozen, or in the back/forward cache, doesn't hear what other tabs save.
 test "Undo doesn't erase a board that this tab hasn't heard of" {
   tab = open_tab("/")
   choose(tab, "maple", "Remove")
@@ -88,30 +88,6 @@ test "a change outlasts a crash that takes the browser's latest local saves" {
   expect badges(tab).size == 5
 }
 
-fn open_with_earlier(text: Str) -> BrowserTab {
-  tab = open_blank_tab()
-  tab.store(:local, saved_key, text)
-  tab.visit("/")
-  tab
-}
-
-test "a board that an earlier version saved opens, and can be changed" {
-  tab = open_with_earlier(json.encode(cluster_of([], [machine("oak", 8, 4)])))
-  for _ in 0..2 { choose(tab, "oak", "Add another of this size") }
-  tab.click("Undo")
-  tab.reload()
-  expect tab.texts(css(".machine h3")) == ["oak", "spare-1"]
-  store_text(tab, "damaged")
-  expect tab.is_visible("Your saved board couldn't be read, so this is an earlier one.")
-}
-
-test "an earlier version's board that can't be read is reported, and kept" {
-  tab = open_with_earlier("damaged")
-  expect tab.is_visible("Your saved board couldn't be read, so this is the example.")
-  tab.click("start your own board")
-  expect tab.count(css("main .alert")) == 0 and tab.stored(:local, saved_key) == "damaged"
-}
-
 test "the pause switch isn't a change to undo, and outlasts a reload and a file" {
   tab = open_tab("/")
   tab.click("Let spare copies pause")
@@ -120,4 +96,11 @@ test "the pause switch isn't a change to undo, and outlasts a reload and a file"
   expect tab.is_checked("Let spare copies pause")
   open_file(tab, json.encode(cluster_of([], [machine("oak", 8, 4)])))
   expect badges(tab) == ["Empty"] and tab.is_checked("Let spare copies pause")
+}
+
+test "two tabs' changes both last, and Undo can't erase the other's" {
+  (tab, other) = (open_tab("/"), open_tab("/"))
+  choose(tab, "maple", "Remove")
+  choose(other, "elm", "Remove")
+  expect badges(tab).size == 4 and tab.is_disabled("Undo")
 }

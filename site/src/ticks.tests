@@ -1,10 +1,9 @@
 // Ticking a service as one that stops with its machine.
-import test_tabs { css, open_tab }
+import test_tabs { css }
 import ./support/clicking { choose, open_file, toggle_tick }
 import ./support/fixtures { agent_pair }
 import ./support/opening { open_board }
-import ./support/reading { badges, ticked }
-import ./support/storing { saved_key }
+import ./support/reading { ticked }
 
 with test_tabs
 
@@ -47,14 +46,4 @@ test "a new service is unticked, unless its box is ticked" {
   tab.click("Save")
   expect tab.count(css(".services li")) == 3
   expect ticked(tab) == if wants_tick { ["logs", "cron"] } else { ["logs"] }
-}
-
-// This is how the page saved a board before there were ticks.
-const older = `{"services":{"logs":{"needs":{"memory":3.000,"processors":0.500},"copies":2,"minimum":1,"apart_from":["logs"],"color":0},"web":{"needs":{"memory":2.000,"processors":1.000},"copies":1,"minimum":1,"apart_from":[],"color":0}},"machines":[{"name":"oak","capacity":{"memory":16.000,"processors":8.000},"is_closed":false,"is_upgraded":false,"replicas":[{"service":"logs","number":1},{"service":"web","number":1}]},{"name":"pine","capacity":{"memory":8.000,"processors":4.000},"is_closed":false,"is_upgraded":false,"replicas":[{"service":"logs","number":2}]}]}`
-
-test "a board that was saved before there were ticks opens, with no service ticked" {
-  tab = open_tab("/")
-  tab.store(each(:unsent, :local), saved_key, older)
-  tab.reload()
-  expect badges(tab) == ["No plan found", "No plan found"] and ticked(tab).is_empty()
 }

@@ -3,11 +3,16 @@ import random
 import test_tabs { BrowserTab, css, open_tab, role, wait }
 import ./support/clicking { choose, open_file }
 import ./support/fixtures { roomy_pair }
+import ./support/reading { badges }
 import ./support/storing { saved_key, store_text, stored_text }
 
 with test_tabs
 
 const offer = "Download the unreadable board"
+
+fn overfilled_board() -> Text {
+  json.encode(roomy_pair()).replace(`"memory":2`, `"memory":99`)
+}
 
 fn download_from_menu(tab: BrowserTab) -> List<u8>? {
   tab.click("Board")
@@ -23,7 +28,7 @@ fn download_from_menu(tab: BrowserTab) -> List<u8>? {
 }
 
 test "a board that couldn't be read can be downloaded, mended and opened" {
-  damaged = json.encode(roomy_pair()).replace(`"memory":2`, `"memory":99`)
+  damaged = overfilled_board()
   tab = open_tab("/")
   expect not tab.is_visible(offer) and download_from_menu(tab) is none
 
@@ -122,4 +127,14 @@ test "the warning says so if its text has gone from the browser" {
   tab.click(offer)
   expect tab.is_visible("This browser no longer has the unreadable board.")
   expect tab.downloads().is_empty()
+}
+
+test "a saved board that can't be read isn't silently swapped for the example" {
+  tab = open_tab("/")
+  store_text(tab, overfilled_board())
+  tab.reload()
+  expect tab.has_text(css("main .alert"), "couldn't be read") and badges(tab).size == 6
+  tab.click("start your own board")
+  expect tab.count(css("main .alert")) == 0
+    and tab.stored(:unsent, "{saved_key}.unread") is not none
 }

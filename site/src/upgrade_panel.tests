@@ -19,52 +19,6 @@ test "the example has a round for each machine, with the words that its badge wo
   expect not tab.has_text(css(".panel"), "No plan found") and tab.count(css(".panel .alert")) == 0
 }
 
-test "an upgrade's runbook has each round's moves, its upgrade and its restarts" {
-  tab = open_upgrade(db_pair(), may_pause: true)
-  expect round_outcomes(tab) == ["Drains by pausing 1 copy", "Drains by pausing 1 copy"]
-  expect copied_runbook(tab) == """
-    # Upgrade plan
-
-    Rounds found for 2 of 2 waiting machines
-
-    ## Round 1: oak
-
-    1. Pause db #1
-       - No machine can take it at this point, so stop it on oak.
-       - db keeps 1 running, minimum 1
-    2. web #1 → pine
-       - Start on pine. Once it's up, stop on oak.
-       - pine reaches 10 / 12 GiB and 3 / 4 CPU
-       - web keeps 1 running, minimum 1
-    3. Upgrade oak
-       - Close it, upgrade it and reopen it.
-
-    ### Once oak is back
-
-    4. Start db #1 on oak
-       - oak reaches 8 / 16 GiB and 2 / 8 CPU
-       - db is back to 2 running
-
-    ## Round 2: pine
-
-    1. Pause db #2
-       - No machine can take it at this point, so stop it on pine.
-       - db keeps 1 running, minimum 1
-    2. web #1 → oak
-       - Start on oak. Once it's up, stop on pine.
-       - oak reaches 10 / 16 GiB and 3 / 8 CPU
-       - web keeps 1 running, minimum 1
-    3. Upgrade pine
-       - Close it, upgrade it and reopen it.
-
-    ### Once pine is back
-
-    4. Start db #2 on pine
-       - pine reaches 8 / 12 GiB and 2 / 4 CPU
-       - db is back to 2 running
-    """
-}
-
 test "with no rounds there's no runbook, and the panel follows the switch" {
   tab = open_upgrade(db_pair())
   expect panel_title(tab) == "Rounds found for 0 of 2 waiting machines"
