@@ -3,6 +3,7 @@ import widgets/dialog
 import widgets/shortcuts
 import widgets/toasts
 import widgets/tooltips
+import ./dragging { BelowTray }
 import ./fleet { Fleet }
 import ./forms
 import ./hotkeys
@@ -27,7 +28,7 @@ view Page() {
     } else if rehearsal.subject is some(subject) {
       <PlanPanel subject={subject}/>
     } else {
-      <ServicePanel/>
+      <BelowTray><ServicePanel/></BelowTray>
     }
     <forms.OpenForm/>
     <dialog.ConfirmDialog/>

@@ -1,8 +1,4 @@
-main { display: flex; flex-direction: column; min-width: 0 }
-
-/* The board keeps its height during a drag. So if the browser scrolled to make up for a card's lost
-   row, it would move the tray. */
-.carrying { overflow-anchor: none }
+.fleet { display: flex; flex-direction: column; min-width: 0 }
 
 .machines {
   position: relative;
@@ -21,17 +17,6 @@ main { display: flex; flex-direction: column; min-width: 0 }
   min-height: 2.7rem;
   list-style: none;
 }
-
-/* A machine's list reaches under the rest of its card. */
-.machines .tiles { margin: -7.75rem -12px -3.25rem; padding: 8rem 12px 3.5rem }
-
-/* The gap opens in the first list that has the pointer in it, or else in the nearest. So during a
-   drag a list reaches past each edge of its card, however long the machine's name is. */
-.carrying .machines .tiles { margin: -1000rem -14px -4rem; padding: 1000.25rem 14px 4.25rem; pointer-events: none }
-
-/* A gap that isn't where the copy would land is left out, so that it can't push a card or the tray
-   under the pointer. */
-.astray :global(.sortable-gap) { display: none }
 
 .tiles > :global(li) { display: flex; margin: 0 }
 .tiles > :global(li:has(.long)) { grid-column: span 2 }

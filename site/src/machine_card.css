@@ -1,10 +1,15 @@
+/* The lengths say how far the card reaches around its list of copies, with a name of one line.
+   dragging.css goes by them, and a test fails if they no longer fit the card. */
 .machine {
+  --above-copies: 7.75rem;
+  --beside-copies: 12px;
+  --below-copies: 3.25rem;
   position: relative;
   display: flex;
   flex-direction: column;
   gap: 8px;
   min-width: 0;
-  padding: 10px 12px 12px;
+  padding: 10px var(--beside-copies) 12px;
   border: 1px solid var(--border);
   border-radius: 14px;
   background: var(--paper);
@@ -41,7 +46,7 @@ h3 { flex: auto; color: var(--foreground); font: 650 1rem var(--names); overflow
 /* This covers the badge, so that the cards keep their size while a copy is dragged over them. */
 .welcome {
   position: absolute;
-  inset: auto 12px 12px;
+  inset: auto var(--beside-copies) 12px;
   display: grid;
   place-content: center;
   min-height: 2.3rem;

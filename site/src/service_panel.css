@@ -5,10 +5,3 @@ li::before { content: ""; flex: none; align-self: stretch; width: 4px; border-ra
 li > div { flex: 1 }
 b { margin-inline-end: 10px; font-family: var(--names) }
 small { color: var(--muted-foreground); font-size: 0.78rem }
-
-/* Below a pinned tray, the page ends with what's in sight, so a drag scrolls to the last machine
-   and no further. */
-@media (width < 46rem) {
-  .cut-off { max-height: calc(100dvh - var(--top)) }
-  .cut-off, .cut-off .panel-body { overflow: clip }
-}

@@ -7,17 +7,10 @@ import ./edits
 import ./form_edits { ServiceFields }
 import ./forms
 import ./store
-import ./tray
 import ./wording
 
 pub view ServicePanel() {
-  <aside
-    class="panel services"
-    class.cut-off={tray.pinned_bottom is not none}
-    style.--top="{tray.pinned_bottom else 0.0}px"
-    aria-label="Services"
-    tabindex="-1"
-  >
+  <aside class="panel services" aria-label="Services" tabindex="-1">
     <header>
       <h2>"Services"</h2>
       <button on.click={forms.open(:service(none))}><Icon name={icons.plus}/>"Add service"</button>

@@ -1,22 +1,8 @@
-.berth { flex: none }
-
 .tray {
   display: grid;
   grid-template-columns: minmax(0, 1fr);
   border-top: 1px solid var(--border);
   background: var(--paper);
-}
-
-/* The berth keeps a pinned tray's room in the page. The tray grows upward to take the gap. */
-.pinned { height: var(--height) }
-
-.pinned .tray {
-  position: fixed;
-  z-index: 2;
-  top: calc(var(--top) + var(--height));
-  width: var(--width);
-  min-height: var(--height);
-  translate: 0 -100%;
 }
 
 .tray > div, .tray > button { z-index: 1; grid-area: 1 / 1; margin: 4px 20px }
@@ -31,7 +17,6 @@ small { color: var(--muted-foreground); font-size: 0.75rem }
 .tray.filled > :global(ul) { padding-right: 9.5rem }
 
 @media (width < 46rem) {
-  .berth { position: sticky; bottom: 0; z-index: 2 }
   .tray.filled > div, .tray.filled > button { align-self: start; margin-top: 6px }
 
   /* Copies would scroll through padding, but not through a border. */
