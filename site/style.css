@@ -1,4 +1,5 @@
 @import "stet/look";
+@import "./layouts.css";
 
 @palette { color: #3457d5; gray: cool }
 
@@ -83,16 +84,4 @@ h1, h2, h3, p { margin: 0 }
   margin: auto 0;
   padding: 12px 3px 12px 9px;
   color: color-mix(in srgb, var(--muted-foreground) 55%, transparent);
-}
-
-@media (width < 46rem) {
-  .panel { border-inline-start: 0; border-top: 1px solid var(--border) }
-  .panel > header { padding-top: 10px }
-}
-
-/* In a short window, a panel gives its room to the steps. */
-@media (height < 40rem) and (width >= 35rem) {
-  .has-plan .panel { border-inline-start: 1px solid var(--border); border-top: 0 }
-  .has-plan .panel > header { padding: 6px 6px 4px 18px }
-  .has-plan .panel h2 { font-size: 0.95rem; line-height: 1.2 }
 }

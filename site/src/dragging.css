@@ -35,11 +35,6 @@ main :global(.machine > ul) {
   translate: 0 -100%;
 }
 
-/* This has a box to cut off only in a layout that puts it below the tray. */
+/* This has a box to cut off only where layouts.css puts it below the tray. */
 .below-tray { display: contents; grid-template: minmax(max-content, 1fr) / minmax(0, 1fr) }
 .cut-off { max-height: calc(100dvh - var(--top)); overflow: clip }
-
-@media (width < 46rem) {
-  .berth { position: sticky; bottom: 0; z-index: 2 }
-  .below-tray { display: grid }
-}

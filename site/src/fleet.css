@@ -21,11 +21,6 @@
 .tiles > :global(li) { display: flex; margin: 0 }
 .tiles > :global(li:has(.long)) { grid-column: span 2 }
 
-/* Beside a plan in a short window, a list may have only one column. */
-@media (height < 40rem) and (35rem <= width < 54rem) {
-  :global(.has-plan) .tiles > :global(li:has(.long)) { grid-column: 1 / -1 }
-}
-
 .scroller { display: grid; flex: 1; align-content: start; gap: 14px; padding: 18px 20px; overflow: auto }
 
 /* A step scrolls to its copy, and to as much of that copy's card as there's room for. */

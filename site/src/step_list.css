@@ -3,7 +3,7 @@ li { margin: 0 }
 
 .upgrade { --ink: var(--foreground); --wash: var(--paper) }
 
-.move, .upgrade, .restart {
+.step {
   position: relative;
   display: grid;
   gap: 1px;
@@ -15,7 +15,7 @@ li { margin: 0 }
   text-align: start;
 }
 
-.move::before, .upgrade::before, .restart::before {
+.step::before {
   content: counter(list-item);
   position: absolute;
   inset: 8px auto auto 10px;
@@ -35,10 +35,3 @@ small.warning { display: flex; align-items: center; gap: 5px; color: var(--cauti
 
 .move:hover, .move[aria-pressed="true"] { background: var(--wash) }
 .move[aria-pressed="true"] { border-color: var(--ink) }
-
-/* In the shortest windows, a step with long names wouldn't otherwise fit whole. */
-@media (height < 25rem) {
-  .move, .upgrade, .restart { padding-block: 6px; line-height: 1.3 }
-  .move::before, .upgrade::before, .restart::before { top: 4px }
-  b { line-height: inherit }
-}

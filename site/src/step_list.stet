@@ -22,8 +22,8 @@ view Rows(steps: [Step], services: Services) {
     <li data-color={step.replica().map(it => services[it.service].color)}>
       match step.kind {
         :move(_) => <MoveButton step={step}/>
-        :upgrade => <div class="upgrade"><Details step={step}/></div>
-        :restart(_) => <div class="restart"><Details step={step}/></div>
+        :upgrade => <div class="step upgrade"><Details step={step}/></div>
+        :restart(_) => <div class="step restart"><Details step={step}/></div>
       }
     </li>
   }
@@ -32,7 +32,7 @@ view Rows(steps: [Step], services: Services) {
 // Only the moves are rehearsed. They come first, so each one's scene has its number.
 view MoveButton(step: Step) {
   <button
-    class="plain move"
+    class="plain step move"
     aria-pressed={rehearsal.scene == step.number}
     on.click={rehearsal.show(step.number)}
   >

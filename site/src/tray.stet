@@ -12,7 +12,7 @@ pub view Tray(children: view()) {
     aria-label="Not placed"
     inert={rehearsal.is_under_way}
   >
-    <div>
+    <div class="tray-heading">
       <h3>"Not placed"</h3>
       <small>
         if rehearsal.unplaced.is_empty() {
