@@ -38,7 +38,8 @@ pub fn Board.of_valid(take cluster: Cluster) -> Board {
   Board { cluster }
 }
 
-// Returns the board with a change made to it, or fails if the result would break a rule.
+// Returns the board with a change made to it, or fails if the result would break a rule. So the
+// changes themselves needn't look at capacity or at the rules.
 pub fn Board.edited(self, change: fn(edit Cluster) fails Problem) -> Board fails Problem {
   var cluster = @cluster
   change(edit cluster)

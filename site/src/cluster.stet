@@ -163,3 +163,30 @@ fn missing_from(placed: Set<Replica>, name: Str, copies: Count) -> List<Replica>
 
   missing
 }
+
+// Returns the first of "stem-1", "stem-2" and so on that no machine is called.
+pub fn Cluster.unused_name(self, stem: Str) -> Text {
+  var number = 1
+  while @position_of("{stem}-{number}") is not none { number += 1 }
+  "{stem}-{number}"
+}
+
+pub fn Cluster.least_used_color(self) -> Color {
+  var best: Color = 0
+  for color in 1..color_count {
+    uses = @services.count((_, it) => it.color == color)
+    if uses < @services.count((_, it) => it.color == best) { best = color }
+  }
+
+  best
+}
+
+// The other services that this one stays apart from, whichever of the two has the rule.
+pub fn Cluster.rivals(self, name: Str) -> List<Text> {
+  require @services.has(name)
+  claim every other: Text {
+    result.has(other) == safety.are_rivals(name, other, @services)
+  }
+
+  @services.keys().filter(it => it != name and must_stay_apart(it, name, @services))
+}

@@ -7,7 +7,7 @@ import browser
 import page { Rect }
 import extra/sortable
 import ./cluster { Replica }
-import ./edits
+import ./placing
 import ./rehearsal
 import ./store
 
@@ -108,10 +108,10 @@ pub helper copy_drag() {
 
   fn drop(replica: Replica, to: sortable.Place) {
     match @holders[to.list] {
-      :tray => store.change_or_explain(it => edits.unplace(edit it, replica))
+      :tray => store.change_or_explain(it => placing.unplace(edit it, replica))
       :machine(at) => {
         name = copy store.cluster.machines[at].name
-        store.change_or_explain(it => edits.place(edit it, replica, name, to.index))
+        store.change_or_explain(it => placing.place(edit it, replica, name, to.index))
       }
     }
   }

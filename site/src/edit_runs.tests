@@ -3,8 +3,8 @@
 import random
 import ./board { Board }
 import ./cluster { Cluster, Count }
-import ./edits
 import ./form_edits { ServiceFields }
+import ./service_edits
 import ./support/sketches { seeded_board }
 
 // A service is known by its place in the list, so renaming one changes only `names`. A rule is a
@@ -44,7 +44,7 @@ test "renaming, recounting and removing services changes nothing else" (seed: u1
     name = if dice.below(2) == 0 { copy old_name } else { "s{dice.below(12)}" }
     copies = dice.below(board.cluster.services[old_name].copies + 3)
     if dice.below(6) == 0 {
-      board = board.edited(it => edits.remove_service(edit it, old_name))
+      board = board.edited(it => service_edits.remove_service(edit it, old_name))
       _ = expected.names.remove(at)
       _ = expected.running.remove(at)
       expected.rules = expected.rules

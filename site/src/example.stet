@@ -1,7 +1,6 @@
 // The board of a first visit. Two of its machines have no plan, and moving one copy mends both.
 import ./board { Board }
 import ./cluster { Cluster, Count, Machine, Replica, Service }
-import ./edits
 import ./resources { Amount, Resources }
 
 pub fn example_board() -> Board {
@@ -30,7 +29,7 @@ fn add_service(
   minimum: Count = 0,
   apart_from: List<Text> = [],
 ) {
-  (needs, color) = (Resources { memory, processors }, edits.least_used_color(cluster))
+  (needs, color) = (Resources { memory, processors }, cluster.least_used_color())
   cluster.services[name] = Service { needs, copies: 0, minimum, apart_from, color }
 }
 

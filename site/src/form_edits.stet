@@ -2,8 +2,9 @@
 // only what was `typed` differently is saved, and the rest stays as it is `now`.
 import ./board { Problem }
 import ./cluster { Cluster, Count, Machine, Service }
-import ./edits
+import ./machine_edits
 import ./resources { Resources }
+import ./service_edits
 
 // A service as its form has it. `rivals` has every rule with another service, whichever of the two
 // it's written on.
@@ -20,7 +21,7 @@ pub data ServiceFields {
 pub fn ServiceFields.of(cluster: Cluster, name: Str) -> ServiceFields? {
   Service { needs, copies, minimum, apart_from, stops_with_machine, .. } =
     try cluster.services.get(name)
-  rivals = edits.rivals(cluster, name)
+  rivals = cluster.rivals(name)
   is_spread = apart_from.has(name)
   ServiceFields { name, needs, copies, minimum, is_spread, stops_with_machine, rivals }
 }
@@ -28,10 +29,10 @@ pub fn ServiceFields.of(cluster: Cluster, name: Str) -> ServiceFields? {
 // `shown` is none for a new machine.
 pub fn save_machine(edit cluster: Cluster, shown: Machine?, name: Str, typed: Resources)
     fails Problem {
-  was = shown else return edits.save_machine(edit cluster, none, name, typed)
-  at = cluster.position_of(was.name) else fail Problem.unknown(was.name)
+  was = shown else return machine_edits.set_machine(edit cluster, none, name, typed)
+  at = machine_edits.locate(cluster, was.name)
   capacity = merged_size(was.capacity, typed, cluster.machines[at].capacity)
-  edits.save_machine(edit cluster, was.name, name, capacity)
+  machine_edits.set_machine(edit cluster, was.name, name, capacity)
 }
 
 // `shown` is none for a new service.
@@ -50,12 +51,12 @@ fn write_service(edit cluster: Cluster, old_name: Str?, fields: ServiceFields) f
   color = if old_name is some(known) {
     cluster.services[known].color
   } else {
-    edits.least_used_color(cluster)
+    cluster.least_used_color()
   }
 
   var service = Service { needs, copies, minimum, apart_from: rivals, stops_with_machine, color }
   if is_spread { service.apart_from.push(name) }
-  edits.save_service(edit cluster, old_name, name, service)
+  service_edits.set_service(edit cluster, old_name, name, service)
 }
 
 fn merged_service(shown: ServiceFields, typed: ServiceFields, now: ServiceFields) -> ServiceFields {

@@ -2,8 +2,8 @@
 import random
 import test_tabs { BrowserTab, css, wait }
 import ./cluster { Cluster, Service }
-import ./edits
 import ./example { example_board }
+import ./placing
 import ./support/carrying { Point, card, copies_in_sight, holds, let_go, lift, move_to, tile }
 import ./support/fixtures { cluster_of, machine, replica, service, twelve_machines }
 import ./support/reading { copies_in_tray, copies_on }
@@ -41,7 +41,7 @@ test "a copy that's held low on the tray moves neither it nor the page, and is s
 
 test "a copy that's held low on a filled tray is stopped, with a plan open" {
   var cluster = example_board().cluster
-  edits.unplace(edit cluster, replica("api #3"))
+  placing.unplace(edit cluster, replica("api #3"))
   tab = open_screen(cluster, 1280, 800).tab
   tab.click("maple: Drains in 2 moves")
   _ = bring_low(tab)
@@ -130,7 +130,7 @@ test "a tray that follows the machines doesn't dodge a copy whose card loses a r
 test "a tray at the top of the window stays under a copy, while the machines scroll back into reach" {
   set_time_limit(120s)
   var cluster = example_board().cluster
-  edits.unplace(edit cluster, replica("api #1"))
+  placing.unplace(edit cluster, replica("api #1"))
   screen = open_screen(cluster, 640, 320)
   tab = screen.tab
   tab.scroll_by(css(".scroller"), 0.0, 9000.0)

@@ -1,6 +1,5 @@
 // Adds a machine, or edits `original`.
 import ./cluster { Machine }
-import ./edits
 import ./form_edits
 import ./form_parts { FormDialog, NameField, SizeFields, TypedSize, size_advice }
 import ./names
@@ -8,7 +7,7 @@ import ./store
 import ./wording
 
 pub view MachineForm(original: Machine?, on.close) {
-  var name: Text = original?.name else edits.unused_name(store.cluster, "node")
+  var name: Text = original?.name else store.cluster.unused_name("node")
   var size = TypedSize.of(original?.capacity)
   var problem: Text? = none
 

@@ -3,8 +3,8 @@ import icons { Icon }
 import widgets/floating
 import widgets/menus { Menu, MenuItem }
 import ./cluster { Machine }
-import ./edits
 import ./forms
+import ./machine_edits
 import ./store
 
 pub view MachineMenu(machine: Machine) {
@@ -26,16 +26,18 @@ pub view MachineMenu(machine: Machine) {
   </Menu>
 }
 
-fn add_twin(name: Str) { store.change_or_explain(it => edits.add_twin(edit it, name)) }
+fn add_twin(name: Str) {
+  store.change_or_explain(it => machine_edits.add_twin(edit it, name))
+}
 
 pub fn set_closed(name: Str, is_closed: Bool) {
-  store.change_or_explain(it => edits.set_closed(edit it, name, is_closed))
+  store.change_or_explain(it => machine_edits.set_closed(edit it, name, is_closed))
 }
 
 fn set_upgraded(name: Str, is_upgraded: Bool) {
-  store.change_or_explain(it => edits.set_upgraded(edit it, name, is_upgraded))
+  store.change_or_explain(it => machine_edits.set_upgraded(edit it, name, is_upgraded))
 }
 
 fn remove(name: Str) {
-  store.change_or_explain(it => edits.remove_machine(edit it, name))
+  store.change_or_explain(it => machine_edits.remove_machine(edit it, name))
 }

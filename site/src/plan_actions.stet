@@ -1,7 +1,7 @@
 // What can be done with a plan: taking it away as text, or making its moves on the board.
 import icons { Icon }
 import widgets/toasts
-import ./edits
+import ./applying
 import ./rehearsal { Subject }
 import ./rounds { Round }
 import ./runbook { drain_runbook, upgrade_runbook }
@@ -47,11 +47,11 @@ action copy_runbook(runbook: Text) {
 }
 
 fn apply(subject: Subject) {
-  store.change_or_explain(it => edits.carry_out(edit it, subject.attempt))
+  store.change_or_explain(it => applying.carry_out(edit it, subject.attempt))
   Window.focus("plan-title")
 }
 
 fn record(round: Round) {
-  store.change_or_explain(it => edits.record(edit it, round))
+  store.change_or_explain(it => applying.record(edit it, round))
   Window.focus("plan-title")
 }

@@ -1,7 +1,7 @@
 import json
 import test_tabs { css, open_tab, wait }
-import ./edits
 import ./example { example_board }
+import ./placing
 import ./support/clicking { choose }
 import ./support/fixtures { cluster_of, crowded_pair, machine, replica, service }
 import ./support/opening { open_board }
@@ -76,7 +76,8 @@ test "a plan isn't applied over a change that another tab has just made" {
   tab.click("birch: Drains by pausing 1 copy")
 
   // The plan pauses postgres #2, which is now the only one running.
-  theirs = json.encode(example_board().edited(it => edits.unplace(edit it, replica("postgres #1"))))
+  theirs =
+    json.encode(example_board().edited(it => placing.unplace(edit it, replica("postgres #1"))))
   store_text(tab, theirs, is_heard: false)
   tab.click("Apply to board")
   expect tab.is_visible("Another tab has changed the board, so that wasn't done.")

@@ -2,8 +2,8 @@
 import json
 import test_tabs { BrowserTab, css, open_tab, wait }
 import ./cluster { Machine }
-import ./edits
 import ./example { example_board }
+import ./machine_edits
 import ./support/clicking { choose, choose_round, copied_runbook, open_file }
 import ./support/fixtures { agent_pair, cluster_of, db_pair, machine, roomy_trio, service }
 import ./support/opening { open_upgrade }
@@ -98,7 +98,8 @@ test "recording reopens the round's own machine, and no other" {
 
 test "a round isn't recorded over a change that another tab has just made" {
   tab = open_example()
-  theirs = json.encode(example_board().edited(it => edits.set_upgraded(edit it, "maple", true)))
+  theirs =
+    json.encode(example_board().edited(it => machine_edits.set_upgraded(edit it, "maple", true)))
   store_text(tab, theirs, is_heard: false)
   tab.click("Record cedar as done")
   expect tab.is_visible("Another tab has changed the board, so that wasn't done.")

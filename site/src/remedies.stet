@@ -3,7 +3,8 @@
 import ./board { Board, Problem }
 import ./cluster { Cluster, Machine, Replica }
 import ./drain { Attempt, attempt_drain }
-import ./edits
+import ./machine_edits
+import ./placing
 import ./safety
 import ./upgrade { Upgrade, plan_upgrade }
 
@@ -38,10 +39,10 @@ pub fn Remedy.apply(self, edit cluster: Cluster) fails Problem {
   }
 
   match self {
-    :shift(replica, from, to) => edits.shift(edit cluster, replica, from, to)
-    :place_the_rest => edits.place_the_rest(edit cluster, leaves_ticked: true)
-    :reopen(machine) => edits.set_closed(edit cluster, machine, false)
-    :add_twin(machine) => edits.add_twin(edit cluster, machine)
+    :shift(replica, from, to) => placing.shift(edit cluster, replica, from, to)
+    :place_the_rest => placing.place_the_rest(edit cluster, leaves_ticked: true)
+    :reopen(machine) => machine_edits.set_closed(edit cluster, machine, false)
+    :add_twin(machine) => machine_edits.add_twin(edit cluster, machine)
     :allow_pausing => {}
   }
 }

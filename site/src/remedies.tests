@@ -16,7 +16,7 @@ fn sample(web_minimum: Count) -> Board {
 
 test "a copy that's in the way is shifted, but never onto the machine being drained" {
   expect find_remedies(sample(1), 0, false) == [:shift(replica("web #1"), "b", "c"), :add_twin("a")]
-  smaller = sample(1).edited(it => edits.remove_machine(edit it, "c"))
+  smaller = sample(1).edited(it => machine_edits.remove_machine(edit it, "c"))
   expect find_remedies(smaller, 0, false) == [:add_twin("a")]
 }
 
@@ -54,8 +54,8 @@ test "only placing its other copies helps a service that's below its minimum" {
 
 test "reopening a machine is offered only if that helps" {
   board = sample(0).edited(it => {
-    edits.unplace(edit it, replica("web #1"))
-    for name in ["b", "c"] { edits.set_closed(edit it, name, true) }
+    placing.unplace(edit it, replica("web #1"))
+    for name in ["b", "c"] { machine_edits.set_closed(edit it, name, true) }
   })
 
   expect find_remedies(board, 0, false) == [:reopen("b"), :add_twin("a")]

@@ -1,8 +1,8 @@
 import json
 import test_tabs { css, open_tab }
 import ./cluster { Cluster, Machine }
-import ./edits
 import ./example { example_board }
+import ./placing
 import ./support/clicking { choose_round, toggle_tick }
 import ./support/fixtures {
   agent_pair, cluster_of, db_pair, lopsided_pair, machine, replica, service,
@@ -32,7 +32,7 @@ test "a suggested move isn't made once another tab has stopped that copy, or one
   tab = open_tab("/")
   tab.click("alder: No plan found")
   stopped = replica(each("redis #1", "redis #2"))
-  theirs = json.encode(example_board().edited(it => edits.unplace(edit it, stopped)))
+  theirs = json.encode(example_board().edited(it => placing.unplace(edit it, stopped)))
   store_text(tab, theirs, is_heard: false)
   tab.click("Move redis #2 from hazel to cedar first")
   expect stored_text(tab) == theirs

@@ -3,9 +3,9 @@ import icons { Icon }
 import widgets/floating
 import widgets/menus { Menu, MenuItem }
 import ./cluster { Service }
-import ./edits
 import ./form_edits { ServiceFields }
 import ./forms
+import ./service_edits
 import ./store
 import ./wording
 
@@ -59,5 +59,5 @@ view ServiceRow(name: Str, service: Service) {
 }
 
 fn remove(name: Str) {
-  store.change_or_explain(it => edits.remove_service(edit it, name))
+  store.change_or_explain(it => service_edits.remove_service(edit it, name))
 }

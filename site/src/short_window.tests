@@ -1,8 +1,8 @@
 // A plan's panel in a window with little height, such as a phone on its side.
 import test_tabs { css, open_tab }
 import ./cluster { Cluster, Machine }
-import ./edits
 import ./example { example_board }
+import ./placing
 import ./support/clicking { choose_round }
 import ./support/fixtures { cloud_name, cluster_of, machine, replica, service }
 import ./support/sight { Screen, open_screen }
@@ -29,7 +29,7 @@ test "in a short window, a plan's title, verdict and steps can be read, and it c
   set_time_limit(120s)
   (width, height, has_touch) = each((683, 328, false), (667, 331, true), (640, 320, false))
   var cluster = example_board().cluster
-  if each(true, false) { edits.unplace(edit cluster, replica("api #1")) }
+  if each(true, false) { placing.unplace(edit cluster, replica("api #1")) }
   screen = open_screen(cluster, width, height, has_touch: has_touch)
   tab = screen.tab
   tab.click("maple: Drains in 2 moves")

@@ -5,9 +5,9 @@ import uploads
 import widgets/dialog
 import widgets/menus { Menu, MenuItem }
 import ./board_files
-import ./edits
 import ./forms
 import ./help { Help }
+import ./machine_edits
 import ./store
 import ./unreadable
 
@@ -55,7 +55,7 @@ view BoardMenu() {
     view label() { "Board" <Icon name={icons.chevron_down}/> }
     <MenuItem on.click={board_files.download()}>"Download as a file"</MenuItem>
     <UnreadableItem/>
-    <MenuItem on.click={store.change_or_explain(it => edits.start_new_upgrade(edit it))}>
+    <MenuItem on.click={store.change_or_explain(it => machine_edits.start_new_upgrade(edit it))}>
       "Start a new upgrade"
     </MenuItem>
     <MenuItem on.click={start_over(with_example: false)}>"Start an empty board"</MenuItem>

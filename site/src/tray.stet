@@ -1,6 +1,6 @@
 // Holds the copies that are on no machine, and so aren't running.
 import widgets/toasts
-import ./edits
+import ./placing
 import ./rehearsal
 import ./store
 import ./wording
@@ -30,7 +30,7 @@ pub view Tray(children: view()) {
 }
 
 fn place_the_rest() {
-  store.change_or_explain(it => edits.place_the_rest(edit it))
+  store.change_or_explain(it => placing.place_the_rest(edit it))
   if not rehearsal.unplaced.is_empty() {
     toasts.show("No place was found for {wording.copies(rehearsal.unplaced.size)}.", kind: :warning)
   }

@@ -2,7 +2,6 @@
 import ./board { Problem }
 import ./cluster { Cluster, Machine, Obstacle, Services }
 import ./drain { Attempt, Stuck }
-import ./edits
 import ./moves { Move }
 import ./remedies { Remedy }
 import ./resources { Resource, figure }
@@ -143,7 +142,7 @@ pub fn remedy(found: Remedy) -> Text {
 pub fn apart_rules(name: Str, cluster: Cluster) -> Text? {
   var rules = List<Text>()
   if (try cluster.services.get(name)).apart_from.has(name) { rules.push("One per machine") }
-  rivals = edits.rivals(cluster, name)
+  rivals = cluster.rivals(name)
   if not rivals.is_empty() { rules.push("Never with {rivals.join(", ")}") }
   if rules.is_empty() { none } else { rules.join(" · ") }
 }

@@ -1,4 +1,5 @@
 // Short ways for tests to write a cluster.
+import ../board { Board }
 import ../cluster { Cluster, Count, Machine, Replica, Service, max_copies }
 import ../resources { Amount, Resources }
 
@@ -92,6 +93,20 @@ pub fn roomy_trio() -> Cluster {
   cluster_of(
     [service("web", 2, 1, minimum: 1)],
     [machine("oak", 16, 8, ["web #1"]), machine("pine", 4, 4), machine("elm", 8, 4)],
+  )
+}
+
+// Two copies of api and one of db are in the tray.
+pub fn half_placed_board() -> Board {
+  Board.of(
+    cluster_of(
+      [service("api", 2, 1, copies: 4), service("db", 6, 1, copies: 2, apart_from: ["db", "api"])],
+      [
+        machine("a", 6, 4, ["api #4", "api #1"]),
+        machine("b", 16, 4, ["db #2"]),
+        machine("c", 8, 4),
+      ],
+    )
   )
 }
 
