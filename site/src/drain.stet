@@ -1,6 +1,9 @@
 // The planner, which tries to empty one machine. It takes the largest replica first, sends each to
 // the tightest fit, on an upgraded machine if it can, and never goes back on a choice. So it can
 // miss a plan that exists. The replicas of ticked services aren't sent anywhere, and stop last.
+//
+// forecast.stet makes the same choices from running totals, for speed. A change to which replica
+// goes next, where it goes, or when it's paused or gets stuck has to be made there too.
 import ./board { Board }
 import ./cluster { Cluster, Machine, Replica, Services }
 import ./moves { Move, MoveKind, make_move }

@@ -1,5 +1,5 @@
 // The rules that the page must keep, written for claims to use. None of this runs, and on purpose
-// it shares no function with the code that it judges.
+// it shares no function with the code that it judges. Each section builds on those above it.
 import ./board { Board }
 import ./cluster { Machine, Replica, Services }
 import ./drain { Stuck, Verdict }
@@ -7,8 +7,14 @@ import ./moves { Move }
 import ./restarts { Restart }
 import ./rounds { Round }
 
+// ## Replicas and their services
+
 pub spec fn are_known(replicas: [Replica], services: Services) -> Bool {
   every replica in replicas { services.has(replica.service) }
+}
+
+pub spec fn exists(replica: Replica, services: Services) -> Bool {
+  services.get(replica.service) is some(service) and 1 <= replica.number <= service.copies
 }
 
 pub spec fn memory_of(replica: Replica, services: Services) -> Int {
@@ -32,6 +38,65 @@ pub spec fn are_rivals(first: Str, second: Str, services: Services) -> Bool {
     and services.get(first) is some(one)
     and services.get(second) is some(other)
     and (one.apart_from.has(second) or other.apart_from.has(first))
+}
+
+// ## What's running, and where
+
+pub spec fn running(machines: [Machine], service: Str) -> Int {
+  machines.sum(machine => machine.replicas.count(replica => replica.service == service))
+}
+
+// How many times the machines list this very replica.
+pub spec fn times_placed(machines: [Machine], replica: Replica) -> Int {
+  machines.sum(machine => machine.replicas.count(it => it == replica))
+}
+
+pub spec fn is_on(name: Str, replica: Replica, machines: [Machine]) -> Bool {
+  any machine in machines { machine.name == name and machine.replicas.has(replica) }
+}
+
+pub spec fn is_unplaced(replica: Replica, machines: [Machine], services: Services) -> Bool {
+  exists(replica, services) and every machine in machines { not machine.replicas.has(replica) }
+}
+
+pub spec fn is_bare(machines: [Machine], at: Int) -> Bool {
+  0 <= at < machines.size and machines[at].replicas.is_empty()
+}
+
+pub spec fn has_minimum(machines: [Machine], name: Str, services: Services) -> Bool {
+  services.get(name) is some(service) and running(machines, name) >= service.minimum
+}
+
+pub spec fn can_spare(machines: [Machine], name: Str, services: Services) -> Bool {
+  services.get(name) is some(service) and running(machines, name) > service.minimum
+}
+
+// ## A valid board
+
+pub spec fn make_sense(services: Services) -> Bool {
+  every name, service in services {
+    not name.is_blank()
+      and service.minimum <= service.copies
+      and every other in service.apart_from { services.has(other) }
+  }
+}
+
+pub spec fn have_own_names(machines: [Machine]) -> Bool {
+  every later in 0..machines.size {
+    not machines[later].name.is_blank()
+      and every earlier in 0..later { machines[earlier].name != machines[later].name }
+  }
+}
+
+pub spec fn hold_real_replicas(machines: [Machine], services: Services) -> Bool {
+  every machine in machines {
+    every replica in machine.replicas { exists(replica, services) }
+  }
+}
+
+// Without this, a replica that's listed twice would count twice toward its service's minimum.
+pub spec fn are_placed_once(machines: [Machine]) -> Bool {
+  every replica: Replica { times_placed(machines, replica) <= 1 }
 }
 
 pub spec fn may_be_together(replicas: [Replica], services: Services) -> Bool {
@@ -59,49 +124,6 @@ pub spec fn are_safe(machines: [Machine], services: Services) -> Bool {
   every machine in machines { may_hold(machine, machine.replicas, services) }
 }
 
-pub spec fn running(machines: [Machine], service: Str) -> Int {
-  machines.sum(machine => machine.replicas.count(replica => replica.service == service))
-}
-
-// How many times the machines list this very replica.
-pub spec fn times_placed(machines: [Machine], replica: Replica) -> Int {
-  machines.sum(machine => machine.replicas.count(it => it == replica))
-}
-
-// Without this, a replica that's listed twice would count twice toward its service's minimum.
-pub spec fn are_placed_once(machines: [Machine]) -> Bool {
-  every replica: Replica { times_placed(machines, replica) <= 1 }
-}
-
-pub spec fn exists(replica: Replica, services: Services) -> Bool {
-  services.get(replica.service) is some(service) and 1 <= replica.number <= service.copies
-}
-
-pub spec fn is_unplaced(replica: Replica, machines: [Machine], services: Services) -> Bool {
-  exists(replica, services) and every machine in machines { not machine.replicas.has(replica) }
-}
-
-pub spec fn hold_real_replicas(machines: [Machine], services: Services) -> Bool {
-  every machine in machines {
-    every replica in machine.replicas { exists(replica, services) }
-  }
-}
-
-pub spec fn have_own_names(machines: [Machine]) -> Bool {
-  every later in 0..machines.size {
-    not machines[later].name.is_blank()
-      and every earlier in 0..later { machines[earlier].name != machines[later].name }
-  }
-}
-
-pub spec fn make_sense(services: Services) -> Bool {
-  every name, service in services {
-    not name.is_blank()
-      and service.minimum <= service.copies
-      and every other in service.apart_from { services.has(other) }
-  }
-}
-
 // All that's asked of a board.
 pub spec fn is_valid(machines: [Machine], services: Services) -> Bool {
   make_sense(services)
@@ -111,21 +133,7 @@ pub spec fn is_valid(machines: [Machine], services: Services) -> Bool {
     and are_safe(machines, services)
 }
 
-pub spec fn may_start_on(machine: Machine, replica: Replica, services: Services) -> Bool {
-  not machine.is_closed and may_hold(machine, machine.replicas + [replica], services)
-}
-
-pub spec fn may_move_to(
-  machines: [Machine],
-  source: Int,
-  target: Int,
-  replica: Replica,
-  services: Services,
-) -> Bool {
-  0 <= target < machines.size
-    and target != source
-    and may_start_on(machines[target], replica, services)
-}
+// ## What a change leaves alone
 
 spec fn is_same_machine(a: Machine, b: Machine) -> Bool {
   a.name == b.name
@@ -138,51 +146,31 @@ pub spec fn are_same_machines(before: [Machine], after: [Machine]) -> Bool {
   after.size == before.size and every at, machine in before { is_same_machine(machine, after[at]) }
 }
 
-// During a move, the target has gained the replica and the source still has it. Afterward the
-// source has lost it. Nothing else changes.
-pub spec fn starts_then_stops(before: [Machine], source: Int, move: Move) -> Bool {
-  (if move.kind is :transfer(target) { target < before.size and target != source } else { true })
-    and move.during.size == before.size
-    and move.after.size == before.size
-    and every at in 0..before.size {
-      (first, middle, last) = (before[at], move.during[at], move.after[at])
-      is_same_machine(first, middle)
-        and is_same_machine(first, last)
-        and if at == source {
-          middle.replicas == first.replicas and any i in 0..first.replicas.size {
-            first.replicas[i] == move.replica and last.replicas == first.replicas.without(i)
-          }
-        } else if move.kind is :transfer(target) and target == at {
-          not first.is_closed
-            and middle.replicas == first.replicas + [move.replica]
-            and last == middle
-        } else {
-          middle == first and last == first
-        }
-    }
+pub spec fn are_placed_alike(before: [Machine], after: [Machine]) -> Bool {
+  after.size == before.size
+    and every at, machine in before { after[at].replicas == machine.replicas }
 }
 
-// The machines once the first `count` moves have been made.
-pub spec fn reached(start: [Machine], moves: [Move], count: Int) -> [Machine] {
-  if moves.get(count - 1) is some(last) { last.after } else { start }
-}
-
-pub spec fn end(start: [Machine], moves: [Move]) -> [Machine] { reached(start, moves, moves.size) }
-
-// Every replica is still running, unless one of the moves says that it stops. None has appeared.
-pub spec fn loses_only_stopped(start: [Machine], later: [Machine], moves: [Move]) -> Bool {
+pub spec fn run_the_same_replicas(before: [Machine], after: [Machine]) -> Bool {
   every replica: Replica {
-    times_placed(later, replica)
-      == times_placed(start, replica)
-        - moves.count(move => move.kind is not :transfer(_) and move.replica == replica)
+    times_placed(after, replica) == times_placed(before, replica)
   }
 }
 
-pub spec fn leave_by_moves(start: [Machine], later: [Machine], source: Int, moves: [Move]) -> Bool {
-  0 <= source < min(start.size, later.size) and every replica in start[source].replicas {
-    later[source].replicas.has(replica) or any move in moves { move.replica == replica }
+// Every replica that was running still is, and so no service has fewer.
+pub spec fn stops_nothing(before: [Machine], after: [Machine]) -> Bool {
+  (every replica: Replica {
+    times_placed(after, replica) >= times_placed(before, replica)
+  }) and every service: Text { running(after, service) >= running(before, service) }
+}
+
+pub spec fn keeps_minimums(start: [Machine], later: [Machine], services: Services) -> Bool {
+  every name, service in services {
+    running(later, name) >= min(service.minimum, running(start, name))
   }
 }
+
+// ## Which replica leaves next, and where it goes
 
 pub spec fn is_largest(replica: Replica, replicas: [Replica], services: Services) -> Bool {
   replicas.has(replica) and every other in replicas {
@@ -202,6 +190,31 @@ pub spec fn is_next(replica: Replica, replicas: [Replica], services: Services) -
       is_ticked(other, services)
     }
   }
+}
+
+pub spec fn may_start_on(machine: Machine, replica: Replica, services: Services) -> Bool {
+  not machine.is_closed and may_hold(machine, machine.replicas + [replica], services)
+}
+
+pub spec fn may_move_to(
+  machines: [Machine],
+  source: Int,
+  target: Int,
+  replica: Replica,
+  services: Services,
+) -> Bool {
+  0 <= target < machines.size
+    and target != source
+    and may_start_on(machines[target], replica, services)
+}
+
+pub spec fn has_nowhere_to_go(
+  machines: [Machine],
+  source: Int,
+  replica: Replica,
+  services: Services,
+) -> Bool {
+  every target in 0..machines.size { not may_move_to(machines, source, target, replica, services) }
 }
 
 // The memory that's free, and then the processors.
@@ -232,12 +245,30 @@ pub spec fn is_tightest_fit(
   }
 }
 
-pub spec fn has_minimum(machines: [Machine], name: Str, services: Services) -> Bool {
-  services.get(name) is some(service) and running(machines, name) >= service.minimum
-}
+// ## An attempt's moves
 
-pub spec fn can_spare(machines: [Machine], name: Str, services: Services) -> Bool {
-  services.get(name) is some(service) and running(machines, name) > service.minimum
+// During a move, the target has gained the replica and the source still has it. Afterward the
+// source has lost it. Nothing else changes.
+pub spec fn starts_then_stops(before: [Machine], source: Int, move: Move) -> Bool {
+  (if move.kind is :transfer(target) { target < before.size and target != source } else { true })
+    and move.during.size == before.size
+    and move.after.size == before.size
+    and every at in 0..before.size {
+      (first, middle, last) = (before[at], move.during[at], move.after[at])
+      is_same_machine(first, middle)
+        and is_same_machine(first, last)
+        and if at == source {
+          middle.replicas == first.replicas and any i in 0..first.replicas.size {
+            first.replicas[i] == move.replica and last.replicas == first.replicas.without(i)
+          }
+        } else if move.kind is :transfer(target) and target == at {
+          not first.is_closed
+            and middle.replicas == first.replicas + [move.replica]
+            and last == middle
+        } else {
+          middle == first and last == first
+        }
+    }
 }
 
 pub spec fn is_safe_move(before: [Machine], source: Int, move: Move, services: Services) -> Bool {
@@ -256,6 +287,13 @@ pub spec fn is_safe_move(before: [Machine], source: Int, move: Move, services: S
     }
 }
 
+// The machines once the first `count` moves have been made.
+pub spec fn reached(start: [Machine], moves: [Move], count: Int) -> [Machine] {
+  if moves.get(count - 1) is some(last) { last.after } else { start }
+}
+
+pub spec fn end(start: [Machine], moves: [Move]) -> [Machine] { reached(start, moves, moves.size) }
+
 pub spec fn are_safe_moves(
   start: [Machine],
   source: Int,
@@ -267,20 +305,22 @@ pub spec fn are_safe_moves(
   }
 }
 
-pub spec fn keeps_minimums(start: [Machine], later: [Machine], services: Services) -> Bool {
-  every name, service in services {
-    running(later, name) >= min(service.minimum, running(start, name))
+// Every replica is still running, unless one of the moves says that it stops. None has appeared.
+pub spec fn loses_only_stopped(start: [Machine], later: [Machine], moves: [Move]) -> Bool {
+  every replica: Replica {
+    times_placed(later, replica)
+      == times_placed(start, replica)
+        - moves.count(move => move.kind is not :transfer(_) and move.replica == replica)
   }
 }
 
-pub spec fn has_nowhere_to_go(
-  machines: [Machine],
-  source: Int,
-  replica: Replica,
-  services: Services,
-) -> Bool {
-  every target in 0..machines.size { not may_move_to(machines, source, target, replica, services) }
+pub spec fn leave_by_moves(start: [Machine], later: [Machine], source: Int, moves: [Move]) -> Bool {
+  0 <= source < min(start.size, later.size) and every replica in start[source].replicas {
+    later[source].replicas.has(replica) or any move in moves { move.replica == replica }
+  }
 }
+
+// ## How an attempt ends
 
 spec fn is_stuck(machines: [Machine], source: Int, stuck: Stuck, services: Services) -> Bool {
   0 <= source < machines.size
@@ -294,10 +334,6 @@ spec fn is_stuck(machines: [Machine], source: Int, stuck: Stuck, services: Servi
     }
 }
 
-pub spec fn is_bare(machines: [Machine], at: Int) -> Bool {
-  0 <= at < machines.size and machines[at].replicas.is_empty()
-}
-
 pub spec fn ends_as(stuck: Stuck?, machines: [Machine], source: Int, services: Services) -> Bool {
   match stuck {
     some(it) => is_stuck(machines, source, it, services)
@@ -305,11 +341,34 @@ pub spec fn ends_as(stuck: Stuck?, machines: [Machine], source: Int, services: S
   }
 }
 
-pub spec fn run_the_same_replicas(before: [Machine], after: [Machine]) -> Bool {
-  every replica: Replica {
-    times_placed(after, replica) == times_placed(before, replica)
-  }
+pub spec fn is_paused(
+  replica: Replica,
+  before: [Machine],
+  after: [Machine],
+  services: Services,
+) -> Bool {
+  not is_ticked(replica, services) and times_placed(after, replica) < times_placed(before, replica)
 }
+
+spec fn has_only_ticked(machines: [Machine], at: Int, services: Services) -> Bool {
+  0 <= at < machines.size
+    and every replica in machines[at].replicas { is_ticked(replica, services) }
+}
+
+// This goes by what became of the machines, and not by what the attempt says of itself.
+pub spec fn true_verdict(
+  before: [Machine],
+  after: [Machine],
+  source: Int,
+  services: Services,
+) -> Verdict {
+  if not is_bare(after, source) { return :stuck }
+  if is_bare(before, source) { return :empty }
+  if any replica: Replica { is_paused(replica, before, after, services) } { return :pauses }
+  if has_only_ticked(before, source, services) { :only_stops } else { :rehoused }
+}
+
+// ## Restarts and rounds
 
 // The machines once the first `count` restarts have been made.
 pub spec fn restarted(drained: [Machine], restarts: [Restart], count: Int) -> [Machine] {
@@ -327,43 +386,6 @@ pub spec fn only_starts(before: [Machine], source: Int, restart: Restart) -> Boo
   }
 }
 
-// This goes by what became of the machines, and not by what the attempt says of itself.
-pub spec fn true_verdict(
-  before: [Machine],
-  after: [Machine],
-  source: Int,
-  services: Services,
-) -> Verdict {
-  if not is_bare(after, source) { return :stuck }
-  if is_bare(before, source) { return :empty }
-  if any replica: Replica { is_paused(replica, before, after, services) } { return :pauses }
-  if has_only_ticked(before, source, services) { :only_stops } else { :rehoused }
-}
-
-pub spec fn is_paused(
-  replica: Replica,
-  before: [Machine],
-  after: [Machine],
-  services: Services,
-) -> Bool {
-  not is_ticked(replica, services) and times_placed(after, replica) < times_placed(before, replica)
-}
-
-spec fn has_only_ticked(machines: [Machine], at: Int, services: Services) -> Bool {
-  0 <= at < machines.size
-    and every replica in machines[at].replicas { is_ticked(replica, services) }
-}
-
-pub spec fn only_closes(before: [Machine], after: [Machine], source: Int) -> Bool {
-  after.size == before.size and every at, machine in before {
-    after[at].name == machine.name
-      and after[at].capacity == machine.capacity
-      and after[at].replicas == machine.replicas
-      and after[at].is_upgraded == machine.is_upgraded
-      and after[at].is_closed == (machine.is_closed or at == source)
-  }
-}
-
 // The source is upgraded and open. No other machine is marked or reopened, and none is resized.
 pub spec fn only_upgrades(before: [Machine], after: [Machine], source: Int) -> Bool {
   after.size == before.size and every at, machine in before {
@@ -374,25 +396,38 @@ pub spec fn only_upgrades(before: [Machine], after: [Machine], source: Int) -> B
   }
 }
 
-pub spec fn are_placed_alike(before: [Machine], after: [Machine]) -> Bool {
-  after.size == before.size
-    and every at, machine in before { after[at].replicas == machine.replicas }
-}
-
 // The board once the first `count` rounds are over.
 pub spec fn board_after(start: Board, rounds: [Round], count: Int) -> Board {
   if rounds.get(count - 1) is some(last) { last.after } else { start }
 }
 
-pub spec fn is_on(name: Str, replica: Replica, machines: [Machine]) -> Bool {
-  any machine in machines { machine.name == name and machine.replicas.has(replica) }
+// ## Placing replicas, and applying a plan or a suggestion
+
+// Every other replica is on the machine that it was on.
+pub spec fn differ_only_in(replica: Replica, before: [Machine], after: [Machine]) -> Bool {
+  are_same_machines(before, after) and every at, machine in before {
+    every other: Replica {
+      other == replica or after[at].replicas.has(other) == machine.replicas.has(other)
+    }
+  }
 }
 
-// Every replica that was running still is, and so no service has fewer.
-pub spec fn stops_nothing(before: [Machine], after: [Machine]) -> Bool {
-  (every replica: Replica {
-    times_placed(after, replica) >= times_placed(before, replica)
-  }) and every service: Text { running(after, service) >= running(before, service) }
+pub spec fn adds_nothing_to_closed(before: [Machine], after: [Machine]) -> Bool {
+  after.size == before.size and every at, machine in before {
+    if machine.is_closed {
+      every replica in after[at].replicas { machine.replicas.has(replica) }
+    }
+  }
+}
+
+pub spec fn only_closes(before: [Machine], after: [Machine], source: Int) -> Bool {
+  after.size == before.size and every at, machine in before {
+    after[at].name == machine.name
+      and after[at].capacity == machine.capacity
+      and after[at].replicas == machine.replicas
+      and after[at].is_upgraded == machine.is_upgraded
+      and after[at].is_closed == (machine.is_closed or at == source)
+  }
 }
 
 // No ticked replica is taken off a machine, or put on one, even a new one.
@@ -406,14 +441,14 @@ pub spec fn keeps_ticked_in_place(before: [Machine], after: [Machine], services:
   }
 }
 
-// Every other replica is on the machine that it was on.
-pub spec fn differ_only_in(replica: Replica, before: [Machine], after: [Machine]) -> Bool {
-  are_same_machines(before, after) and every at, machine in before {
-    every other: Replica {
-      other == replica or after[at].replicas.has(other) == machine.replicas.has(other)
-    }
+// Each machine is still there, with its name and its size. There may be more after them.
+pub spec fn keeps_sizes(before: [Machine], after: [Machine]) -> Bool {
+  after.size >= before.size and every at, machine in before {
+    after[at].name == machine.name and after[at].capacity == machine.capacity
   }
 }
+
+// ## Editing a service
 
 // The services with other names than these two are as they were, and so are the rules among them.
 pub spec fn keeps_other_services(
@@ -468,20 +503,5 @@ pub spec fn carries_over(
         any kept in after[at].replicas { kept.service == to and kept.number == replica.number }
       }
     }
-  }
-}
-
-pub spec fn adds_nothing_to_closed(before: [Machine], after: [Machine]) -> Bool {
-  after.size == before.size and every at, machine in before {
-    if machine.is_closed {
-      every replica in after[at].replicas { machine.replicas.has(replica) }
-    }
-  }
-}
-
-// Each machine is still there, with its name and its size. There may be more after them.
-pub spec fn keeps_sizes(before: [Machine], after: [Machine]) -> Bool {
-  after.size >= before.size and every at, machine in before {
-    after[at].name == machine.name and after[at].capacity == machine.capacity
   }
 }
