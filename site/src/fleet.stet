@@ -3,11 +3,14 @@ import ./cluster { Replica }
 import ./dragging { CopyList, DragArea, TrayBerth, copy_drag }
 import ./machine_card { MachineCard }
 import ./move_arrow { MoveArrow }
+import ./no_machines { NoMachines }
 import ./rehearsal
+import ./rehearsal_notice { RehearsalNotice }
 import ./store
-import ./summary { RehearsalNotice, Summary }
+import ./summary { Summary }
 import ./tile { Tile }
 import ./tray { Tray }
+import ./unreadable_warning { UnreadableWarning }
 
 pub view Fleet() {
   live drag = copy_drag()
@@ -16,7 +19,8 @@ pub view Fleet() {
     // This is outside the scroller, so it neither scrolls away nor covers a card.
     if rehearsal.is_under_way { <RehearsalNotice/> }
     <div class="scroller" class.rehearsing={rehearsal.is_under_way}>
-      <Summary/>
+      if store.is_unreadable { <UnreadableWarning/> }
+      if store.cluster.machines.is_empty() { <NoMachines/> } else { <Summary/> }
       <div class="machines">
         for at, machine in rehearsal.machines key machine.name {
           <MachineCard machine={machine} held={@drag.held}>

@@ -1,4 +1,3 @@
-// A rehearsal mustn't pass for the real board.
 import random
 import test_tabs { css }
 import ./cluster { Cluster }

@@ -84,7 +84,8 @@ test "the drain badges are hidden while a round is rehearsed, and the marks aren
   before = badges(tab)
   choose_round(tab, "Round 3: birch")
   expect badges(tab).is_empty() and upgraded(tab) == ["alder", "cedar"]
-  expect tab.texts(css(".summary p")) == ["This is a rehearsal. Your board hasn't changed."]
+  expect tab.texts(css(".summary p, .notice p"))
+    == ["This is a rehearsal. Your board hasn't changed."]
   tab.press("k")
   expect badges(tab).is_empty()
   tab.click(each("Back to the board", "Close the plan", css(".round[aria-expanded=true]")))

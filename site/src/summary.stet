@@ -1,7 +1,5 @@
 // The line above the machines, which sums up their badges or says what a rehearsal is showing.
 import icons { Icon }
-import ./board_files
-import ./forms
 import ./rehearsal { Subject }
 import ./store
 import ./wording
@@ -11,28 +9,6 @@ const pause_tip =
   "A copy with nowhere to go may be stopped, if its service stays at its minimum or above."
 
 pub view Summary() {
-  if store.is_unreadable {
-    <div class="alert warning" role="alert">
-      <p>
-        "Your saved board couldn't be read, so this is "
-        if store.is_example { "the example." } else { "an earlier one." }
-      </p>
-      <button on.click={board_files.download_unreadable()}>"Download the unreadable board"</button>
-    </div>
-  }
-  if store.cluster.machines.is_empty() { <NoMachines/> } else { <Headline/> }
-}
-
-view NoMachines() {
-  <div class="empty">
-    <Icon name={icons.server}/>
-    <h2>"No machines yet"</h2>
-    <p>"Enter each machine's memory and processors. Then add services, and place their copies."</p>
-    <button class="primary" on.click={forms.open(:machine(none))}>"Add your first machine"</button>
-  </div>
-}
-
-view Headline() {
   <header class="summary">
     <div aria-live="polite">
       if rehearsal.is_under_way and rehearsal.subject is some(subject) {
@@ -88,11 +64,4 @@ view Caption(subject: Subject) {
   } else {
     <h2>"{subject.name} would be empty"</h2>
   }
-}
-
-pub view RehearsalNotice() {
-  <div class="summary notice">
-    <p role="status">"This is a rehearsal. Your board hasn't changed."</p>
-    <button on.click={rehearsal.back_to_the_board()}>"Back to the board"</button>
-  </div>
 }
