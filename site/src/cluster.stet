@@ -137,17 +137,17 @@ pub fn Cluster.unplaced(self) -> List<Replica> {
   }
 
   placed = Set.of(@machines.flat_map(machine => machine.replicas))
-  var waiting = List<Replica>()
+  var missing = List<Replica>()
   for name, service in @services {
     invariant every it: Replica {
-      waiting.has(it)
+      missing.has(it)
         == (safety.exists(it, @services) and not _rest.has(it.service) and not placed.has(it))
     }
 
-    waiting.append(missing_from(placed, name, service.copies))
+    missing.append(missing_from(placed, name, service.copies))
   }
 
-  waiting
+  missing
 }
 
 fn missing_from(placed: Set<Replica>, name: Str, copies: Count) -> List<Replica> {

@@ -1,12 +1,12 @@
 // A machine, with its meters, its copies and its badge.
 import icons { Icon }
 import ./cluster { Machine, Replica }
-import ./drain { Verdict }
 import ./machine_menu { MachineMenu }
 import ./meter { Meter }
+import ./outcome { VerdictIcon }
 import ./rehearsal
-import ./store
 import ./resources { Resource }
+import ./store
 import ./wording
 
 // `held` is the copy that's being dragged, if any.
@@ -70,13 +70,4 @@ view Badge(name: Str, position: Size) {
     <span>{wording.badge(attempt)}</span>
     <Icon name={icons.chevron_right}/>
   </button>
-}
-
-pub view VerdictIcon(verdict: Verdict) {
-  match verdict {
-    :empty => <Icon name={icons.circle_dashed}/>
-    :only_stops | :rehoused => <Icon name={icons.circle_check}/>
-    :pauses => <Icon name={icons.circle_pause}/>
-    :stuck => <Icon name={icons.triangle_alert}/>
-  }
 }

@@ -16,7 +16,7 @@ pub view MachineMenu(machine: Machine) {
     view label() { <Icon name={icons.ellipsis}/> }
     <MenuItem on.click={forms.open(:machine(machine))}>"Edit…"</MenuItem>
     <MenuItem on.click={add_twin(machine.name)}>"Add another of this size"</MenuItem>
-    <MenuItem on.click={set_closed(machine.name, not machine.is_closed)}>
+    <MenuItem on.click={store.set_closed(machine.name, not machine.is_closed)}>
       if machine.is_closed { "Reopen" } else { "Close to new copies" }
     </MenuItem>
     <MenuItem on.click={set_upgraded(machine.name, not machine.is_upgraded)}>
@@ -28,10 +28,6 @@ pub view MachineMenu(machine: Machine) {
 
 fn add_twin(name: Str) {
   store.change_or_explain(it => machine_edits.add_twin(edit it, name))
-}
-
-pub fn set_closed(name: Str, is_closed: Bool) {
-  store.change_or_explain(it => machine_edits.set_closed(edit it, name, is_closed))
 }
 
 fn set_upgraded(name: Str, is_upgraded: Bool) {

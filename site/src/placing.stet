@@ -89,12 +89,12 @@ pub fn place_the_rest(edit cluster: Cluster, leaves_ticked: Bool = false) {
     safety.keeps_ticked_in_place(before.machines, cluster.machines, before.services)
   }
 
-  var waiting = cluster.unplaced()
-  while largest(waiting, cluster.services) is some(replica) {
+  var unplaced = cluster.unplaced()
+  while largest(unplaced, cluster.services) is some(replica) {
     invariant safety.are_same_machines(before.machines, cluster.machines)
     invariant safety.adds_nothing_to_closed(before.machines, cluster.machines)
 
-    waiting.retain(it => it != replica)
+    unplaced.retain(it => it != replica)
     if leaves_ticked and replica.stops_with_machine(cluster.services) { continue }
     roomiest = cluster.hosts_for(replica).max_by(at => cluster.machines[at].room(cluster.services))
     if roomiest is some(at) { cluster.machines[at].replicas.push(replica) }

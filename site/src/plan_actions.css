@@ -1,2 +1,1 @@
 footer { display: grid; grid-auto-columns: 1fr; grid-auto-flow: column; gap: 8px; padding: 13px 18px; border-top: 1px solid var(--border) }
-.record { height: auto; padding-block: 7px; white-space: normal }

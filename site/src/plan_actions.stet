@@ -1,12 +1,10 @@
-// What can be done with a plan: taking it away as text, or making its moves on the board.
+// The buttons under a plan, which copy its runbook or apply it to the board.
 import icons { Icon }
 import widgets/toasts
 import ./applying
 import ./rehearsal { Subject }
-import ./rounds { Round }
 import ./runbook { drain_runbook, upgrade_runbook }
 import ./store
-import ./unbroken { Unbroken }
 import ./upgrade { Upgrade }
 
 pub view PlanActions(subject: Subject) {
@@ -26,14 +24,6 @@ pub view UpgradeActions(plan: Upgrade) {
   <footer><CopyButton on.click={copy_runbook(upgrade_runbook(plan))}/></footer>
 }
 
-pub view RecordButton(round: Round) {
-  // The next round's button takes this one's place, so a double click would record both.
-  <button class="record" on.click={if event.click_count <= 1 { record(round) }}>
-    <Icon name={icons.check}/>
-    <span><Unbroken text="Record {round.drain.machine().name} as done"/></span>
-  </button>
-}
-
 view CopyButton(...button) {<button ...><Icon name={icons.clipboard_list}/>"Copy runbook"</button>}
 
 action copy_runbook(runbook: Text) {
@@ -48,10 +38,5 @@ action copy_runbook(runbook: Text) {
 
 fn apply(subject: Subject) {
   store.change_or_explain(it => applying.carry_out(edit it, subject.attempt))
-  Window.focus("plan-title")
-}
-
-fn record(round: Round) {
-  store.change_or_explain(it => applying.record(edit it, round))
   Window.focus("plan-title")
 }

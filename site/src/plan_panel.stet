@@ -1,9 +1,7 @@
 // What a badge opens: the ordered moves, or the copy that got stuck.
-import icons { Icon }
+import ./close_button { CloseButton }
 import ./cluster { Machine }
-import ./drain { Attempt }
-import ./machine_card { VerdictIcon }
-import ./machine_menu { set_closed }
+import ./outcome { Outcome }
 import ./plan_actions { PlanActions }
 import ./player { Player }
 import ./rehearsal { Subject }
@@ -11,7 +9,6 @@ import ./remedy_list { RemedyList }
 import ./step_list { StepList }
 import ./store
 import ./stuck_report { Caveat, StuckReport }
-import ./wording
 
 pub view PlanPanel(subject: Subject) {
   live attempt = subject.attempt
@@ -48,16 +45,6 @@ pub view PlanPanel(subject: Subject) {
   </aside>
 }
 
-pub view Outcome(attempt: Attempt) {
-  <span class="outcome"><VerdictIcon verdict={attempt.verdict()}/>{wording.badge(attempt)}</span>
-}
-
-pub view CloseButton() {
-  <button class="ghost icon" aria-label="Close the plan" on.click={rehearsal.close()}>
-    <Icon name={icons.x}/>
-  </button>
-}
-
 view EmptyMachine(machine: Machine) {
   if machine.is_upgraded {
     <p>"Nothing runs on {machine.name}, and it's already upgraded."</p>
@@ -73,7 +60,7 @@ view EmptyMachine(machine: Machine) {
   }
 
   // One button does both, so that it keeps the focus.
-  <button on.click={set_closed(machine.name, not machine.is_closed)}>
+  <button on.click={store.set_closed(machine.name, not machine.is_closed)}>
     if machine.is_closed { "Reopen {machine.name}" } else { "Close {machine.name}" }
   </button>
 }

@@ -6,6 +6,7 @@ import ./board { Board, Problem }
 import ./cluster { Cluster }
 import ./drain { attempt_drain }
 import ./example { example_board }
+import ./machine_edits
 import ./unreadable { board_key }
 import ./wording
 
@@ -49,6 +50,10 @@ pub fn change(make_change: pure fn(edit Cluster) fails Problem) fails Problem {
 // The same, for a control that has no form in which to show a refusal.
 pub fn change_or_explain(make_change: pure fn(edit Cluster) fails Problem) {
   change(make_change) catch problem { explain(problem) }
+}
+
+pub fn set_closed(machine: Str, is_closed: Bool) {
+  change_or_explain(it => machine_edits.set_closed(edit it, machine, is_closed))
 }
 
 pub fn clear() { change_or_explain(it => it = Cluster.empty()) }

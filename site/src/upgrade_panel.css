@@ -19,3 +19,4 @@ li { display: grid; gap: 8px; margin: 0 }
 
 b, h4 { margin: 0; font: 650 0.85rem/1.5 var(--names) }
 .left-over { display: grid; gap: 6px; margin-bottom: 6px }
+.record { height: auto; padding-block: 7px; white-space: normal }

@@ -1,10 +1,14 @@
 // What "Plan the upgrade" opens: the rounds, and the machines that got none.
-import ./plan_actions { RecordButton, UpgradeActions }
-import ./plan_panel { CloseButton, Outcome }
+import icons { Icon }
+import ./applying
+import ./close_button { CloseButton }
+import ./outcome { Outcome }
+import ./plan_actions { UpgradeActions }
 import ./rehearsal
 import ./remedy_list { UpgradeRemedyList }
 import ./rounds { Round }
 import ./step_list { StepList }
+import ./store
 import ./stuck_report { Caveat, StuckReport }
 import ./unbroken { Unbroken }
 import ./upgrade { Upgrade }
@@ -58,6 +62,19 @@ view RoundRow(round: Round, is_first: Bool) {
     if @is_chosen and rehearsal.subject is some(subject) { <StepList subject={subject}/> }
     if is_first { <RecordButton round={round}/> }
   </li>
+}
+
+view RecordButton(round: Round) {
+  // The next round's button takes this one's place, so a double click would record both.
+  <button class="record" on.click={if event.click_count <= 1 { record(round) }}>
+    <Icon name={icons.check}/>
+    <span><Unbroken text="Record {round.drain.machine().name} as done"/></span>
+  </button>
+}
+
+fn record(round: Round) {
+  store.change_or_explain(it => applying.record(edit it, round))
+  Window.focus("plan-title")
 }
 
 view LeftOver(plan: Upgrade) {
