@@ -70,17 +70,31 @@ The owner has settled these, where the brief was silent:
 - **If another tab changes the board,** a plan for the old board isn't applied, and its round isn't recorded. A suggested move isn't made if its copy has left that machine, or its service is now ticked or below its minimum. Undo and Redo start afresh. A form that was open saves only what was changed in it, so the later save wins only where both tabs changed the same field.
 - **Escape closes a form,** and discards what was typed in it.
 - **A saved board that can't be read is kept.** The warning about it offers its text as a download, exactly as it was stored, and so does the Board menu for as long as it's kept. If several are kept, you get the newest.
-- **The page is meant for up to 50 machines and 600 copies.** Larger boards are accepted, but they're slow, since the page is frozen while every badge is worked out again. A change took 0.2 seconds at that size, 2.4 for 100 machines and 3,000 copies, and 26 for 500 and 10,000. At the size that's meant, the upgrade's panel opens within three seconds, and costs nothing while it's shut.
+- **With 50 machines and 600 copies,** the upgrade's panel opens within three seconds, and costs nothing while it's shut.
 
-Sizes run from 0.001 to 1,000,000, and a service has at most 500 copies. A name from a form or a file is trimmed, and each run of white space in it becomes one space.
+A name from a form or a file is trimmed, and each run of white space in it becomes one space.
 
 In a bar, a copy is wide enough for a divider if it's at least a fortieth of the machine. Smaller ones of one color are drawn together.
 
 To scroll during a drag, hold the copy near the top or the bottom of the machines. Where the services follow the machines down the page, as on a phone, the bottom is the tray itself, and holding a copy there scrolls as far as the last machine.
 
-In a short window the panel goes beside the machines, and in the shortest the page scrolls to give it the toolbar's height too. At 640 × 320 a step fits whole with machine names of 54 characters. Much longer names, or long ones on a small upright phone, can make a step that has to be scrolled through.
+In a short window the panel goes beside the machines, and in the shortest the page scrolls to give it the toolbar's height too.
 
-A screen reader may be told "Dropped" of a copy that was let go in blank space, though it stayed where it was.
+## Known limits
+
+- The page is meant for up to 50 machines and 600 copies. Larger boards are accepted, but each change freezes the page: for 0.2 seconds at that size, 2.4 at 100 machines and 3,000 copies, and 26 at 500 and 10,000.
+- Sizes run from 0.001 to 1,000,000, with at most three decimals, so 0.0625 is refused. For a file, the message doesn't name the service. A service has at most 500 copies.
+- Opening a file replaces the board without asking, and Undo can't bring it back after a reload.
+- Cutting a service's copies drops the unplaced ones first, and then stops running ones without a word. It can also renumber a running copy, so an earlier runbook may name the wrong one.
+- In *Never on a machine with*, Enter chooses the first match, so "api" can give api-gateway.
+- A click on a copy's handle lifts it, and a click on another copy then moves it there. A click or a tap on "fits here" cancels that move. On a phone, a swipe that begins on a handle moves or stops the copy.
+- A screen reader may be told "Dropped" of a copy that was let go in blank space, and stayed where it was.
+- "Reopen" may be suggested for a machine that's still waiting for its upgrade.
+- During a badge's rehearsal, the other badges describe the real board, so a machine can say "Empty" while it shows copies. Pauses are counted in "After 2 moves".
+- In high contrast, the step that's being rehearsed can't be read, and the meters have no bars.
+- With right-to-left names, a step's arrow points from the machine to the copy. The sentence under it is right.
+- When a runbook is rendered as Markdown, the details of step 10 and later aren't nested under their step.
+- At 640 × 320, a step fits whole with machine names of 54 characters. Much longer names, or long ones on a small upright phone, can make a step that has to be scrolled through.
 
 ## What's proved
 
