@@ -200,6 +200,10 @@ pub fn Attempt.paused(self) -> List<Replica> {
     if move.kind is :pause { paused.has(move.replica) }
   }
 
+  prove every replica in paused {
+    safety.is_paused(replica, @start.machines, end, @start.services)
+  }
+
   paused
 }
 
@@ -215,7 +219,6 @@ pub fn Attempt.verdict(self) -> Verdict {
   if @stuck is not none { return :stuck }
   if @moves.is_empty() { return :empty }
   paused = @paused()
-  prove if not paused.is_empty() { paused.has(paused[0]) }
   if not paused.is_empty() { return :pauses }
   if @moved_count() == 0 { :only_stops } else { :rehoused }
 }
